@@ -1,0 +1,15 @@
+# Notes
+
+## Open questions about the spec
+- **What makes a deed senior?** Here it's the order of recording: the date, and then the recorder's order within that day. A plat takes its place in that order as a deed does. Dates of signing and notice of an unrecorded deed aren't weighed, and a later deed in the senior chain doesn't inherit the date of the chain's first deed.
+- **Does a junior deed's monument beat a senior deed's course?** Here it does, since monuments "always" outrank courses, and the spec protects the senior deed only at equal rank.
+- **What controls in a dead heat?** If the strongest calls on a line differ, and are in one document or were recorded together, the priorities give no answer. The conflict is reported as tied, and no call controls.
+- **When do calls of different ranks conflict?** The package does no geometry, so it can't tell whether 200 feet reaches the iron pin. It reports a conflict unless one document gives both calls.
+- **Which recorder's protocol?** The spec names none, so README.md defines one, and a county with another gets a provider of its own.
+
+## Rules that must always hold
+1. A monument always outranks a course, a course outranks a distance, and area ranks below everything.
+2. On a shared boundary, a junior deed's call never prevails over the senior deed's call of equal rank.
+3. Every controlling call cites a document that was really fetched, and the page that the call is on.
+4. No disagreement between the fetched documents goes unreported.
+5. I'm never told that a result is complete when a page or a neighbor's records couldn't be read.
