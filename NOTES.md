@@ -13,3 +13,9 @@
 3. Every controlling call cites a document that was really fetched, and the page that the call is on.
 4. No disagreement between the fetched documents goes unreported.
 5. I'm never told that a result is complete when a page or a neighbor's records couldn't be read.
+
+## Other rules
+- There's no tolerance: 200 feet and 200.01 feet conflict. Units are converted exactly, and a foot is 0.3048 meters.
+- A course agrees with its reverse. Bearings are taken as written, with no correction for their basis.
+- Two monuments agree if their descriptions differ only in capitals and spacing. Natural and artificial monuments have the same rank.
+- Areas of different parcels never agree, even if they're equal.

@@ -1,0 +1,108 @@
+// What a deed or a plat can say about a line, and when two documents say the same thing.
+
+part of platdeed
+
+// The recorder's number for a parcel. It's compared exactly as it's spelled.
+pub type ParcelId = Text where not it.is_blank(), "can't be blank"
+
+pub type Amount = Decimal(6) where it > 0
+
+// The usual priorities, strongest first.
+pub table Rank | plural: Str {
+  monument     | "monuments"
+  course       | "courses"
+  distance     | "distances"
+  area         | "areas"
+}
+
+pub type Call = monument(Monument) | course(Course) | distance(Distance) | area(Area)
+
+pub Call is Json { tag = :member("call") }
+
+// What the line runs to, such as "iron pin".
+pub data Monument { description: Text } where not description.is_blank()
+
+pub type Pole = north | south
+pub type Side = east | west
+pub type Degrees = Int where 0 <= it <= 90
+pub type Sixtieths = Int where 0 <= it < 60
+
+// A quadrant bearing, such as N 45°30'00" E.
+pub data Course {
+  from: Pole,
+  degrees: Degrees,
+  minutes: Sixtieths = 0,
+  seconds: Sixtieths = 0,
+  toward: Side,
+} where degrees < 90 or (minutes == 0 and seconds == 0)
+
+pub table LengthUnit | micrometers: Int {
+  feet               | 304_800
+  links              | 201_168
+  rods               | 5_029_200
+  chains             | 20_116_800
+  meters             | 1_000_000
+}
+
+pub data Distance { amount: Amount, unit: LengthUnit = :feet }
+
+pub table AreaUnit | in_square_feet: Int | label: Str {
+  acres            | 43_560              | "acres"
+  square_feet      | 1                   | "square feet"
+}
+
+// An area names its parcel, since ten acres on each side of a line are two different calls.
+pub data Area { parcel: ParcelId, amount: Amount, unit: AreaUnit = :acres }
+
+pub fn Call.rank(self) -> Rank {
+  match self {
+    :monument(_) => :monument
+    :course(_) => :course
+    :distance(_) => :distance
+    :area(_) => :area
+  }
+}
+
+// Says whether two calls mean the same, however each is written. There's no tolerance, since
+// whether a small difference matters is the surveyor's decision.
+pub fn Call.agrees_with(self, other: Call) -> Bool {
+  match (self, other) {
+    (:monument(a), :monument(b)) => a.key() == b.key()
+    (:course(a), :course(b)) => a.axis() == b.axis()
+    (:distance(a), :distance(b)) => a.exact_length() == b.exact_length()
+    (:area(a), :area(b)) => a.parcel == b.parcel and a.exact_size() == b.exact_size()
+    else => false
+  }
+}
+
+fn Monument.key(self) -> Text { unicode.name_key(@description.words().list().join(" ")) }
+
+const half_turn = 180 * 3600
+
+// Returns the seconds of arc clockwise from north, less any half turn. Neighbors' deeds run their
+// shared line in opposite directions, so N 45° E and S 45° W have to come out the same.
+fn Course.axis(self) -> Int {
+  angle = @degrees * 3600 + @minutes * 60 + @seconds
+  is_clockwise = (@from is :north) == (@toward is :east)
+  if is_clockwise { angle } else { (half_turn - angle) % half_turn }
+}
+
+fn Distance.exact_length(self) -> i128 { i128(@amount.units) * i128(@unit.micrometers) }
+fn Area.exact_size(self) -> i128 { i128(@amount.units) * i128(@unit.in_square_feet) }
+
+Call is Shown {
+  fn text(self) -> Text {
+    match self {
+      :monument(monument) => "to {monument.description}"
+      :course(course) => {
+        pole = if course.from is :north { "N" } else { "S" }
+        side = if course.toward is :east { "E" } else { "W" }
+        "{pole} {course.degrees}°{course.minutes.zero_pad(2)}'{course.seconds.zero_pad(2)}\" {side}"
+      }
+      :distance(distance) => "{amount_text(distance.amount)} {distance.unit.name}"
+      :area(area) => "{amount_text(area.amount)} {area.unit.label} in {area.parcel}"
+    }
+  }
+}
+
+fn amount_text(amount: Amount) -> Text { amount.text().without_trailing_zeros() }

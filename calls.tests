@@ -1,0 +1,72 @@
+fn course(from: Pole, degrees: Degrees, toward: Side) -> Call {
+  :course(Course { from, degrees, toward })
+}
+
+fn length(amount: Amount, unit: LengthUnit) -> Call { :distance(Distance { amount, unit }) }
+
+test "a line that's run the other way has the same course" (bearing: Course) {
+  back = Course {
+    ..bearing,
+    from: if bearing.from is :north { :south } else { :north },
+    toward: if bearing.toward is :east { :west } else { :east },
+  }
+
+  expect Call.course(bearing).agrees_with(:course(back))
+}
+
+test "courses agree only if they lie along one line" {
+  expect not course(:north, 45, :east).agrees_with(course(:north, 45, :west))
+  expect not course(:north, 45, :east).agrees_with(course(:south, 45, :east))
+  expect course(:north, 0, :east).agrees_with(course(:north, 0, :west))
+  expect course(:north, 90, :east).agrees_with(course(:south, 90, :east))
+
+  one_second_off = Course { from: :north, degrees: 45, seconds: 1, toward: :east }
+  expect not course(:north, 45, :east).agrees_with(:course(one_second_off))
+}
+
+test "a distance is the same in any unit" {
+  chain = length(1, :chains)
+  expect chain.agrees_with(length(66, :feet))
+  expect chain.agrees_with(length(4, :rods))
+  expect chain.agrees_with(length(100, :links))
+  expect chain.agrees_with(length(20.1168, :meters))
+  expect not chain.agrees_with(length(66.000001, :feet))
+}
+
+test "areas agree only if they're of one parcel" {
+  acre = Call.area(Area { parcel: "A", amount: 1 })
+  expect acre.agrees_with(:area(Area { parcel: "A", amount: 43_560, unit: :square_feet }))
+  expect not acre.agrees_with(:area(Area { parcel: "A", amount: 1.01 }))
+  expect not acre.agrees_with(:area(Area { parcel: "B", amount: 1 }))
+}
+
+test "a monument's capitals and spacing don't matter" {
+  pin = Call.monument(Monument { description: "iron pin" })
+  expect pin.agrees_with(:monument(Monument { description: " Iron  PIN" }))
+  expect not pin.agrees_with(:monument(Monument { description: "iron pipe" }))
+}
+
+test "a call agrees with itself, and never with one of another rank" (a: Call, b: Call) {
+  expect a.agrees_with(a)
+  expect a.agrees_with(b) == b.agrees_with(a)
+  expect a.rank() == b.rank() or not a.agrees_with(b)
+}
+
+test "a call prints as a surveyor writes it" {
+  bearing = Course { from: :south, degrees: 7, minutes: 5, toward: :west }
+  expect "{Call.course(bearing)}" == `S 7°05'00" W`
+  expect "{length(200.5, :feet)}" == "200.5 feet"
+  expect "{length(200, :rods)}" == "200 rods"
+  expect "{Call.area(Area { parcel: "A", amount: 10 })}" == "10 acres in A"
+}
+
+test "an impossible call isn't read" {
+  text = each(
+    `{"call":"course","from":"north","degrees":90,"minutes":1,"toward":"east"}`,
+    `{"call":"course","from":"north","degrees":10,"minutes":60,"toward":"east"}`,
+    `{"call":"distance","amount":-3}`,
+    `{"call":"distance","amount":3,"unit":"varas"}`,
+    `{"call":"monument","description":" "}`,
+  )
+  expect json.try_decode<Call>(text) is none
+}
