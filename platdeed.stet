@@ -2,9 +2,10 @@
 
 pub module
 
-part calls
+part calls, records, ranking
 
 must only panic explicitly
 
 import json { Json }
+import time
 import unicode

@@ -1,0 +1,36 @@
+import ./samples { acres, cite, deed, feet, monument, north_east }
+
+test "a higher rank controls, even from the junior deed" {
+  by_rank = [monument("oak"), north_east(45), feet(200), acres(10)]
+  higher = each(0..3)
+  winner = cite(by_rank[higher], deed(1990))
+  loser = cite(by_rank[each(higher + 1..4)], deed(1950))
+  expect controlling_call([winner, loser]) == winner
+  expect controlling_call([loser, winner]) == winner
+}
+
+test "the senior deed controls at equal rank" {
+  (first, second) = each(
+    (monument("oak"), monument("stone")),
+    (north_east(45), north_east(44)),
+    (feet(200), feet(190)),
+    (acres(10), acres(9)),
+  )
+  senior = cite(first, deed(1950, 7))
+  junior = cite(second, each(deed(1951, 1), deed(1950, 8), deed(9999)))
+  expect controlling_call([junior, senior]) == senior
+  expect controlling_call([senior, junior]) == senior
+}
+
+test "nothing controls in a dead heat" {
+  twin = Document { ..deed(1950), id: "twin" }
+  expect controlling_call([cite(feet(200), deed(1950)), cite(feet(190), twin)]) is none
+  expect controlling_call([cite(feet(200), deed(1950)), cite(feet(190), deed(1950))]) is none
+  expect controlling_call([]) is none
+}
+
+test "a tie among weaker calls, or among calls that agree, doesn't matter" {
+  oak = cite(monument("oak"), deed(1990))
+  expect controlling_call([cite(feet(200), deed(1950)), cite(feet(190), deed(1950)), oak]) == oak
+  expect controlling_call([oak, cite(monument("Oak"), deed(1990))]) == oak
+}

@@ -1,0 +1,20 @@
+// Short ways to write calls and documents, for the other tests.
+
+import time
+import ./platdeed { Amount, Area, Call, CitedCall, Course, Degrees, Distance, Document, Monument }
+
+pub fn monument(description: Str) -> Call { :monument(Monument { description }) }
+
+pub fn north_east(degrees: Degrees) -> Call {
+  :course(Course { from: :north, degrees, toward: :east })
+}
+
+pub fn feet(amount: Amount) -> Call { :distance(Distance { amount }) }
+pub fn acres(amount: Amount) -> Call { :area(Area { parcel: "A", amount }) }
+
+pub fn deed(year: Int, order_in_day: Int = 1) -> Document {
+  recorded = time.Date.of(year, 6, 1) else panic("a test's year is a real one")
+  Document { id: "{year}-{order_in_day}", kind: :deed, recorded, order_in_day, page_count: 1 }
+}
+
+pub fn cite(call: Call, document: Document) -> CitedCall { CitedCall { call, document, page: 1 } }
