@@ -2,7 +2,7 @@
 
 pub module
 
-part calls, records, ranking
+part calls, records, ranking, boundaries
 
 must only panic explicitly
 

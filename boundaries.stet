@@ -1,0 +1,104 @@
+// Lines up one boundary's calls, and rules on each conflict among them.
+
+part of platdeed
+
+// One straight line of the parcel that was looked up. There's no adjoiner along a road or a river.
+// `leg` tells apart lines that have the same adjoiner.
+pub data Line { adjoiner: ParcelId?, leg: Text = "" }
+
+// Which call controls a conflict, and why. It's `:tied` if the line's strongest calls differ and
+// neither is senior, which leaves the matter to the surveyor.
+pub type Ruling = by_rank(CitedCall) | by_seniority(CitedCall) | tied
+
+// The calls of one rank that are in doubt, senior first. They differ from each other, or no
+// document shows that they fit the line's controlling call.
+pub data Conflict { rank: Rank, calls: List<CitedCall>, ruling: Ruling }
+
+// `calls` has the strongest first, and `controlling` is none only in a tie.
+pub data Boundary {
+  line: Line,
+  calls: List<CitedCall>,
+  controlling: CitedCall?,
+  conflicts: List<Conflict>,
+}
+
+pub fn Ruling.controlling(self) -> CitedCall? uses nothing {
+  match self {
+    :by_rank(cited) | :by_seniority(cited) => cited
+    :tied => none
+  }
+}
+
+// Weighs all the calls that were found for a line.
+fn weigh(line: Line, found: [CitedCall]) -> Boundary {
+  claim is_permutation(result.calls, found)
+  claim is_rightly_ruled(result)
+  claim reports_every_disagreement(result)
+
+  calls = found.sorted_by(cited => cited.priority())
+  controlling = controlling_call(calls)
+  conflicts = Rank.all.filter_map(rank => conflict_of_rank(rank, calls, controlling))
+  prove every a in calls {
+    if conflict_of_rank(a.call.rank(), calls, controlling) is some(conflict) { conflicts.has(conflict) }
+  }
+  Boundary { line, calls, controlling, conflicts }
+}
+
+fn conflict_of_rank(rank: Rank, calls: [CitedCall], controlling: CitedCall?) -> Conflict? {
+  claim every a in calls {
+    every b in calls {
+      if a.call.rank() == rank and b.call.rank() == rank and not a.call.agrees_with(b.call) {
+        result is some(conflict) and conflict.calls.has(a) and conflict.calls.has(b)
+      }
+    }
+  }
+
+  rivals = calls.filter(cited => cited.call.rank() == rank)
+  first = try rivals.first()
+  is_disputed = rivals.any(rival => not rival.call.agrees_with(first.call))
+  is_unconfirmed = controlling is some(winner) and not is_given_beside(rivals, winner.call, calls)
+  if not is_disputed and not is_unconfirmed { return none }
+  Conflict { rank, calls: rivals, ruling: ruling_on(rank, controlling) }
+}
+
+// Says whether some document gives one of the rivals and the winning call too. Calls of different
+// ranks can't be compared without a survey, so "200 feet to an iron pin" is the only sign of a fit.
+fn is_given_beside(rivals: [CitedCall], winner: Call, calls: [CitedCall]) -> Bool {
+  agreeing = calls.filter(cited => cited.call.agrees_with(winner))
+  witnesses = Set.of(agreeing.map(cited => cited.document.id))
+  rivals.any(rival => witnesses.has(rival.document.id))
+}
+
+fn ruling_on(rank: Rank, controlling: CitedCall?) -> Ruling {
+  winner = controlling else return :tied
+  if winner.call.rank() == rank { :by_seniority(winner) } else { :by_rank(winner) }
+}
+
+// The right call controls the line and each of its conflicts, and the reason that's given is true.
+spec fn is_rightly_ruled(boundary: Boundary) -> Bool {
+  match boundary.controlling {
+    some(winner) => controls(winner, boundary.calls) and every conflict in boundary.conflicts {
+      match conflict.ruling {
+        :by_rank(cited) => cited == winner
+          and every other in conflict.calls { outranks(winner.call, other.call) }
+        :by_seniority(cited) => cited == winner and every other in conflict.calls {
+          other.call.agrees_with(winner.call) or is_senior(winner.document, other.document)
+        }
+        :tied => false
+      }
+    }
+    none => (boundary.calls.is_empty() or is_dead_heat(boundary.calls))
+      and every conflict in boundary.conflicts { conflict.ruling is :tied }
+  }
+}
+
+spec fn reports_every_disagreement(boundary: Boundary) -> Bool {
+  every a in boundary.calls {
+    every b in boundary.calls {
+      outranks(a.call, b.call)
+        or outranks(b.call, a.call)
+        or a.call.agrees_with(b.call)
+        or any conflict in boundary.conflicts { conflict.calls.has(a) and conflict.calls.has(b) }
+    }
+  }
+}

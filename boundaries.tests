@@ -1,0 +1,88 @@
+import ./samples { acres, cite, deed, feet, monument, north_east }
+
+const shared_line = Line { adjoiner: "B" }
+
+// Weighs a deed of 1950 against one of 1990, with the junior one's calls found first.
+fn weigh_deeds(senior: [Call], junior: [Call]) -> Boundary {
+  found = junior.map(call => cite(call, deed(1990))) + senior.map(call => cite(call, deed(1950)))
+  weigh(shared_line, found)
+}
+
+fn rulings(boundary: Boundary) -> List<(Rank, Ruling)> {
+  boundary.conflicts.map(conflict => (conflict.rank, conflict.ruling))
+}
+
+test "deeds that say the same have no conflict" {
+  calls = [feet(200), north_east(45), monument("iron pin")]
+  boundary = weigh_deeds(calls, calls)
+  expect boundary.conflicts.is_empty()
+  expect boundary.controlling == cite(monument("iron pin"), deed(1950))
+}
+
+test "the senior distance settles a conflict of distances" {
+  senior = cite(feet(200), deed(1950))
+  junior = cite(feet(210), deed(1990))
+  expect weigh_deeds([feet(200)], [feet(210)]).conflicts
+    == [Conflict { rank: :distance, calls: [senior, junior], ruling: :by_seniority(senior) }]
+}
+
+test "a monument that both deeds call settles their distances" {
+  boundary = weigh_deeds([feet(200), monument("oak")], [feet(203), monument("oak")])
+  expect rulings(boundary) == [(:distance, :by_rank(cite(monument("oak"), deed(1950))))]
+}
+
+test "calls of different ranks conflict unless one document gives both" {
+  course = cite(north_east(45), deed(1990))
+  expect rulings(weigh_deeds([feet(200), acres(10)], [north_east(45)]))
+    == [(:distance, :by_rank(course)), (:area, :by_rank(course))]
+  expect weigh_deeds([feet(200)], [north_east(45), feet(200)]).conflicts.is_empty()
+}
+
+test "a deed that contradicts itself leaves its line tied" {
+  boundary = weigh_deeds([north_east(45), north_east(54), feet(200)], [feet(210)])
+  expect boundary.controlling is none
+  expect rulings(boundary) == [(:course, :tied), (:distance, :tied)]
+}
+
+test "in a tie, neither monument is used to judge the weaker calls" {
+  (one, other) = each(("oak", "stone"), ("stone", "oak"))
+  boundary = weigh_deeds([monument(one), monument(other)], [monument("oak"), feet(200)])
+  expect rulings(boundary) == [(:monument, :tied)]
+}
+
+// With so few values, generated calls often agree, tie or share a document.
+type Choice = Int where 1 <= it <= 2
+data Draw { rank: Rank, value: Choice, year: Choice, order_in_day: Choice }
+
+fn Draw.cited(self) -> CitedCall {
+  call = match @rank {
+    :monument => monument("pin {@value}")
+    :course => north_east(@value)
+    :distance => feet(if @value == 1 { 100 } else { 200 })
+    :area => acres(if @value == 1 { 10 } else { 20 })
+  }
+
+  cite(call, deed(1950 + @year, @order_in_day))
+}
+
+test "the rulings are the same in whatever order the calls were found" (draws: List<Draw>) {
+  forward = weigh(shared_line, draws.map(draw => draw.cited()))
+  backward = weigh(shared_line, draws.reversed().map(draw => draw.cited()))
+  expect forward.controlling == backward.controlling
+  expect rulings(forward) == rulings(backward)
+}
+
+test "the calls are lined up by rank, and then by seniority" (draws: List<Draw>) {
+  var expected = List<CitedCall>()
+  for rank in [Rank.monument, :course, :distance, :area] {
+    for when in [(1, 1), (1, 2), (2, 1), (2, 2)] {
+      for draw in draws {
+        if draw.rank == rank and (draw.year, draw.order_in_day) == when {
+          expected.push(draw.cited())
+        }
+      }
+    }
+  }
+
+  expect weigh(shared_line, draws.map(draw => draw.cited())).calls == expected
+}
