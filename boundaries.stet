@@ -39,8 +39,11 @@ fn weigh(line: Line, found: [CitedCall]) -> Boundary {
   controlling = controlling_call(calls)
   conflicts = Rank.all.filter_map(rank => conflict_of_rank(rank, calls, controlling))
   prove every a in calls {
-    if conflict_of_rank(a.call.rank(), calls, controlling) is some(conflict) { conflicts.has(conflict) }
+    if conflict_of_rank(a.call.rank(), calls, controlling) is some(conflict) {
+      conflicts.has(conflict)
+    }
   }
+
   Boundary { line, calls, controlling, conflicts }
 }
 
