@@ -19,3 +19,7 @@
 - A course agrees with its reverse. Bearings are taken as written, with no correction for their basis.
 - Two monuments agree if their descriptions differ only in capitals and spacing. Natural and artificial monuments have the same rank.
 - Areas of different parcels never agree, even if they're equal.
+- The index is trusted to list a parcel's whole chain of title. Adjoiners are found from the calls, and their own other neighbors aren't searched.
+- Parcel numbers, document numbers and legs are compared exactly as they're spelled.
+- A parcel whose search lists nothing counts as missing, and a page that isn't the one that was asked for counts as unread.
+- If the index gives one document two dates, orders or page counts, the first is used, and that's a gap.

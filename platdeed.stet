@@ -2,10 +2,12 @@
 
 pub module
 
-part calls, records, ranking, boundaries
+part calls, records, ranking, boundaries, gathering
 
 must only panic explicitly
 
 import json { Json }
+import tasks
 import time
 import unicode
+import ./requests { FetchedPage }
