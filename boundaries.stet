@@ -31,7 +31,7 @@ pub fn Ruling.controlling(self) -> CitedCall? uses nothing {
 
 // Weighs all the calls that were found for a line.
 fn weigh(line: Line, found: [CitedCall]) -> Boundary {
-  claim is_permutation(result.calls, found)
+  claim result.line == line and is_permutation(result.calls, found)
   claim is_rightly_ruled(result)
   claim reports_every_disagreement(result)
 
@@ -48,6 +48,12 @@ fn weigh(line: Line, found: [CitedCall]) -> Boundary {
 }
 
 fn conflict_of_rank(rank: Rank, calls: [CitedCall], controlling: CitedCall?) -> Conflict? {
+  claim if result is some(conflict) {
+    conflict.rank == rank
+      and conflict.ruling == ruling_on(rank, controlling)
+      and every cited in conflict.calls { calls.has(cited) and cited.call.rank() == rank }
+  }
+
   claim every a in calls {
     every b in calls {
       if a.call.rank() == rank and b.call.rank() == rank and not a.call.agrees_with(b.call) {

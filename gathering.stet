@@ -15,6 +15,7 @@ pub type Gap =
   | unsearched(ParcelId, Cause)
   | unread(Document, PageNumber, Cause)
   | listed_differently(Document, Document)
+  | no_calls
 
 pub type LookupError = unsearched(Cause) | too_many_pages(Count) | canceled
 

@@ -2,7 +2,7 @@
 
 pub module
 
-part calls, records, ranking, boundaries, gathering
+part calls, records, ranking, boundaries, gathering, lookup
 
 must only panic explicitly
 

@@ -1,0 +1,48 @@
+import ./samples { deed, feet, north_east }
+
+with platdeed
+
+// Returns the controlling call on each line, with its document and page.
+fn Lookup.winners(self) -> List<Text> {
+  @report().boundaries.map(boundary => {
+    winner = boundary.controlling else return "tied"
+    "{winner.call} in {winner.document.id}/{winner.page}"
+  })
+}
+
+test "each of a parcel's lines gets its controlling call" {
+  lookup = look_up("12-B")
+  expect lookup is :complete(_)
+  expect lookup.report().boundaries.map(boundary => boundary.line)
+    == [Line { adjoiner: "12-A" }, Line { adjoiner: "12-C" }]
+  expect lookup.winners() == [`N 2°00'00" E in D-1948-212/1`, "to iron pin in P-1989-014/1"]
+  expect lookup.report().documents.map(document => document.id)
+    == ["D-1948-212", "D-1953-087", "D-1961-301", "D-1977-540", "P-1989-014"]
+}
+
+test "both neighbors get the same ruling on the line that they share" {
+  expect look_up("12-A").report().boundaries[0].conflicts
+    == look_up("12-B").report().boundaries[0].conflicts
+}
+
+test "without the senior deed's page, the report is only provisional" {
+  Recorder.lose_page("D-1948-212", 1)
+  lookup = look_up("12-A")
+  expect lookup is :provisional(_)
+  expect lookup.winners() == [`N 3°00'00" E in D-1953-087/1`]
+  expect not lookup.report().documents.any(document => document.id == "D-1948-212")
+}
+
+test "calls on different legs don't conflict" {
+  calls = [
+    LineCall { parcel: "A", leg: "road", says: feet(100) },
+    LineCall { parcel: "A", leg: "river", says: north_east(80) },
+  ].list()
+  Recorder.record(deed(1950), ["A"], [calls])
+  expect look_up("A").winners() == ["100 feet in 1950-1/1", `N 80°00'00" E in 1950-1/1`]
+}
+
+test "documents that never mention the parcel don't make a complete report" {
+  Recorder.index["12-a"] = Recorder.index["12-A"]
+  expect look_up("12-a") is :provisional(report) and report.gaps == [:no_calls]
+}
