@@ -1,12 +1,14 @@
 // A stand-in county recorder, for the tests of programs that use this package. A test that says
 // `with platdeed` gets the sample county.
 
+import random
+import sim
 import tasks
 
 with Recorder = replaceable(sample_county())
 
 // `search_times` says how long the search for a parcel takes, and `fetch_time` how long a page
-// does. A test's time is simulated, so waiting costs nothing.
+// does. A test's time is simulated, so waiting costs nothing. Inside `simulate`, any call may fail.
 pub data StandIn {
   index: Map<Text, List<Document>> = Map(),
   pages: Map<(Text, Int), Page> = Map(),
@@ -15,13 +17,15 @@ pub data StandIn {
 }
 
 pub StandIn is Recorder {
-  fn search(self, parcel: Str) -> Recorder.search uses tasks {
+  fn search(self, parcel: Str) -> Recorder.search uses Sim, tasks {
     if tasks.sleep(@search_times.get(parcel) else 0s) is not :woke { return :canceled }
+    if sim.should_fail("search") { return :unavailable("the index is down") }
     :found(@index.get(parcel) else return :missing)
   }
 
-  fn fetch(self, document: Str, page: PageNumber) -> Recorder.fetch uses tasks {
+  fn fetch(self, document: Str, page: PageNumber) -> Recorder.fetch uses Sim, tasks {
     if tasks.sleep(@fetch_time) is not :woke { return :canceled }
+    if sim.should_fail("fetch") { return :unavailable("the images are down") }
     :found(@pages.get((copy document, page)) else return :missing)
   }
 }
@@ -97,3 +101,55 @@ fn calls_between(parcel: ParcelId, adjoiner: ParcelId, calls: [Call]) -> List<Li
 
 fn bearing(degrees: Degrees) -> Call { :course(Course { from: :north, degrees, toward: :east }) }
 fn in_feet(amount: Amount) -> Call { :distance(Distance { amount }) }
+
+// A row of lots named lot-1, lot-2 and so on, which is the same for the same seed. Each lot has a
+// chain of one to three deeds, and some have a plat. A document has a page for each line that its
+// lot shares, and often differs from the others.
+pub fn made_up_county(seed: u64, lots: Count = 5) -> StandIn {
+  require lots >= 2
+
+  var county = StandIn {}, rng = random.new(seed), number = 0
+  for lot in 1..=lots {
+    parcel: ParcelId = "lot-{lot}"
+    neighbors = [lot - 1, lot + 1].filter(other => 1 <= other <= lots)
+    var year = 1900, owner = "Alder"
+    deeds = 1 + rng.below(3)
+    for at in 0..deeds + rng.below(2) {
+      year += 1 + rng.below(25)
+      number += 1
+      var document = Document {
+        ..made_up_document("{year}-{number}", :plat, "{year}-06-01", neighbors.size),
+        order_in_day: number,
+      }
+
+      if at < deeds {
+        document = Document { ..document, kind: :deed, grantor: owner, grantee: "Owner {number}" }
+        owner = document.grantee
+      }
+
+      pages = neighbors.map(
+        other => calls_between(parcel, "lot-{other}", made_up_calls(parcel, edit rng))
+      )
+      county.record(document, [parcel], pages)
+    }
+  }
+
+  county
+}
+
+fn made_up_calls(parcel: ParcelId, edit rng: random.Rng) -> List<Call> {
+  var calls = List<Call>()
+  if rng.below(3) > 0 { calls.push(bearing(2 + rng.below(2))) }
+  if calls.is_empty() or rng.below(2) == 0 {
+    calls.push(in_feet(if rng.below(3) > 0 { 660 } else { 655 }))
+  }
+
+  if rng.below(6) == 0 {
+    calls.push(:monument(Monument {
+      description: if rng.below(2) == 0 { "iron pin" } else { "stone" },
+    }))
+  }
+
+  if rng.below(4) == 0 { calls.push(:area(Area { parcel, amount: 10 })) }
+  calls
+}
