@@ -23,3 +23,4 @@
 - Parcel numbers, document numbers and legs are compared exactly as they're spelled.
 - A parcel whose search lists nothing counts as missing, and a page that isn't the one that was asked for counts as unread.
 - If the index gives one document two dates, orders or page counts, the first is used, and that's a gap.
+- A page with one call that can't be read, such as one in an unknown unit, counts as unread. None of its calls is used.

@@ -2,12 +2,14 @@
 
 pub module
 
-part calls, records, ranking, boundaries, gathering, lookup
+part calls, records, ranking, boundaries, gathering, lookup, site
 
 must only panic explicitly
 
+import grants
 import json { Json }
 import tasks
 import time
 import unicode
+import web
 import ./requests { FetchedPage }
