@@ -1,0 +1,122 @@
+// A report and its parts, as text for people.
+
+part of platdeed
+
+Lookup is Shown {
+  fn text(self) -> Text { "{@report()}" }
+}
+
+Report is Shown {
+  fn text(self) -> Text {
+    var lines: List<Text> = ["Parcel {@parcel}"]
+    if not @gaps.is_empty() {
+      lines.push("PROVISIONAL: what couldn't be read may change any of these rulings.")
+      for gap in @gaps { lines.push("  {gap}") }
+    }
+
+    for boundary in @boundaries { lines.append(boundary_lines(boundary)) }
+    if not @documents.is_empty() { lines.append(["", "Documents, senior first"]) }
+    for document in @documents {
+      has_parties = not document.grantor.is_empty() and not document.grantee.is_empty()
+      parties = if has_parties { ", {document.grantor} to {document.grantee}" } else { "" }
+      lines.push("  {document}{parties}")
+    }
+
+    lines.map(line => printable(line)).join("\n")
+  }
+}
+
+fn boundary_lines(boundary: Boundary) -> List<Text> {
+  var lines: List<Text> = ["", "{boundary.line}"]
+  lines.push(match boundary.controlling {
+    some(winner) => "  Controlling call: {winner}"
+    none => "  No call controls."
+  })
+
+  if boundary.conflicts.is_empty() { lines.push("  No conflicts.") }
+  for conflict in boundary.conflicts {
+    lines.push("  Conflict over the {conflict.rank.name}:")
+    for cited in conflict.calls { lines.push("    {cited}") }
+    lines.push("    {conflict.explanation()}")
+  }
+
+  lines
+}
+
+// Says which call controls, and why.
+pub fn Conflict.explanation(self) -> Text uses nothing {
+  match @ruling {
+    :by_seniority(winner) => "{winner} controls, since it was recorded first."
+    :by_rank(winner) => {
+      why = "{winner} controls, since {winner.call.rank().plural} outrank {@rank.plural}."
+
+      // A course fixes no length, so a surveyor still needs to know which distance comes next.
+      senior = controlling_call(@calls) else return why
+      if @calls.size == 1 { why } else { "{why} The senior {@rank.name} is {senior.call}." }
+    }
+    :tied => "No call controls, since the line's strongest calls differ and neither is senior."
+  }
+}
+
+// The recorder's text mustn't be able to forge a line of the report, or to control a terminal.
+fn printable(line: Str) -> Text {
+  var text = ""
+  for c in line.chars {
+    text.push_char(if c.is_unsafe_to_print() { '?' } else { c })
+  }
+
+  text
+}
+
+Line is Shown {
+  fn text(self) -> Text {
+    name = if @adjoiner is some(adjoiner) { "Line shared with {adjoiner}" } else { "Unshared line" }
+    if @leg.is_empty() { name } else { "{name} ({@leg})" }
+  }
+}
+
+Document is Shown {
+  fn text(self) -> Text { "{@kind.name} {@id} of {@recorded}" }
+}
+
+CitedCall is Shown {
+  fn text(self) -> Text { "{@call} ({@document}, page {@page})" }
+}
+
+Cause is Shown {
+  fn text(self) -> Text {
+    match self {
+      :missing => "the recorder doesn't have it"
+      :timed_out => "the recorder didn't answer within time_limit"
+      :unavailable(why) => "the recorder failed: {why}"
+    }
+  }
+}
+
+Gap is Shown {
+  fn text(self) -> Text {
+    match self {
+      :unsearched(parcel, cause) => "Couldn't search for the adjoiner {parcel}: {cause}"
+      :unread(document, page, cause) => "Couldn't read page {page} of {document}: {cause}"
+      :listed_differently(first, other) => {
+        "The index has {first.id} both as {entry_text(first)} and as {entry_text(other)}"
+      }
+      :no_calls => "No page that was read has a call on this parcel's lines"
+    }
+  }
+}
+
+fn entry_text(document: Document) -> Text {
+  pages = document.page_count.with_noun("page", "pages")
+  "number {document.order_in_day} of {document.recorded} with {pages}"
+}
+
+LookupError is Shown {
+  fn text(self) -> Text {
+    match self {
+      :unsearched(cause) => "couldn't search for the parcel: {cause}"
+      :too_many_pages(limit) => "the documents have more pages than max_pages, which is {limit}"
+      :canceled => "the lookup was canceled, or its caller's time ran out"
+    }
+  }
+}
