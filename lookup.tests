@@ -46,3 +46,17 @@ test "documents that never mention the parcel don't make a complete report" {
   Recorder.index["12-a"] = Recorder.index["12-A"]
   expect look_up("12-a") is :provisional(report) and report.gaps == [:no_calls]
 }
+
+test "the senior call is found on the last of as many pages as a lookup allows" {
+  set_time_limit(120s)
+  for year in reverse 1900..2000 {
+    calls = [LineCall { parcel: "A", says: feet(if year == 1900 { 200 } else { 210 }) }].list()
+    var pages = List.filled(99, List<LineCall>())
+    pages.push(calls)
+    Recorder.record(Document { ..deed(year), page_count: 100 }, ["A"], pages)
+  }
+
+  lookup = look_up("A")
+  expect lookup is :complete(_)
+  expect lookup.winners() == ["200 feet in 1900-1/100"]
+}
