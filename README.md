@@ -4,7 +4,7 @@ A Stet package for settling a boundary. It searches a county recorder's index fo
 Monuments outrank courses, courses outrank distances, and area ranks last. At equal rank, the document that was recorded first controls. If the strongest calls differ and neither is senior, the conflict is reported as tied.
 
 ## Using it
-Add this folder to your project with `stet add DIR county/platdeed`, and write `may use grants.Site, Clock, tasks` below its entry in package.stet. Your program chooses the site, and which requests the package may send there.
+Add this folder to your project with `stet add DIR county/platdeed`, and write `may use grants.Site, Clock, tasks` below its entry in package.stet. Your program chooses the site, lists it in its own limits (`may connect to recorder.example:443`), and says which requests the package may send there.
 
 ```stet
 import county/platdeed { Recorder, SiteRecorder }

@@ -32,6 +32,7 @@ pub fn Ruling.controlling(self) -> CitedCall? uses nothing {
 // Weighs all the calls that were found for a line.
 fn weigh(line: Line, found: [CitedCall]) -> Boundary {
   claim result.line == line and is_permutation(result.calls, found)
+  claim every conflict in result.conflicts { conflict.calls.all(cited => result.calls.has(cited)) }
   claim is_rightly_ruled(result)
   claim reports_every_disagreement(result)
 

@@ -69,6 +69,7 @@ test "the rulings are the same in whatever order the calls were found" (draws: L
   forward = weigh(shared_line, draws.map(draw => draw.cited()))
   backward = weigh(shared_line, draws.reversed().map(draw => draw.cited()))
   expect forward.controlling == backward.controlling
+  expect forward.conflicts.all(conflict => conflict.ruling.controlling() == forward.controlling)
   expect rulings(forward) == rulings(backward)
 }
 

@@ -23,6 +23,7 @@ pub fn Lookup.report(self) -> read Report uses nothing {
 // Fetches the deeds and plats of a parcel and its adjoiners, and rules on each of its lines.
 pub fn look_up(parcel: ParcelId, options: Options = Options {}) -> Lookup fails LookupError
     uses Recorder, tasks {
+  claim if succeeds { (result is :complete(_)) == result.report().gaps.is_empty() }
   claim if succeeds {
     every boundary in result.report().boundaries {
       is_rightly_ruled(boundary) and reports_every_disagreement(boundary)
