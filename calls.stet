@@ -66,6 +66,8 @@ pub fn Call.rank(self) -> Rank {
 // Says whether two calls mean the same, however each is written. There's no tolerance, since
 // whether a small difference matters is the surveyor's decision.
 pub fn Call.agrees_with(self, other: Call) -> Bool {
+  claim result == says_the_same(self, other)
+
   match (self, other) {
     (:monument(a), :monument(b)) => a.key() == b.key()
     (:course(a), :course(b)) => a.axis() == b.axis()
@@ -106,3 +108,47 @@ Call is Shown {
 }
 
 fn amount_text(amount: Amount) -> Text { amount.text().without_trailing_zeros() }
+
+// The rest of this file says when calls agree in a surveyor's terms, for the claim above. It uses
+// neither `axis` nor the units' tables, so that a slip in those can't change both.
+
+spec fn says_the_same(one: Call, other: Call) -> Bool {
+  match one {
+    :monument(a) => other is :monument(b) and a.key() == b.key()
+    :course(a) => other is :course(b) and is_along_one_line(a, b)
+    :distance(a) => other is :distance(b) and length_of(a) == length_of(b)
+    :area(a) => other is :area(b) and a.parcel == b.parcel and size_of(a) == size_of(b)
+  }
+}
+
+// The angle is the same, and so is the quadrant or its opposite. Due north, south, east and west
+// are each on the edge of two quadrants, so there the letters don't matter.
+spec fn is_along_one_line(a: Course, b: Course) -> Bool {
+  is_same_angle = a.degrees == b.degrees and a.minutes == b.minutes and a.seconds == b.seconds
+  is_cardinal = a.degrees is 0 | 90 and a.minutes == 0 and a.seconds == 0
+  is_same_or_reversed =
+    (a.from == b.from and a.toward == b.toward) or (a.from != b.from and a.toward != b.toward)
+  is_same_angle and (is_same_or_reversed or is_cardinal)
+}
+
+// A chain is 66 feet, 4 rods or 100 links, and a foot is 0.3048 meters. The scale is arbitrary.
+spec fn length_of(distance: Distance) -> Int {
+  meter = 10_000_000
+  foot = meter * 3048 / 10_000
+  chain = 66 * foot
+  match distance.unit {
+    :meters => distance.amount.units * meter
+    :feet => distance.amount.units * foot
+    :chains => distance.amount.units * chain
+    :rods => distance.amount.units * (chain / 4)
+    :links => distance.amount.units * (chain / 100)
+  }
+}
+
+// An acre is ten square chains.
+spec fn size_of(area: Area) -> Int {
+  match area.unit {
+    :square_feet => area.amount.units
+    :acres => area.amount.units * (10 * 66 * 66)
+  }
+}

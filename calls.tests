@@ -24,6 +24,18 @@ test "courses agree only if they lie along one line" {
   expect not course(:north, 45, :east).agrees_with(:course(one_second_off))
 }
 
+test "every minute and second of a course counts" {
+  angles = [(2, 0, 0), (2, 30, 0), (2, 0, 30), (2, 1, 0), (2, 0, 1), (2, 59, 59), (3, 0, 0)]
+  toward = each(Side.all)
+  courses = angles.map(((degrees, minutes, seconds)) => {
+    Call.course(Course { from: :north, degrees, minutes, seconds, toward })
+  })
+
+  for at, one in courses {
+    for other in courses[..at] { expect not one.agrees_with(other) }
+  }
+}
+
 test "a distance is the same in any unit" {
   chain = length(1, :chains)
   expect chain.agrees_with(length(66, :feet))
@@ -55,9 +67,12 @@ test "a call agrees with itself, and never with one of another rank" (a: Call, b
 test "a call prints as a surveyor writes it" {
   bearing = Course { from: :south, degrees: 7, minutes: 5, toward: :west }
   expect "{Call.course(bearing)}" == `S 7°05'00" W`
+  expect "{Call.course(Course { ..bearing, seconds: 9, toward: :east })}" == `S 7°05'09" E`
   expect "{length(200.5, :feet)}" == "200.5 feet"
   expect "{length(200, :rods)}" == "200 rods"
   expect "{Call.area(Area { parcel: "A", amount: 10 })}" == "10 acres in A"
+  expect "{Call.area(Area { parcel: "B", amount: 0.5, unit: :square_feet })}"
+    == "0.5 square feet in B"
 }
 
 test "an impossible call isn't read" {
