@@ -77,7 +77,7 @@ pub fn Call.agrees_with(self, other: Call) -> Bool {
   }
 }
 
-fn Monument.key(self) -> Text { unicode.name_key(@description.words().list().join(" ")) }
+fn Monument.key(self) -> Text { unicode.name_key(unicode.words(@description).join(" ")) }
 
 const half_turn = 180 * 3600
 

@@ -55,6 +55,7 @@ test "areas agree only if they're of one parcel" {
 test "a monument's capitals and spacing don't matter" {
   pin = Call.monument(Monument { description: "iron pin" })
   expect pin.agrees_with(:monument(Monument { description: " Iron  PIN" }))
+  expect pin.agrees_with(:monument(Monument { description: "iron\u{a0}pin" }))
   expect not pin.agrees_with(:monument(Monument { description: "iron pipe" }))
 }
 
