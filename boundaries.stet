@@ -35,6 +35,9 @@ fn weigh(line: Line, found: [CitedCall]) -> Boundary {
   claim every conflict in result.conflicts { conflict.calls.all(cited => result.calls.has(cited)) }
   claim is_rightly_ruled(result)
   claim reports_every_disagreement(result)
+  claim reports_every_misfit(result)
+  claim reports_only_real_conflicts(result)
+  claim is_in_order(result)
 
   calls = found.sorted_by(cited => cited.priority())
   controlling = controlling_call(calls)
@@ -63,6 +66,18 @@ fn conflict_of_rank(rank: Rank, calls: [CitedCall], controlling: CitedCall?) -> 
     }
   }
 
+  claim if result is some(conflict) { is_real(conflict, controlling, calls) }
+  claim if result is some(conflict) and is_strongest_first(calls) {
+    is_strongest_first(conflict.calls)
+  }
+
+  claim every cited in calls {
+    if cited.call.rank() == rank and controlling is some(winner) {
+      one_document_gives(cited.call, winner.call, calls)
+        or (result is some(conflict) and conflict.calls.has(cited))
+    }
+  }
+
   rivals = calls.filter(cited => cited.call.rank() == rank)
   first = try rivals.first()
   is_disputed = rivals.any(rival => not rival.call.agrees_with(first.call))
@@ -74,6 +89,12 @@ fn conflict_of_rank(rank: Rank, calls: [CitedCall], controlling: CitedCall?) -> 
 // Says whether some document gives one of the rivals and the winning call too. Calls of different
 // ranks can't be compared without a survey, so "200 feet to an iron pin" is the only sign of a fit.
 fn is_given_beside(rivals: [CitedCall], winner: Call, calls: [CitedCall]) -> Bool {
+  claim result == any rival in rivals {
+    any cited in calls {
+      cited.document.id == rival.document.id and cited.call.agrees_with(winner)
+    }
+  }
+
   agreeing = calls.filter(cited => cited.call.agrees_with(winner))
   witnesses = Set.of(agreeing.map(cited => cited.document.id))
   rivals.any(rival => witnesses.has(rival.document.id))
@@ -82,6 +103,16 @@ fn is_given_beside(rivals: [CitedCall], winner: Call, calls: [CitedCall]) -> Boo
 fn ruling_on(rank: Rank, controlling: CitedCall?) -> Ruling {
   winner = controlling else return :tied
   if winner.call.rank() == rank { :by_seniority(winner) } else { :by_rank(winner) }
+}
+
+// All that's claimed of a boundary's rulings, under one name for the callers of `weigh`.
+spec fn is_rightly_weighed(boundary: Boundary) -> Bool {
+  opaque
+  is_rightly_ruled(boundary)
+    and reports_every_disagreement(boundary)
+    and reports_every_misfit(boundary)
+    and reports_only_real_conflicts(boundary)
+    and is_in_order(boundary)
 }
 
 // The right call controls the line and each of its conflicts, and the reason that's given is true.
@@ -110,5 +141,49 @@ spec fn reports_every_disagreement(boundary: Boundary) -> Bool {
         or a.call.agrees_with(b.call)
         or any conflict in boundary.conflicts { conflict.calls.has(a) and conflict.calls.has(b) }
     }
+  }
+}
+
+// A call that's outranked is in a conflict, unless one document gives both it and the winner.
+spec fn reports_every_misfit(boundary: Boundary) -> Bool {
+  every cited in boundary.calls {
+    if boundary.controlling is some(winner) and outranks(winner.call, cited.call) {
+      one_document_gives(cited.call, winner.call, boundary.calls)
+        or any conflict in boundary.conflicts { conflict.calls.has(cited) }
+    }
+  }
+}
+
+spec fn one_document_gives(one: Call, other: Call, calls: [CitedCall]) -> Bool {
+  opaque
+  any a in calls {
+    any b in calls {
+      a.document.id == b.document.id and a.call.agrees_with(one) and b.call.agrees_with(other)
+    }
+  }
+}
+
+spec fn reports_only_real_conflicts(boundary: Boundary) -> Bool {
+  every conflict in boundary.conflicts { is_real(conflict, boundary.controlling, boundary.calls) }
+}
+
+// Its calls are the line's own, of the rank that it names, and one of them is in doubt.
+spec fn is_real(conflict: Conflict, controlling: CitedCall?, calls: [CitedCall]) -> Bool {
+  opaque
+  (every cited in conflict.calls { calls.has(cited) and cited.call.rank() == conflict.rank })
+    and any cited in conflict.calls {
+      (any other in conflict.calls { not other.call.agrees_with(cited.call) })
+        or (controlling is some(winner) and not one_document_gives(cited.call, winner.call, calls))
+    }
+}
+
+spec fn is_in_order(boundary: Boundary) -> Bool {
+  is_strongest_first(boundary.calls)
+    and every conflict in boundary.conflicts { is_strongest_first(conflict.calls) }
+}
+
+spec fn is_strongest_first(calls: [CitedCall]) -> Bool {
+  every later in 0..calls.size {
+    every earlier in 0..later { not beats(calls[later], calls[earlier]) }
   }
 }

@@ -25,9 +25,7 @@ pub fn look_up(parcel: ParcelId, options: Options = Options {}) -> Lookup fails 
     uses Recorder, tasks {
   claim if succeeds { (result is :complete(_)) == result.report().gaps.is_empty() }
   claim if succeeds {
-    every boundary in result.report().boundaries {
-      is_rightly_ruled(boundary) and reports_every_disagreement(boundary)
-    }
+    every boundary in result.report().boundaries { is_rightly_weighed(boundary) }
   }
 
   claim if succeeds {
@@ -51,10 +49,7 @@ pub fn look_up(parcel: ParcelId, options: Options = Options {}) -> Lookup fails 
 data Sighting { line: Line, cited: CitedCall }
 
 fn line_up(sightings: [Sighting]) -> List<Boundary> {
-  claim every boundary in result {
-    is_rightly_ruled(boundary) and reports_every_disagreement(boundary)
-  }
-
+  claim every boundary in result { is_rightly_weighed(boundary) }
   claim every sighting in sightings { result.any(boundary => boundary.line == sighting.line) }
   claim every boundary in result { has_just_its_calls(boundary, sightings) }
 
@@ -64,7 +59,8 @@ fn line_up(sightings: [Sighting]) -> List<Boundary> {
 }
 
 fn weigh_group(line: Line, group: [Sighting]) -> Boundary {
-  claim result.line == line and is_rightly_ruled(result) and reports_every_disagreement(result)
+  claim result.line == line
+  claim is_rightly_weighed(result)
   claim every cited in result.calls {
     any sighting in group { sighting.cited == cited }
   }

@@ -51,6 +51,7 @@ spec fn controls(winner: CitedCall, calls: [CitedCall]) -> Bool {
 
 // Two calls differ, and nothing beats either of them.
 spec fn is_dead_heat(calls: [CitedCall]) -> Bool {
+  opaque
   any a in calls {
     any b in calls {
       not b.call.agrees_with(a.call)
