@@ -20,6 +20,26 @@ test "a plat that's listed under both parcels is fetched once, and can name anot
   expect Recorder.fetch(document: "plat").calls.size == 1
 }
 
+test "every neighbor that one page names is searched" {
+  calls = [
+    LineCall { parcel: "A", adjoiner: "north", says: feet(100) },
+    LineCall { parcel: "A", leg: "road", says: feet(100) },
+    LineCall { parcel: "north", adjoiner: "far", says: feet(100) },
+    LineCall { parcel: "east", adjoiner: "A", says: feet(100) },
+    LineCall { parcel: "A", adjoiner: "north", leg: "creek", says: feet(100) },
+    LineCall { parcel: "A", adjoiner: "south", says: feet(100) },
+  ].list()
+  Recorder.record(deed(1990), ["A"], [calls])
+  for at, parcel in ["north", "east", "south"] {
+    Recorder.record(deed(1950 + at), [parcel], [List<LineCall>()])
+  }
+
+  dossier = gather("A", Options {})
+  expect dossier.page_names() == ["1990-1/1", "1950-1/1", "1951-1/1", "1952-1/1"]
+  expect dossier.gaps.is_empty()
+  expect Recorder.search.calls.size == 4
+}
+
 test "a missing page is a gap, and the rest are still fetched" {
   Recorder.lose_page("D-1953-087", 1)
   dossier = gather("12-A", Options {})
@@ -47,10 +67,49 @@ test "a document that's indexed with two dates is a gap" {
   expect gather("12-A", Options {}).gaps is [:listed_differently(_, other)] and other == redated
 }
 
+test "a document that's indexed with two orders or page counts is a gap, and the first is used" {
+  first = Recorder.index["12-A"][0]
+  other = each(Document { ..first, order_in_day: 2 }, Document { ..first, page_count: 2 })
+  Recorder.index.get_or_insert(each("12-A", "12-B"), []).push(other)
+  dossier = gather("12-A", Options {})
+  expect dossier.gaps == [:listed_differently(first, other)]
+  expect dossier.pages
+      .filter(fetched => fetched.document.id == first.id)
+      .map(fetched => fetched.document)
+    == [first]
+}
+
+test "a document that's indexed once for each of its parties isn't a gap" {
+  again = Document { ..Recorder.index["12-A"][0], grantor: "Alder's wife", grantee: "Birch's son" }
+  Recorder.index.get_or_insert("12-A", []).push(again)
+  dossier = gather("12-A", Options {})
+  expect dossier.gaps.is_empty() and dossier.pages.size == 4
+}
+
+test "a page that's slow, refused or garbled is a gap that says so" {
+  (answer, cause) = each(
+    (Recorder.fetch.timed_out, Cause.timed_out),
+    (Recorder.fetch.unavailable("closed"), Cause.unavailable("closed")),
+    (Recorder.fetch.malformed, Cause.unavailable("its answer was malformed")),
+  )
+  Recorder.fetch.answer_next(answer)
+  expect gather("12-A", Options { max_at_once: 1 }).gaps
+    == [:unread(Recorder.index["12-A"][0], 1, cause)]
+}
+
+test "the time limit is for each page" {
+  Recorder.fetch_time = 90s
+  expect gather("12-A", Options { max_at_once: 1 }).gaps.is_empty()
+  Recorder.fetch_time = 3m
+  expect gather("12-A", Options {}).gaps is [:unread(_, 1, :timed_out), :unread(_, 1, :timed_out)]
+}
+
 test "a lookup fails if the parcel itself can't be searched" {
   expect gather("99-Z", Options {}) fails :unsearched(:missing)
   Recorder.search.answer_next(:unavailable("closed"))
   expect gather("12-A", Options {}) fails :unsearched(:unavailable("closed"))
+  Recorder.search.answer_next(:malformed)
+  expect gather("12-A", Options {}) fails :unsearched(:unavailable("its answer was malformed"))
   Recorder.slow_search("12-A", 1h)
   expect gather("12-A", Options {}) fails :unsearched(:timed_out)
 }
@@ -76,5 +135,15 @@ test "pages are fetched side by side, but only so many at once" {
   Recorder.fetch_time = 10s
   start = Clock.now()
   _ = gather("long", Options { max_at_once: 4 })
+  expect 20s <= Clock.now() - start < 21s
+}
+
+test "adjoiners are searched side by side, but only so many at once" {
+  adjoiners = List.filled_by(8, at => "next-{at}")
+  for adjoiner in adjoiners { Recorder.slow_search(adjoiner, 10s) }
+  calls = adjoiners.map(adjoiner => LineCall { parcel: "A", adjoiner, says: feet(100) })
+  Recorder.record(deed(1950), ["A"], [calls])
+  start = Clock.now()
+  _ = gather("A", Options { max_at_once: 4 })
   expect 20s <= Clock.now() - start < 21s
 }
