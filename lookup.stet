@@ -32,11 +32,12 @@ pub fn look_up(parcel: ParcelId, options: Options = Options {}) -> Lookup fails 
     any gather returned dossier {
       cites_only(result.report().boundaries, parcel, dossier.pages)
         and leaves_nothing_out(result.report().boundaries, parcel, dossier.pages)
-        and (result is :provisional(_) or dossier.gaps.is_empty())
+        and is_as_indexed(dossier.pages, dossier.searches)
+        and (result is :provisional(_) or (dossier.gaps.is_empty() and is_whole(dossier, parcel)))
     }
   }
 
-  Dossier { pages, gaps } = gather(parcel, options)
+  Dossier { pages, gaps, .. } = gather(parcel, options)
   boundaries = line_up(sightings_in(parcel, pages))
   var report = Report { parcel, boundaries, documents: documents_of(pages), gaps }
 

@@ -12,4 +12,4 @@ import tasks
 import time
 import unicode
 import web
-import ./requests { FetchedPage }
+import ./requests { FetchedPage, Search }

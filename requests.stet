@@ -1,5 +1,5 @@
 // Asks the recorder one thing, within a time limit. This module is kept small and apart because
-// it's the only one that can make a FetchedPage, which every citation is taken from.
+// it's the only one that can make a FetchedPage, which every citation is taken from, or a Search.
 
 must only panic explicitly
 
@@ -11,9 +11,20 @@ pub type Answer<T> = got(T) | lacking(Cause)
 pub type FetchedPage { pub readonly document: Document, pub readonly page: Page }
   claim @page.document == @document.id
 
-pub fn search(parcel: Str, time_limit: Duration) -> Answer<List<Document>> {
+// All that the index listed for a parcel.
+pub type Search { pub readonly parcel: Text, pub readonly documents: List<Document> }
+  claim not @documents.is_empty()
+
+pub fn search(parcel: Str, time_limit: Duration) -> Answer<Search> {
+  claim if succeeds and result is :got(found) {
+    found.parcel == parcel
+      and any Recorder.search(asked) returned :found(documents) {
+        asked == parcel and documents == found.documents
+      }
+  }
+
   match tasks.within(time_limit, () => Recorder.search(parcel)) {
-    :whole(:found(documents)) if not documents.is_empty() => :got(documents)
+    :whole(:found(documents)) if not documents.is_empty() => :got(Search { parcel, documents })
     :whole(:found(_) | :missing) => :lacking(:missing)
     :whole(:unavailable(why)) => :lacking(:unavailable(why))
     :whole(:malformed) => :lacking(:unavailable("its answer was malformed"))
