@@ -28,11 +28,14 @@ pub fn look_up(parcel: ParcelId, options: Options = Options {}) -> Lookup fails 
     every boundary in result.report().boundaries { is_rightly_weighed(boundary) }
   }
 
+  claim if succeeds { result.report().parcel == parcel }
   claim if succeeds {
     any gather returned dossier {
       cites_only(result.report().boundaries, parcel, dossier.pages)
         and leaves_nothing_out(result.report().boundaries, parcel, dossier.pages)
         and is_as_indexed(dossier.pages, dossier.searches)
+        and lists_documents(result.report().documents, dossier.pages)
+        and dossier.gaps.is_prefix_of(result.report().gaps)
         and (result is :provisional(_) or (dossier.gaps.is_empty() and is_whole(dossier, parcel)))
     }
   }
@@ -107,8 +110,21 @@ fn sightings_in(parcel: Str, pages: [FetchedPage]) -> List<Sighting> {
 }
 
 fn documents_of(pages: [FetchedPage]) -> List<Document> {
+  claim lists_documents(result, pages)
+
   by_id = Map.of(pages, fetched => (fetched.document.id, fetched.document))
   by_id.values().sorted_by(document => (document.recorded, document.order_in_day))
+}
+
+// Each document that a page was fetched of is there, and no other, with the senior ones first.
+spec fn lists_documents(documents: [Document], pages: [FetchedPage]) -> Bool {
+  (every fetched in pages {
+    documents.any(document => document.id == fetched.document.id)
+  })
+    and (every document in documents { pages.any(fetched => fetched.document == document) })
+    and every later in 0..documents.size {
+      every earlier in 0..later { not is_senior(documents[later], documents[earlier]) }
+    }
 }
 
 spec fn is_citation(cited: CitedCall, call: LineCall, fetched: FetchedPage) -> Bool {

@@ -42,6 +42,16 @@ test "calls on different legs don't conflict" {
   expect look_up("A").winners() == ["100 feet in 1950-1/1", `N 80°00'00" E in 1950-1/1`]
 }
 
+test "documents of one day are listed in the order that they were recorded" {
+  calls = [LineCall { parcel: "A", says: feet(100) }].list()
+  for document in [deed(1950, 10), deed(1951, 1), deed(1950, 9), deed(1949, 20)] {
+    Recorder.record(document, ["A"], [calls])
+  }
+
+  expect look_up("A").report().documents.map(document => document.id)
+    == ["1949-20", "1950-9", "1950-10", "1951-1"]
+}
+
 test "documents that never mention the parcel don't make a complete report" {
   Recorder.index["12-a"] = Recorder.index["12-A"]
   expect look_up("12-a") is :provisional(report) and report.gaps == [:no_calls]
