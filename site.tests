@@ -1,5 +1,6 @@
 import grants
 import web
+import ./samples { deed, feet }
 
 const listing = `
   {"documents": [
@@ -39,6 +40,62 @@ test "a lookup reads each kind of call from the site" {
     == ["to iron pin", `N 2°30'00" E`, "10.5 chains", "10 acres in 12-A"]
   expect site.sent.map(request => request.path)
     == ["/index?parcel=12-A", "/page?document=Bk%207%2FPg%202&number=1"]
+}
+
+fn page_in_feet(document: Str, number: PageNumber, amount: Amount) -> web.SendResult {
+  call = LineCall { parcel: "12-A", adjoiner: "12-B", says: feet(amount) }
+  web.reply(200, json.encode(Page { document, number, calls: [call] }))
+}
+
+test "each page of each document is asked for, and cited, by its own number" {
+  junior = Document { ..deed(1990), page_count: 2 }
+  senior = Document { ..deed(1950), page_count: 3 }
+  var site = lent_site([])
+  site.by_path["/index?parcel=12-A"] = web.reply(200, json.encode(Listing { documents: [junior] }))
+  site.by_path["/index?parcel=12-B"] = web.reply(200, json.encode(Listing { documents: [senior] }))
+  site.by_path["/page?document=1990-1&number=1"] = page_in_feet("1990-1", 1, 91)
+  site.by_path["/page?document=1990-1&number=2"] = page_in_feet("1990-1", 2, 92)
+  for number in 1..=3 {
+    site.by_path["/page?document=1950-1&number={number}"] = page_in_feet("1950-1", number, 50)
+  }
+
+  lookup = look_up_at(edit site)
+  expect lookup is :complete(_) and site.sent.size == 7
+  expect lookup.report().boundaries[0].calls == [
+    CitedCall { call: feet(50), document: senior, page: 1 },
+    CitedCall { call: feet(50), document: senior, page: 2 },
+    CitedCall { call: feet(50), document: senior, page: 3 },
+    CitedCall { call: feet(91), document: junior, page: 1 },
+    CitedCall { call: feet(92), document: junior, page: 2 },
+  ]
+}
+
+test "an index entry is read in full" {
+  var site = lent_site([web.reply(200, listing), web.reply(200, first_page)])
+  recorded = time.Date.of(1948, 3, 12) else panic("that's a real date")
+  expect look_up_at(edit site).report().documents == [
+    Document {
+      id: "Bk 7/Pg 2",
+      kind: :deed,
+      recorded,
+      order_in_day: 4,
+      page_count: 1,
+      grantor: "Alder",
+      grantee: "Birch",
+    },
+  ]
+}
+
+test "no date, order or page count is guessed for an index entry" {
+  body = each(
+    listing.replace("1948-03-12", "1948-02-30"),
+    listing.replace("recorded", "filed"),
+    listing.replace("order_in_day", "order"),
+    listing.replace("page_count", "pages"),
+    listing.replace(`"page_count": 1`, `"page_count": 0`),
+  )
+  var site = lent_site([web.reply(200, body)])
+  expect look_up_at(edit site) fails :unsearched(:unavailable(_))
 }
 
 test "a parcel's number can't change the request" {
