@@ -6,6 +6,7 @@
 - **What controls in a dead heat?** If the strongest calls on a line differ, and are in one document or were recorded together, the priorities give no answer. The conflict is reported as tied, and no call controls.
 - **When do calls of different ranks conflict?** The package does no geometry, so it can't tell whether 200 feet reaches the iron pin. It reports a conflict unless one document gives both calls.
 - **Which recorder's protocol?** The spec names none, so README.md defines one, and a county with another gets a provider of its own.
+- **May a site add fields of its own to a call?** Here it may not, since a misspelled `unit` or `minutes` would silently change the call. The page counts as unread. Other fields of a page or an index entry are ignored.
 
 ## Rules that must always hold
 1. A monument always outranks a course, a course outranks a distance, and area ranks below everything.
@@ -23,4 +24,4 @@
 - Parcel numbers, document numbers and legs are compared exactly as they're spelled.
 - A parcel whose search lists nothing counts as missing, and a page that isn't the one that was asked for counts as unread.
 - If the index gives one document two dates, orders or page counts, the first is used, and that's a gap.
-- A page with one call that can't be read, such as one in an unknown unit, counts as unread. None of its calls is used.
+- A page with one call that can't be read, such as one with an unknown unit or field, counts as unread. None of its calls is used.

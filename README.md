@@ -71,7 +71,7 @@ To serve documents of your own, call `Recorder.record`. platdeed.fakes describes
   {"parcel": "12-A", "leg": "road", "says": {"call": "area", "parcel": "12-A", "amount": 10, "unit": "acres"}}
 ]}
 ```
-A line is known by the parcels on its two sides, in either order, and by its `leg` if they share several. A monument is filed under the line whose end it marks, one to a line, and an area under the line that it would fix. Distances are in `feet`, `links`, `rods`, `chains` or `meters`, and areas in `acres` or `square_feet`, to at most six decimal places.
+A line is known by the parcels on its two sides, in either order, and by its `leg` if they share several. A monument is filed under the line whose end it marks, one to a line, and an area under the line that it would fix. Distances are in `feet`, `links`, `rods`, `chains` or `meters`, and areas in `acres` or `square_feet`, to at most six decimal places. A call can have no fields but these.
 
 ## What's proved
 For every report that `look_up` returns:

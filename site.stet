@@ -14,7 +14,7 @@ pub Page is Json
 
 pub SiteRecorder is Recorder {
   fn search(self, parcel: Str) -> Recorder.search uses Clock, grants.Site, tasks {
-    match @get<Listing>("/index?parcel={parcel}") {
+    match @get("/index?parcel={parcel}", body => json.decode<Listing>(body)) {
       :found(listing) => :found(listing.documents)
       :missing => :missing
       :unavailable(why) => :unavailable(why)
@@ -22,7 +22,7 @@ pub SiteRecorder is Recorder {
   }
 
   fn fetch(self, document: Str, page: PageNumber) -> Recorder.fetch uses Clock, grants.Site, tasks {
-    match @get<Page>("/page?document={document}&number={page}") {
+    match @get("/page?document={document}&number={page}", read_page) {
       :found(found) => :found(found)
       :missing => :missing
       :unavailable(why) => :unavailable(why)
@@ -30,14 +30,36 @@ pub SiteRecorder is Recorder {
   }
 }
 
+// A call's optional fields have defaults, so one that's misspelled can't just be skipped: 10 chains
+// with "units" for "unit" would be read as 10 feet. `decode_strict` would also refuse 2.0 degrees.
+fn read_page(body: [u8]) -> Page fails json.Error {
+  page = json.decode<Page>(body)
+  sent = json.parse(body)
+  for call in sent.at("calls").items() {
+    call.deny_unknown_names(["parcel", "adjoiner", "leg", "says"])
+    call.at("says").deny_unknown_names(call_fields)
+  }
+
+  page
+}
+
+const call_fields: [Str] = [
+  "call", "description", "from", "degrees", "minutes", "seconds", "toward", "amount", "unit",
+  "parcel",
+]
+
 type Reply<T> = found(T) | missing | unavailable(Text)
 
-fn SiteRecorder.get<T: Json + Owned>(self, path: Href) -> Reply<T> {
+fn SiteRecorder.get<T: Owned>(
+  self,
+  path: Href,
+  decode: fn([u8]) -> T fails json.Error,
+) -> Reply<T> {
   // The lookup's own time limit is the one that applies. The usual 10s would end a slow search.
   client = grants.SiteClient { service: @service, timeout: forever, retry: @retry }
   match client.send(path, web.Request {}) {
     :response(response) if response.status == 200 => {
-      :found(json.decode<T>(response.full_body()) catch e {
+      :found(decode(response.full_body()) catch e {
         return :unavailable("its answer couldn't be read: {e}")
       })
     }

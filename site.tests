@@ -134,6 +134,30 @@ test "a page that can't be read in full is a gap, and none of its calls is used"
   expect lookup.report().boundaries.is_empty()
 }
 
+test "a call with a misspelled field isn't read as some other call" {
+  (field, slip, place) = each(
+    ("unit", "units", "calls[2].says"),
+    ("minutes", "mins", "calls[1].says"),
+    ("leg", "adjoining", "calls[0]"),
+  )
+  body = first_page.replace("\"{field}\"", "\"{slip}\"")
+  var site = lent_site([web.reply(200, listing), web.reply(200, body)])
+  expect look_up_at(edit site).report().gaps[0] is :unread(_, 1, :unavailable(why))
+    and why.contains("\"{place}.*\": isn't allowed here")
+}
+
+test "a site may add fields of its own outside the calls" {
+  var site = lent_site([
+    web.reply(200, listing.replace(`"kind"`, `"fee": 2, "kind"`)),
+    web.reply(200, first_page.replace(`"number"`, `"image": "7-2.tif", "number"`)),
+  ])
+  expect look_up_at(edit site) is :complete(_)
+}
+
+test "any page that follows the protocol is read as it was written" (page: Page) {
+  expect read_page(json.encode(page)) == page
+}
+
 test "a request that the program doesn't allow isn't taken for a missing parcel" {
   var site = grants.FakeSite { rules: [] }
   expect look_up_at(edit site) fails :unsearched(:unavailable(_))
