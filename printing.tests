@@ -26,6 +26,76 @@ test "a report says which call controls each conflict, why, and where it's recor
     """
 }
 
+test "each citation has the page that its call is on" {
+  expect "{look_up("12-C")}" == """
+    Parcel 12-C
+
+    Line shared with 12-B
+      Controlling call: to iron pin (plat P-1989-014 of 1989-10-17, page 1)
+      Conflict over the distance:
+        650 feet (deed D-1953-087 of 1953-01-26, page 2)
+        648 feet (deed D-1961-301 of 1961-05-04, page 1)
+        to iron pin (plat P-1989-014 of 1989-10-17, page 1) controls, since monuments outrank distances. The senior distance is 650 feet.
+
+    Documents, senior first
+      deed D-1953-087 of 1953-01-26, Alder to Cole
+      deed D-1961-301 of 1961-05-04, Alder to Ellis
+      plat P-1989-014 of 1989-10-17
+    """
+}
+
+// Explains the conflict between some distances and a monument, and returns what's said of the
+// distances after the ruling.
+fn remark_on(distances: [CitedCall]) -> Text {
+  oak = CitedCall { call: monument("oak"), document: deed(2000), page: 7 }
+  text = weigh(Line { adjoiner: "B" }, distances + [oak]).conflicts[0].explanation()
+  ruling = "to oak (deed 2000-1 of 2000-06-01, page 7) controls, since monuments outrank distances."
+  text.strip_prefix(ruling) else panic("the monument controls")
+}
+
+test "a junior distance is never named as the senior one" {
+  senior = cite(feet(200), deed(1950, 2))
+  junior = cite(feet(each(190, 210)), each(deed(1950, 3), deed(1990, 1)))
+  expect remark_on([senior, junior]) == " The senior distance is 200 feet."
+  expect remark_on([junior, senior]) == " The senior distance is 200 feet."
+}
+
+test "no distance is named as senior if the oldest ones differ, or if there's only one" {
+  first = cite(feet(200), deed(1950))
+  twin = each(deed(1950), Document { ..deed(1950), id: "twin" })
+  junior = cite(feet(210), deed(1990))
+  expect remark_on([first, cite(feet(190), twin), junior]) == ""
+  expect remark_on([first, cite(feet(200), twin), junior]) == " The senior distance is 200 feet."
+  expect remark_on([first]) == ""
+}
+
+test "a line says that it has no conflicts only if it has none" {
+  expect boundary_lines(weigh(Line { adjoiner: "B", leg: "creek" }, [cite(feet(1), deed(1950))]))
+    == [
+      "",
+      "Line shared with B (creek)",
+      "  Controlling call: 1 feet (deed 1950-1 of 1950-06-01, page 1)",
+      "  No conflicts.",
+    ]
+}
+
+test "each gap says what's lacking" {
+  long = Document { ..deed(1950, 4), page_count: 3 }
+  expect "{Gap.unread(long, 2, :unavailable("closed"))}"
+    == "Couldn't read page 2 of deed 1950-4 of 1950-06-01: the recorder failed: closed"
+  expect "{Gap.listed_differently(long, Document { ..deed(1940), id: long.id })}"
+    == "The index has 1950-4 both as number 4 of 1950-06-01 with 3 pages and as number 1 of 1940-06-01 with 1 page"
+  expect "{Gap.no_calls}" == "No page that was read has a call on this parcel's lines"
+}
+
+test "each failure says why there's no report" {
+  expect "{LookupError.unsearched(:missing)}"
+    == "couldn't search for the parcel: the recorder doesn't have it"
+  expect "{LookupError.too_many_pages(9)}"
+    == "the documents have more pages than max_pages, which is 9"
+  expect "{LookupError.canceled}" == "the lookup was canceled, or its caller's time ran out"
+}
+
 test "a provisional report begins with its gaps" {
   Recorder.lose_page("D-1948-212", 1)
   Recorder.slow_search("12-B", 1h)
@@ -51,4 +121,13 @@ test "a recorder's text can't add a line to the report" {
   call = LineCall { parcel: "A", says: monument("oak\n  No conflicts.") }
   Recorder.record(deed(1950), ["A"], [[call].list()])
   expect "{look_up("A")}".contains("to oak?  No conflicts.")
+}
+
+test "nor can its parties, its legs or its excuses" {
+  forged = "x\n  No conflicts.\u{1b}[2J"
+  calls = [LineCall { parcel: "A", adjoiner: "B", leg: forged, says: feet(1) }].list()
+  Recorder.record(Document { ..deed(1950), grantor: forged, grantee: "Birch" }, ["A"], [calls])
+  Recorder.search.answer_next(:found(Recorder.index["A"]))
+  Recorder.search.answer_next(:unavailable(forged))
+  expect "{look_up("A")}".count("x?  No conflicts.?[2J") == 3
 }
