@@ -1,0 +1,216 @@
+// Runs whole lookups on counties that are as untidy as real ones, and checks all of each report
+// against a model. The model calls none of the package's logic, not even `agrees_with`.
+
+import random
+import ./platdeed {
+  Area, Boundary, Call, CitedCall, Course, Distance, Document, Gap, Line, LineCall, Lookup, Page,
+  ParcelId, Rank, Recorder, StandIn, look_up,
+}
+import ./samples { acres, deed, feet, monument, north_east }
+
+// One thing that a document can say, and the ways to word it.
+data Saying { rank: Rank, wordings: List<Call> }
+
+const sayings: List<Saying> = [
+  Saying { rank: :monument, wordings: [monument("iron pin"), monument(" Iron  PIN")] },
+  Saying { rank: :monument, wordings: [monument("iron pipe")] },
+  Saying {
+    rank: :course,
+    wordings: [north_east(2), :course(Course { from: :south, degrees: 2, toward: :west })],
+  },
+  Saying {
+    rank: :course,
+    wordings: [:course(Course { from: :north, degrees: 2, minutes: 30, toward: :east })],
+  },
+  Saying { rank: :course, wordings: [:course(Course { from: :south, degrees: 2, toward: :east })] },
+  Saying {
+    rank: :distance,
+    wordings: [
+      feet(660),
+      :distance(Distance { amount: 10, unit: :chains }),
+      :distance(Distance { amount: 201.168, unit: :meters }),
+    ],
+  },
+  Saying { rank: :distance, wordings: [feet(10)] },
+  Saying {
+    rank: :distance,
+    wordings: [
+      feet(165),
+      :distance(Distance { amount: 10, unit: :rods }),
+      :distance(Distance { amount: 250, unit: :links }),
+    ],
+  },
+  Saying {
+    rank: :area,
+    wordings: [acres(1), :area(Area { parcel: "A", amount: 43_560, unit: :square_feet })],
+  },
+  Saying { rank: :area, wordings: [:area(Area { parcel: "B", amount: 1 })] },
+]
+
+const parcels: List<ParcelId> = ["A", "B", "C", "D", "E"]
+
+fn pick<T: Copy + Owned>(choices: [T], edit rng: random.Rng) -> T {
+  choices[rng.below(choices.size)]
+}
+
+// Every parcel has a document, and some share one. With so few dates, many are recorded together.
+fn tangled_county(seed: u64) -> StandIn {
+  var county = StandIn {}, rng = random.new(seed)
+  for at in 0..parcels.size + rng.below(6) {
+    owner = parcels[at % parcels.size]
+    document = Document {
+      ..deed(1950 + rng.below(3), 1 + rng.below(2)),
+      id: "doc-{at}",
+      kind: if rng.below(3) == 0 { :plat } else { :deed },
+      page_count: 1 + rng.below(3),
+    }
+
+    pages = List.filled_by(document.page_count, _ => tangled_page(owner, edit rng))
+    county.record(document, [owner], pages)
+    if rng.below(4) == 0 {
+      county.index.get_or_insert(pick(parcels, edit rng), []).push(document)
+    }
+  }
+
+  county
+}
+
+// Most of its calls are on its owner's lines, but a plat also shows those of its neighbors.
+fn tangled_page(owner: ParcelId, edit rng: random.Rng) -> List<LineCall> {
+  List.filled_by(rng.below(6), _ => {
+    parcel = if rng.below(4) == 0 { pick(parcels, edit rng) } else { owner }
+    other = pick(parcels, edit rng)
+    LineCall {
+      parcel,
+      adjoiner: if other == parcel { none } else { other },
+      leg: if rng.below(5) == 0 { "creek" } else { "" },
+      says: pick(pick(sayings, edit rng).wordings, edit rng),
+    }
+  })
+}
+
+// What a surveyor would bring back from the recorder's office.
+data Notebook {
+  documents: List<Document> = [],
+  lines: Map<Line, List<CitedCall>> = Map(),
+  gaps: List<Gap> = [],
+}
+
+fn research(county: StandIn, parcel: ParcelId) -> Notebook {
+  var notebook = Notebook {}, names: List<ParcelId> = [parcel], seen = Set<Text>(), at = 0
+  while names.get(at) is some(name) {
+    at += 1
+    for document in county.index[name] {
+      if not seen.add(document.id) { continue }
+      for number in 1..=document.page_count {
+        notebook.copy_out(county.pages[(document.id, number)], document, parcel)
+      }
+    }
+
+    for line, _ in notebook.lines {
+      if line.adjoiner is some(adjoiner) { names.push_unique(adjoiner) }
+    }
+  }
+
+  if notebook.lines.is_empty() { notebook.gaps.push(:no_calls) }
+  notebook
+}
+
+fn Notebook.copy_out(edit self, page: Page, document: Document, parcel: Str) {
+  @documents.push_unique(document)
+  for call in page.calls {
+    if call.parcel != parcel and call.adjoiner != parcel { continue }
+    adjoiner: ParcelId? = if call.parcel == parcel { call.adjoiner } else { call.parcel }
+    @lines.get_or_insert(Line { adjoiner, leg: call.leg }, [])
+      .push(CitedCall { call: call.says, document, page: page.number })
+  }
+}
+
+fn meaning(cited: CitedCall) -> Saying {
+  sayings.first_where(saying => saying.wordings.has(cited.call)) else panic("no other call is made")
+}
+
+fn differ(calls: [CitedCall]) -> Bool { calls.any(cited => meaning(cited) != meaning(calls[0])) }
+
+// A county's documents are all of the same day of the year.
+fn age(document: Document) -> (Int, Int) { (Int(document.recorded.year), document.order_in_day) }
+
+fn of_rank(calls: [CitedCall], rank: Rank) -> List<CitedCall> {
+  calls.filter(cited => meaning(cited).rank == rank)
+}
+
+const ranks: List<Rank> = [:monument, :course, :distance, :area]
+
+// The oldest calls of the highest rank that the line has.
+fn strongest(calls: [CitedCall]) -> List<CitedCall> {
+  best = ranks.map(rank => of_rank(calls, rank)).filter(group => not group.is_empty())[0]
+  best.filter(cited => best.all(other => age(cited.document) <= age(other.document)))
+}
+
+fn is_in_doubt(rivals: [CitedCall], winner: CitedCall?, calls: [CitedCall]) -> Bool {
+  if rivals.is_empty() { return false }
+  if differ(rivals) { return true }
+  winner is some(best) and not rivals.any(rival => {
+    calls.any(cited => cited.document == rival.document and meaning(cited) == meaning(best))
+  })
+}
+
+fn has_same_items<T: Equal>(a: [T], b: [T]) -> Bool {
+  a.size == b.size and a.all(item => a.count(x => x == item) == b.count(x => x == item))
+}
+
+fn expect_right_rulings(boundary: Boundary, calls: [CitedCall]) {
+  expect has_same_items(boundary.calls, calls)
+  expect (boundary.controlling is none) == differ(strongest(calls))
+  if boundary.controlling is some(winner) { expect strongest(calls).has(winner) }
+
+  expect boundary.conflicts.map(conflict => conflict.rank)
+    == ranks.filter(rank => is_in_doubt(of_rank(calls, rank), boundary.controlling, calls))
+  for conflict in boundary.conflicts {
+    expect has_same_items(conflict.calls, of_rank(calls, conflict.rank))
+    expect conflict.calls.map(cited => age(cited.document)).is_sorted()
+    expect conflict.ruling == match boundary.controlling {
+      some(winner) if meaning(winner).rank == conflict.rank => :by_seniority(winner)
+      some(winner) => :by_rank(winner)
+      none => :tied
+    }
+  }
+}
+
+fn expect_right_report(county: StandIn, lookup: Lookup) {
+  report = lookup.report()
+  notebook = research(county, report.parcel)
+  expect has_same_items(report.gaps, notebook.gaps)
+  expect (lookup is :complete(_)) == notebook.gaps.is_empty()
+  expect has_same_items(report.documents, notebook.documents)
+  expect report.documents.map(age).is_sorted()
+  expect has_same_items(report.boundaries.map(boundary => boundary.line), notebook.lines.keys())
+  for boundary in report.boundaries {
+    expect_right_rulings(boundary, notebook.lines[boundary.line])
+  }
+}
+
+test "a lookup reports just what a surveyor would" (seed: u64) {
+  county = tangled_county(seed)
+  for parcel in parcels {
+    expect_right_report(county, with Recorder = county { look_up(parcel) })
+  }
+}
+
+test "tangled counties have ties, legs, unshared lines and calls that agree in other words" {
+  boundaries = List
+    .filled_by(20, seed => {
+      with Recorder = tangled_county(u64(seed)) { look_up("A") }
+    })
+    .flat_map(lookup => lookup.report().boundaries)
+
+  expect boundaries.any(boundary => boundary.controlling is none)
+  expect boundaries.any(boundary => boundary.line.leg != "")
+  expect boundaries.any(boundary => boundary.line.adjoiner is none)
+  for rank in ranks {
+    expect boundaries.any(boundary => {
+      rivals = of_rank(boundary.calls, rank)
+      not differ(rivals) and rivals.any(rival => rival.call != rivals[0].call)
+    })
+  }
+}
