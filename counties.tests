@@ -57,6 +57,13 @@ test "a lost page is always reported, and never cited" (seed: u64, choice: u8) {
   expect_right_winners(county, lookup)
 }
 
+test "a neighbor that's missing from the index is always reported" (seed: u64) {
+  var county = made_up_county(seed)
+  _ = county.index.swap_remove("lot-4")
+  lookup = with Recorder = county { look_up("lot-3") }
+  expect lookup is :provisional(report) and report.gaps == [:unsearched("lot-4", :missing)]
+}
+
 test "whatever calls fail, a complete report is right and no citation is made up" {
   county = made_up_county(7)
   with Recorder = county {

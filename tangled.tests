@@ -2,6 +2,7 @@
 // against a model. The model calls none of the package's logic, not even `agrees_with`.
 
 import random
+import tasks
 import ./platdeed {
   Area, Boundary, Call, CitedCall, Course, Distance, Document, Gap, Line, LineCall, Lookup, Page,
   ParcelId, Rank, Recorder, StandIn, look_up,
@@ -89,6 +90,24 @@ fn tangled_page(owner: ParcelId, edit rng: random.Rng) -> List<LineCall> {
   })
 }
 
+// The same county after it has lost some pages, and can't search for some parcels other than A.
+fn neglected_county(seed: u64) -> StandIn {
+  var county = tangled_county(seed), rng = random.new(~seed)
+  for (document, number) in county.pages.keys() {
+    if rng.below(10) == 0 { _ = county.pages.swap_remove((document, number)) }
+  }
+
+  for parcel in parcels[1..] {
+    match rng.below(10) {
+      0 => county.slow_search(parcel, 1h)
+      1 => _ = county.index.swap_remove(parcel)
+      else => {}
+    }
+  }
+
+  county
+}
+
 // What a surveyor would bring back from the recorder's office.
 data Notebook {
   documents: List<Document> = [],
@@ -100,10 +119,23 @@ fn research(county: StandIn, parcel: ParcelId) -> Notebook {
   var notebook = Notebook {}, names: List<ParcelId> = [parcel], seen = Set<Text>(), at = 0
   while names.get(at) is some(name) {
     at += 1
-    for document in county.index[name] {
+    if county.search_times.has(name) {
+      notebook.gaps.push(:unsearched(name, :timed_out))
+      continue
+    }
+
+    chain = county.index.get(name) else {
+      notebook.gaps.push(:unsearched(name, :missing))
+      continue
+    }
+
+    for document in chain {
       if not seen.add(document.id) { continue }
       for number in 1..=document.page_count {
-        notebook.copy_out(county.pages[(document.id, number)], document, parcel)
+        match county.pages.get((document.id, number)) {
+          some(page) => notebook.copy_out(page, document, parcel)
+          none => notebook.gaps.push(:unread(document, number, :missing))
+        }
       }
     }
 
@@ -194,6 +226,21 @@ test "a lookup reports just what a surveyor would" (seed: u64) {
   county = tangled_county(seed)
   for parcel in parcels {
     expect_right_report(county, with Recorder = county { look_up(parcel) })
+  }
+}
+
+test "each lost page and failed search is a gap, and the rest is still ruled on" (seed: u64) {
+  county = neglected_county(seed)
+  expect_right_report(county, with Recorder = county { look_up("A") })
+}
+
+test "whatever calls fail in lookups that run side by side, a complete report lacks nothing" {
+  county = tangled_county(3)
+  with Recorder = county {
+    simulate(() => tasks.each_index(3, f: at => {
+      lookup = look_up(parcels[at]) catch :unsearched(_) { return }
+      if lookup is :complete(_) { expect_right_report(county, lookup) }
+    }))
   }
 }
 
