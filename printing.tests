@@ -1,4 +1,4 @@
-import ./samples { cite, deed, feet, monument }
+import ./samples { acres, cite, deed, feet, monument }
 
 with platdeed
 
@@ -67,6 +67,19 @@ test "no distance is named as senior if the oldest ones differ, or if there's on
   expect remark_on([first, cite(feet(190), twin), junior]) == ""
   expect remark_on([first, cite(feet(200), twin), junior]) == " The senior distance is 200 feet."
   expect remark_on([first]) == ""
+}
+
+test "an area is said to be outranked by distances" {
+  boundary = weigh(Line { adjoiner: "B" }, [cite(acres(1), deed(1950)), cite(feet(2), deed(1990))])
+  expect boundary.conflicts[0].explanation()
+    == "2 feet (deed 1990-1 of 1990-06-01, page 1) controls, since distances outrank areas."
+}
+
+test "a document's parties are printed only if both are known" {
+  document =
+    each(Document { ..deed(1950), grantor: "Alder" }, Document { ..deed(1950), grantee: "Birch" })
+  Recorder.record(document, ["A"], [List<LineCall>()])
+  expect "{look_up("A")}".ends_with("\n  deed 1950-1 of 1950-06-01")
 }
 
 test "a line says that it has no conflicts only if it has none" {

@@ -234,6 +234,32 @@ test "each lost page and failed search is a gap, and the rest is still ruled on"
   expect_right_report(county, with Recorder = county { look_up("A") })
 }
 
+test "the printed report leaves out no gap, line, conflict, call or document" (seed: u64) {
+  lookup = with Recorder = neglected_county(seed) { look_up("A") }
+  report = lookup.report()
+  var expected = report.gaps.map(gap => "{gap}")
+  for boundary in report.boundaries {
+    expected.push("{boundary.line}")
+    if boundary.controlling is some(winner) { expected.push("Controlling call: {winner}") }
+    for conflict in boundary.conflicts {
+      expected.extend(conflict.calls.map(cited => "{cited}"))
+      expected.push(conflict.explanation())
+    }
+  }
+
+  expected.extend(report.documents.map(document => "{document}"))
+  printed = "{lookup}"
+  var found = 0
+  for line in printed.lines() {
+    if expected.get(found) == line.trim() { found += 1 }
+  }
+
+  expect expected[found..] == []
+  expect printed.contains("PROVISIONAL") == (lookup is :provisional(_))
+  expect printed.count("No conflicts.")
+    == report.boundaries.count(boundary => boundary.conflicts.is_empty())
+}
+
 test "whatever calls fail in lookups that run side by side, a complete report lacks nothing" {
   county = tangled_county(3)
   with Recorder = county {
