@@ -119,6 +119,11 @@ test "the caller's deadline ends the lookup, and isn't passed off as a gap" {
   expect tasks.within(each(5s, 15s), () => gather("12-A", Options {})) fails :canceled
 }
 
+test "so does a deadline that passes during a search" {
+  Recorder.slow_search(each("12-A", "12-B"), 10s)
+  expect tasks.within(5s, () => gather("12-A", Options {})) fails :canceled
+}
+
 test "max_pages is for the whole lookup" {
   expect gather("12-A", Options { max_pages: 4 }) succeeds
   expect gather("12-A", Options { max_pages: 3 }) fails :too_many_pages(3)

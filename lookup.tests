@@ -57,6 +57,16 @@ test "documents that never mention the parcel don't make a complete report" {
   expect look_up("12-a") is :provisional(report) and report.gaps == [:no_calls]
 }
 
+test "a lookup keeps to its caller's options" {
+  expect look_up("12-A", Options { max_pages: 3 }) fails :too_many_pages(3)
+
+  Recorder.fetch_time = 10s
+  expect look_up("12-A", Options { time_limit: 5s }) is :provisional(_)
+  start = Clock.now()
+  expect look_up("12-A", Options { max_at_once: 1 }) is :complete(_)
+  expect 40s <= Clock.now() - start < 41s
+}
+
 test "the senior call is found on the last of as many pages as a lookup allows" {
   set_time_limit(120s)
   for year in reverse 1900..2000 {

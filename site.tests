@@ -104,6 +104,16 @@ test "a parcel's number can't change the request" {
   expect site.sent[0].path == "/index?parcel=..%2Fx%26y%3D1%3A%23"
 }
 
+test "requests go to the service that's named, with no time limit but the lookup's" {
+  var site = lent_site([web.reply(200, listing), web.reply(200, first_page)])
+  _ = with grants.Site = edit site, Recorder = SiteRecorder { service: "county" } {
+    look_up("12-A")
+  }
+
+  expect site.sent.size == 2
+  expect site.sent.all(request => request.service == "county" and request.timeout == forever)
+}
+
 test "a busy site is asked again" {
   var site =
     lent_site([web.reply(503), web.reply(200, listing), web.reply(429), web.reply(200, first_page)])
