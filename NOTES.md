@@ -4,7 +4,7 @@
 - **What makes a deed senior?** Here it's the order of recording: the date, and then the recorder's order within that day. A plat takes its place in that order as a deed does. Dates of signing and notice of an unrecorded deed aren't weighed, and a later deed in the senior chain doesn't inherit the date of the chain's first deed.
 - **Does a junior deed's monument beat a senior deed's course?** Here it does, since monuments "always" outrank courses, and the spec protects the senior deed only at equal rank.
 - **What controls in a dead heat?** If the strongest calls on a line differ, and are in one document or were recorded together, the priorities give no answer. The conflict is reported as tied, and no call controls.
-- **When do calls of different ranks conflict?** The package does no geometry, so it can't tell whether 200 feet reaches the iron pin. It reports a conflict unless one document gives both calls.
+- **When do calls of different ranks conflict?** The package does no geometry, so it can't tell whether 200 feet reaches the iron pin. It reports a conflict between the controlling call and a weaker one, unless one document gives both. On a tied line, only calls of equal rank are compared.
 - **Which recorder's protocol?** The spec names none, so README.md defines one, and a county with another gets a provider of its own.
 - **May a site add fields of its own to a call?** Here it may not, since a misspelled `unit` or `minutes` would silently change the call. The page counts as unread. Other fields of a page or an index entry are ignored.
 

@@ -77,14 +77,24 @@ A line is known by the parcels on its two sides, in either order, and by its `le
 For every report that `look_up` returns:
 - No call on a line outranks its controlling call, and none of equal rank was recorded before it. A line has no controlling call only if its strongest calls differ and neither is senior.
 - Each conflict is ruled by its line's controlling call, and the reason in its `ruling` is true.
-- Any two calls of equal rank that differ on a line are listed together in a conflict.
-- Every call is on the fetched page that it cites, and every call on the parcel's lines in those pages is weighed. A page counts as fetched only if the recorder returned it for that document and number. One small function is proved to see to that, and no other module can make a fetched page.
-- A report isn't called complete if a gap was noted.
+- Any two calls of equal rank that differ on a line are listed together in a conflict. A call that the controlling one outranks is in a conflict too, unless one document gives both. No other conflict is reported.
+- Two courses agree just when they lie along one line, to the second. Two distances, or two areas of one parcel, agree just when they're exactly equal, in whatever units.
+- Every call is on the fetched page that it cites, and every call on the parcel's lines in those pages is weighed. Each document's date and order are from an entry that the index gave.
+- If the report is complete, the parcel was searched, and so was every adjoiner that a fetched page gives it. Every page of every document that those searches listed was read, and none of those documents was listed with two dates, orders or page counts. A report is complete just when it has no gaps.
+- Calls are listed strongest first. `documents` has just those that a page was fetched of, senior first.
+
+A page counts as fetched, or a parcel as searched, only if `Recorder` gave that answer to that request. Two small functions in requests.stet are proved to see to that, and no other module can make such a value.
+
+The proofs begin at what `Recorder` answers, and end at the `Report` value. They don't say that a lookup succeeds, or that it's complete when it could be.
 
 ## What's only tested
-- Whether two calls say the same thing, across units, reversed courses and spellings.
-- When calls of different ranks count as a conflict, and the order in which calls are listed.
-- Finding all the adjoiners and documents, and noting a gap for each that can't be read. Whole lookups on made-up counties are compared with a plain model, and also run side by side with injected failures.
-- The time limits, the site's protocol and the printed report.
+- Whether two descriptions are of the same monument. The proofs take that comparison as given.
+- That a lookup succeeds and is complete when the recorder has everything, that each gap names the right page or parcel and cause, and that no line, call or document is listed twice.
+- The time limits, the other options and canceling.
+- `SiteRecorder`: the requests that it makes, and how it reads the replies.
+- The printed report and `Conflict.explanation`, including the page in a citation and the call that's named as senior.
 
-What a recorder sends is checked as it's read, so an impossible bearing or date never reaches a ruling. Whether its index is complete and its transcriptions are true can't be checked here.
+Whole lookups are also compared with a plain model, on made-up counties that have ties, legs, unshared lines, mixed units, reversed courses, lost pages and failed searches. Several are run side by side with injected failures.
+
+## What's checked at run time
+What a site sends is checked as it's read, so an impossible bearing or date, or a call with a misspelled field, never reaches a ruling. Whether its index is complete and its transcriptions are true can't be checked here.
