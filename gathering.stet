@@ -29,6 +29,7 @@ type Catalog { documents: Map<Text, Document> = Map(), page_count: Int = 0 } whe
 // A deed's calls name its adjoiners, so each round searches for those that the last one found.
 fn gather(parcel: ParcelId, options: Options) -> Dossier {
   claim if succeeds and result.gaps.is_empty() { is_whole(result, parcel) }
+  claim if succeeds and result.gaps.is_empty() { is_consistent(result.searches) }
   claim if succeeds { is_as_indexed(result.pages, result.searches) }
 
   first = match requests.search(parcel, options.time_limit) {
@@ -245,6 +246,17 @@ spec fn was_read(document: Document, pages: [FetchedPage]) -> Bool {
 spec fn was_fetched(document: Document, number: Int, pages: [FetchedPage]) -> Bool {
   any fetched in pages {
     is_same_entry(fetched.document, document) and fetched.page.number == number
+  }
+}
+
+// No document has two entries that differ, which would leave its seniority or its length a guess.
+spec fn is_consistent(searches: [Search]) -> Bool {
+  every one in searches {
+    every a in one.documents {
+      every other in searches {
+        every b in other.documents { a.id != b.id or is_same_entry(a, b) }
+      }
+    }
   }
 }
 

@@ -37,6 +37,7 @@ pub fn look_up(parcel: ParcelId, options: Options = Options {}) -> Lookup fails 
         and lists_documents(result.report().documents, dossier.pages)
         and dossier.gaps.is_prefix_of(result.report().gaps)
         and (result is :provisional(_) or (dossier.gaps.is_empty() and is_whole(dossier, parcel)))
+        and (result is :provisional(_) or is_consistent(dossier.searches))
     }
   }
 
