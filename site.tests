@@ -156,6 +156,14 @@ test "a call with a misspelled field isn't read as some other call" {
     and why.contains("\"{place}.*\": isn't allowed here")
 }
 
+test "a distance that's sent inside a course isn't silently dropped" {
+  body = first_page.replace(`"toward": "east"`, `"toward": "east", "amount": 200`)
+  var site = lent_site([web.reply(200, listing), web.reply(200, body)])
+  expect look_up_at(edit site) is :provisional(report)
+    and report.gaps[0] is :unread(_, 1, :unavailable(why))
+    and why.contains("calls[1].says.amount")
+}
+
 test "a site may add fields of its own outside the calls" {
   var site = lent_site([
     web.reply(200, listing.replace(`"kind"`, `"fee": 2, "kind"`)),
