@@ -164,6 +164,26 @@ test "a distance that's sent inside a course isn't silently dropped" {
     and why.contains("calls[1].says.amount")
 }
 
+fn page_saying(says: json.Tree) -> Text {
+  `{"document": "d", "number": 1, "calls": [{"parcel": "A", "says": ` + says.json() + "}]}"
+}
+
+test "whichever field of one call is added to another, none that's sent is lost" (
+  call: Call,
+  other: Call,
+) {
+  for extra in json.parse(json.encode(other)).root().entries() {
+    var sent = json.parse(json.encode(call)).tree()
+    if sent.get(extra.name) is not none { continue }
+    expect sent.put(extra.name, extra.value.tree())
+    expect read_page(page_saying(sent)) fails json.Error { .. }
+
+    // A null says nothing, so a site may send one row of fields for every kind of call.
+    expect sent.put(extra.name, :null)
+    expect read_page(page_saying(sent)).calls[0].says == call
+  }
+}
+
 test "a site may add fields of its own outside the calls" {
   var site = lent_site([
     web.reply(200, listing.replace(`"kind"`, `"fee": 2, "kind"`)),
