@@ -71,7 +71,7 @@ To serve documents of your own, call `Recorder.record`. platdeed.fakes describes
   {"parcel": "12-A", "leg": "road", "says": {"call": "area", "parcel": "12-A", "amount": 10, "unit": "acres"}}
 ]}
 ```
-A line is known by the parcels on its two sides, in either order, and by its `leg` if they share several. A monument is filed under the line whose end it marks, one to a line, and an area under the line that it would fix. Distances are in `feet`, `links`, `rods`, `chains` or `meters`, and areas in `acres` or `square_feet`, to at most six decimal places. A call can have no fields but these.
+A line is known by the parcels on its two sides, in either order, and by its `leg` if they share several. A monument is filed under the line whose end it marks, one to a line, and an area under the line that it would fix. Distances are in `feet`, `links`, `rods`, `chains` or `meters`, and areas in `acres` or `square_feet`, to at most six decimal places. A call can have no fields but those of its own kind, so a course and its distance are two calls. Another kind's field may be there only as `null`.
 
 ## What's proved
 For every report that `look_up` returns:
@@ -97,4 +97,4 @@ The proofs begin at what `Recorder` answers, and end at the `Report` value. They
 Whole lookups are also compared with a plain model, on made-up counties that have ties, legs, unshared lines, mixed units, reversed courses, lost pages and failed searches. Several are run side by side with injected failures.
 
 ## What's checked at run time
-What a site sends is checked as it's read, so an impossible bearing or date, or a call with a misspelled field, never reaches a ruling. Whether its index is complete and its transcriptions are true can't be checked here.
+What a site sends is checked as it's read, so an impossible bearing or date, or a call with a misspelled or misplaced field, never reaches a ruling. Whether its index is complete and its transcriptions are true can't be checked here.

@@ -30,23 +30,39 @@ pub SiteRecorder is Recorder {
   }
 }
 
-// A call's optional fields have defaults, so one that's misspelled can't just be skipped: 10 chains
-// with "units" for "unit" would be read as 10 feet. `decode_strict` would also refuse 2.0 degrees.
+// Decoding skips a field that it doesn't expect, which would change a call: 10 chains with "units"
+// for "unit" would be read as 10 feet, and a distance inside a course would be lost.
+// `decode_strict` would also refuse 2.0 degrees.
 fn read_page(body: [u8]) -> Page fails json.Error {
   page = json.decode<Page>(body)
   sent = json.parse(body)
   for call in sent.at("calls").items() {
     call.deny_unknown_names(["parcel", "adjoiner", "leg", "says"])
-    call.at("says").deny_unknown_names(call_fields)
+    deny_stray_fields(call.at("says"))
   }
 
   page
 }
 
-const call_fields: [Str] = [
-  "call", "description", "from", "degrees", "minutes", "seconds", "toward", "amount", "unit",
-  "parcel",
-]
+// Another kind of call's field may be there only as a null, which loses nothing.
+fn deny_stray_fields(says: json.Node) fails json.Error {
+  says.deny_unknown_names(call_fields)
+  own_fields = fields_of(says.decode<Call>().rank())
+  for name in call_fields {
+    if not own_fields.has(name) and says.at(name).has_value() {
+      fail says.at(name).error("belongs to another kind of call")
+    }
+  }
+}
+
+table fields_of(rank: Rank) -> [Str] {
+  :monument => ["call", "description"]
+  :course   => ["call", "from", "degrees", "minutes", "seconds", "toward"]
+  :distance => ["call", "amount", "unit"]
+  :area     => ["call", "parcel", "amount", "unit"]
+}
+
+const call_fields = Rank.all.flat_map(rank => fields_of(rank))
 
 type Reply<T> = found(T) | missing | unavailable(Text)
 
