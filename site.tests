@@ -86,6 +86,12 @@ test "an index entry is read in full" {
   ]
 }
 
+test "a plat whose grantor is null doesn't stop the lookup" {
+  body = listing.replace(`"deed"`, `"plat"`).replace(`"Alder"`, "null")
+  var site = lent_site([web.reply(200, body), web.reply(200, first_page)])
+  expect look_up_at(edit site) is :complete(report) and report.documents[0].grantor == ""
+}
+
 test "no date, order or page count is guessed for an index entry" {
   body = each(
     listing.replace("1948-03-12", "1948-02-30"),
