@@ -202,6 +202,33 @@ test "any page that follows the protocol is read as it was written" (page: Page)
   expect read_page(json.encode(page)) == page
 }
 
+// Writes each name that's blank as null, as a site that's backed by a database would.
+fn reply_with_nulls(body: Str) -> web.SendResult { web.reply(200, body.replace(`":""`, `":null`)) }
+
+test "a record is read the same if its blank fields are sent as null" (
+  entry: Document,
+  call: LineCall,
+) {
+  grantor = each(entry.grantor, "")
+  grantee = each(entry.grantee, "")
+  documents = [Document { ..entry, grantor, grantee }].list()
+  page = Page { document: "d", number: 1, calls: [LineCall { ..call, leg: each(call.leg, "") }] }
+  var site = lent_site([
+    reply_with_nulls(json.encode(Listing { documents })),
+    reply_with_nulls(json.encode(page)),
+  ])
+
+  with grants.Site = edit site, Recorder = SiteRecorder {} {
+    expect Recorder.search("A") == :found(documents)
+    expect Recorder.fetch("d", 1) == :found(page)
+  }
+}
+
+test "no unit or angle is guessed for a null" {
+  body = first_page.replace(each(`"chains"`, "30"), "null")
+  expect read_page(body) fails json.Error { .. }
+}
+
 test "a request that the program doesn't allow isn't taken for a missing parcel" {
   var site = grants.FakeSite { rules: [] }
   expect look_up_at(edit site) fails :unsearched(:unavailable(_))
