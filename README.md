@@ -56,7 +56,7 @@ To serve documents of your own, call `Recorder.record`. platdeed.fakes describes
 ## The recorder's protocol
 `SiteRecorder` reads calls that have already been transcribed, and not scanned images. It makes two requests, takes a 404 to mean that there's no such parcel or page, and tries a busy site up to four times.
 
-`GET /index?parcel=12-A` lists the parcel's deeds and plats. `grantor` and `grantee` are optional.
+`GET /index?parcel=12-A` lists the parcel's deeds and plats. `grantor` and `grantee` may be left out or `null`.
 ```json
 {"documents": [{"id": "D-1948-212", "kind": "deed", "recorded": "1948-03-12", "order_in_day": 4,
                 "page_count": 1, "grantor": "Alder", "grantee": "Birch"}]}
@@ -71,7 +71,7 @@ To serve documents of your own, call `Recorder.record`. platdeed.fakes describes
   {"parcel": "12-A", "leg": "road", "says": {"call": "area", "parcel": "12-A", "amount": 10, "unit": "acres"}}
 ]}
 ```
-A line is known by the parcels on its two sides, in either order, and by its `leg` if they share several. A monument is filed under the line whose end it marks, one to a line, and an area under the line that it would fix. Distances are in `feet`, `links`, `rods`, `chains` or `meters`, and areas in `acres` or `square_feet`, to at most six decimal places. A call can have no fields but those of its own kind, so a course and its distance are two calls. Another kind's field may be there only as `null`.
+A line is known by the parcels on its two sides, in either order, and by its `leg` if they share several. `adjoiner` and `leg` may be left out or `null`. A monument is filed under the line whose end it marks, one to a line, and an area under the line that it would fix. Distances are in `feet`, `links`, `rods`, `chains` or `meters`, and areas in `acres` or `square_feet`, to at most six decimal places. A call can have no fields but those of its own kind, so a course and its distance are two calls. Another kind's field may be there only as `null`.
 
 ## What's proved
 For every report that `look_up` returns:

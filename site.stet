@@ -6,16 +6,14 @@ part of platdeed
 // `service` is the site's name in the program's grant, which only matters if that has several.
 pub data SiteRecorder { service: Text = "recorder", retry: web.Retry? = web.Retry {} }
 
-data Listing { documents: List<Document> }
-
-Listing is Json
+DocumentKind is Json
 pub Document is Json
 pub Page is Json
 
 pub SiteRecorder is Recorder {
   fn search(self, parcel: Str) -> Recorder.search uses Clock, grants.Site, tasks {
-    match @get("/index?parcel={parcel}", body => json.decode<Listing>(body)) {
-      :found(listing) => :found(listing.documents)
+    match @get("/index?parcel={parcel}", read_index) {
+      :found(documents) => :found(documents)
       :missing => :missing
       :unavailable(why) => :unavailable(why)
     }
@@ -30,29 +28,51 @@ pub SiteRecorder is Recorder {
   }
 }
 
-// Decoding skips a field that it doesn't expect, which would change a call: 10 chains with "units"
-// for "unit" would be read as 10 feet, and a distance inside a course would be lost.
-// `decode_strict` would also refuse 2.0 degrees.
-fn read_page(body: [u8]) -> Page fails json.Error {
-  page = json.decode<Page>(body)
-  sent = json.parse(body)
-  for call in sent.at("calls").items() {
-    call.deny_unknown_names(["parcel", "adjoiner", "leg", "says"])
-    deny_stray_fields(call.at("says"))
-  }
-
-  page
+fn read_index(body: [u8]) -> List<Document> fails json.Error {
+  json.parse(body).at("documents").list(f: entry => Document {
+    id: entry.at("id").decode<DocumentId>(),
+    kind: entry.at("kind").decode<DocumentKind>(),
+    recorded: entry.at("recorded").decode<time.Date>(),
+    order_in_day: entry.at("order_in_day").decode<Int>(),
+    page_count: entry.at("page_count").decode<PageNumber>(),
+    grantor: entry.at("grantor").opt_text() else "",
+    grantee: entry.at("grantee").opt_text() else "",
+  })
 }
 
-// Another kind of call's field may be there only as a null, which loses nothing.
-fn deny_stray_fields(says: json.Node) fails json.Error {
-  says.deny_unknown_names(call_fields)
-  own_fields = fields_of(says.decode<Call>().rank())
+fn read_page(body: [u8]) -> Page fails json.Error {
+  sent = json.parse(body)
+  Page {
+    document: sent.at("document").decode<DocumentId>(),
+    number: sent.at("number").decode<PageNumber>(),
+    calls: sent.at("calls").list(f: read_line_call),
+  }
+}
+
+fn read_line_call(sent: json.Node) -> LineCall fails json.Error {
+  sent.deny_unknown_names(["parcel", "adjoiner", "leg", "says"])
+  adjoiner = sent.at("adjoiner")
+  LineCall {
+    parcel: sent.at("parcel").decode<ParcelId>(),
+    adjoiner: if adjoiner.has_value() { adjoiner.decode<ParcelId>() } else { none },
+    leg: sent.at("leg").opt_text() else "",
+    says: read_call(sent.at("says")),
+  }
+}
+
+// Decoding skips a field that it doesn't expect, which would change a call: 10 chains with "units"
+// for "unit" would be read as 10 feet, and a distance inside a course would be lost.
+// `decode_strict` would also refuse 2.0 degrees, and a null in another kind's field.
+fn read_call(sent: json.Node) -> Call fails json.Error {
+  call = sent.decode<Call>()
+  sent.deny_unknown_names(call_fields)
   for name in call_fields {
-    if not own_fields.has(name) and says.at(name).has_value() {
-      fail says.at(name).error("belongs to another kind of call")
+    if not fields_of(call.rank()).has(name) and sent.at(name).has_value() {
+      fail sent.at(name).error("belongs to another kind of call")
     }
   }
+
+  call
 }
 
 table fields_of(rank: Rank) -> [Str] {

@@ -2,6 +2,8 @@ import grants
 import web
 import ./samples { deed, feet }
 
+data Listing is Json { documents: List<Document> }
+
 const listing = `
   {"documents": [
     {"id": "Bk 7/Pg 2", "kind": "deed", "recorded": "1948-03-12", "order_in_day": 4, "page_count": 1,
