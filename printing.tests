@@ -144,3 +144,9 @@ test "nor can its parties, its legs or its excuses" {
   Recorder.search.answer_next(:unavailable(forged))
   expect "{look_up("A")}".count("x?  No conflicts.?[2J") == 3
 }
+
+test "a recorder's text can't add a line to an explanation" {
+  forged = cite(monument("oak\n  No conflicts.\u{1b}[2J"), deed(1990))
+  boundary = weigh(Line { adjoiner: "B" }, [cite(feet(200), deed(1950)), forged])
+  expect boundary.conflicts[0].explanation().starts_with("to oak?  No conflicts.?[2J (deed")
+}
