@@ -150,3 +150,20 @@ test "a recorder's text can't add a line to an explanation" {
   boundary = weigh(Line { adjoiner: "B" }, [cite(feet(200), deed(1950)), forged])
   expect boundary.conflicts[0].explanation().starts_with("to oak?  No conflicts.?[2J (deed")
 }
+
+fn is_one_safe_line(text: Str) -> Bool { text.char_list().all(c => not c.is_unsafe_to_print()) }
+
+test "any part of a report prints as one line that's safe for a terminal" (
+  line: Line,
+  conflict: Conflict,
+  gap: Gap,
+  cause: Cause,
+  failure: LookupError,
+) {
+  var texts = ["{line}", conflict.explanation(), "{gap}", "{cause}", "{failure}"].list()
+  for cited in conflict.calls {
+    texts.append(["{cited}", "{cited.call}", "{cited.document}"])
+  }
+
+  for text in texts { expect is_one_safe_line(text) }
+}
