@@ -25,3 +25,4 @@
 - A parcel whose search lists nothing counts as missing, and a page that isn't the one that was asked for counts as unread.
 - If the index gives one document two dates, orders or page counts, the first is used, and that's a gap.
 - A page with one call that can't be read, such as one with an unknown unit or field, counts as unread. None of its calls is used.
+- A line break or a control character in the recorder's text prints as `?`, in a report or in any part of one. The fields keep the text as it was sent.

@@ -95,14 +95,14 @@ fn Area.exact_size(self) -> i128 { i128(@amount.units) * i128(@unit.in_square_fe
 Call is Shown {
   fn text(self) -> Text {
     match self {
-      :monument(monument) => "to {monument.description}"
+      :monument(monument) => "to {printable(monument.description)}"
       :course(course) => {
         pole = if course.from is :north { "N" } else { "S" }
         side = if course.toward is :east { "E" } else { "W" }
         "{pole} {course.degrees}°{course.minutes.zero_pad(2)}'{course.seconds.zero_pad(2)}\" {side}"
       }
       :distance(distance) => "{amount_text(distance.amount)} {distance.unit.name}"
-      :area(area) => "{amount_text(area.amount)} {area.unit.label} in {area.parcel}"
+      :area(area) => "{amount_text(area.amount)} {area.unit.label} in {printable(area.parcel)}"
     }
   }
 }

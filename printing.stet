@@ -59,6 +59,7 @@ pub fn Conflict.explanation(self) -> Text uses nothing {
 }
 
 // The recorder's text mustn't be able to forge a line of the report, or to control a terminal.
+// Each part that has some calls this, since a caller may print that part by itself.
 fn printable(line: Str) -> Text {
   var text = ""
   for c in line.chars {
@@ -71,12 +72,12 @@ fn printable(line: Str) -> Text {
 Line is Shown {
   fn text(self) -> Text {
     name = if @adjoiner is some(adjoiner) { "Line shared with {adjoiner}" } else { "Unshared line" }
-    if @leg.is_empty() { name } else { "{name} ({@leg})" }
+    printable(if @leg.is_empty() { name } else { "{name} ({@leg})" })
   }
 }
 
 Document is Shown {
-  fn text(self) -> Text { "{@kind.name} {@id} of {@recorded}" }
+  fn text(self) -> Text { "{@kind.name} {printable(@id)} of {@recorded}" }
 }
 
 CitedCall is Shown {
@@ -88,7 +89,7 @@ Cause is Shown {
     match self {
       :missing => "the recorder doesn't have it"
       :timed_out => "the recorder didn't answer within time_limit"
-      :unavailable(why) => "the recorder failed: {why}"
+      :unavailable(why) => "the recorder failed: {printable(why)}"
     }
   }
 }
@@ -96,10 +97,11 @@ Cause is Shown {
 Gap is Shown {
   fn text(self) -> Text {
     match self {
-      :unsearched(parcel, cause) => "Couldn't search for the adjoiner {parcel}: {cause}"
+      :unsearched(parcel, cause) => "Couldn't search for the adjoiner {printable(parcel)}: {cause}"
       :unread(document, page, cause) => "Couldn't read page {page} of {document}: {cause}"
       :listed_differently(first, other) => {
-        "The index has {first.id} both as {entry_text(first)} and as {entry_text(other)}"
+        id = printable(first.id)
+        "The index has {id} both as {entry_text(first)} and as {entry_text(other)}"
       }
       :no_calls => "No page that was read has a call on this parcel's lines"
     }
