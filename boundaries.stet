@@ -123,7 +123,8 @@ spec fn is_rightly_ruled(boundary: Boundary) -> Bool {
         :by_rank(cited) => cited == winner
           and every other in conflict.calls { outranks(winner.call, other.call) }
         :by_seniority(cited) => cited == winner and every other in conflict.calls {
-          other.call.agrees_with(winner.call) or is_senior(winner.document, other.document)
+          not outranks(winner.call, other.call)
+            and (other.call.agrees_with(winner.call) or is_senior(winner.document, other.document))
         }
         :tied => false
       }
