@@ -76,7 +76,7 @@ A line is known by the parcels on its two sides, in either order, and by its `le
 ## What's proved
 For every report that `look_up` returns:
 - No call on a line outranks its controlling call, and none of equal rank was recorded before it. A line has no controlling call only if its strongest calls differ and neither is senior.
-- Each conflict is ruled by its line's controlling call, and the reason in its `ruling` is true.
+- Each conflict is ruled by its line's controlling call, and its `ruling` gives the right reason: rank if the ranks differ, and otherwise seniority.
 - Any two calls of equal rank that differ on a line are listed together in a conflict. A call that the controlling one outranks is in a conflict too, unless one document gives both. No other conflict is reported.
 - Two courses agree just when they lie along one line, to the second. Two distances, or two areas of one parcel, agree just when they're exactly equal, in whatever units.
 - Every call is on the fetched page that it cites, and every call on the parcel's lines in those pages is weighed. Each document's date and order are from an entry that the index gave.
@@ -85,11 +85,11 @@ For every report that `look_up` returns:
 
 A page counts as fetched, or a parcel as searched, only if `Recorder` gave that answer to that request. Two small functions in requests.stet are proved to see to that, and no other module can make such a value.
 
-The proofs begin at what `Recorder` answers, and end at the `Report` value. They don't say that a lookup succeeds, or that it's complete when it could be.
+The proofs begin at what `Recorder` answers, and end at the `Report` value. They don't say that a lookup succeeds, or that it's complete when it could be. For a provisional report, they cover the fetched pages that it uses, and don't say that it uses them all.
 
 ## What's only tested
 - Whether two descriptions are of the same monument. The proofs take that comparison as given.
-- That a lookup succeeds and is complete when the recorder has everything, that each gap names the right page or parcel and cause, and that no line, call or document is listed twice.
+- That a lookup succeeds and is complete when the recorder has everything, that a provisional report uses every page that was fetched, that each gap names the right page or parcel and cause, and that no line, call or document is listed twice.
 - The time limits, the other options and canceling.
 - `SiteRecorder`: the requests that it makes, and how it reads the replies.
 - The printed report and `Conflict.explanation`, including the page in a citation and the call that's named as senior.
