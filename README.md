@@ -28,6 +28,7 @@ fn main() {
 
 - A `Report` has `boundaries`, `documents` and `gaps`. Each `Boundary` has its `calls`, strongest first, its `controlling` call and its `conflicts`. A conflict's `ruling` is `:by_rank(call)`, `:by_seniority(call)` or `:tied`.
 - A report is **provisional** if it has gaps, such as a missing page or an adjoiner's search that timed out. Its rulings cover only what was read, so a junior call may control where the senior deed's page is missing.
+- **Complete** means that everything listed was read. Calls are compared only if they spell a line's parcels and leg alike, so a senior deed that writes `12A` for `12-A` is left out of that line, with no gap.
 - `look_up` fails if the parcel itself can't be searched, if its task is canceled, or if there are too many pages. Its second argument is `Options { time_limit: 2m, max_at_once: 4, max_pages: 10_000 }`, where the time limit is for each request.
 
 There are two demos. The first needs no site, and shows how to provide `Recorder` yourself for a county with an API of its own. The second prints the report on any parcel.
@@ -56,7 +57,7 @@ To serve documents of your own, call `Recorder.record`. platdeed.fakes describes
 ## The recorder's protocol
 `SiteRecorder` reads calls that have already been transcribed, and not scanned images. It makes two requests, takes a 404 to mean that there's no such parcel or page, and tries a busy site up to four times.
 
-`GET /index?parcel=12-A` lists the parcel's deeds and plats. `grantor` and `grantee` may be left out or `null`.
+`GET /index?parcel=12-A` lists all of the parcel's deeds and plats in one reply. `grantor` and `grantee` may be left out or `null`.
 ```json
 {"documents": [{"id": "D-1948-212", "kind": "deed", "recorded": "1948-03-12", "order_in_day": 4,
                 "page_count": 1, "grantor": "Alder", "grantee": "Birch"}]}
@@ -71,7 +72,7 @@ To serve documents of your own, call `Recorder.record`. platdeed.fakes describes
   {"parcel": "12-A", "leg": "road", "says": {"call": "area", "parcel": "12-A", "amount": 10, "unit": "acres"}}
 ]}
 ```
-A line is known by the parcels on its two sides, in either order, and by its `leg` if they share several. `adjoiner` and `leg` may be left out or `null`. A monument is filed under the line whose end it marks, one to a line, and an area under the line that it would fix. Distances are in `feet`, `links`, `rods`, `chains` or `meters`, and areas in `acres` or `square_feet`, to at most six decimal places. A call can have no fields but those of its own kind, so a course and its distance are two calls. Another kind's field may be there only as `null`.
+A line is known by the parcels on its two sides, in either order, and by its `leg` if they share several. `adjoiner` and `leg` may be left out or `null`. A monument is filed under the line whose end it marks, one to a line, and an area under the line that it would fix. Distances are in `feet`, `links`, `rods`, `chains` or `meters`, and areas in `acres` or `square_feet`, to at most six decimal places. If `unit` is left out it's feet or acres, and `minutes` and `seconds` are 0. A call can have no fields but those of its own kind, so a course and its distance are two calls. Another kind's field may be there only as `null`.
 
 ## What's proved
 For every report that `look_up` returns:
