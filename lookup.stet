@@ -38,6 +38,8 @@ pub fn look_up(parcel: ParcelId, options: Options = Options {}) -> Lookup fails 
         and dossier.gaps.is_prefix_of(result.report().gaps)
         and (result is :provisional(_) or (dossier.gaps.is_empty() and is_whole(dossier, parcel)))
         and (result is :provisional(_) or is_consistent(dossier.searches))
+        and (result is :provisional(_)
+          or hears_both_sides(result.report().boundaries, parcel, dossier.searches))
     }
   }
 
