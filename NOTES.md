@@ -1,7 +1,6 @@
 # Notes
 
 ## Open questions about the spec
-- **Should a report be complete if an adjoiner's deeds have no call on the shared line?** Here it is. If the senior deed spells the parcel or the leg another way, or names the parent tract, the junior call controls with "No conflicts", which falls short of rules 2 and 4 below. It could be a gap instead, but then a neighbor who's described only by lot and block would make a report provisional.
 - **Should a parcel's areas be compared across its lines?** Here they aren't, so 10 acres filed under one line and 12 under another is no conflict, which falls short of rule 4. On one line, the two neighbors' own areas always conflict. Areas could instead be compared once for each parcel, apart from its lines.
 - **Which end of a line does a monument mark?** A call doesn't say. Neighbors' deeds that run a line in opposite directions, to its two ends, are reported as a conflict, and a deed that gives both ends ties the line. A call could name its end.
 - **What makes a deed senior?** Here it's the order of recording: the date, and then the recorder's order within that day. A plat takes its place in that order as a deed does. Dates of signing and notice of an unrecorded deed aren't weighed, and a later deed in the senior chain doesn't inherit the date of the chain's first deed.
@@ -18,6 +17,7 @@
 3. Every controlling call cites a document that was really fetched, and the page that the call is on.
 4. No disagreement between the fetched documents goes unreported.
 5. I'm never told that a result is complete when a page or a neighbor's records couldn't be read.
+6. A complete report has heard both sides of every shared line.
 
 ## Other rules
 - There's no tolerance: 200 feet and 200.01 feet conflict. Units are converted exactly, and a foot is 0.3048 meters.
@@ -26,6 +26,7 @@
 - Areas of different parcels never agree, even if they're equal.
 - The index is trusted to list a parcel's whole chain of title. Adjoiners are found from the calls, and their own other neighbors aren't searched.
 - Parcel numbers, document numbers and legs are compared exactly as they're spelled.
+- A side that wasn't heard is no gap of its own if that parcel's search failed, or if a page of one of its documents is unread. A line that has the parcel on both sides has only one side to hear.
 - A parcel whose search lists nothing counts as missing, and a page that isn't the one that was asked for counts as unread.
 - If the index gives one document two dates, orders or page counts, the first is used, and that's a gap.
 - A page with one call that can't be read, such as one with an unknown field or an unknown or null unit, counts as unread. None of its calls is used.

@@ -10,16 +10,18 @@ pub data Options { time_limit: Duration = 2m, max_at_once: Count = 4, max_pages:
 
 pub type Cause = missing | timed_out | unavailable(Text)
 
-// Something that a lookup couldn't learn, and that might have changed a ruling.
+// Something that a lookup couldn't learn, and that might have changed a ruling. A parcel's side of
+// a shared line is `:unheard` if none of the documents that are listed under it has a call there.
 pub type Gap =
   | unsearched(ParcelId, Cause)
   | unread(Document, PageNumber, Cause)
   | listed_differently(Document, Document)
   | no_calls
+  | unheard(Line, ParcelId)
 
 pub type LookupError = unsearched(Cause) | too_many_pages(Count) | canceled
 
-// The claims use `searches` to say that nothing was passed over.
+// `searches` has those that succeeded, which say whose documents the pages are of.
 data Dossier { searches: List<Search>, pages: List<FetchedPage>, gaps: List<Gap> }
 
 // The documents that the index has listed so far.

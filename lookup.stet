@@ -10,8 +10,8 @@ pub data Report {
   gaps: List<Gap>,
 }
 
-// A provisional report has gaps. Its rulings are right for the pages that were read, but a missing
-// one may hold a stronger call.
+// A provisional report has gaps. Its rulings are right for the calls that were compared, but a
+// stronger one may be on a missing page, or may spell its line another way.
 pub type Lookup = complete(Report) | provisional(Report)
 
 pub fn Lookup.report(self) -> read Report uses nothing {
@@ -43,9 +43,10 @@ pub fn look_up(parcel: ParcelId, options: Options = Options {}) -> Lookup fails 
     }
   }
 
-  Dossier { pages, gaps, .. } = gather(parcel, options)
-  boundaries = line_up(sightings_in(parcel, pages))
-  var report = Report { parcel, boundaries, documents: documents_of(pages), gaps }
+  gathered = gather(parcel, options)
+  boundaries = line_up(sightings_in(parcel, gathered.pages))
+  gaps = gathered.gaps + unheard_sides(parcel, boundaries, gathered)
+  var report = Report { parcel, boundaries, documents: documents_of(gathered.pages), gaps }
 
   // The index may have matched another spelling of the parcel than the one that the calls use.
   if report.boundaries.is_empty() { report.gaps.push(:no_calls) }

@@ -1,7 +1,7 @@
 // Looks up A among a few deeds of A and its neighbors, to see which of their calls get compared.
 
 import ./platdeed {
-  Call, Document, DocumentId, LineCall, Lookup, ParcelId, Recorder, StandIn, look_up,
+  Call, Document, DocumentId, Line, LineCall, Lookup, ParcelId, Recorder, StandIn, look_up,
   made_up_document,
 }
 import ./samples { feet }
@@ -18,6 +18,10 @@ fn between(parcel: ParcelId, adjoiner: ParcelId, says: Call, leg: Str = "") -> L
   LineCall { parcel, adjoiner, leg, says }
 }
 
+fn along(leg: Str, says: Call) -> LineCall { LineCall { parcel: "A", leg, says } }
+
+const line_with_b = Line { adjoiner: "B" }
+
 fn Lookup.winners(self) -> List<Call?> {
   @report().boundaries.map(boundary => boundary.controlling?.call)
 }
@@ -28,6 +32,49 @@ test "a senior deed that misspells the parcel leaves its side unheard" {
   Recorder.add_deed("B-1", 1940, [between("B", "a", feet(600))])
   Recorder.add_deed("A-1", 1948, [between("A", "B", feet(660))])
   lookup = look_up("A")
-  expect lookup is :provisional(report) and report.gaps.size == 1
+  expect lookup is :provisional(report) and report.gaps == [:unheard(line_with_b, "B")]
   expect lookup.winners() == [feet(660)]
+
+  Recorder.lose_page("B-1", 1)
+  expect look_up("A").report().gaps == [:unread(deed_of("B-1", 1940), 1, :missing)]
+}
+
+test "deeds that name the leg differently each leave the other side unheard" {
+  Recorder.add_deed("A-1", 1948, [between("A", "B", feet(660), "east")])
+  Recorder.add_deed("B-1", 1953, [between("B", "A", feet(600), "west")])
+  lookup = look_up("A")
+  expect lookup.winners() == [feet(660), feet(600)]
+  expect lookup is :provisional(report)
+    and report.gaps == [
+      :unheard(Line { adjoiner: "B", leg: "east" }, "B"),
+      :unheard(Line { adjoiner: "B", leg: "west" }, "A"),
+    ]
+}
+
+test "a plat that both parcels list is heard for both, and a deed needn't have calls" {
+  calls = [between("A", "B", feet(660)), along("road", feet(100))].list()
+  Recorder.record(made_up_document("P-1", :plat, "1948-01-01"), ["A", "B"], [calls])
+  Recorder.add_deed("A-2", 1977, [])
+  expect look_up("A") is :complete(report)
+    and report.boundaries.map(boundary => boundary.conflicts.size) == [0, 0]
+}
+
+test "a neighbor who's described only by lot and block isn't heard" {
+  Recorder.add_deed("A-1", 1948, [between("A", "B", feet(660))])
+  Recorder.add_deed("B-1", 1953, [])
+  expect look_up("A").report().gaps == [:unheard(line_with_b, "B")]
+
+  // The other parcel's lost page doesn't explain that.
+  Recorder.add_deed("A-2", 1977, [])
+  Recorder.lose_page("A-2", 1)
+  expect look_up("A").report().gaps is [:unread(_, 1, :missing), :unheard(_, "B")]
+
+  Recorder.slow_search("B", 1h)
+  expect look_up("A").report().gaps is [:unread(_, 1, :missing), :unsearched("B", :timed_out)]
+}
+
+test "a line with one parcel on both sides is unheard only once" {
+  Recorder.add_deed("A-1", 1948, [between("A", "B", feet(660))])
+  Recorder.add_deed("B-1", 1953, [between("B", "A", feet(660)), between("A", "A", feet(10))])
+  expect look_up("A").report().gaps == [:unheard(Line { adjoiner: "A" }, "A")]
 }

@@ -10,7 +10,7 @@ Report is Shown {
   fn text(self) -> Text {
     var lines: List<Text> = ["Parcel {@parcel}"]
     if not @gaps.is_empty() {
-      lines.push("PROVISIONAL: what couldn't be read may change any of these rulings.")
+      lines.push("PROVISIONAL: what couldn't be read or compared may change any of these rulings.")
       for gap in @gaps { lines.push("  {gap}") }
     }
 
@@ -104,6 +104,9 @@ Gap is Shown {
         "The index has {id} both as {entry_text(first)} and as {entry_text(other)}"
       }
       :no_calls => "No page that was read has a call on this parcel's lines"
+      :unheard(line, side) => {
+        "{line}: {printable(side)}'s side wasn't heard, since none of its documents has a call there"
+      }
     }
   }
 }

@@ -99,6 +99,8 @@ test "each gap says what's lacking" {
   expect "{Gap.listed_differently(long, Document { ..deed(1940), id: long.id })}"
     == "The index has 1950-4 both as number 4 of 1950-06-01 with 3 pages and as number 1 of 1940-06-01 with 1 page"
   expect "{Gap.no_calls}" == "No page that was read has a call on this parcel's lines"
+  expect "{Gap.unheard(Line { adjoiner: "B", leg: "east" }, "A")}"
+    == "Line shared with B (east): A's side wasn't heard, since none of its documents has a call there"
 }
 
 test "each failure says why there's no report" {
@@ -114,7 +116,7 @@ test "a provisional report begins with its gaps" {
   Recorder.slow_search("12-B", 1h)
   expect "{look_up("12-A")}".starts_with("""
     Parcel 12-A
-    PROVISIONAL: what couldn't be read may change any of these rulings.
+    PROVISIONAL: what couldn't be read or compared may change any of these rulings.
       Couldn't read page 1 of deed D-1948-212 of 1948-03-12: the recorder doesn't have it
       Couldn't search for the adjoiner 12-B: the recorder didn't answer within time_limit
     """)

@@ -90,7 +90,18 @@ fn tangled_page(owner: ParcelId, edit rng: random.Rng) -> List<LineCall> {
   })
 }
 
-// The same county after it has lost some pages, and can't search for some parcels other than A.
+// The same county after a plat of every parcel has run each line again, so that no side is silent.
+fn resurveyed_county(seed: u64) -> StandIn {
+  var county = tangled_county(seed)
+  calls = county.pages.values().flat_map(page => page.calls)
+  plat = Document { ..deed(1990), kind: :plat }
+  county.record(plat, parcels.map(parcel => parcel[..]), [
+    calls.map(call => LineCall { ..call, says: feet(660) }),
+  ])
+  county
+}
+
+// The tangled county after it has lost some pages, and can't search for some parcels other than A.
 fn neglected_county(seed: u64) -> StandIn {
   var county = tangled_county(seed), rng = random.new(~seed)
   for (document, number) in county.pages.keys() {
@@ -113,6 +124,7 @@ data Notebook {
   documents: List<Document> = [],
   lines: Map<Line, List<CitedCall>> = Map(),
   gaps: List<Gap> = [],
+  chains: Map<Text, List<Document>> = Map(),
 }
 
 fn research(county: StandIn, parcel: ParcelId) -> Notebook {
@@ -129,6 +141,7 @@ fn research(county: StandIn, parcel: ParcelId) -> Notebook {
       continue
     }
 
+    notebook.chains[name] = chain
     for document in chain {
       if not seen.add(document.id) { continue }
       for number in 1..=document.page_count {
@@ -144,8 +157,31 @@ fn research(county: StandIn, parcel: ParcelId) -> Notebook {
     }
   }
 
+  notebook.gaps.append(silent_sides(county, notebook, parcel))
   if notebook.lines.is_empty() { notebook.gaps.push(:no_calls) }
   notebook
+}
+
+fn has_every_page(county: StandIn, document: Document) -> Bool {
+  List
+    .filled_by(document.page_count, at => at + 1)
+    .all(number => county.pages.has((document.id, number)))
+}
+
+fn silent_sides(county: StandIn, notebook: Notebook, parcel: ParcelId) -> List<Gap> {
+  var gaps = List<Gap>()
+  for line, calls in notebook.lines {
+    adjoiner = line.adjoiner else continue
+    for side in [parcel, adjoiner] {
+      chain = notebook.chains.get(side) else continue
+      if chain.all(document => has_every_page(county, document))
+          and not calls.any(cited => chain.has(cited.document)) {
+        gaps.push(:unheard(line, side))
+      }
+    }
+  }
+
+  gaps
 }
 
 fn Notebook.copy_out(edit self, page: Page, document: Document, parcel: Str) {
@@ -223,9 +259,10 @@ fn expect_right_report(county: StandIn, lookup: Lookup) {
 }
 
 test "a lookup reports just what a surveyor would" (seed: u64) {
-  county = tangled_county(seed)
-  for parcel in parcels {
-    expect_right_report(county, with Recorder = county { look_up(parcel) })
+  for county in [tangled_county(seed), resurveyed_county(seed)] {
+    for parcel in parcels {
+      expect_right_report(county, with Recorder = county { look_up(parcel) })
+    }
   }
 }
 
@@ -261,8 +298,9 @@ test "the printed report leaves out no gap, line, conflict, call or document" (s
 }
 
 test "whatever calls fail in lookups that run side by side, a complete report lacks nothing" {
-  county = tangled_county(3)
+  county = resurveyed_county(3)
   with Recorder = county {
+    for parcel in parcels[..3] { expect look_up(parcel) is :complete(_) }
     simulate(() => tasks.each_index(3, f: at => {
       lookup = look_up(parcels[at]) catch :unsearched(_) { return }
       if lookup is :complete(_) { expect_right_report(county, lookup) }
