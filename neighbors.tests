@@ -78,3 +78,12 @@ test "a line with one parcel on both sides is unheard only once" {
   Recorder.add_deed("B-1", 1953, [between("B", "A", feet(660)), between("A", "A", feet(10))])
   expect look_up("A").report().gaps == [:unheard(Line { adjoiner: "A" }, "A")]
 }
+
+test "a senior deed that doesn't name its own parcel is a gap, though both sides are heard" {
+  Recorder.add_deed("A-1", 1948, [between("a", "B", feet(660))])
+  Recorder.add_deed("B-1", 1953, [between("A", "B", feet(655))])
+  Recorder.add_deed("A-2", 1977, [between("A", "B", feet(655))])
+  lookup = look_up("A")
+  expect lookup is :provisional(report) and report.gaps.size == 1
+  expect lookup.report().boundaries[0].controlling?.document == deed_of("B-1", 1953)
+}
