@@ -64,6 +64,18 @@ spec fn hears_both_sides(boundaries: [Boundary], parcel: Str, searches: [Search]
   }
 }
 
+// Each document that has calls has one that's on a line of a parcel that it's listed under.
+spec fn all_name_their_parcels(pages: [FetchedPage], searches: [Search]) -> Bool {
+  every fetched in pages {
+    fetched.page.calls.is_empty() or any other in pages {
+      other.document.id == fetched.document.id and any call in other.page.calls {
+        was_listed_under(call.parcel, other.document.id, searches)
+          or (call.adjoiner is some(side) and was_listed_under(side, other.document.id, searches))
+      }
+    }
+  }
+}
+
 spec fn was_listed_under(parcel: Str, id: Str, searches: [Search]) -> Bool {
   any search in searches {
     search.parcel == parcel and any document in search.documents { document.id == id }

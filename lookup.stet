@@ -40,6 +40,7 @@ pub fn look_up(parcel: ParcelId, options: Options = Options {}) -> Lookup fails 
         and (result is :provisional(_) or is_consistent(dossier.searches))
         and (result is :provisional(_)
           or hears_both_sides(result.report().boundaries, parcel, dossier.searches))
+        and (result is :provisional(_) or all_name_their_parcels(dossier.pages, dossier.searches))
     }
   }
 
