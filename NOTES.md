@@ -17,7 +17,7 @@
 3. Every controlling call cites a document that was really fetched, and the page that the call is on.
 4. No disagreement between the fetched documents goes unreported.
 5. I'm never told that a result is complete when a page or a neighbor's records couldn't be read.
-6. A complete report has heard both sides of every shared line.
+6. A complete report has heard both sides of every shared line, and has no document whose calls all miss its parcel.
 
 ## Other rules
 - There's no tolerance: 200 feet and 200.01 feet conflict. Units are converted exactly, and a foot is 0.3048 meters.
@@ -27,6 +27,7 @@
 - The index is trusted to list a parcel's whole chain of title. Adjoiners are found from the calls, and their own other neighbors aren't searched.
 - Parcel numbers, document numbers and legs are compared exactly as they're spelled.
 - A side that wasn't heard is no gap of its own if that parcel's search failed, or if a page of one of its documents is unread. A line that has the parcel on both sides has only one side to hear.
+- A document names its parcel only by a side of a line, and not by an area. Only the searches that the lookup made count as listing it.
 - A parcel whose search lists nothing counts as missing, and a page that isn't the one that was asked for counts as unread.
 - If the index gives one document two dates, orders or page counts, the first is used, and that's a gap.
 - A page with one call that can't be read, such as one with an unknown field or an unknown or null unit, counts as unread. None of its calls is used.

@@ -30,7 +30,8 @@ fn main() {
 - A report is **provisional** if it has gaps, such as a missing page or an adjoiner's search that timed out. Its rulings cover only what was read, so a junior call may control where the senior deed's page is missing.
 - Calls are compared only if they spell a line's parcels and leg alike, so a senior deed that writes `12A` for `12-A` is left out of that line. Spellings aren't guessed at, but there's a gap, which changes no ruling, for:
   - **A side that wasn't heard** (`:unheard`). Each shared line needs a call from a document that the parcel's search listed, and one from a document that the adjoiner's search listed. A plat that both list serves for both. A neighbor who's described only by lot and block isn't heard.
-- **Complete** means that everything listed was read, and that there's no such gap. A misspelling can still go unnoticed, as when a later deed of the same neighbor spells the line rightly.
+  - **A document that doesn't name its parcel** (`:stray`). All of its pages were read and it has calls, but none has on either side a parcel whose search listed it. A parent tract's deed is one.
+- **Complete** means that everything listed was read, and that there's no such gap. A misspelling that trips neither rule still goes unnoticed, as when B's senior deed writes `a` for `A`, and a later deed of B spells it rightly.
 - `look_up` fails if the parcel itself can't be searched, if its task is canceled, or if there are too many pages. Its second argument is `Options { time_limit: 2m, max_at_once: 4, max_pages: 10_000 }`, where the time limit is for each request.
 
 There are two demos. The first needs no site, and shows how to provide `Recorder` yourself for a county with an API of its own. The second prints the report on any parcel.
@@ -84,7 +85,7 @@ For every report that `look_up` returns:
 - Two courses agree just when they lie along one line, to the second. Two distances, or two areas of one parcel, agree just when they're exactly equal, in whatever units.
 - Every call is on the fetched page that it cites, and every call on the parcel's lines in those pages is weighed. Each document's date and order are from an entry that the index gave.
 - If the report is complete, the parcel was searched, and so was every adjoiner that a fetched page gives it. Every page of every document that those searches listed was read, and none of those documents was listed with two dates, orders or page counts. A report is complete just when it has no gaps.
-- If the report is complete, each shared line has a call from a document that the parcel's search listed, and one from a document that the adjoiner's search listed.
+- If the report is complete, each shared line has a call from a document that the parcel's search listed, and one from a document that the adjoiner's search listed. Each document that has calls has one on a line of a parcel whose search listed it.
 - Calls are listed strongest first. `documents` has just those that a page was fetched of, senior first.
 
 A page counts as fetched, or a parcel as searched, only if `Recorder` gave that answer to that request. Two small functions in requests.stet are proved to see to that, and no other module can make such a value.
@@ -93,7 +94,7 @@ The proofs begin at what `Recorder` answers, and end at the `Report` value. They
 
 ## What's only tested
 - Whether two descriptions are of the same monument. The proofs take that comparison as given.
-- That a lookup succeeds and is complete when the recorder has everything, that a provisional report uses every page that was fetched, that each gap names the right page, parcel, line and cause, and that no line, call or document is listed twice.
+- That a lookup succeeds and is complete when the recorder has everything, that a provisional report uses every page that was fetched, that each gap names the right page, parcel, line, document and cause, and that no line, call or document is listed twice.
 - The time limits, the other options and canceling.
 - `SiteRecorder`: the requests that it makes, and how it reads the replies.
 - The printed report and `Conflict.explanation`, including the page in a citation and the call that's named as senior.

@@ -11,13 +11,15 @@ pub data Options { time_limit: Duration = 2m, max_at_once: Count = 4, max_pages:
 pub type Cause = missing | timed_out | unavailable(Text)
 
 // Something that a lookup couldn't learn, and that might have changed a ruling. A parcel's side of
-// a shared line is `:unheard` if none of the documents that are listed under it has a call there.
+// a shared line is `:unheard` if none of the documents that are listed under it has a call there. A
+// document is `:stray` if none of its calls names a parcel that it's listed under.
 pub type Gap =
   | unsearched(ParcelId, Cause)
   | unread(Document, PageNumber, Cause)
   | listed_differently(Document, Document)
   | no_calls
   | unheard(Line, ParcelId)
+  | stray(Document)
 
 pub type LookupError = unsearched(Cause) | too_many_pages(Count) | canceled
 

@@ -24,6 +24,32 @@ fn unheard_sides(parcel: ParcelId, boundaries: [Boundary], dossier: Dossier) -> 
   gaps
 }
 
+// Returns a gap for each document that was read in full and has calls, but has none on a line of a
+// parcel that it's listed under.
+fn stray_documents(dossier: Dossier) -> List<Gap> {
+  claim if dossier.gaps.is_empty() and result.is_empty() {
+    all_name_their_parcels(dossier.pages, dossier.searches)
+  }
+
+  listings = dossier.listings()
+  partly_read = dossier.partly_read_documents()
+  at_home = Set.of(dossier.pages.filter_map(fetched => {
+    id = fetched.document.id
+    names_its_parcel = fetched.page.calls.any(call => {
+      listings.has((call.parcel, id)) or (call.adjoiner is some(side) and listings.has((side, id)))
+    })
+
+    if names_its_parcel { id } else { none }
+  }))
+
+  strays = dossier.pages.filter(fetched => {
+    id = fetched.document.id
+    not fetched.page.calls.is_empty() and not at_home.has(id) and not partly_read.has(id)
+  })
+
+  documents_of(strays).map(document => Gap.stray(document))
+}
+
 // Pairs each parcel that was searched with each document that its search listed.
 fn Dossier.listings(self) -> Set<(Text, Text)> {
   claim every listing in result { was_listed_under(listing.0, listing.1, @searches) }

@@ -46,7 +46,7 @@ pub fn look_up(parcel: ParcelId, options: Options = Options {}) -> Lookup fails 
 
   gathered = gather(parcel, options)
   boundaries = line_up(sightings_in(parcel, gathered.pages))
-  gaps = gathered.gaps + unheard_sides(parcel, boundaries, gathered)
+  gaps = gathered.gaps + unheard_sides(parcel, boundaries, gathered) + stray_documents(gathered)
   var report = Report { parcel, boundaries, documents: documents_of(gathered.pages), gaps }
 
   // The index may have matched another spelling of the parcel than the one that the calls use.

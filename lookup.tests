@@ -53,8 +53,10 @@ test "documents of one day are listed in the order that they were recorded" {
 }
 
 test "documents that never mention the parcel don't make a complete report" {
-  Recorder.index["12-a"] = Recorder.index["12-A"]
-  expect look_up("12-a") is :provisional(report) and report.gaps == [:no_calls]
+  chain = Recorder.index["12-A"]
+  Recorder.index["12-a"] = chain
+  expect look_up("12-a") is :provisional(report)
+    and report.gaps == [:stray(chain[0]), :stray(chain[1]), :no_calls]
 }
 
 test "a lookup keeps to its caller's options" {

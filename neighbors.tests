@@ -84,6 +84,27 @@ test "a senior deed that doesn't name its own parcel is a gap, though both sides
   Recorder.add_deed("B-1", 1953, [between("A", "B", feet(655))])
   Recorder.add_deed("A-2", 1977, [between("A", "B", feet(655))])
   lookup = look_up("A")
-  expect lookup is :provisional(report) and report.gaps.size == 1
+  expect lookup is :provisional(report) and report.gaps == [:stray(deed_of("A-1", 1948))]
   expect lookup.report().boundaries[0].controlling?.document == deed_of("B-1", 1953)
+}
+
+test "a parent tract's deed is one gap, once all of its pages have been read" {
+  Recorder.add_deed("A-1", 1948, [between("A", "B", feet(660))])
+  Recorder.add_deed("B-1", 1953, [between("B", "A", feet(660))])
+  parent = made_up_document("farm", :deed, "1900-01-01", 3)
+  calls = [between("Alder's farm", "C", feet(2000))].list()
+  Recorder.record(parent, each(["A"].list(), ["B"].list(), ["A", "B"].list()), [calls, [], calls])
+  expect look_up("A").report().gaps == [:stray(parent)]
+
+  Recorder.lose_page("farm", 2)
+  expect look_up("A").report().gaps == [:unread(parent, 2, :missing)]
+}
+
+test "one call, on any page and on either side, is enough to name a document's parcel" {
+  Recorder.add_deed("A-1", 1948, [between("A", "B", feet(660))])
+  Recorder.add_deed("B-1", 1953, [between("B", "A", feet(660))])
+  plat = made_up_document("plat", :plat, "1990-01-01", 2)
+  call = each(between("B", "C", feet(10)), between("C", "B", feet(10)))
+  Recorder.record(plat, ["B"], [[between("C", "D", feet(10))].list(), [call].list()])
+  expect look_up("A") is :complete(_)
 }

@@ -107,6 +107,7 @@ Gap is Shown {
       :unheard(line, side) => {
         "{line}: {printable(side)}'s side wasn't heard, since none of its documents has a call there"
       }
+      :stray(document) => "No call in {document} is on a line of a parcel that it's listed under"
     }
   }
 }

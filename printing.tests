@@ -101,6 +101,8 @@ test "each gap says what's lacking" {
   expect "{Gap.no_calls}" == "No page that was read has a call on this parcel's lines"
   expect "{Gap.unheard(Line { adjoiner: "B", leg: "east" }, "A")}"
     == "Line shared with B (east): A's side wasn't heard, since none of its documents has a call there"
+  expect "{Gap.stray(long)}"
+    == "No call in deed 1950-4 of 1950-06-01 is on a line of a parcel that it's listed under"
 }
 
 test "each failure says why there's no report" {

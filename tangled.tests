@@ -158,6 +158,10 @@ fn research(county: StandIn, parcel: ParcelId) -> Notebook {
   }
 
   notebook.gaps.append(silent_sides(county, notebook, parcel))
+  for document in notebook.documents {
+    if is_stray(county, notebook, document) { notebook.gaps.push(:stray(document)) }
+  }
+
   if notebook.lines.is_empty() { notebook.gaps.push(:no_calls) }
   notebook
 }
@@ -182,6 +186,16 @@ fn silent_sides(county: StandIn, notebook: Notebook, parcel: ParcelId) -> List<G
   }
 
   gaps
+}
+
+fn is_stray(county: StandIn, notebook: Notebook, document: Document) -> Bool {
+  calls =
+    county.pages.values().filter(page => page.document == document.id).flat_map(page => page.calls)
+  is_named = notebook.chains.any((name, chain) => {
+    chain.has(document) and calls.any(call => call.parcel == name or call.adjoiner == name)
+  })
+
+  has_every_page(county, document) and not calls.is_empty() and not is_named
 }
 
 fn Notebook.copy_out(edit self, page: Page, document: Document, parcel: Str) {
@@ -324,4 +338,14 @@ test "tangled counties have ties, legs, unshared lines and calls that agree in o
       not differ(rivals) and rivals.any(rival => rival.call != rivals[0].call)
     })
   }
+}
+
+test "tangled counties have unheard sides and stray documents" {
+  gaps = List
+    .filled_by(40, seed => with Recorder = tangled_county(u64(seed)) { look_up("A") })
+    .flat_map(lookup => lookup.report().gaps)
+
+  expect gaps.any(gap => gap is :unheard(_, "A"))
+  expect gaps.any(gap => gap is :unheard(_, side) and side != "A")
+  expect gaps.any(gap => gap is :stray(_))
 }
