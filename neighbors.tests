@@ -4,7 +4,7 @@ import ./platdeed {
   Call, Document, DocumentId, Line, LineCall, Lookup, ParcelId, Recorder, StandIn, look_up,
   made_up_document,
 }
-import ./samples { feet }
+import ./samples { acres, feet }
 
 // Records a deed of one page, which is listed only under the parcel that its number begins with.
 fn StandIn.add_deed(edit self, id: DocumentId, year: Int, calls: [LineCall]) {
@@ -107,4 +107,13 @@ test "one call, on any page and on either side, is enough to name a document's p
   call = each(between("B", "C", feet(10)), between("C", "B", feet(10)))
   Recorder.record(plat, ["B"], [[between("C", "D", feet(10))].list(), [call].list()])
   expect look_up("A") is :complete(_)
+}
+
+test "a parcel's areas are compared across its lines" {
+  Recorder.add_deed("A-1", 1948, [along("road", feet(660)), along("road", acres(10))])
+  Recorder.add_deed("A-2", 1977, [along("river", feet(660)), along("river", acres(12))])
+  lookup = look_up("A")
+  expect lookup is :complete(report)
+    and report.boundaries.map(boundary => boundary.conflicts.size) == [0, 0]
+  expect "{lookup}".contains("10 acres in A") and "{lookup}".contains("12 acres in A")
 }
