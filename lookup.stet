@@ -6,6 +6,7 @@ part of platdeed
 pub data Report {
   parcel: ParcelId,
   boundaries: List<Boundary>,
+  area_conflict: AreaConflict? = none,
   documents: List<Document>,
   gaps: List<Gap>,
 }
@@ -33,6 +34,7 @@ pub fn look_up(parcel: ParcelId, options: Options = Options {}) -> Lookup fails 
     any gather returned dossier {
       cites_only(result.report().boundaries, parcel, dossier.pages)
         and leaves_nothing_out(result.report().boundaries, parcel, dossier.pages)
+        and compares_every_area(result.report().area_conflict, parcel, dossier.pages)
         and is_as_indexed(dossier.pages, dossier.searches)
         and lists_documents(result.report().documents, dossier.pages)
         and dossier.gaps.is_prefix_of(result.report().gaps)
