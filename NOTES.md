@@ -1,7 +1,7 @@
 # Notes
 
 ## Open questions about the spec
-- **Should a parcel's areas be compared across its lines?** Here they aren't, so 10 acres filed under one line and 12 under another is no conflict, which falls short of rule 4. On one line, the two neighbors' own areas always conflict. Areas could instead be compared once for each parcel, apart from its lines.
+- **Should two neighbors' areas be compared?** On one line, the two neighbors' own areas always conflict.
 - **Which end of a line does a monument mark?** A call doesn't say. Neighbors' deeds that run a line in opposite directions, to its two ends, are reported as a conflict, and a deed that gives both ends ties the line. A call could name its end.
 - **What makes a deed senior?** Here it's the order of recording: the date, and then the recorder's order within that day. A plat takes its place in that order as a deed does. Dates of signing and notice of an unrecorded deed aren't weighed, and a later deed in the senior chain doesn't inherit the date of the chain's first deed.
 - **Does a junior deed's monument beat a senior deed's course?** Here it does, since monuments "always" outrank courses, and the spec protects the senior deed only at equal rank.
@@ -18,12 +18,14 @@
 4. No disagreement between the fetched documents goes unreported.
 5. I'm never told that a result is complete when a page or a neighbor's records couldn't be read.
 6. A complete report has heard both sides of every shared line, and has no document whose calls all miss its parcel.
+7. No two differing areas of my parcel in the fetched pages go unreported.
 
 ## Other rules
 - There's no tolerance: 200 feet and 200.01 feet conflict. Units are converted exactly, and a foot is 0.3048 meters.
 - A course agrees with its reverse. Bearings are taken as written, with no correction for their basis.
 - Two monuments agree if their descriptions differ only in capitals, or in the spaces around their words. "Ironpin" isn't "iron pin". Natural and artificial monuments have the same rank.
 - Areas of different parcels never agree, even if they're equal.
+- The conflict over a parcel's area cites an area once for each line that it's filed under, even if the line is between two other parcels. A neighbor's areas aren't compared across lines.
 - The index is trusted to list a parcel's whole chain of title. Adjoiners are found from the calls, and their own other neighbors aren't searched.
 - Parcel numbers, document numbers and legs are compared exactly as they're spelled.
 - A side that wasn't heard is no gap of its own if that parcel's search failed, or if a page of one of its documents is unread. A line that has the parcel on both sides has only one side to hear.

@@ -26,7 +26,8 @@ fn main() {
 }
 ```
 
-- A `Report` has `boundaries`, `documents` and `gaps`. Each `Boundary` has its `calls`, strongest first, its `controlling` call and its `conflicts`. A conflict's `ruling` is `:by_rank(call)`, `:by_seniority(call)` or `:tied`.
+- A `Report` has `boundaries`, `area_conflict`, `documents` and `gaps`. Each `Boundary` has its `calls`, strongest first, its `controlling` call and its `conflicts`. A conflict's `ruling` is `:by_rank(call)`, `:by_seniority(call)` or `:tied`.
+- Every area of the parcel on the fetched pages is compared, whatever line it's filed under. If any differ, `area_conflict` has all of those `calls`, senior first, and the `senior` one, which is none in a tie. It isn't a gap, and changes nothing on any line.
 - A report is **provisional** if it has gaps, such as a missing page or an adjoiner's search that timed out. Its rulings cover only what was read, so a junior call may control where the senior deed's page is missing.
 - Calls are compared only if they spell a line's parcels and leg alike, so a senior deed that writes `12A` for `12-A` is left out of that line. Spellings aren't guessed at, but there's a gap, which changes no ruling, for:
   - **A side that wasn't heard** (`:unheard`). Each shared line needs a call from a document that the parcel's search listed, and one from a document that the adjoiner's search listed. A plat that both list serves for both. A neighbor who's described only by lot and block isn't heard.
@@ -82,6 +83,7 @@ For every report that `look_up` returns:
 - No call on a line outranks its controlling call, and none of equal rank was recorded before it. A line has no controlling call only if its strongest calls differ and neither is senior.
 - Each conflict is ruled by its line's controlling call, and its `ruling` gives the right reason: rank if the ranks differ, and otherwise seniority.
 - Any two calls of equal rank that differ on a line are listed together in a conflict. A call that the controlling one outranks is in a conflict too, unless one document gives both. No other conflict is reported.
+- There's a conflict over the parcel's area just when two of its areas in the fetched pages differ. It cites all of them and nothing else, senior first, and names the senior one unless the earliest differ and neither is senior.
 - Two courses agree just when they lie along one line, to the second. Two distances, or two areas of one parcel, agree just when they're exactly equal, in whatever units.
 - Every call is on the fetched page that it cites, and every call on the parcel's lines in those pages is weighed. Each document's date and order are from an entry that the index gave.
 - If the report is complete, the parcel was searched, and so was every adjoiner that a fetched page gives it. Every page of every document that those searches listed was read, and none of those documents was listed with two dates, orders or page counts. A report is complete just when it has no gaps.
@@ -97,7 +99,7 @@ The proofs begin at what `Recorder` answers, and end at the `Report` value. They
 - That a lookup succeeds and is complete when the recorder has everything, that a provisional report uses every page that was fetched, that each gap names the right page, parcel, line, document and cause, and that no line, call or document is listed twice.
 - The time limits, the other options and canceling.
 - `SiteRecorder`: the requests that it makes, and how it reads the replies.
-- The printed report and `Conflict.explanation`, including the page in a citation and the call that's named as senior.
+- The printed report and each conflict's `explanation`, including the page in a citation and the call that's named as senior.
 
 Whole lookups are also compared with a plain model, on made-up counties that have ties, legs, unshared lines, mixed units, reversed courses, lost pages and failed searches. Several are run side by side with injected failures.
 

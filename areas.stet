@@ -6,6 +6,24 @@ part of platdeed
 // is none in a tie. It controls no line.
 pub data AreaConflict { calls: List<CitedCall>, senior: CitedCall? }
 
+fn compare_areas(parcel: Str, pages: [FetchedPage]) -> AreaConflict? {
+  claim compares_every_area(result, parcel, pages)
+
+  calls = areas_in(parcel, pages).sorted_by(cited => cited.priority())
+  first = try calls.first()
+  if calls.all(cited => cited.call.agrees_with(first.call)) { return none }
+  AreaConflict { calls, senior: controlling_call(calls) }
+}
+
+// This includes an area that's filed under a line between two other parcels.
+fn areas_in(parcel: Str, pages: [FetchedPage]) -> List<CitedCall> {
+  claim are_the_areas(result, parcel, pages)
+
+  pages.flat_map(fetched => fetched.page.calls.filter_map(call => {
+    if call.says is :area(area) and area.parcel == parcel { citation(call, fetched) } else { none }
+  }))
+}
+
 // No two areas of the parcel differ, or else there's a conflict that cites all of them and no more.
 spec fn compares_every_area(conflict: AreaConflict?, parcel: Str, pages: [FetchedPage]) -> Bool {
   opaque

@@ -48,8 +48,13 @@ pub fn look_up(parcel: ParcelId, options: Options = Options {}) -> Lookup fails 
 
   gathered = gather(parcel, options)
   boundaries = line_up(sightings_in(parcel, gathered.pages))
-  gaps = gathered.gaps + unheard_sides(parcel, boundaries, gathered) + stray_documents(gathered)
-  var report = Report { parcel, boundaries, documents: documents_of(gathered.pages), gaps }
+  var report = Report {
+    parcel,
+    boundaries,
+    area_conflict: compare_areas(parcel, gathered.pages),
+    documents: documents_of(gathered.pages),
+    gaps: gathered.gaps + unheard_sides(parcel, boundaries, gathered) + stray_documents(gathered),
+  }
 
   // The index may have matched another spelling of the parcel than the one that the calls use.
   if report.boundaries.is_empty() { report.gaps.push(:no_calls) }
@@ -111,9 +116,12 @@ fn sightings_in(parcel: Str, pages: [FetchedPage]) -> List<Sighting> {
   }
 
   pages.flat_map(fetched => fetched.page.calls.filter_map(call => {
-    cited = CitedCall { call: call.says, document: fetched.document, page: fetched.page.number }
-    Sighting { line: try call.line_of(parcel), cited }
+    Sighting { line: try call.line_of(parcel), cited: citation(call, fetched) }
   }))
+}
+
+fn citation(call: LineCall, fetched: FetchedPage) -> CitedCall {
+  CitedCall { call: call.says, document: fetched.document, page: fetched.page.number }
 }
 
 fn documents_of(pages: [FetchedPage]) -> List<Document> {

@@ -1,10 +1,10 @@
 // Looks up A among a few deeds of A and its neighbors, to see which of their calls get compared.
 
 import ./platdeed {
-  Call, Document, DocumentId, Line, LineCall, Lookup, ParcelId, Recorder, StandIn, look_up,
-  made_up_document,
+  AreaConflict, Call, Document, DocumentId, Line, LineCall, Lookup, ParcelId, Recorder, StandIn,
+  look_up, made_up_document,
 }
-import ./samples { acres, feet }
+import ./samples { acres, cite, feet, square_feet }
 
 // Records a deed of one page, which is listed only under the parcel that its number begins with.
 fn StandIn.add_deed(edit self, id: DocumentId, year: Int, calls: [LineCall]) {
@@ -115,5 +115,52 @@ test "a parcel's areas are compared across its lines" {
   lookup = look_up("A")
   expect lookup is :complete(report)
     and report.boundaries.map(boundary => boundary.conflicts.size) == [0, 0]
-  expect "{lookup}".contains("10 acres in A") and "{lookup}".contains("12 acres in A")
+
+  senior = cite(acres(10), deed_of("A-1", 1948))
+  junior = cite(acres(12), deed_of("A-2", 1977))
+  expect lookup.report().area_conflict == AreaConflict { calls: [senior, junior], senior }
+  expect "{lookup}" == """
+    Parcel A
+
+    Unshared line (road)
+      Controlling call: 660 feet (deed A-1 of 1948-01-01, page 1)
+      No conflicts.
+
+    Unshared line (river)
+      Controlling call: 660 feet (deed A-2 of 1977-01-01, page 1)
+      No conflicts.
+
+    Conflict over the area of A:
+      10 acres in A (deed A-1 of 1948-01-01, page 1)
+      12 acres in A (deed A-2 of 1977-01-01, page 1)
+      10 acres in A (deed A-1 of 1948-01-01, page 1) is the senior area, since it was recorded first.
+
+    Documents, senior first
+      deed A-1 of 1948-01-01
+      deed A-2 of 1977-01-01
+    """
+}
+
+test "the same area in other units is no conflict" {
+  same = square_feet(435_600, "A")
+  Recorder.add_deed("A-1", 1948, [along("road", feet(660)), along("road", acres(10))])
+  Recorder.add_deed("A-2", 1977, [along("river", feet(660)), along("river", same)])
+  expect look_up("A") is :complete(report) and report.area_conflict is none
+}
+
+test "areas that differ and were recorded together are tied" {
+  Recorder.add_deed("A-1", 1948, [along("road", feet(660)), along("road", acres(10))])
+  Recorder.add_deed("A-2", 1948, [along("river", feet(660)), along("river", acres(12))])
+  lookup = look_up("A")
+  expect lookup is :complete(report)
+    and report.area_conflict is some(conflict)
+    and conflict.calls.size == 2
+    and conflict.senior is none
+  expect "{lookup}".contains("The areas are tied, since the earliest ones differ")
+}
+
+test "an area of the parcel counts even if it's filed under a line between two others" {
+  Recorder.add_deed("A-1", 1948, [between("A", "B", feet(660)), along("road", acres(10))])
+  Recorder.add_deed("B-1", 1940, [between("B", "A", feet(660)), between("B", "C", acres(12))])
+  expect look_up("A").report().area_conflict?.senior?.call == acres(12)
 }

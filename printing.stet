@@ -15,6 +15,12 @@ Report is Shown {
     }
 
     for boundary in @boundaries { lines.append(boundary_lines(boundary)) }
+    if @area_conflict is some(conflict) {
+      lines.append(["", "Conflict over the area of {@parcel}:"])
+      for cited in conflict.calls { lines.push("  {cited}") }
+      lines.push("  {conflict.explanation()}")
+    }
+
     if not @documents.is_empty() { lines.append(["", "Documents, senior first"]) }
     for document in @documents {
       has_parties = not document.grantor.is_empty() and not document.grantee.is_empty()
@@ -55,6 +61,14 @@ pub fn Conflict.explanation(self) -> Text uses nothing {
       if @calls.size == 1 { why } else { "{why} The senior {@rank.name} is {senior.call}." }
     }
     :tied => "No call controls, since the line's strongest calls differ and neither is senior."
+  }
+}
+
+// Says which area is senior.
+pub fn AreaConflict.explanation(self) -> Text uses nothing {
+  match @senior {
+    some(senior) => "{senior} is the senior area, since it was recorded first."
+    none => "The areas are tied, since the earliest ones differ and neither is senior."
   }
 }
 

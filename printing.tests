@@ -160,11 +160,13 @@ fn is_one_safe_line(text: Str) -> Bool { text.char_list().all(c => not c.is_unsa
 test "any part of a report prints as one line that's safe for a terminal" (
   line: Line,
   conflict: Conflict,
+  area_conflict: AreaConflict,
   gap: Gap,
   cause: Cause,
   failure: LookupError,
 ) {
   var texts = ["{line}", conflict.explanation(), "{gap}", "{cause}", "{failure}"].list()
+  texts.push(area_conflict.explanation())
   for cited in conflict.calls {
     texts.append(["{cited}", "{cited.call}", "{cited.document}"])
   }

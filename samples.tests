@@ -10,7 +10,11 @@ pub fn north_east(degrees: Degrees) -> Call {
 }
 
 pub fn feet(amount: Amount) -> Call { :distance(Distance { amount }) }
-pub fn acres(amount: Amount) -> Call { :area(Area { parcel: "A", amount }) }
+pub fn acres(amount: Amount, parcel: Str = "A") -> Call { :area(Area { parcel, amount }) }
+
+pub fn square_feet(amount: Amount, parcel: Str) -> Call {
+  :area(Area { parcel, amount, unit: :square_feet })
+}
 
 pub fn deed(year: Int, order_in_day: Int = 1) -> Document {
   recorded = time.Date.of(year, 6, 1) else panic("a test's year is a real one")

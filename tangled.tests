@@ -4,10 +4,10 @@
 import random
 import tasks
 import ./platdeed {
-  Area, Boundary, Call, CitedCall, Course, Distance, Document, Gap, Line, LineCall, Lookup, Page,
-  ParcelId, Rank, Recorder, StandIn, look_up,
+  AreaConflict, Boundary, Call, CitedCall, Course, Distance, Document, Gap, Line, LineCall, Lookup,
+  Page, ParcelId, Rank, Recorder, StandIn, look_up,
 }
-import ./samples { acres, deed, feet, monument, north_east }
+import ./samples { acres, deed, feet, monument, north_east, square_feet }
 
 // One thing that a document can say, and the ways to word it.
 data Saying { rank: Rank, wordings: List<Call> }
@@ -41,11 +41,10 @@ const sayings: List<Saying> = [
       :distance(Distance { amount: 250, unit: :links }),
     ],
   },
-  Saying {
-    rank: :area,
-    wordings: [acres(1), :area(Area { parcel: "A", amount: 43_560, unit: :square_feet })],
-  },
-  Saying { rank: :area, wordings: [:area(Area { parcel: "B", amount: 1 })] },
+  Saying { rank: :area, wordings: [acres(1), square_feet(43_560, "A")] },
+  Saying { rank: :area, wordings: [acres(2), square_feet(87_120, "A")] },
+  Saying { rank: :area, wordings: [acres(1, "B"), square_feet(43_560, "B")] },
+  Saying { rank: :area, wordings: [acres(2, "B"), square_feet(87_120, "B")] },
 ]
 
 const parcels: List<ParcelId> = ["A", "B", "C", "D", "E"]
@@ -123,6 +122,7 @@ fn neglected_county(seed: u64) -> StandIn {
 data Notebook {
   documents: List<Document> = [],
   lines: Map<Line, List<CitedCall>> = Map(),
+  areas: List<CitedCall> = [],
   gaps: List<Gap> = [],
   chains: Map<Text, List<Document>> = Map(),
 }
@@ -201,10 +201,11 @@ fn is_stray(county: StandIn, notebook: Notebook, document: Document) -> Bool {
 fn Notebook.copy_out(edit self, page: Page, document: Document, parcel: Str) {
   @documents.push_unique(document)
   for call in page.calls {
+    cited = CitedCall { call: call.says, document, page: page.number }
+    if call.says is :area(area) and area.parcel == parcel { @areas.push(cited) }
     if call.parcel != parcel and call.adjoiner != parcel { continue }
     adjoiner: ParcelId? = if call.parcel == parcel { call.adjoiner } else { call.parcel }
-    @lines.get_or_insert(Line { adjoiner, leg: call.leg }, [])
-      .push(CitedCall { call: call.says, document, page: page.number })
+    @lines.get_or_insert(Line { adjoiner, leg: call.leg }, []).push(cited)
   }
 }
 
@@ -259,6 +260,15 @@ fn expect_right_rulings(boundary: Boundary, calls: [CitedCall]) {
   }
 }
 
+fn expect_right_areas(found: AreaConflict?, areas: [CitedCall]) {
+  expect (found is not none) == differ(areas)
+  conflict = found else return
+  expect has_same_items(conflict.calls, areas)
+  expect conflict.calls.map(cited => age(cited.document)).is_sorted()
+  expect (conflict.senior is none) == differ(strongest(areas))
+  if conflict.senior is some(senior) { expect strongest(areas).has(senior) }
+}
+
 fn expect_right_report(county: StandIn, lookup: Lookup) {
   report = lookup.report()
   notebook = research(county, report.parcel)
@@ -270,6 +280,8 @@ fn expect_right_report(county: StandIn, lookup: Lookup) {
   for boundary in report.boundaries {
     expect_right_rulings(boundary, notebook.lines[boundary.line])
   }
+
+  expect_right_areas(report.area_conflict, notebook.areas)
 }
 
 test "a lookup reports just what a surveyor would" (seed: u64) {
@@ -298,6 +310,11 @@ test "the printed report leaves out no gap, line, conflict, call or document" (s
     }
   }
 
+  if report.area_conflict is some(conflict) {
+    expected.extend(conflict.calls.map(cited => "{cited}"))
+    expected.push(conflict.explanation())
+  }
+
   expected.extend(report.documents.map(document => "{document}"))
   printed = "{lookup}"
   var found = 0
@@ -324,7 +341,7 @@ test "whatever calls fail in lookups that run side by side, a complete report la
 
 test "tangled counties have ties, legs, unshared lines and calls that agree in other words" {
   boundaries = List
-    .filled_by(20, seed => {
+    .filled_by(100, seed => {
       with Recorder = tangled_county(u64(seed)) { look_up("A") }
     })
     .flat_map(lookup => lookup.report().boundaries)
