@@ -4,7 +4,7 @@ import ./platdeed {
   AreaConflict, Call, Document, DocumentId, Line, LineCall, Lookup, ParcelId, Recorder, StandIn,
   look_up, made_up_document,
 }
-import ./samples { acres, cite, feet, square_feet }
+import ./samples { acres, cite, feet, monument, square_feet }
 
 // Records a deed of one page, which is listed only under the parcel that its number begins with.
 fn StandIn.add_deed(edit self, id: DocumentId, year: Int, calls: [LineCall]) {
@@ -163,4 +163,13 @@ test "an area of the parcel counts even if it's filed under a line between two o
   Recorder.add_deed("A-1", 1948, [between("A", "B", feet(660)), along("road", acres(10))])
   Recorder.add_deed("B-1", 1940, [between("B", "A", feet(660)), between("B", "C", acres(12))])
   expect look_up("A").report().area_conflict?.senior?.call == acres(12)
+}
+
+test "two neighbors' own acreages don't conflict beside a monument that they agree on" {
+  pin = monument("iron pin")
+  Recorder.add_deed("A-1", 1948, [between("A", "B", pin), between("A", "B", acres(10))])
+  Recorder.add_deed("B-1", 1953, [between("A", "B", pin), between("A", "B", acres(30, "B"))])
+  expect look_up("A") is :complete(report)
+    and report.boundaries[0].conflicts == []
+    and report.area_conflict is none
 }
