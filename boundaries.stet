@@ -60,7 +60,7 @@ fn conflict_of_rank(rank: Rank, calls: [CitedCall], controlling: CitedCall?) -> 
 
   claim every a in calls {
     every b in calls {
-      if a.call.rank() == rank and b.call.rank() == rank and not a.call.agrees_with(b.call) {
+      if a.call.rank() == rank and b.call.rank() == rank and disagree(a.call, b.call, controlling) {
         result is some(conflict) and conflict.calls.has(a) and conflict.calls.has(b)
       }
     }
@@ -139,10 +139,17 @@ spec fn reports_every_disagreement(boundary: Boundary) -> Bool {
     every b in boundary.calls {
       outranks(a.call, b.call)
         or outranks(b.call, a.call)
-        or a.call.agrees_with(b.call)
+        or not disagree(a.call, b.call, boundary.controlling)
         or any conflict in boundary.conflicts { conflict.calls.has(a) and conflict.calls.has(b) }
     }
   }
+}
+
+// Two neighbors' own areas can both be right, once some stronger call has fixed their line.
+spec fn disagree(a: Call, b: Call, controlling: CitedCall?) -> Bool {
+  are_of_two_parcels = a is :area(one) and b is :area(other) and one.parcel != other.parcel
+  is_line_fixed = controlling is some(winner) and outranks(winner.call, a)
+  not a.agrees_with(b) and not (are_of_two_parcels and is_line_fixed)
 }
 
 // A call that's outranked is in a conflict, unless one document gives both it and the winner.
@@ -173,7 +180,7 @@ spec fn is_real(conflict: Conflict, controlling: CitedCall?, calls: [CitedCall])
   opaque
   (every cited in conflict.calls { calls.has(cited) and cited.call.rank() == conflict.rank })
     and any cited in conflict.calls {
-      (any other in conflict.calls { not other.call.agrees_with(cited.call) })
+      (any other in conflict.calls { disagree(other.call, cited.call, controlling) })
         or (controlling is some(winner) and not one_document_gives(cited.call, winner.call, calls))
     }
 }
