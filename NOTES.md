@@ -1,7 +1,6 @@
 # Notes
 
 ## Open questions about the spec
-- **Should two neighbors' areas be compared?** On one line, the two neighbors' own areas always conflict.
 - **Which end of a line does a monument mark?** A call doesn't say. Neighbors' deeds that run a line in opposite directions, to its two ends, are reported as a conflict, and a deed that gives both ends ties the line. A call could name its end.
 - **What makes a deed senior?** Here it's the order of recording: the date, and then the recorder's order within that day. A plat takes its place in that order as a deed does. Dates of signing and notice of an unrecorded deed aren't weighed, and a later deed in the senior chain doesn't inherit the date of the chain's first deed.
 - **Does a junior deed's monument beat a senior deed's course?** Here it does, since monuments "always" outrank courses, and the spec protects the senior deed only at equal rank.
@@ -19,12 +18,13 @@
 5. I'm never told that a result is complete when a page or a neighbor's records couldn't be read.
 6. A complete report has heard both sides of every shared line, and has no document whose calls all miss its parcel.
 7. No two differing areas of my parcel in the fetched pages go unreported.
+8. An area never controls a line that has any other kind of call.
 
 ## Other rules
 - There's no tolerance: 200 feet and 200.01 feet conflict. Units are converted exactly, and a foot is 0.3048 meters.
 - A course agrees with its reverse. Bearings are taken as written, with no correction for their basis.
 - Two monuments agree if their descriptions differ only in capitals, or in the spaces around their words. "Ironpin" isn't "iron pin". Natural and artificial monuments have the same rank.
-- Areas of different parcels never agree, even if they're equal.
+- Where a monument, course or distance controls a line, its areas conflict only if two of one parcel differ, or if one is given by no document together with the controlling call. The conflict then lists all of the line's areas. On a tied line, or one with only areas, those of different parcels conflict even if they're equal.
 - The conflict over a parcel's area cites an area once for each line that it's filed under, even if the line is between two other parcels. A neighbor's areas aren't compared across lines.
 - The index is trusted to list a parcel's whole chain of title. Adjoiners are found from the calls, and their own other neighbors aren't searched.
 - Parcel numbers, document numbers and legs are compared exactly as they're spelled.

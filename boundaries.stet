@@ -79,25 +79,63 @@ fn conflict_of_rank(rank: Rank, calls: [CitedCall], controlling: CitedCall?) -> 
   }
 
   rivals = calls.filter(cited => cited.call.rank() == rank)
-  first = try rivals.first()
-  is_disputed = rivals.any(rival => not rival.call.agrees_with(first.call))
-  is_unconfirmed = controlling is some(winner) and not is_given_beside(rivals, winner.call, calls)
-  if not is_disputed and not is_unconfirmed { return none }
+  if not is_in_doubt(rivals, controlling, calls) { return none }
   Conflict { rank, calls: rivals, ruling: ruling_on(rank, controlling) }
 }
 
-// Says whether some document gives one of the rivals and the winning call too. Calls of different
-// ranks can't be compared without a survey, so "200 feet to an iron pin" is the only sign of a fit.
-fn is_given_beside(rivals: [CitedCall], winner: Call, calls: [CitedCall]) -> Bool {
-  claim result == any rival in rivals {
-    any cited in calls {
-      cited.document.id == rival.document.id and cited.call.agrees_with(winner)
+// Says whether two rivals on one subject differ, or none of those on some subject is confirmed.
+fn is_in_doubt(rivals: [CitedCall], controlling: CitedCall?, calls: [CitedCall]) -> Bool {
+  proved require is_whole_rank(rivals, calls)
+  claim result == has_doubtful_call(rivals, controlling, calls)
+
+  confirmed = confirmed_among(rivals, controlling, calls)
+  by_subject = Map.of(confirmed, cited => (subject_of(cited.call, controlling), cited.call))
+  rivals.any(rival => {
+    known = by_subject.get(subject_of(rival.call, controlling)) else return true
+    not known.agrees_with(rival.call)
+  })
+}
+
+// Returns the rivals whose documents give the controlling call too, or all of them in a tie. Calls
+// of different ranks can't be compared without a survey, so "200 feet to an iron pin" is the only
+// sign of a fit.
+fn confirmed_among(
+  rivals: [CitedCall],
+  controlling: CitedCall?,
+  calls: [CitedCall],
+) -> List<CitedCall> {
+  proved require is_whole_rank(rivals, calls)
+  claim every cited in result { rivals.has(cited) }
+  claim every a in rivals {
+    if controlling is some(winner) and result.any(b => b.call.agrees_with(a.call)) {
+      one_document_gives(a.call, winner.call, calls)
     }
   }
 
-  agreeing = calls.filter(cited => cited.call.agrees_with(winner))
+  claim every a in rivals {
+    (any b in result {
+      subject_of(b.call, controlling) == subject_of(a.call, controlling)
+    }) or (controlling is some(winner) and not one_document_gives(a.call, winner.call, calls))
+  }
+
+  winner = controlling else return copy rivals
+  agreeing = calls.filter(cited => cited.call.agrees_with(winner.call))
   witnesses = Set.of(agreeing.map(cited => cited.document.id))
-  rivals.any(rival => witnesses.has(rival.document.id))
+  prove every a in calls {
+    witnesses.has(a.document.id) == any b in calls {
+      a.document.id == b.document.id and b.call.agrees_with(winner.call)
+    }
+  }
+
+  rivals.filter(rival => witnesses.has(rival.document.id))
+}
+
+// Returns the parcel that a call is about, or none if it's about the line. An area is about the
+// line unless a stronger call controls that.
+fn subject_of(call: Call, controlling: CitedCall?) -> ParcelId? {
+  :area(area) = call else return none
+  winner = try controlling
+  if winner.call is :area(_) { none } else { area.parcel }
 }
 
 fn ruling_on(rank: Rank, controlling: CitedCall?) -> Ruling {
@@ -179,10 +217,26 @@ spec fn reports_only_real_conflicts(boundary: Boundary) -> Bool {
 spec fn is_real(conflict: Conflict, controlling: CitedCall?, calls: [CitedCall]) -> Bool {
   opaque
   (every cited in conflict.calls { calls.has(cited) and cited.call.rank() == conflict.rank })
-    and any cited in conflict.calls {
-      (any other in conflict.calls { disagree(other.call, cited.call, controlling) })
-        or (controlling is some(winner) and not one_document_gives(cited.call, winner.call, calls))
-    }
+    and has_doubtful_call(conflict.calls, controlling, calls)
+}
+
+spec fn has_doubtful_call(
+  rivals: [CitedCall],
+  controlling: CitedCall?,
+  calls: [CitedCall],
+) -> Bool {
+  opaque
+  any cited in rivals {
+    (any other in rivals { disagree(other.call, cited.call, controlling) })
+      or (controlling is some(winner) and not one_document_gives(cited.call, winner.call, calls))
+  }
+}
+
+// The rivals are all of the calls of one rank.
+spec fn is_whole_rank(rivals: [CitedCall], calls: [CitedCall]) -> Bool {
+  every a in rivals {
+    calls.has(a) and every b in calls { rivals.has(b) == (b.call.rank() == a.call.rank()) }
+  }
 }
 
 spec fn is_in_order(boundary: Boundary) -> Bool {

@@ -50,6 +50,25 @@ test "in a tie, neither monument is used to judge the weaker calls" {
   expect rulings(boundary) == [(:monument, :tied)]
 }
 
+test "if one parcel's areas differ, the conflict lists the neighbor's too" {
+  fixed = each(monument("oak"), north_east(45), feet(200))
+  expect weigh_deeds([fixed, acres(10)], [fixed, acres(30, "B")]).conflicts.is_empty()
+
+  boundary = weigh_deeds([fixed, acres(10), acres(31, "B")], [fixed, acres(30, "B")])
+  expect rulings(boundary) == [(:area, :by_rank(cite(fixed, deed(1950))))]
+  expect boundary.conflicts[0].calls.size == 3
+}
+
+test "an area needs only one document to give it with the controlling call" {
+  boundary = weigh_deeds([feet(200), acres(10), acres(30, "B")], [acres(30, "B")])
+  expect boundary.conflicts.is_empty()
+}
+
+test "on a tied line, two neighbors' areas conflict" {
+  boundary = weigh_deeds([feet(200), feet(210), acres(10)], [feet(200), acres(30, "B")])
+  expect rulings(boundary) == [(:distance, :tied), (:area, :tied)]
+}
+
 // With so few values, generated calls often agree, tie or share a document.
 type Choice = Int where 1 <= it <= 2
 data Draw { rank: Rank, value: Choice, year: Choice, order_in_day: Choice }

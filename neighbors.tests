@@ -1,8 +1,8 @@
 // Looks up A among a few deeds of A and its neighbors, to see which of their calls get compared.
 
 import ./platdeed {
-  AreaConflict, Call, Document, DocumentId, Line, LineCall, Lookup, ParcelId, Recorder, StandIn,
-  look_up, made_up_document,
+  AreaConflict, Call, Conflict, Document, DocumentId, Line, LineCall, Lookup, ParcelId, Recorder,
+  StandIn, look_up, made_up_document,
 }
 import ./samples { acres, cite, feet, monument, square_feet }
 
@@ -171,5 +171,26 @@ test "two neighbors' own acreages don't conflict beside a monument that they agr
   Recorder.add_deed("B-1", 1953, [between("A", "B", pin), between("A", "B", acres(30, "B"))])
   expect look_up("A") is :complete(report)
     and report.boundaries[0].conflicts == []
+    and report.area_conflict is none
+}
+
+test "a neighbor's acreage that no deed gives with the monument is a conflict" {
+  pin = monument("iron pin")
+  Recorder.add_deed("A-1", 1948, [between("A", "B", pin), between("A", "B", acres(10))])
+  Recorder.add_deed("B-1", 1953, [between("A", "B", acres(30, "B"))])
+  calls = [cite(acres(10), deed_of("A-1", 1948)), cite(acres(30, "B"), deed_of("B-1", 1953))].list()
+  expect look_up("A") is :complete(report)
+    and report.boundaries[0].conflicts
+      == [Conflict { rank: :area, calls, ruling: :by_rank(cite(pin, deed_of("A-1", 1948))) }]
+}
+
+test "on a line that has only areas, the senior one controls" {
+  Recorder.add_deed("A-1", 1948, [between("A", "B", acres(10))])
+  Recorder.add_deed("B-1", 1953, [between("A", "B", acres(30, "B"))])
+  senior = cite(acres(10), deed_of("A-1", 1948))
+  calls = [senior, cite(acres(30, "B"), deed_of("B-1", 1953))].list()
+  expect look_up("A") is :complete(report)
+    and report.boundaries[0].conflicts
+      == [Conflict { rank: :area, calls, ruling: :by_seniority(senior) }]
     and report.area_conflict is none
 }

@@ -232,9 +232,19 @@ fn strongest(calls: [CitedCall]) -> List<CitedCall> {
 
 fn is_in_doubt(rivals: [CitedCall], winner: CitedCall?, calls: [CitedCall]) -> Bool {
   if rivals.is_empty() { return false }
-  if differ(rivals) { return true }
-  winner is some(best) and not rivals.any(rival => {
-    calls.any(cited => cited.document == rival.document and meaning(cited) == meaning(best))
+  best = winner else return differ(rivals)
+  if rivals.any(rival => not is_given_with(rival, best, calls)) { return true }
+  if meaning(best).rank is :area or meaning(rivals[0]).rank is not :area { return differ(rivals) }
+  parcels.any(parcel => {
+    differ(rivals.filter(rival => rival.call is :area(area) and area.parcel == parcel))
+  })
+}
+
+// Says whether any one document says both things.
+fn is_given_with(one: CitedCall, other: CitedCall, calls: [CitedCall]) -> Bool {
+  calls.any(a => {
+    meaning(a) == meaning(one)
+      and calls.any(b => b.document == a.document and meaning(b) == meaning(other))
   })
 }
 
