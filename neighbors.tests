@@ -194,3 +194,10 @@ test "on a line that has only areas, the senior one controls" {
       == [Conflict { rank: :area, calls, ruling: :by_seniority(senior) }]
     and report.area_conflict is none
 }
+
+test "an index entry that's repeated with a second date is one gap" {
+  Recorder.add_deed("A-1", 1948, [along("road", feet(660))])
+  redated = deed_of("A-1", 1949)
+  Recorder.index.get_or_insert("A", []).append([redated, redated])
+  expect look_up("A").report().gaps == [:listed_differently(deed_of("A-1", 1948), redated)]
+}
