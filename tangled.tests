@@ -376,3 +376,35 @@ test "tangled counties have unheard sides and stray documents" {
   expect gaps.any(gap => gap is :unheard(_, side) and side != "A")
   expect gaps.any(gap => gap is :stray(_))
 }
+
+// The index has an entry for each party, so one mistake in it may be repeated under any parcel.
+fn misindexed_county(seed: u64) -> StandIn {
+  var county = neglected_county(seed), rng = random.new(seed ^ 1)
+  documents = county.index.values().flat_map(chain => chain)
+  for _ in 0..3 {
+    document = pick(documents, edit rng)
+    for _ in 0..1 + rng.below(6) {
+      county.index.get_or_insert(pick(parcels, edit rng), []).push(Document {
+        ..document,
+        recorded: pick([document, deed(1949)], edit rng).recorded,
+        order_in_day: document.order_in_day + rng.below(2),
+        page_count: document.page_count + rng.below(2),
+        grantor: "party {rng.below(2)}",
+      })
+    }
+  }
+
+  county
+}
+
+test "no gap is printed twice, and each other way that a document is listed is a gap" (seed: u64) {
+  county = misindexed_county(seed)
+  report = with Recorder = county { look_up("A").report() }
+  printed = report.gaps.map(gap => "{gap}")
+  expect Set.of(printed).keys() == printed
+
+  entries = research(county, "A").chains.values().flat_map(chain => chain)
+  ways = Set.of(entries.map(entry => (entry.id, age(entry), entry.page_count)))
+  expect report.gaps.count(gap => gap is :listed_differently(_, _))
+    == ways.size - Set.of(entries.map(entry => entry.id)).size
+}
