@@ -31,6 +31,6 @@
 - A side that wasn't heard is no gap of its own if that parcel's search failed, or if a page of one of its documents is unread. A line that has the parcel on both sides has only one side to hear.
 - A document names its parcel only by a side of a line, and not by an area. Only the searches that the lookup made count as listing it.
 - A parcel whose search lists nothing counts as missing, and a page that isn't the one that was asked for counts as unread.
-- If the index gives one document two dates, orders or page counts, the first is used, and that's a gap.
+- If the index gives one document two dates, orders or page counts, the first is used. Each other way that it's listed is one gap, however often that's repeated, and no gap appears twice.
 - A page with one call that can't be read, such as one with an unknown field or an unknown or null unit, counts as unread. None of its calls is used.
 - A line break or a control character in the recorder's text prints as `?`, in a report or in any part of one. The fields keep the text as it was sent.

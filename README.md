@@ -96,7 +96,7 @@ The proofs begin at what `Recorder` answers, and end at the `Report` value. They
 
 ## What's only tested
 - Whether two descriptions are of the same monument. The proofs take that comparison as given.
-- That a lookup succeeds and is complete when the recorder has everything, that a provisional report uses every page that was fetched, that each gap names the right page, parcel, line, document and cause, and that no line, call or document is listed twice.
+- That a lookup succeeds and is complete when the recorder has everything, that a provisional report uses every page that was fetched, that each gap names the right page, parcel, line, document and cause, and that no line, call, document or gap is listed twice.
 - The time limits, the other options and canceling.
 - `SiteRecorder`: the requests that it makes, and how it reads the replies.
 - The printed report and each conflict's `explanation`, including the page in a citation and the call that's named as senior.

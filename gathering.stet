@@ -26,8 +26,16 @@ pub type LookupError = unsearched(Cause) | too_many_pages(Count) | canceled
 // `searches` has those that succeeded, which say whose documents the pages are of.
 data Dossier { searches: List<Search>, pages: List<FetchedPage>, gaps: List<Gap> }
 
-// The documents that the index has listed so far.
-type Catalog { documents: Map<Text, Document> = Map(), page_count: Int = 0 } where page_count >= 0
+// What a ruling depends on in an index's entry. An index has an entry for each grantor and grantee.
+data Filing { id: DocumentId, recorded: time.Date, order_in_day: Int, page_count: PageNumber }
+
+// The documents that the index has listed so far. `contradictions` has the other ways that it has
+// listed them, each of which is a gap already.
+type Catalog {
+  documents: Map<Text, Document> = Map(),
+  contradictions: Set<Filing> = Set(),
+  page_count: Int = 0,
+} where page_count >= 0
   claim every id, known in @documents { known.id == id }
 
 // A deed's calls name its adjoiners, so each round searches for those that the last one found.
@@ -47,6 +55,7 @@ fn gather(parcel: ParcelId, options: Options) -> Dossier {
   while not listed.is_empty() {
     invariant searched.has(parcel) and has_adjoiners(searched, parcel, pages)
     invariant is_as_indexed(pages, searches)
+    invariant catalog.contradictions.is_empty() or not gaps.is_empty()
     invariant every document in listed { was_listed(document, searches) }
     invariant if gaps.is_empty() {
       every name in searched { was_searched(name, searches) }
@@ -82,6 +91,8 @@ fn Catalog.admit(
   max_pages: Count,
   edit gaps: List<Gap>,
 ) -> List<(Document, PageNumber)> {
+  proved require @contradictions.is_empty() or not gaps.is_empty()
+  claim @contradictions.is_empty() or not gaps.is_empty()
   claim gaps.size >= old gaps.size
   claim every id, known in old @documents { @documents.get(id) == known }
   claim if succeeds and gaps.is_empty() {
@@ -99,7 +110,10 @@ fn Catalog.admit(
   var wanted = List<(Document, PageNumber)>()
   for document in listed {
     if @documents.get(document.id) is some(known) {
-      if not known.is_listed_as(document) { gaps.push(:listed_differently(known, document)) }
+      if document.filing() != known.filing() and @contradictions.add(document.filing()) {
+        gaps.push(:listed_differently(known, document))
+      }
+
       continue
     }
 
@@ -112,11 +126,8 @@ fn Catalog.admit(
   wanted
 }
 
-// Compares only what a ruling depends on, since an index has an entry for each grantor and grantee.
-fn Document.is_listed_as(self, other: Document) -> Bool {
-  @recorded == other.recorded
-    and @order_in_day == other.order_in_day
-    and @page_count == other.page_count
+fn Document.filing(self) -> Filing {
+  Filing { id: @id, recorded: @recorded, order_in_day: @order_in_day, page_count: @page_count }
 }
 
 fn fetch_pages(
@@ -264,7 +275,7 @@ spec fn is_consistent(searches: [Search]) -> Bool {
   }
 }
 
-// This doesn't call `is_listed_as`, so that a slip there can't change both.
+// This doesn't call `filing`, so that a slip there can't change both.
 spec fn is_same_entry(a: Document, b: Document) -> Bool {
   a.id == b.id
     and a.recorded == b.recorded
