@@ -1,14 +1,7 @@
 # Notes
 
 ## Open questions about the spec
-- **Which end of a line does a monument mark?** A call doesn't say. Neighbors' deeds that run a line in opposite directions, to its two ends, are reported as a conflict, and a deed that gives both ends ties the line. A call could name its end.
-- **What makes a deed senior?** Here it's the order of recording: the date, and then the recorder's order within that day. A plat takes its place in that order as a deed does. Dates of signing and notice of an unrecorded deed aren't weighed, and a later deed in the senior chain doesn't inherit the date of the chain's first deed.
-- **Does a junior deed's monument beat a senior deed's course?** Here it does, since monuments "always" outrank courses, and the spec protects the senior deed only at equal rank.
-- **What controls in a dead heat?** If the strongest calls on a line differ, and are in one document or were recorded together, the priorities give no answer. The conflict is reported as tied, and no call controls.
-- **When do calls of different ranks conflict?** The package does no geometry, so it can't tell whether 200 feet reaches the iron pin. It reports a conflict between the controlling call and a weaker one, unless one document gives both. On a tied line, only calls of equal rank are compared.
-- **Which recorder's protocol?** The spec names none, so README.md defines one, and a county with another gets a provider of its own.
-- **May a site add fields of its own to a call?** Here it may not, since a misspelled `unit` or `minutes` would silently change the call. The page counts as unread. Other fields of a reply are ignored. So if a site splits its index and adds a `next` link, only the first part is read, and the report is still complete.
-- **May a site leave out a unit?** Here it may, and feet or acres are assumed, so 10 chains sent as a bare 10 is read as 10 feet. The page could count as unread instead.
+- **Should a line with an unheard side still print "No conflicts."?** Here it does, as a line with a lost page does, and the warning at the top of the report names the line. It could say "No conflicts among the calls that were compared" instead.
 
 ## Rules that must always hold
 1. A monument always outranks a course, a course outranks a distance, and area ranks below everything.
@@ -21,6 +14,14 @@
 8. An area never controls a line that has any other kind of call.
 
 ## Other rules
+- Seniority is the order of recording: the date, and then the recorder's order within that day. A plat takes its place in that order as a deed does. Dates of signing and notice of an unrecorded deed aren't weighed, and a later deed doesn't inherit the date of its chain's first deed.
+- A junior deed's monument beats a senior deed's course. The senior deed is protected only at equal rank.
+- If the strongest calls on a line differ, and are in one document or were recorded together, the conflict is tied and no call controls. On a tied line, only calls of equal rank are compared.
+- The package does no geometry, so the controlling call conflicts with a weaker one unless one document gives both.
+- A line has one monument, and a call doesn't say which end it marks. Neighbors' deeds that run a line to its two ends conflict, and a deed that gives both ends ties the line.
+- A site speaks the protocol in README.md, and a county with another gets a provider of its own. The index comes in one reply, so a `next` link isn't followed, and isn't a gap.
+- A site may not add fields of its own to a call. Other fields of a reply are ignored.
+- A unit that's left out is feet or acres.
 - There's no tolerance: 200 feet and 200.01 feet conflict. Units are converted exactly, and a foot is 0.3048 meters.
 - A course agrees with its reverse. Bearings are taken as written, with no correction for their basis.
 - Two monuments agree if their descriptions differ only in capitals, or in the spaces around their words. "Ironpin" isn't "iron pin". Natural and artificial monuments have the same rank.

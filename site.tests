@@ -226,6 +226,17 @@ test "a record is read the same if its blank fields are sent as null" (
   }
 }
 
+test "a unit that's left out is feet or acres" {
+  page = read_page(first_page.replace(`, "unit": "chains"`, ""))
+  expect page.calls[2..].map(call => "{call.says}") == ["10.5 feet", "10 acres in 12-A"]
+}
+
+test "the index comes in one reply, so a link to more of it isn't followed" {
+  body = listing.replace(`"documents"`, `"next": "/index?parcel=12-A&from=2", "documents"`)
+  var site = lent_site([web.reply(200, body), web.reply(200, first_page)])
+  expect look_up_at(edit site) is :complete(_) and site.sent.size == 2
+}
+
 test "no unit or angle is guessed for a null" {
   body = first_page.replace(each(`"chains"`, "30"), "null")
   expect read_page(body) fails json.Error { .. }
