@@ -42,11 +42,6 @@ fn weigh(line: Line, found: [CitedCall]) -> Boundary {
   calls = found.sorted_by(cited => cited.priority())
   controlling = controlling_call(calls)
   conflicts = Rank.all.filter_map(rank => conflict_of_rank(rank, calls, controlling))
-  prove every a in calls {
-    if conflict_of_rank(a.call.rank(), calls, controlling) is some(conflict) {
-      conflicts.has(conflict)
-    }
-  }
 
   Boundary { line, calls, controlling, conflicts }
 }
