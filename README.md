@@ -82,7 +82,7 @@ A line is known by the parcels on its two sides, in either order, and by its `le
 For every report that `look_up` returns:
 - No call on a line outranks its controlling call, and none of equal rank was recorded before it. A line has no controlling call only if its strongest calls differ and neither is senior.
 - Each conflict is ruled by its line's controlling call, and its `ruling` gives the right reason: rank if the ranks differ, and otherwise seniority.
-- Any two calls of equal rank that differ on a line are listed together in a conflict, except for two parcels' areas where a stronger call controls. A call that the controlling one outranks is in a conflict too, unless one document gives both. No other conflict is reported.
+- Any two calls of equal rank that differ on a line are listed together in a conflict, except for two parcels' areas where a stronger call controls. A call that the controlling one outranks is in a conflict too, unless one document gives both. A line has no other conflict.
 - There's a conflict over the parcel's area just when two of its areas in the fetched pages differ. It cites all of them and nothing else, senior first, and names the senior one unless the earliest differ and neither is senior.
 - Two courses agree just when they lie along one line, to the second. Two distances, or two areas of one parcel, agree just when they're exactly equal, in whatever units.
 - Every call is on the fetched page that it cites, and every call on the parcel's lines in those pages is weighed. Each document's date and order are from an entry that the index gave.
@@ -96,7 +96,7 @@ The proofs begin at what `Recorder` answers, and end at the `Report` value. They
 
 ## What's only tested
 - Whether two descriptions are of the same monument. The proofs take that comparison as given.
-- That a lookup succeeds and is complete when the recorder has everything, that a provisional report uses every page that was fetched, that each gap names the right page, parcel, line, document and cause, and that no line, call, document or gap is listed twice.
+- That a lookup succeeds and is complete when the recorder has everything and there's no unheard side or stray document, that a provisional report uses every page that was fetched, that each gap names the right page, parcel, line, document and cause, and that no line, call, document or gap is listed twice.
 - The time limits, the other options and canceling.
 - `SiteRecorder`: the requests that it makes, and how it reads the replies.
 - The printed report and each conflict's `explanation`, including the page in a citation and the call that's named as senior.
