@@ -1,7 +1,8 @@
 # Notes
 
 ## Open questions about the spec
-- **Should a line with an unheard side still print "No conflicts."?** Here it does, as a line with a lost page does, and the warning at the top of the report names the line. It could say "No conflicts among the calls that were compared" instead.
+- **Should a ring that crosses itself have a description?** Here it does, since its corners form a ring. Loops that turn opposite ways count against each other, so its area is their difference, and the larger one decides which way is clockwise. Nothing warns of the crossing.
+- **Should a senior monument with no corner show in the description?** Here it doesn't, since nothing says which end it marks. It controls its line, and its conflict with the line's other monuments, while each step still ends at the senior monument of that corner.
 
 ## Rules that must always hold
 1. A monument always outranks a course, a course outranks a distance, and area ranks below everything.
@@ -12,24 +13,31 @@
 6. A complete report has heard both sides of every shared line, and has no document whose calls all miss its parcel.
 7. No two differing areas of my parcel in the fetched pages go unreported.
 8. An area never controls a line that has any other kind of call.
+9. A description walks every line of my parcel once, on its senior course and distance, and each of its calls cites the fetched page that it's on.
+10. No two differing monuments at one of my corners go unreported, and a junior one never controls that corner over a senior one.
 
 ## Other rules
 - Seniority is the order of recording: the date, and then the recorder's order within that day. A plat takes its place in that order as a deed does. Dates of signing and notice of an unrecorded deed aren't weighed, and a later deed doesn't inherit the date of its chain's first deed.
 - A junior deed's monument beats a senior deed's course. The senior deed is protected only at equal rank.
-- If the strongest calls on a line differ, and are in one document or were recorded together, the conflict is tied and no call controls. On a tied line, only calls of equal rank are compared.
-- The package does no geometry, so the controlling call conflicts with a weaker one unless one document gives both.
-- A line has one monument, and a call doesn't say which end it marks. Neighbors' deeds that run a line to its two ends conflict, and a deed that gives both ends ties the line.
+- If two of the strongest calls on a line conflict, and are in one document or were recorded together, the line is tied and no call controls it. On a tied line, only calls of equal rank are compared. A conflict at a corner is ruled by itself, so it can be settled on a tied line, or tied on a settled one.
+- No ruling uses geometry, so the controlling call conflicts with a weaker one unless one document gives both. A monument counts for that whatever line it's filed under, but a stone at one corner isn't the stone at another.
+- A line's corners are all that its own calls name, even those of a junior course that's overruled. Every fetched monument at one of them is weighed on that line, and is cited once for each line that it's filed under.
+- Monuments at different corners never conflict. If one with no corner differs from any other on its line, the conflict names no corner, lists all of the line's monuments, and comes after those at its corners.
+- Of equally senior calls that don't conflict, one that gives corners controls before one that doesn't, and then the monument whose corner sorts first. A line's senior course is chosen in the same way.
+- Corner names are sorted by their bytes, so "10" comes before "2", and "Z" before "a".
+- A line can keep the parcel from being described both by its course and by its distance, and both reasons are given. Whether the lines form a ring is asked only once all of them can be walked. A line that has only an area or a monument is still a line, and can't be walked.
+- A description's figures are rounded to the nearest, and a perimeter that's just halfway is rounded up. If the parcel's areas are tied, none is given beside them. A walk that encloses nothing has no clockwise, and may go either way.
 - A site speaks the protocol in README.md, and a county with another gets a provider of its own. The index comes in one reply, so a `next` link isn't followed, and isn't a gap.
 - A site may not add fields of its own to a call. Other fields of a reply are ignored.
 - A unit that's left out is feet or acres.
 - There's no tolerance: 200 feet and 200.01 feet conflict. Units are converted exactly, and a foot is 0.3048 meters.
-- A course agrees with its reverse. Bearings are taken as written, with no correction for their basis.
-- Two monuments agree if their descriptions differ only in capitals, or in the spaces around their words. "Ironpin" isn't "iron pin". Natural and artificial monuments have the same rank.
+- A course agrees with its reverse, unless both give corners. Then they have to join the same two, and have one bearing when run from the same one. Bearings are taken as written, with no correction for their basis.
+- Two monuments agree if their descriptions differ only in capitals, or in the spaces around their words, and they aren't at different corners. "Ironpin" isn't "iron pin". Natural and artificial monuments have the same rank.
 - Where a monument, course or distance controls a line, its areas conflict only if two of one parcel differ, or if one is given by no document together with the controlling call. The conflict then lists all of the line's areas. On a tied line, or one with only areas, those of different parcels conflict even if they're equal.
 - The conflict over a parcel's area cites an area once for each line that it's filed under, even if the line is between two other parcels. A neighbor's areas aren't compared across lines.
 - The index is trusted to list a parcel's whole chain of title. Adjoiners are found from the calls, and their own other neighbors aren't searched.
 - Parcel numbers, document numbers and legs are compared exactly as they're spelled.
-- A side that wasn't heard is no gap of its own if that parcel's search failed, or if a page of one of its documents is unread. A line that has the parcel on both sides has only one side to hear.
+- A monument that's filed under another line doesn't count as hearing a side. A side that wasn't heard is no gap of its own if that parcel's search failed, or if a page of one of its documents is unread. A line that has the parcel on both sides has only one side to hear.
 - A document names its parcel only by a side of a line, and not by an area. Only the searches that the lookup made count as listing it.
 - A parcel whose search lists nothing counts as missing, and a page that isn't the one that was asked for counts as unread.
 - If the index gives one document two dates, orders or page counts, the first is used. Each other way that it's listed is one gap, however often that's repeated, and no gap appears twice.
