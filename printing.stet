@@ -9,12 +9,13 @@ Lookup is Shown {
 Report is Shown {
   fn text(self) -> Text {
     var lines: List<Text> = ["Parcel {@parcel}"]
-    if not @gaps.is_empty() {
+    is_provisional = not @gaps.is_empty()
+    if is_provisional {
       lines.push("PROVISIONAL: what couldn't be read or compared may change any of these rulings.")
       for gap in @gaps { lines.push("  {gap}") }
     }
 
-    for boundary in @boundaries { lines.append(boundary_lines(boundary)) }
+    for boundary in @boundaries { lines.append(boundary_lines(boundary, is_provisional)) }
     if @area_conflict is some(conflict) {
       lines.append(["", "Conflict over the area of {@parcel}:"])
       for cited in conflict.calls { lines.push("  {cited}") }
@@ -32,14 +33,18 @@ Report is Shown {
   }
 }
 
-fn boundary_lines(boundary: Boundary) -> List<Text> {
+fn boundary_lines(boundary: Boundary, is_provisional: Bool) -> List<Text> {
   var lines: List<Text> = ["", "{boundary.line}"]
   lines.push(match boundary.controlling {
     some(winner) => "  Controlling call: {winner}"
     none => "  No call controls."
   })
 
-  if boundary.conflicts.is_empty() { lines.push("  No conflicts.") }
+  if boundary.conflicts.is_empty() {
+    scope = if is_provisional { " among the calls that were compared" } else { "" }
+    lines.push("  No conflicts{scope}.")
+  }
+
   for conflict in boundary.conflicts {
     lines.push("  Conflict over the {conflict.rank.name}:")
     for cited in conflict.calls { lines.push("    {cited}") }

@@ -334,7 +334,13 @@ test "the printed report leaves out no gap, line, conflict, call or document" (s
 
   expect expected[found..] == []
   expect printed.contains("PROVISIONAL") == (lookup is :provisional(_))
-  expect printed.count("No conflicts.")
+  all_clear = match lookup {
+    :complete(_) => "No conflicts."
+    :provisional(_) => "No conflicts among the calls that were compared."
+  }
+
+  expect printed.count("No conflicts") == printed.count(all_clear)
+  expect printed.count(all_clear)
     == report.boundaries.count(boundary => boundary.conflicts.is_empty())
 }
 
