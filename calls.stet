@@ -5,6 +5,9 @@ part of platdeed
 // The recorder's number for a parcel. It's compared exactly as it's spelled.
 pub type ParcelId = Text where not it.is_blank(), "can't be blank"
 
+// The county's name for a point where lines meet. It's compared and sorted exactly as it's spelled.
+pub type Corner = Text where not it.is_blank(), "can't be blank"
+
 pub type Amount = Decimal(6) where it > 0
 
 // The usual priorities, strongest first.
@@ -19,22 +22,27 @@ pub type Call = monument(Monument) | course(Course) | distance(Distance) | area(
 
 pub Call is Json { tag = :member("call") }
 
-// What the line runs to, such as "iron pin".
-pub data Monument { description: Text } where not description.is_blank()
+// What the line runs to, such as "iron pin", and the corner that it marks.
+pub data Monument { description: Text, corner: Corner? = none } where not description.is_blank()
 
 pub type Pole = north | south
 pub type Side = east | west
 pub type Degrees = Int where 0 <= it <= 90
 pub type Sixtieths = Int where 0 <= it < 60
 
-// A quadrant bearing, such as N 45°30'00" E.
+// A quadrant bearing, such as N 45°30'00" E, and the corners that it runs between.
 pub data Course {
   from: Pole,
   degrees: Degrees,
   minutes: Sixtieths = 0,
   seconds: Sixtieths = 0,
   toward: Side,
-} where degrees < 90 or (minutes == 0 and seconds == 0)
+  start: Corner? = none,
+  end: Corner? = none,
+}
+  where degrees < 90 or (minutes == 0 and seconds == 0),
+    (start is none) == (end is none), "needs both start and end, or neither",
+    start is none or start != end, "can't end at the corner where it starts"
 
 pub table LengthUnit | micrometers: Int {
   feet               | 304_800
@@ -95,16 +103,26 @@ fn Area.exact_size(self) -> i128 { i128(@amount.units) * i128(@unit.in_square_fe
 Call is Shown {
   fn text(self) -> Text {
     match self {
-      :monument(monument) => "to {printable(monument.description)}"
-      :course(course) => {
-        pole = if course.from is :north { "N" } else { "S" }
-        side = if course.toward is :east { "E" } else { "W" }
-        "{pole} {course.degrees}°{course.minutes.zero_pad(2)}'{course.seconds.zero_pad(2)}\" {side}"
+      :monument(monument) => {
+        place = if monument.corner is some(corner) { " at corner {corner}" } else { "" }
+        printable("to {monument.description}{place}")
+      }
+      :course(course) => match (course.start, course.end) {
+        (some(start), some(end)) => {
+          printable("{bearing_text(course)} from corner {start} to corner {end}")
+        }
+        else => bearing_text(course)
       }
       :distance(distance) => "{amount_text(distance.amount)} {distance.unit.name}"
       :area(area) => "{amount_text(area.amount)} {area.unit.label} in {printable(area.parcel)}"
     }
   }
+}
+
+fn bearing_text(course: Course) -> Text {
+  pole = if course.from is :north { "N" } else { "S" }
+  side = if course.toward is :east { "E" } else { "W" }
+  "{pole} {course.degrees}°{course.minutes.zero_pad(2)}'{course.seconds.zero_pad(2)}\" {side}"
 }
 
 fn amount_text(amount: Amount) -> Text { amount.text().without_trailing_zeros() }

@@ -76,8 +76,8 @@ fn read_call(sent: json.Node) -> Call fails json.Error {
 }
 
 table fields_of(rank: Rank) -> [Str] {
-  :monument => ["call", "description"]
-  :course   => ["call", "from", "degrees", "minutes", "seconds", "toward"]
+  :monument => ["call", "description", "corner"]
+  :course   => ["call", "from", "degrees", "minutes", "seconds", "toward", "start", "end"]
   :distance => ["call", "amount", "unit"]
   :area     => ["call", "parcel", "amount", "unit"]
 }

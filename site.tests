@@ -184,7 +184,12 @@ test "whichever field of one call is added to another, none that's sent is lost"
     var sent = json.parse(json.encode(call)).tree()
     if sent.get(extra.name) is not none { continue }
     expect sent.put(extra.name, extra.value.tree())
-    expect read_page(page_saying(sent)) fails json.Error { .. }
+    if call is :monument(monument) and other is :monument(marked) {
+      expect read_page(page_saying(sent)).calls[0].says
+        == :monument(Monument { ..monument, corner: marked.corner })
+    } else {
+      expect read_page(page_saying(sent)) fails json.Error { .. }
+    }
 
     // A null says nothing, so a site may send one row of fields for every kind of call.
     expect sent.put(extra.name, :null)
@@ -245,4 +250,57 @@ test "no unit or angle is guessed for a null" {
 test "a request that the program doesn't allow isn't taken for a missing parcel" {
   var site = grants.FakeSite { rules: [] }
   expect look_up_at(edit site) fails :unsearched(:unavailable(_))
+}
+
+// Looks up A at a site where the one page of B-1 gives this call on the line that they share.
+fn look_up_with_call_of_b(says: Str) -> Lookup {
+  var site = lent_site([])
+  for (parcel, year, call) in [("A", 1948, json.encode(feet(660))), ("B", 1953, copy says)] {
+    id = "{parcel}-1"
+    listed = Listing { documents: [Document { ..deed(year), id }] }
+    calls = `[{"parcel": "B", "adjoiner": "A", "says": ` + call + "}]"
+    site.by_path["/index?parcel={parcel}"] = web.reply(200, json.encode(listed))
+    site.by_path["/page?document={id}&number=1"] =
+      web.reply(200, "\{\"document\": \"{id}\", \"number\": 1, \"calls\": {calls}}")
+  }
+
+  look_up_at(edit site, "A")
+}
+
+fn course_with(corners: Str) -> Text {
+  `{"call": "course", "from": "north", "degrees": 10, "toward": "east", ` + corners + "}"
+}
+
+fn stone_with(corners: Str) -> Text {
+  `{"call": "monument", "description": "stone", ` + corners + "}"
+}
+
+test "a page whose corners break the rules is unread" {
+  says = each(
+    course_with(`"start": "4"`),
+    course_with(`"end": "3"`),
+    course_with(`"start": "4", "end": null`),
+    course_with(`"start": "3", "end": "3"`),
+    course_with(`"start": "", "end": "3"`),
+    course_with(`"start": "4", "end": " "`),
+    course_with(`"corner": "3"`),
+    stone_with(`"corner": ""`),
+    stone_with(`"corner": " "`),
+    stone_with(`"corner": 3`),
+    stone_with(`"start": "4", "end": "3"`),
+    copy `{"call": "distance", "amount": 660, "corner": "3"}`,
+  )
+  expect look_up_with_call_of_b(says) is :provisional(report)
+    and report.gaps is [:unread(Document { id: "B-1", .. }, 1, :unavailable(_))]
+}
+
+test "corners are read as they're spelled, and a null one is left out" {
+  (says, text) = each(
+    (stone_with(`"corner": "3"`), "to stone at corner 3"),
+    (stone_with(`"corner": null`), "to stone"),
+    (course_with(`"start": "a", "end": "A "`), `N 10°00'00" E from corner a to corner A `),
+    (course_with(`"start": null, "end": null`), `N 10°00'00" E`),
+  )
+  expect look_up_with_call_of_b(says) is :complete(report)
+    and "{report.boundaries[0].calls[0].call}" == text
 }
