@@ -83,6 +83,9 @@ fn is_in_doubt(rivals: [CitedCall], controlling: CitedCall?, calls: [CitedCall])
   proved require is_whole_rank(rivals, calls)
   claim result == has_doubtful_call(rivals, controlling, calls)
 
+  // A confirmed course with no corners can agree with two that differ.
+  if rivals.any(rival => rival.call.names_a_corner()) and has_contradiction(rivals) { return true }
+
   confirmed = confirmed_among(rivals, controlling, calls)
   by_subject = Map.of(confirmed, cited => (subject_of(cited.call, controlling), cited.call))
   rivals.any(rival => {

@@ -1,4 +1,4 @@
-import ./samples { acres, cite, deed, feet, monument, north_east }
+import ./samples { acres, cite, deed, feet, monument, north_east, run }
 
 const shared_line = Line { adjoiner: "B" }
 
@@ -67,6 +67,14 @@ test "an area needs only one document to give it with the controlling call" {
 test "on a tied line, two neighbors' areas conflict" {
   boundary = weigh_deeds([feet(200), feet(210), acres(10)], [feet(200), acres(30, "B")])
   expect rulings(boundary) == [(:distance, :tied), (:area, :tied)]
+}
+
+test "two junior courses conflict though each agrees with the senior one" {
+  opposed = [run("N 10 E", "3", "4"), run("N 10 E", "4", "3")]
+  expect rulings(weigh_deeds([north_east(10)], opposed))
+    == [(:course, :by_seniority(cite(north_east(10), deed(1950))))]
+  expect rulings(weigh_deeds([monument("oak"), north_east(10)], opposed))
+    == [(:course, :by_rank(cite(monument("oak"), deed(1950))))]
 }
 
 // With so few values, generated calls often agree, tie or share a document.

@@ -71,6 +71,14 @@ pub fn Call.rank(self) -> Rank {
   }
 }
 
+fn Call.names_a_corner(self) -> Bool {
+  match self {
+    :monument(monument) => monument.corner is not none
+    :course(course) => course.start is not none
+    :distance(_) | :area(_) => false
+  }
+}
+
 // Says whether two calls mean the same, however each is written. There's no tolerance, since
 // whether a small difference matters is the surveyor's decision.
 pub fn Call.agrees_with(self, other: Call) -> Bool {
@@ -78,7 +86,7 @@ pub fn Call.agrees_with(self, other: Call) -> Bool {
 
   match (self, other) {
     (:monument(a), :monument(b)) => a.key() == b.key()
-    (:course(a), :course(b)) => a.axis() == b.axis()
+    (:course(a), :course(b)) => a.agrees_with(b)
     (:distance(a), :distance(b)) => a.exact_length() == b.exact_length()
     (:area(a), :area(b)) => a.parcel == b.parcel and a.exact_size() == b.exact_size()
     else => false
@@ -89,12 +97,24 @@ fn Monument.key(self) -> Text { unicode.name_key(unicode.words(@description).joi
 
 const half_turn = 180 * 3600
 
-// Returns the seconds of arc clockwise from north, less any half turn. Neighbors' deeds run their
-// shared line in opposite directions, so N 45° E and S 45° W have to come out the same.
-fn Course.axis(self) -> Int {
+// Neighbors' deeds run their shared line in opposite directions, so N 45° E and S 45° W are the
+// same unless corners say which way each is run.
+fn Course.agrees_with(self, other: Course) -> Bool {
+  turn = (@azimuth() - other.azimuth()).abs()
+  if @start is none or other.start is none { return turn == 0 or turn == half_turn }
+  (@start == other.start and @end == other.end and turn == 0)
+    or (@start == other.end and @end == other.start and turn == half_turn)
+}
+
+// Returns the seconds of arc clockwise from north, less than a whole turn.
+fn Course.azimuth(self) -> Int {
   angle = @degrees * 3600 + @minutes * 60 + @seconds
-  is_clockwise = (@from is :north) == (@toward is :east)
-  if is_clockwise { angle } else { (half_turn - angle) % half_turn }
+  match (@from, @toward) {
+    (:north, :east) => angle
+    (:south, :east) => half_turn - angle
+    (:south, :west) => half_turn + angle
+    (:north, :west) => (2 * half_turn - angle) % (2 * half_turn)
+  }
 }
 
 fn Distance.exact_length(self) -> i128 { i128(@amount.units) * i128(@unit.micrometers) }
@@ -128,15 +148,27 @@ fn bearing_text(course: Course) -> Text {
 fn amount_text(amount: Amount) -> Text { amount.text().without_trailing_zeros() }
 
 // The rest of this file says when calls agree in a surveyor's terms, for the claim above. It uses
-// neither `axis` nor the units' tables, so that a slip in those can't change both.
+// neither `azimuth` nor the units' tables, so that a slip in those can't change both.
 
 spec fn says_the_same(one: Call, other: Call) -> Bool {
   match one {
     :monument(a) => other is :monument(b) and a.key() == b.key()
-    :course(a) => other is :course(b) and is_along_one_line(a, b)
+    :course(a) => other is :course(b) and is_same_course(a, b)
     :distance(a) => other is :distance(b) and length_of(a) == length_of(b)
     :area(a) => other is :area(b) and a.parcel == b.parcel and size_of(a) == size_of(b)
   }
+}
+
+spec fn is_same_course(a: Course, b: Course) -> Bool {
+  if a.start is none or b.start is none { return is_along_one_line(a, b) }
+  is_due_east_or_west = a.degrees == 90
+  is_due_north_or_south = a.degrees == 0 and a.minutes == 0 and a.seconds == 0
+  is_run_the_same_way = a.start == b.start and a.end == b.end
+  is_run_back = a.start == b.end and a.end == b.start
+  is_along_one_line(a, b)
+    and (is_run_the_same_way or is_run_back)
+    and (is_due_east_or_west or (a.from == b.from) == is_run_the_same_way)
+    and (is_due_north_or_south or (a.toward == b.toward) == is_run_the_same_way)
 }
 
 // The angle is the same, and so is the quadrant or its opposite. Due north, south, east and west

@@ -1,3 +1,5 @@
+import ./samples { run }
+
 fn course(from: Pole, degrees: Degrees, toward: Side) -> Call {
   :course(Course { from, degrees, toward })
 }
@@ -9,6 +11,8 @@ test "a line that's run the other way has the same course" (bearing: Course) {
     ..bearing,
     from: if bearing.from is :north { :south } else { :north },
     toward: if bearing.toward is :east { :west } else { :east },
+    start: bearing.end,
+    end: bearing.start,
   }
 
   expect Call.course(bearing).agrees_with(:course(back))
@@ -22,6 +26,29 @@ test "courses agree only if they lie along one line" {
 
   one_second_off = Course { from: :north, degrees: 45, seconds: 1, toward: :east }
   expect not course(:north, 45, :east).agrees_with(:course(one_second_off))
+}
+
+test "courses with corners agree only if they join the same two, on the same bearing" {
+  down = run("S 10 W", "3", "4")
+  expect down.agrees_with(each(down, run("N 10 E", "4", "3"), course(:north, 10, :east)))
+  expect not down.agrees_with(
+    each(
+      run("N 10 E", "3", "4"),
+      run("S 10 W", "4", "3"),
+      run("S 10 W", "3", "5"),
+      run("S 10 W", "2", "4"),
+      run("N 10 E", "4", "5"),
+      run("S 11 W", "3", "4"),
+      course(:south, 10, :east),
+    )
+  )
+}
+
+test "a course due north or east is the same from either quadrant, but not when it's reversed" {
+  expect run("N 0 E", "1", "2").agrees_with(each(run("N 0 W", "1", "2"), run("S 0 E", "2", "1")))
+  expect run("N 90 E", "1", "2").agrees_with(each(run("S 90 E", "1", "2"), run("N 90 W", "2", "1")))
+  expect not run("N 0 E", "1", "2").agrees_with(run("S 0 E", "1", "2"))
+  expect not run("N 90 E", "1", "2").agrees_with(run("N 90 W", "1", "2"))
 }
 
 test "every minute and second of a course counts" {

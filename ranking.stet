@@ -9,11 +9,20 @@ pub fn controlling_call(calls: [CitedCall]) -> CitedCall? uses nothing {
   claim if result is none { calls.is_empty() or is_dead_heat(calls) }
 
   best = try calls.min_by(cited => cited.priority())
-  is_tied = calls.any(rival => {
-    rival.priority() == best.priority() and not rival.call.agrees_with(best.call)
-  })
+  earliest = calls.filter(rival => rival.priority() == best.priority())
+  if has_contradiction(earliest) { return none }
+  earliest.min_by(cited => not cited.call.names_a_corner())
+}
 
-  if is_tied { none } else { best }
+// Says whether any two of the calls differ, without trying every pair.
+fn has_contradiction(calls: [CitedCall]) -> Bool {
+  claim result == any a in calls {
+    any b in calls { not a.call.agrees_with(b.call) }
+  }
+
+  // A course with no corners can agree with two that differ, so it's the last choice.
+  yardstick = calls.min_by(cited => not cited.call.names_a_corner()) else return false
+  calls.any(cited => not cited.call.agrees_with(yardstick.call))
 }
 
 // The lower this is, the stronger the call.
@@ -42,10 +51,12 @@ spec fn beats(a: CitedCall, b: CitedCall) -> Bool {
   outranks(a.call, b.call) or (not outranks(b.call, a.call) and is_senior(a.document, b.document))
 }
 
-// The winner is one of the calls, none beats it, and it beats each one that says something else.
+// The winner is one of the calls, none beats it, and it beats one of any two that differ.
 spec fn controls(winner: CitedCall, calls: [CitedCall]) -> Bool {
-  calls.has(winner) and every other in calls {
-    not beats(other, winner) and (beats(winner, other) or other.call.agrees_with(winner.call))
+  calls.has(winner) and every a in calls {
+    not beats(a, winner) and every b in calls {
+      beats(winner, a) or beats(winner, b) or a.call.agrees_with(b.call)
+    }
   }
 }
 

@@ -1,4 +1,4 @@
-import ./samples { acres, cite, deed, feet, monument, north_east }
+import ./samples { acres, cite, deed, feet, monument, north_east, run }
 
 test "a higher rank controls, even from the junior deed" {
   by_rank = [monument("oak"), north_east(45), feet(200), acres(10)]
@@ -33,4 +33,18 @@ test "a tie among weaker calls, or among calls that agree, doesn't matter" {
   oak = cite(monument("oak"), deed(1990))
   expect controlling_call([cite(feet(200), deed(1950)), cite(feet(190), deed(1950)), oak]) == oak
   expect controlling_call([oak, cite(monument("Oak"), deed(1990))]) == oak
+}
+
+test "a course with no corners doesn't hide a tie between two that it agrees with" {
+  var calls = [run("N 10 E", "3", "4"), run("N 10 E", "4", "3")].list()
+  calls.insert(each(0..=2), north_east(10))
+  expect controlling_call(calls.map(call => cite(call, deed(1950)))) is none
+}
+
+test "of equally senior courses that agree, one with corners controls" {
+  bare = cite(north_east(10), deed(1950))
+  cornered = cite(run("S 10 W", "3", "4"), deed(1950))
+  expect controlling_call([bare, cornered]) == cornered
+  expect controlling_call([cornered, bare]) == cornered
+  expect controlling_call([cite(cornered.call, deed(1951)), bare]) == bare
 }

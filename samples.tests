@@ -1,12 +1,26 @@
 // Short ways to write calls and documents, for the other tests.
 
 import time
-import ./platdeed { Amount, Area, Call, CitedCall, Course, Degrees, Distance, Document, Monument }
+import ./platdeed {
+  Amount, Area, Call, CitedCall, Corner, Course, Degrees, Distance, Document, Monument,
+}
 
 pub fn monument(description: Str) -> Call { :monument(Monument { description }) }
 
 pub fn north_east(degrees: Degrees) -> Call {
   :course(Course { from: :north, degrees, toward: :east })
+}
+
+// Makes a course between two corners. Its bearing is written as "S 80 E".
+pub fn run(bearing: Str, start: Corner, end: Corner) -> Call {
+  [pole, angle, side] = bearing.words().list() else panic("a bearing has three parts")
+  :course(Course {
+    from: if pole == "N" { :north } else { :south },
+    degrees: angle.to_int() else panic("a test's angle is in whole degrees"),
+    toward: if side == "E" { :east } else { :west },
+    start,
+    end,
+  })
 }
 
 pub fn feet(amount: Amount) -> Call { :distance(Distance { amount }) }
