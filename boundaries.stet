@@ -6,13 +6,14 @@ part of platdeed
 // `leg` tells apart lines that have the same adjoiner.
 pub data Line { adjoiner: ParcelId?, leg: Text = "" }
 
-// Which call controls a conflict, and why. It's `:tied` if the line's strongest calls differ and
-// neither is senior, which leaves the matter to the surveyor.
+// Which call controls a conflict, and why. It's `:tied` if the strongest calls on the line, or
+// at the conflict's corner, differ and neither is senior. That leaves the matter to the surveyor.
 pub type Ruling = by_rank(CitedCall) | by_seniority(CitedCall) | tied
 
 // The calls of one rank that are in doubt, senior first. They differ from each other, or no
-// document shows that they fit the line's controlling call.
-pub data Conflict { rank: Rank, calls: List<CitedCall>, ruling: Ruling }
+// document shows that they fit the line's controlling call. One with a `corner` has just the
+// monuments at that corner, and is ruled among those.
+pub data Conflict { rank: Rank, corner: Corner? = none, calls: List<CitedCall>, ruling: Ruling }
 
 // `calls` has the strongest first, and `controlling` is none only in a tie.
 pub data Boundary {
@@ -35,27 +36,34 @@ fn weigh(line: Line, found: [CitedCall]) -> Boundary {
   claim every conflict in result.conflicts { conflict.calls.all(cited => result.calls.has(cited)) }
   claim is_rightly_ruled(result)
   claim reports_every_disagreement(result)
+  claim reports_every_corner(result.conflicts, result.calls)
   claim reports_every_misfit(result)
   claim reports_only_real_conflicts(result)
   claim is_in_order(result)
 
   calls = found.sorted_by(cited => cited.priority())
   controlling = controlling_call(calls)
-  conflicts = Rank.all.filter_map(rank => conflict_of_rank(rank, calls, controlling))
+  conflicts = conflicts_at_corners(calls)
+    + Rank.all.filter_map(rank => conflict_of_rank(rank, calls, controlling))
 
   Boundary { line, calls, controlling, conflicts }
 }
 
 fn conflict_of_rank(rank: Rank, calls: [CitedCall], controlling: CitedCall?) -> Conflict? {
+  proved require if controlling is some(winner) { controls(winner, calls) }
   claim if result is some(conflict) {
     conflict.rank == rank
+      and conflict.corner is none
       and conflict.ruling == ruling_on(rank, controlling)
       and every cited in conflict.calls { calls.has(cited) and cited.call.rank() == rank }
   }
 
   claim every a in calls {
     every b in calls {
-      if a.call.rank() == rank and b.call.rank() == rank and disagree(a.call, b.call, controlling) {
+      if a.call.rank() == rank
+          and b.call.rank() == rank
+          and a.call.marked_corner() is none
+          and disagree(a.call, b.call, controlling) {
         result is some(conflict) and conflict.calls.has(a) and conflict.calls.has(b)
       }
     }
@@ -67,7 +75,9 @@ fn conflict_of_rank(rank: Rank, calls: [CitedCall], controlling: CitedCall?) -> 
   }
 
   claim every cited in calls {
-    if cited.call.rank() == rank and controlling is some(winner) {
+    if cited.call.rank() == rank
+        and controlling is some(winner)
+        and outranks(winner.call, cited.call) {
       one_document_gives(cited.call, winner.call, calls)
         or (result is some(conflict) and conflict.calls.has(cited))
     }
@@ -79,9 +89,15 @@ fn conflict_of_rank(rank: Rank, calls: [CitedCall], controlling: CitedCall?) -> 
 }
 
 // Says whether two rivals on one subject differ, or none of those on some subject is confirmed.
+// Monuments that all give corners are left to the conflicts at those corners.
 fn is_in_doubt(rivals: [CitedCall], controlling: CitedCall?, calls: [CitedCall]) -> Bool {
   proved require is_whole_rank(rivals, calls)
+  proved require if controlling is some(winner) { controls(winner, calls) }
   claim result == has_doubtful_call(rivals, controlling, calls)
+
+  if rivals.all(rival => rival.call is :monument(_)) {
+    return rivals.any(rival => not rival.call.names_a_corner()) and has_contradiction(rivals)
+  }
 
   // A confirmed course with no corners can agree with two that differ.
   if rivals.any(rival => rival.call.names_a_corner()) and has_contradiction(rivals) { return true }
@@ -146,6 +162,7 @@ spec fn is_rightly_weighed(boundary: Boundary) -> Bool {
   opaque
   is_rightly_ruled(boundary)
     and reports_every_disagreement(boundary)
+    and reports_every_corner(boundary.conflicts, boundary.calls)
     and reports_every_misfit(boundary)
     and reports_only_real_conflicts(boundary)
     and is_in_order(boundary)
@@ -153,20 +170,30 @@ spec fn is_rightly_weighed(boundary: Boundary) -> Bool {
 
 // The right call controls the line and each of its conflicts, and the reason that's given is true.
 spec fn is_rightly_ruled(boundary: Boundary) -> Bool {
-  match boundary.controlling {
-    some(winner) => controls(winner, boundary.calls) and every conflict in boundary.conflicts {
-      match conflict.ruling {
-        :by_rank(cited) => cited == winner
-          and every other in conflict.calls { outranks(winner.call, other.call) }
-        :by_seniority(cited) => cited == winner and every other in conflict.calls {
-          not outranks(winner.call, other.call)
-            and (other.call.agrees_with(winner.call) or is_senior(winner.document, other.document))
-        }
-        :tied => false
-      }
+  is_line_right = match boundary.controlling {
+    some(winner) =>
+      controls(winner, boundary.calls) and is_first_of_its_peers(winner, boundary.calls)
+    none => boundary.calls.is_empty() or is_dead_heat(boundary.calls)
+  }
+
+  is_line_right and every conflict in boundary.conflicts {
+    if conflict.corner is none {
+      follows_the_line(conflict, boundary.controlling)
+    } else {
+      is_right_at_corner(conflict, boundary.calls)
     }
-    none => (boundary.calls.is_empty() or is_dead_heat(boundary.calls))
-      and every conflict in boundary.conflicts { conflict.ruling is :tied }
+  }
+}
+
+spec fn follows_the_line(conflict: Conflict, controlling: CitedCall?) -> Bool {
+  match conflict.ruling {
+    :by_rank(winner) => controlling == winner
+      and every other in conflict.calls { outranks(winner.call, other.call) }
+    :by_seniority(winner) => controlling == winner and every other in conflict.calls {
+      not outranks(winner.call, other.call)
+        and (not other.call.contradicts(winner.call) or is_senior(winner.document, other.document))
+    }
+    :tied => controlling is none
   }
 }
 
@@ -185,7 +212,7 @@ spec fn reports_every_disagreement(boundary: Boundary) -> Bool {
 spec fn disagree(a: Call, b: Call, controlling: CitedCall?) -> Bool {
   are_of_two_parcels = a is :area(one) and b is :area(other) and one.parcel != other.parcel
   is_line_fixed = controlling is some(winner) and outranks(winner.call, a)
-  not a.agrees_with(b) and not (are_of_two_parcels and is_line_fixed)
+  a.contradicts(b) and not (are_of_two_parcels and is_line_fixed)
 }
 
 // A call that's outranked is in a conflict, unless one document gives both it and the winner.
@@ -207,8 +234,11 @@ spec fn one_document_gives(one: Call, other: Call, calls: [CitedCall]) -> Bool {
   }
 }
 
+// That a conflict at a corner is real is part of `is_right_at_corner`.
 spec fn reports_only_real_conflicts(boundary: Boundary) -> Bool {
-  every conflict in boundary.conflicts { is_real(conflict, boundary.controlling, boundary.calls) }
+  every conflict in boundary.conflicts {
+    conflict.corner is not none or is_real(conflict, boundary.controlling, boundary.calls)
+  }
 }
 
 // Its calls are the line's own, of the rank that it names, and one of them is in doubt.
@@ -225,8 +255,11 @@ spec fn has_doubtful_call(
 ) -> Bool {
   opaque
   any cited in rivals {
-    (any other in rivals { disagree(other.call, cited.call, controlling) })
-      or (controlling is some(winner) and not one_document_gives(cited.call, winner.call, calls))
+    (cited.call.marked_corner() is none
+        and any other in rivals { disagree(other.call, cited.call, controlling) })
+      or (controlling is some(winner)
+        and outranks(winner.call, cited.call)
+        and not one_document_gives(cited.call, winner.call, calls))
   }
 }
 

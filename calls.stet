@@ -71,6 +71,12 @@ pub fn Call.rank(self) -> Rank {
   }
 }
 
+// Returns the corner of a monument that gives one.
+fn Call.marked_corner(self) -> read Corner? {
+  :monument(monument) = self else return none
+  monument.corner
+}
+
 fn Call.names_a_corner(self) -> Bool {
   match self {
     :monument(monument) => monument.corner is not none
@@ -85,12 +91,23 @@ pub fn Call.agrees_with(self, other: Call) -> Bool {
   claim result == says_the_same(self, other)
 
   match (self, other) {
-    (:monument(a), :monument(b)) => a.key() == b.key()
+    (:monument(a), :monument(b)) => a.key() == b.key() and not @is_apart_from(other)
     (:course(a), :course(b)) => a.agrees_with(b)
     (:distance(a), :distance(b)) => a.exact_length() == b.exact_length()
     (:area(a), :area(b)) => a.parcel == b.parcel and a.exact_size() == b.exact_size()
     else => false
   }
+}
+
+// Monuments at different corners neither agree nor contradict each other.
+fn Call.contradicts(self, other: Call) -> Bool {
+  claim result == not (says_the_same(self, other) or mark_two_corners(self, other))
+
+  not @is_apart_from(other) and not @agrees_with(other)
+}
+
+fn Call.is_apart_from(self, other: Call) -> Bool {
+  @marked_corner() is some(here) and other.marked_corner() is some(there) and here != there
 }
 
 fn Monument.key(self) -> Text { unicode.name_key(unicode.words(@description).join(" ")) }
@@ -147,16 +164,25 @@ fn bearing_text(course: Course) -> Text {
 
 fn amount_text(amount: Amount) -> Text { amount.text().without_trailing_zeros() }
 
-// The rest of this file says when calls agree in a surveyor's terms, for the claim above. It uses
+// The rest of this file says when calls agree in a surveyor's terms, for the claims above. It uses
 // neither `azimuth` nor the units' tables, so that a slip in those can't change both.
 
 spec fn says_the_same(one: Call, other: Call) -> Bool {
   match one {
-    :monument(a) => other is :monument(b) and a.key() == b.key()
+    :monument(a) =>
+      other is :monument(b) and a.key() == b.key() and not mark_two_corners(one, other)
     :course(a) => other is :course(b) and is_same_course(a, b)
     :distance(a) => other is :distance(b) and length_of(a) == length_of(b)
     :area(a) => other is :area(b) and a.parcel == b.parcel and size_of(a) == size_of(b)
   }
+}
+
+spec fn mark_two_corners(one: Call, other: Call) -> Bool {
+  one is :monument(a)
+    and other is :monument(b)
+    and a.corner is not none
+    and b.corner is not none
+    and a.corner != b.corner
 }
 
 spec fn is_same_course(a: Course, b: Course) -> Bool {

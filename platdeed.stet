@@ -2,7 +2,7 @@
 
 pub module
 
-part calls, records, ranking, boundaries, areas, gathering, hearing, lookup, site, printing
+part calls, records, ranking, boundaries, corners, areas, gathering, hearing, lookup, site, printing
 
 must only panic explicitly
 

@@ -46,7 +46,8 @@ fn boundary_lines(boundary: Boundary, is_provisional: Bool) -> List<Text> {
   }
 
   for conflict in boundary.conflicts {
-    lines.push("  Conflict over the {conflict.rank.name}:")
+    place = if conflict.corner is some(corner) { " at corner {corner}" } else { "" }
+    lines.push("  Conflict over the {conflict.rank.name}{place}:")
     for cited in conflict.calls { lines.push("    {cited}") }
     lines.push("    {conflict.explanation()}")
   }
@@ -65,7 +66,12 @@ pub fn Conflict.explanation(self) -> Text uses nothing {
       senior = controlling_call(@calls) else return why
       if @calls.size == 1 { why } else { "{why} The senior {@rank.name} is {senior.call}." }
     }
-    :tied => "No call controls, since the line's strongest calls differ and neither is senior."
+    :tied => match @corner {
+      some(corner) => {
+        "No monument controls corner {printable(corner)}, since the earliest differ and neither is senior."
+      }
+      none => "No call controls, since the line's strongest calls differ and neither is senior."
+    }
   }
 }
 

@@ -2,27 +2,36 @@
 
 part of platdeed
 
-// Returns the call that controls the others. It's none if there are no calls, or if the strongest
-// ones differ and neither is senior, since picking one would be a guess.
+// Returns the call that controls the others. It's none if there are no calls, or if two of the
+// strongest conflict and neither is senior, since picking one would be a guess.
 pub fn controlling_call(calls: [CitedCall]) -> CitedCall? uses nothing {
   claim if result is some(winner) { controls(winner, calls) }
+  claim if result is some(winner) { is_first_of_its_peers(winner, calls) }
   claim if result is none { calls.is_empty() or is_dead_heat(calls) }
 
   best = try calls.min_by(cited => cited.priority())
   earliest = calls.filter(rival => rival.priority() == best.priority())
   if has_contradiction(earliest) { return none }
-  earliest.min_by(cited => not cited.call.names_a_corner())
+  earliest.min_by(cited => (not cited.call.names_a_corner(), cited.call.marked_corner() else ""))
 }
 
-// Says whether any two of the calls differ, without trying every pair.
+// Says whether any two of the calls contradict each other, without trying every pair.
 fn has_contradiction(calls: [CitedCall]) -> Bool {
   claim result == any a in calls {
-    any b in calls { not a.call.agrees_with(b.call) }
+    any b in calls { a.call.contradicts(b.call) }
   }
 
-  // A course with no corners can agree with two that differ, so it's the last choice.
-  yardstick = calls.min_by(cited => not cited.call.names_a_corner()) else return false
-  calls.any(cited => not cited.call.agrees_with(yardstick.call))
+  // A course with no corners can agree with two that differ, so it's the last choice. A monument at
+  // a corner says nothing of the other corners, so it can only stand for its own.
+  yardstick = calls.first_where(cited => cited.call is :course(course) and course.start is not none)
+    else calls.first_where(cited => cited.call.marked_corner() is none)
+  if yardstick is some(known) {
+    return calls.any(cited => cited.call.contradicts(known.call))
+  }
+
+  calls.group_by(cited => cited.call.marked_corner()).any((_, together) => {
+    together.any(cited => cited.call.contradicts(together[0].call))
+  })
 }
 
 // The lower this is, the stronger the call.
@@ -55,7 +64,20 @@ spec fn beats(a: CitedCall, b: CitedCall) -> Bool {
 spec fn controls(winner: CitedCall, calls: [CitedCall]) -> Bool {
   calls.has(winner) and every a in calls {
     not beats(a, winner) and every b in calls {
-      beats(winner, a) or beats(winner, b) or a.call.agrees_with(b.call)
+      beats(winner, a) or beats(winner, b) or not a.call.contradicts(b.call)
+    }
+  }
+}
+
+// Among the calls that it doesn't beat, the winner gives corners if any does, and its corner sorts
+// first.
+spec fn is_first_of_its_peers(winner: CitedCall, calls: [CitedCall]) -> Bool {
+  every peer in calls {
+    if not beats(winner, peer) and peer.call.names_a_corner() {
+      winner.call.names_a_corner()
+        and if peer.call.marked_corner() is some(later) {
+          winner.call.marked_corner() is some(first) and first <= later
+        }
     }
   }
 }
@@ -65,7 +87,7 @@ spec fn is_dead_heat(calls: [CitedCall]) -> Bool {
   opaque
   any a in calls {
     any b in calls {
-      not b.call.agrees_with(a.call)
+      b.call.contradicts(a.call)
         and every other in calls { not beats(other, a) and not beats(other, b) }
     }
   }

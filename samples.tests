@@ -7,6 +7,10 @@ import ./platdeed {
 
 pub fn monument(description: Str) -> Call { :monument(Monument { description }) }
 
+pub fn marker(description: Str, corner: Corner) -> Call {
+  :monument(Monument { description, corner })
+}
+
 pub fn north_east(degrees: Degrees) -> Call {
   :course(Course { from: :north, degrees, toward: :east })
 }
