@@ -77,6 +77,14 @@ fn Call.marked_corner(self) -> read Corner? {
   monument.corner
 }
 
+fn Call.corners(self) -> List<Corner> {
+  match self {
+    :monument(Monument { corner: some(corner), .. }) => [corner]
+    :course(Course { start: some(start), end: some(end), .. }) => [start, end]
+    else => []
+  }
+}
+
 fn Call.names_a_corner(self) -> Bool {
   match self {
     :monument(monument) => monument.corner is not none

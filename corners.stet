@@ -1,6 +1,30 @@
-// Rules on the monuments at each corner, apart from the line that they're weighed on.
+// Brings each corner's monuments together, whatever lines they're filed under, and rules on them.
 
 part of platdeed
+
+// The monuments that give a corner. No key is none.
+type ByCorner = Map<Corner?, List<CitedCall>>
+
+// This includes a monument that's filed under a line between two other parcels.
+fn monuments_by_corner(pages: [FetchedPage]) -> ByCorner {
+  claim are_the_monuments(result, pages)
+
+  marked = pages.flat_map(fetched => fetched.page.calls.filter_map(call => {
+    if call.says.marked_corner() is none { none } else { citation(call, fetched) }
+  }))
+
+  marked.group_by(cited => cited.call.marked_corner())
+}
+
+// Returns a line's own calls, and the other monuments at the corners that they name. A corner's
+// monuments are in the same order for each of its lines, so that all of them cite the same one.
+fn with_corner_monuments(own: [CitedCall], monuments: ByCorner) -> List<CitedCall> {
+  claim are_weighed_with(result, own, monuments)
+
+  corners = Set.of(own.flat_map(cited => cited.call.corners()))
+  own.filter(cited => cited.call.marked_corner() is none)
+    + corners.keys().sorted().flat_map(corner => monuments.get(corner) else [])
+}
 
 // Returns a conflict for each corner whose monuments differ, in the order of their names.
 fn conflicts_at_corners(calls: [CitedCall]) -> List<Conflict> {
@@ -19,6 +43,33 @@ fn conflicts_at_corners(calls: [CitedCall]) -> List<Conflict> {
   })
 
   conflicts.sorted_by(conflict => conflict.corner else "")
+}
+
+spec fn are_the_monuments(monuments: ByCorner, pages: [FetchedPage]) -> Bool {
+  (every corner, together in monuments {
+    every cited in together {
+      cited.call.marked_corner() == corner and is_on_any_page(cited, pages)
+    }
+  })
+    and every fetched in pages {
+      every call in fetched.page.calls {
+        if call.says.marked_corner() is some(corner) {
+          monuments.get(corner) is some(together)
+            and any cited in together { is_citation(cited, call, fetched) }
+        }
+      }
+    }
+}
+
+spec fn are_weighed_with(calls: [CitedCall], own: [CitedCall], monuments: ByCorner) -> Bool {
+  every cited: CitedCall {
+    calls.has(cited) == match cited.call.marked_corner() {
+      some(corner) => own.any(call => names(call.call, corner))
+        and monuments.get(corner) is some(together)
+        and together.has(cited)
+      none => own.has(cited)
+    }
+  }
 }
 
 // It has all of the monuments at its corner, some of which differ, and the senior one controls it.
@@ -54,4 +105,9 @@ spec fn reports_every_corner(conflicts: [Conflict], calls: [CitedCall]) -> Bool 
 
 spec fn marks(call: Call, corner: Str) -> Bool {
   call is :monument(monument) and monument.corner == corner
+}
+
+spec fn names(call: Call, corner: Str) -> Bool {
+  marks(call, corner)
+    or (call is :course(course) and (course.start == corner or course.end == corner))
 }

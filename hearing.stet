@@ -2,22 +2,27 @@
 
 part of platdeed
 
-// Returns a gap for each side of a shared line that no call came from.
-fn unheard_sides(parcel: ParcelId, boundaries: [Boundary], dossier: Dossier) -> List<Gap> {
+// Returns a gap for each side of a shared line that none of the line's own calls came from.
+fn unheard_sides(parcel: ParcelId, filed: Filed, dossier: Dossier) -> List<Gap> {
   claim if dossier.gaps.is_empty() and result.is_empty() {
-    hears_both_sides(boundaries, parcel, dossier.searches)
+    every line, own in filed {
+      if line.adjoiner is some(adjoiner) {
+        own.any(cited => was_listed_under(parcel, cited.document.id, dossier.searches))
+          and own.any(cited => was_listed_under(adjoiner, cited.document.id, dossier.searches))
+      }
+    }
   }
 
   listings = dossier.listings()
   partly_read = dossier.partly_read_parcels()
   var gaps = List<Gap>()
-  for boundary in boundaries {
-    adjoiner = boundary.line.adjoiner else continue
+  for line, own in filed {
+    adjoiner = line.adjoiner else continue
 
     // This is a set because a call may put one parcel on both sides.
     for side in Set.of([parcel, adjoiner]) {
-      is_heard = boundary.calls.any(cited => listings.has((side, cited.document.id)))
-      if not is_heard and not partly_read.has(side) { gaps.push(:unheard(boundary.line, side)) }
+      is_heard = own.any(cited => listings.has((side, cited.document.id)))
+      if not is_heard and not partly_read.has(side) { gaps.push(:unheard(line, side)) }
     }
   }
 
@@ -81,12 +86,19 @@ fn Dossier.partly_read_documents(self) -> Set<DocumentId> {
 }
 
 // Each shared line has a call from the parcel's own documents, and one from its adjoiner's.
-spec fn hears_both_sides(boundaries: [Boundary], parcel: Str, searches: [Search]) -> Bool {
+spec fn hears_both_sides(boundaries: [Boundary], parcel: Str, dossier: Dossier) -> Bool {
   every boundary in boundaries {
     if boundary.line.adjoiner is some(adjoiner) {
-      boundary.calls.any(cited => was_listed_under(parcel, cited.document.id, searches))
-        and boundary.calls.any(cited => was_listed_under(adjoiner, cited.document.id, searches))
+      hears(boundary, parcel, parcel, dossier) and hears(boundary, adjoiner, parcel, dossier)
     }
+  }
+}
+
+// A monument that's only weighed on the line, and is filed under another, doesn't count.
+spec fn hears(boundary: Boundary, side: Str, parcel: Str, dossier: Dossier) -> Bool {
+  any cited in boundary.calls {
+    was_listed_under(side, cited.document.id, dossier.searches)
+      and is_on_some_page(cited, boundary.line, parcel, dossier.pages)
   }
 }
 

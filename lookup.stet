@@ -34,6 +34,7 @@ pub fn look_up(parcel: ParcelId, options: Options = Options {}) -> Lookup fails 
     any gather returned dossier {
       cites_only(result.report().boundaries, parcel, dossier.pages)
         and leaves_nothing_out(result.report().boundaries, parcel, dossier.pages)
+        and weighs_every_corner(result.report().boundaries, parcel, dossier.pages)
         and compares_every_area(result.report().area_conflict, parcel, dossier.pages)
         and is_as_indexed(dossier.pages, dossier.searches)
         and lists_documents(result.report().documents, dossier.pages)
@@ -41,19 +42,20 @@ pub fn look_up(parcel: ParcelId, options: Options = Options {}) -> Lookup fails 
         and (result is :provisional(_) or (dossier.gaps.is_empty() and is_whole(dossier, parcel)))
         and (result is :provisional(_) or is_consistent(dossier.searches))
         and (result is :provisional(_)
-          or hears_both_sides(result.report().boundaries, parcel, dossier.searches))
+          or hears_both_sides(result.report().boundaries, parcel, dossier))
         and (result is :provisional(_) or all_name_their_parcels(dossier.pages, dossier.searches))
     }
   }
 
   gathered = gather(parcel, options)
-  boundaries = line_up(sightings_in(parcel, gathered.pages))
+  filed = file_by_line(parcel, gathered.pages)
+  boundaries = line_up(filed, monuments_by_corner(gathered.pages))
   var report = Report {
     parcel,
     boundaries,
     area_conflict: compare_areas(parcel, gathered.pages),
     documents: documents_of(gathered.pages),
-    gaps: gathered.gaps + unheard_sides(parcel, boundaries, gathered) + stray_documents(gathered),
+    gaps: gathered.gaps + unheard_sides(parcel, filed, gathered) + stray_documents(gathered),
   }
 
   // The index may have matched another spelling of the parcel than the one that the calls use.
@@ -61,63 +63,44 @@ pub fn look_up(parcel: ParcelId, options: Options = Options {}) -> Lookup fails 
   if report.gaps.is_empty() { :complete(report) } else { :provisional(report) }
 }
 
-// A call on one of the parcel's lines.
-data Sighting { line: Line, cited: CitedCall }
+// The calls that are filed under each of the parcel's lines.
+type Filed = Map<Line, List<CitedCall>>
 
-fn line_up(sightings: [Sighting]) -> List<Boundary> {
+fn line_up(filed: Filed, monuments: ByCorner) -> List<Boundary> {
   claim every boundary in result { is_rightly_weighed(boundary) }
-  claim every sighting in sightings { result.any(boundary => boundary.line == sighting.line) }
-  claim every boundary in result { has_just_its_calls(boundary, sightings) }
-
-  groups = sightings.group_by(sighting => sighting.line)
-  prove every line, group in groups { is_group_of(line, group, sightings) }
-  groups.map((line, group) => weigh_group(line, group))
-}
-
-fn weigh_group(line: Line, group: [Sighting]) -> Boundary {
-  claim result.line == line
-  claim is_rightly_weighed(result)
-  claim every cited in result.calls {
-    any sighting in group { sighting.cited == cited }
+  claim every line, _ in filed { result.any(boundary => boundary.line == line) }
+  claim every boundary in result {
+    filed.get(boundary.line) is some(own) and are_weighed_with(boundary.calls, own, monuments)
   }
 
-  claim every sighting in group { result.calls.has(sighting.cited) }
-
-  weigh(line, group.map(sighting => sighting.cited))
+  filed.map((line, own) => weigh(line, with_corner_monuments(own, monuments)))
 }
 
-spec fn is_group_of(line: Line, group: [Sighting], sightings: [Sighting]) -> Bool {
-  (every sighting in group { sighting.line == line and sightings.has(sighting) })
-    and every sighting in sightings { sighting.line != line or group.has(sighting) }
-}
+fn file_by_line(parcel: Str, pages: [FetchedPage]) -> Filed {
+  claim is_as_filed(result, parcel, pages)
 
-spec fn has_just_its_calls(boundary: Boundary, sightings: [Sighting]) -> Bool {
-  (every cited in boundary.calls {
-    any sighting in sightings { sighting.line == boundary.line and sighting.cited == cited }
-  })
-    and every sighting in sightings {
-      sighting.line != boundary.line or boundary.calls.has(sighting.cited)
+  var filed = Filed()
+  for fetched in pages {
+    for call in fetched.page.calls {
+      line = call.line_of(parcel) else continue
+      filed.get_or_insert(line, []).push(citation(call, fetched))
     }
-}
-
-fn sightings_in(parcel: Str, pages: [FetchedPage]) -> List<Sighting> {
-  claim every sighting in result {
-    is_on_some_page(sighting.cited, sighting.line, parcel, pages)
   }
 
-  claim every fetched in pages {
-    every call in fetched.page.calls {
-      if call.line_of(parcel) is some(line) {
-        any sighting in result {
-          sighting.line == line and is_citation(sighting.cited, call, fetched)
+  filed
+}
+
+spec fn is_as_filed(filed: Filed, parcel: Str, pages: [FetchedPage]) -> Bool {
+  (every line, own in filed {
+    every cited in own { is_on_some_page(cited, line, parcel, pages) }
+  })
+    and every fetched in pages {
+      every call in fetched.page.calls {
+        if call.line_of(parcel) is some(line) {
+          filed.get(line) is some(own) and any cited in own { is_citation(cited, call, fetched) }
         }
       }
     }
-  }
-
-  pages.flat_map(fetched => fetched.page.calls.filter_map(call => {
-    Sighting { line: try call.line_of(parcel), cited: citation(call, fetched) }
-  }))
 }
 
 fn citation(call: LineCall, fetched: FetchedPage) -> CitedCall {
@@ -156,10 +139,21 @@ spec fn is_on_some_page(cited: CitedCall, line: Line, parcel: Str, pages: [Fetch
   }
 }
 
-// Each call is on the page that it cites, and is about the line that it's listed under.
+spec fn is_on_any_page(cited: CitedCall, pages: [FetchedPage]) -> Bool {
+  any fetched in pages {
+    any call in fetched.page.calls { is_citation(cited, call, fetched) }
+  }
+}
+
+// Each call is on the page that it cites. It's filed under the line that it's listed under, or is a
+// monument at one of that line's corners.
 spec fn cites_only(boundaries: [Boundary], parcel: Str, pages: [FetchedPage]) -> Bool {
   every boundary in boundaries {
-    every cited in boundary.calls { is_on_some_page(cited, boundary.line, parcel, pages) }
+    every cited in boundary.calls {
+      is_on_some_page(cited, boundary.line, parcel, pages)
+        or (is_on_any_page(cited, pages)
+          and is_at_corner_of(cited.call, boundary.line, parcel, pages))
+    }
   }
 }
 
@@ -173,5 +167,25 @@ spec fn leaves_nothing_out(boundaries: [Boundary], parcel: Str, pages: [FetchedP
         }
       }
     }
+  }
+}
+
+// Each monument at one of a line's corners is weighed on that line, wherever it's filed.
+spec fn weighs_every_corner(boundaries: [Boundary], parcel: Str, pages: [FetchedPage]) -> Bool {
+  every boundary in boundaries {
+    every fetched in pages {
+      every call in fetched.page.calls {
+        if is_at_corner_of(call.says, boundary.line, parcel, pages) {
+          any cited in boundary.calls { is_citation(cited, call, fetched) }
+        }
+      }
+    }
+  }
+}
+
+// It's a monument at a corner that one of the line's own calls names.
+spec fn is_at_corner_of(says: Call, line: Line, parcel: Str, pages: [FetchedPage]) -> Bool {
+  says is :monument(monument) and monument.corner is some(corner) and any fetched in pages {
+    any call in fetched.page.calls { call.line_of(parcel) == line and names(call.says, corner) }
   }
 }
