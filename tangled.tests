@@ -4,8 +4,8 @@
 import random
 import tasks
 import ./platdeed {
-  AreaConflict, Boundary, Call, CitedCall, Course, Distance, Document, Gap, Line, LineCall, Lookup,
-  Page, ParcelId, Rank, Recorder, StandIn, look_up,
+  AreaConflict, Boundary, Call, CitedCall, Conflict, Corner, Course, Distance, Document, Gap, Line,
+  LineCall, Lookup, Monument, Page, ParcelId, Rank, Recorder, StandIn, look_up,
 }
 import ./samples { acres, deed, feet, monument, north_east, square_feet }
 
@@ -100,6 +100,31 @@ fn resurveyed_county(seed: u64) -> StandIn {
   county
 }
 
+const corners: List<Corner> = ["1", "10", "2"]
+
+// The same county with corners on most of its monuments and courses. Many lines share each one.
+fn with_corners(take original: StandIn, seed: u64) -> StandIn {
+  var county = original, rng = random.new(seed ^ 2)
+  for _, edit page in county.pages {
+    for edit call in page.calls {
+      if rng.below(4) == 0 { continue }
+      start = pick(corners, edit rng)
+      end = pick(corners.filter(corner => corner != start), edit rng)
+      call.says = placed(call.says, start, end)
+    }
+  }
+
+  county
+}
+
+fn placed(call: Call, start: Corner?, end: Corner?) -> Call {
+  match call {
+    :monument(it) => :monument(Monument { ..it, corner: start })
+    :course(it) => :course(Course { ..it, start, end })
+    else => call
+  }
+}
+
 // The tangled county after it has lost some pages, and can't search for some parcels other than A.
 fn neglected_county(seed: u64) -> StandIn {
   var county = tangled_county(seed), rng = random.new(~seed)
@@ -123,6 +148,7 @@ data Notebook {
   documents: List<Document> = [],
   lines: Map<Line, List<CitedCall>> = Map(),
   areas: List<CitedCall> = [],
+  monuments: List<(LineCall, CitedCall)> = [],
   gaps: List<Gap> = [],
   chains: Map<Text, List<Document>> = Map(),
 }
@@ -203,17 +229,53 @@ fn Notebook.copy_out(edit self, page: Page, document: Document, parcel: Str) {
   for call in page.calls {
     cited = CitedCall { call: call.says, document, page: page.number }
     if call.says is :area(area) and area.parcel == parcel { @areas.push(cited) }
+    if corner_of(cited) is not none { @monuments.push((call, cited)) }
     if call.parcel != parcel and call.adjoiner != parcel { continue }
     adjoiner: ParcelId? = if call.parcel == parcel { call.adjoiner } else { call.parcel }
     @lines.get_or_insert(Line { adjoiner, leg: call.leg }, []).push(cited)
   }
 }
 
-fn meaning(cited: CitedCall) -> Saying {
-  sayings.first_where(saying => saying.wordings.has(cited.call)) else panic("no other call is made")
+// Returns a line's own calls, and the monuments that other lines have at the corners of those.
+fn Notebook.calls_on(self, line: Line, parcel: ParcelId) -> List<CitedCall> {
+  own = @lines[line]
+  own + @monuments.filter_map(((filed, cited)) => {
+    is_own = filed.leg == line.leg
+      and ((filed.parcel == parcel and filed.adjoiner == line.adjoiner)
+        or (filed.adjoiner == parcel and filed.parcel == line.adjoiner))
+    is_named = own.any(other => {
+      corner_of(other) == corner_of(cited)
+        or (other.call is :course(it) and [it.start, it.end].has(corner_of(cited)))
+    })
+
+    if is_named and not is_own { cited } else { none }
+  })
 }
 
-fn differ(calls: [CitedCall]) -> Bool { calls.any(cited => meaning(cited) != meaning(calls[0])) }
+fn corner_of(cited: CitedCall) -> Corner? {
+  if cited.call is :monument(it) { it.corner } else { none }
+}
+
+fn meaning(cited: CitedCall) -> read Saying {
+  wording = placed(cited.call, none, none)
+  sayings.first_where(saying => saying.wordings.has(wording)) else panic("no other call is made")
+}
+
+fn are_apart(a: CitedCall, b: CitedCall) -> Bool {
+  corner_of(a) is not none and corner_of(b) is not none and corner_of(a) != corner_of(b)
+}
+
+// No course here is due east or west, so its first letter says which way it's run.
+fn are_alike(a: CitedCall, b: CitedCall) -> Bool {
+  if meaning(a) != meaning(b) or are_apart(a, b) { return false }
+  (:course(one), :course(other)) = (a.call, b.call) else return true
+  if one.start is none or other.start is none { return true }
+  ends = if one.from == other.from { (other.start, other.end) } else { (other.end, other.start) }
+  (one.start, one.end) == ends
+}
+
+fn clash(a: CitedCall, b: CitedCall) -> Bool { not are_alike(a, b) and not are_apart(a, b) }
+fn differ(calls: [CitedCall]) -> Bool { calls.any(a => calls.any(b => clash(a, b))) }
 
 // A county's documents are all of the same day of the year.
 fn age(document: Document) -> (Int, Int) { (Int(document.recorded.year), document.order_in_day) }
@@ -232,6 +294,10 @@ fn strongest(calls: [CitedCall]) -> List<CitedCall> {
 
 fn is_in_doubt(rivals: [CitedCall], winner: CitedCall?, calls: [CitedCall]) -> Bool {
   if rivals.is_empty() { return false }
+  if rivals[0].call is :monument(_) {
+    return rivals.any(a => corner_of(a) is none and rivals.any(b => clash(a, b)))
+  }
+
   best = winner else return differ(rivals)
   if rivals.any(rival => not is_given_with(rival, best, calls)) { return true }
   if meaning(best).rank is :area or meaning(rivals[0]).rank is not :area { return differ(rivals) }
@@ -243,8 +309,7 @@ fn is_in_doubt(rivals: [CitedCall], winner: CitedCall?, calls: [CitedCall]) -> B
 // Says whether any one document says both things.
 fn is_given_with(one: CitedCall, other: CitedCall, calls: [CitedCall]) -> Bool {
   calls.any(a => {
-    meaning(a) == meaning(one)
-      and calls.any(b => b.document == a.document and meaning(b) == meaning(other))
+    are_alike(a, one) and calls.any(b => b.document == a.document and are_alike(b, other))
   })
 }
 
@@ -255,11 +320,23 @@ fn has_same_items<T: Equal>(a: [T], b: [T]) -> Bool {
 fn expect_right_rulings(boundary: Boundary, calls: [CitedCall]) {
   expect has_same_items(boundary.calls, calls)
   expect (boundary.controlling is none) == differ(strongest(calls))
-  if boundary.controlling is some(winner) { expect strongest(calls).has(winner) }
+  if boundary.controlling is some(winner) {
+    expect strongest(calls).has(winner)
+    expect corner_of(winner) == strongest(calls).filter_map(corner_of).min()
+  }
 
-  expect boundary.conflicts.map(conflict => conflict.rank)
+  disputed = corners.filter(corner => differ(at_corner(calls, corner)))
+  expect boundary.conflicts.map(conflict => conflict.corner)[..disputed.size]
+    == disputed.map(corner => some(corner))
+  for at, corner in disputed {
+    expect_right_corner(boundary.conflicts[at], at_corner(calls, corner))
+  }
+
+  others = boundary.conflicts[disputed.size..]
+  expect others.map(conflict => conflict.rank)
     == ranks.filter(rank => is_in_doubt(of_rank(calls, rank), boundary.controlling, calls))
-  for conflict in boundary.conflicts {
+  for conflict in others {
+    expect conflict.corner is none
     expect has_same_items(conflict.calls, of_rank(calls, conflict.rank))
     expect conflict.calls.map(cited => age(cited.document)).is_sorted()
     expect conflict.ruling == match boundary.controlling {
@@ -267,6 +344,20 @@ fn expect_right_rulings(boundary: Boundary, calls: [CitedCall]) {
       some(winner) => :by_rank(winner)
       none => :tied
     }
+  }
+}
+
+fn at_corner(calls: [CitedCall], corner: Corner) -> List<CitedCall> {
+  calls.filter(cited => corner_of(cited) == corner)
+}
+
+fn expect_right_corner(conflict: Conflict, monuments: [CitedCall]) {
+  expect conflict.rank is :monument and has_same_items(conflict.calls, monuments)
+  expect conflict.calls.map(cited => age(cited.document)).is_sorted()
+  if differ(strongest(monuments)) {
+    expect conflict.ruling is :tied
+  } else {
+    expect conflict.ruling is :by_seniority(senior) and strongest(monuments).has(senior)
   }
 }
 
@@ -288,7 +379,7 @@ fn expect_right_report(county: StandIn, lookup: Lookup) {
   expect report.documents.map(age).is_sorted()
   expect has_same_items(report.boundaries.map(boundary => boundary.line), notebook.lines.keys())
   for boundary in report.boundaries {
-    expect_right_rulings(boundary, notebook.lines[boundary.line])
+    expect_right_rulings(boundary, notebook.calls_on(boundary.line, report.parcel))
   }
 
   expect_right_areas(report.area_conflict, notebook.areas)
@@ -302,13 +393,23 @@ test "a lookup reports just what a surveyor would" (seed: u64) {
   }
 }
 
+test "so does a lookup where the calls give corners" (seed: u64) {
+  for county in [
+    with_corners(tangled_county(seed), seed),
+    with_corners(neglected_county(seed), seed),
+  ] {
+    expect_right_report(county, with Recorder = county { look_up("A") })
+  }
+}
+
 test "each lost page and failed search is a gap, and the rest is still ruled on" (seed: u64) {
   county = neglected_county(seed)
   expect_right_report(county, with Recorder = county { look_up("A") })
 }
 
 test "the printed report leaves out no gap, line, conflict, call or document" (seed: u64) {
-  lookup = with Recorder = neglected_county(seed) { look_up("A") }
+  county = each(neglected_county(seed), with_corners(neglected_county(seed), seed))
+  lookup = with Recorder = county { look_up("A") }
   report = lookup.report()
   var expected = report.gaps.map(gap => "{gap}")
   for boundary in report.boundaries {
@@ -370,6 +471,24 @@ test "tangled counties have ties, legs, unshared lines and calls that agree in o
       rivals = of_rank(boundary.calls, rank)
       not differ(rivals) and rivals.any(rival => rival.call != rivals[0].call)
     })
+  }
+}
+
+test "tangled counties have corners that are tied and settled, on lines that are and aren't" {
+  boundaries = List
+    .filled_by(200, seed => {
+      with Recorder = with_corners(tangled_county(u64(seed)), u64(seed)) { look_up("A") }
+    })
+    .flat_map(lookup => lookup.report().boundaries)
+
+  for is_line_tied in [true, false] {
+    for is_corner_tied in [true, false] {
+      expect boundaries.any(boundary => {
+        (boundary.controlling is none) == is_line_tied and boundary.conflicts.any(conflict => {
+          conflict.corner is not none and (conflict.ruling is :tied) == is_corner_tied
+        })
+      })
+    }
   }
 }
 
