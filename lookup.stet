@@ -7,6 +7,7 @@ pub data Report {
   parcel: ParcelId,
   boundaries: List<Boundary>,
   area_conflict: AreaConflict? = none,
+  walk: Walk = :no_corners,
   documents: List<Document>,
   gaps: List<Gap>,
 }
@@ -21,12 +22,21 @@ pub fn Lookup.report(self) -> read Report uses nothing {
   }
 }
 
-// Fetches the deeds and plats of a parcel and its adjoiners, and rules on each of its lines.
+// Fetches the deeds and plats of a parcel and its adjoiners, rules on each of its lines, and walks
+// them.
 pub fn look_up(parcel: ParcelId, options: Options = Options {}) -> Lookup fails LookupError
     uses Recorder, tasks {
   claim if succeeds { (result is :complete(_)) == result.report().gaps.is_empty() }
   claim if succeeds {
     every boundary in result.report().boundaries { is_rightly_weighed(boundary) }
+  }
+
+  claim if succeeds {
+    is_rightly_walked(result.report().walk, result.report().boundaries)
+  }
+
+  claim if succeeds and result.report().walk is :described(description) {
+    description.is_provisional == (result is :provisional(_))
   }
 
   claim if succeeds { result.report().parcel == parcel }
@@ -60,6 +70,7 @@ pub fn look_up(parcel: ParcelId, options: Options = Options {}) -> Lookup fails 
 
   // The index may have matched another spelling of the parcel than the one that the calls use.
   if report.boundaries.is_empty() { report.gaps.push(:no_calls) }
+  report.walk = walk(report.boundaries, is_provisional: not report.gaps.is_empty())
   if report.gaps.is_empty() { :complete(report) } else { :provisional(report) }
 }
 

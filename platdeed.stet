@@ -2,7 +2,19 @@
 
 pub module
 
-part calls, records, ranking, boundaries, corners, areas, gathering, hearing, lookup, site, printing
+part calls
+part records
+part ranking
+part boundaries
+part corners
+part areas
+part walking
+part measuring
+part gathering
+part hearing
+part lookup
+part site
+part printing
 
 must only panic explicitly
 

@@ -1,8 +1,8 @@
 // Looks up A, a square lot of ten acres whose corners are 1 to 4, clockwise from the southwest.
 
 import ./platdeed {
-  Call, CitedCall, Conflict, Corner, Document, Line, LineCall, Lookup, Rank, Recorder, Report,
-  Ruling, StandIn, Distance, look_up, made_up_document,
+  Call, CitedCall, Corner, Course, Description, Flaw, Marker, Obstacle, Step, Document, Line,
+  LineCall, Lookup, Rank, Recorder, Report, Ruling, StandIn, Distance, look_up, made_up_document,
 }
 import ./samples { acres, cite, feet, marker, monument, north_east, run }
 
@@ -64,16 +64,62 @@ fn Report.rulings(self) -> List<(Text, Rank, Corner?, Ruling)> {
   }))
 }
 
+fn Report.description(self) -> Description {
+  :described(description) = @walk else panic("there's no description: {@walk}")
+  description
+}
+
+// Makes a step that's on A-1's calls, and runs the way that its course is written.
+fn step_by_a(line: Line, course: Call, distance: Call, reaches: Marker) -> Step {
+  (:course(written), :distance(length)) = (course, distance) else panic("they're of those ranks")
+  (some(start), some(end)) = (written.start, written.end) else panic("the course has corners")
+  bearing = Course { ..written, start: none, end: none }
+  Step {
+    line,
+    start,
+    end,
+    bearing,
+    length,
+    course: by_a(course),
+    distance: by_a(distance),
+    marker: reaches,
+  }
+}
+
+fn unshared(leg: Str) -> Line { Line { adjoiner: none, leg } }
+
+fn square_steps() -> List<Step> {
+  south = step_by_a(unshared("south"), run("N 80 W", "4", "1"), feet(660), :unmarked)
+  [
+    step_by_a(unshared("west"), run("N 10 E", "1", "2"), feet(660), :unmarked),
+    step_by_a(unshared("north"), run("S 80 E", "2", "3"), ten_chains, :marked(by_a(stone))),
+    step_by_a(line_with_b, run("S 10 W", "3", "4"), feet(660), :marked(by_a(oak))),
+    Step { ..south, course: by_a(run("S 80 E", "1", "4")) },
+  ]
+}
+
+fn square_description() -> Description {
+  Description { beginning: "1", steps: square_steps(), is_provisional: false }
+}
+
 test "deeds that agree have no conflict, and a monument controls both lines at its corner" {
   report = complete_report(square_lot())
   expect report.rulings() == [] and report.area_conflict is none
   expect report.winners() == [by_a(run("N 10 E", "1", "2")), by_a(stone), by_a(stone), by_a(oak)]
   expect report.boundaries.map(boundary => boundary.calls.size) == [3, 4, 7, 3]
+  expect report.description() == square_description()
 }
 
 test "a senior neighbor's shorter distance is the only conflict" {
   report = complete_report(with_b(1940, [run("N 10 E", "4", "3"), feet(655), stone]))
   expect report.rulings() == [("", :distance, none, :by_rank(by_b(stone, 1940)))]
+
+  var steps = square_steps()
+  steps[1].marker = :marked(by_b(stone, 1940))
+  steps[2].course = by_b(run("N 10 E", "4", "3"), 1940)
+  steps[2].distance = by_b(feet(655), 1940)
+  steps[2].length = Distance { amount: 655 }
+  expect report.description().steps == steps
 }
 
 test "a senior pipe that's filed between two other parcels controls its corner" {
@@ -90,11 +136,13 @@ test "a senior pipe that's filed between two other parcels controls its corner" 
     ("", :monument, "3", :by_seniority(pipe)),
   ]
   expect report.boundaries[each(1, 2)].conflicts[0].calls == [pipe, by_a(stone)]
+  expect report.description().steps[1].marker == :marked(pipe)
 }
 
 test "a course that's run from the wrong corner is a conflict" {
   report = complete_report(with_b(1953, [run("N 10 E", "3", "4"), feet(660), stone]))
   expect report.rulings() == [("", :course, none, :by_rank(by_a(stone)))]
+  expect report.description() == square_description()
   expect complete_report(with_b(1953, [north_east(10), feet(660), stone])).rulings() == []
 }
 
@@ -104,6 +152,10 @@ test "two monuments that one deed gives at a corner tie both of its lines" {
   report = complete_report(deeds)
   expect report.rulings() == [("", :monument, "4", :tied), ("south", :monument, "4", :tied)]
   expect report.winners()[1..] == [by_a(stone), none, none]
+
+  var description = square_description()
+  description.steps[2].marker = :tied
+  expect report.description() == description
 }
 
 test "a monument with no corner is weighed only on its own line" {
@@ -117,6 +169,8 @@ test "a monument that's filed under another line doesn't count as hearing a side
   expect lookup is :provisional(report) and report.gaps == [:unheard(line_with_b, "B")]
   expect lookup.report().boundaries[2].calls.has(by_b(stone))
   expect "{lookup}".count("\n  No conflicts among the calls that were compared.\n") == 4
+  expect lookup.report().description()
+    == Description { ..square_description(), is_provisional: true }
 }
 
 test "an overruled course still gives its line a corner, and no other corner is weighed" {
@@ -125,4 +179,36 @@ test "an overruled course still gives its line a corner, and no other corner is 
     + between("B", "C", [marker("pin", "6"), marker("pipe", "6")])
   expect complete_report(deeds).rulings()
     == [("", :monument, "5", :tied), ("", :course, none, :by_rank(by_a(stone)))]
+}
+
+test "a senior course with no corners leaves no description, and no gap" {
+  expect complete_report(with_b(1940, [north_east(10), feet(660), stone])).walk
+    == :blocked([Obstacle { line: line_with_b, flaw: :course_without_corners }])
+}
+
+test "so does a line that's left out" {
+  var deeds = square_lot()
+  deeds.of_a.retain(call => call.leg != "south")
+  expect complete_report(deeds).walk is :no_ring
+}
+
+test "each line that can't be walked is named, with each of its reasons" {
+  var deeds = with_b(1948, [run("N 11 E", "4", "3"), feet(655)])
+  deeds.of_a.retain(call => call.leg != "west" or call.says is :area(_))
+  expect complete_report(deeds).walk == :blocked([
+    Obstacle { line: unshared("west"), flaw: :no_course },
+    Obstacle { line: unshared("west"), flaw: :no_distance },
+    Obstacle { line: line_with_b, flaw: :tied_course },
+    Obstacle { line: line_with_b, flaw: :tied_distance },
+  ])
+}
+
+test "corners that are named only on other parcels' lines change nothing" {
+  deeds = Deeds {
+    of_a: between("A", "B", [monument("stone"), north_east(10)]),
+    of_b: between("B", "A", [monument("stone")]) + between("B", "C", [stone, marker("pipe", "3")]),
+  }
+
+  report = complete_report(deeds)
+  expect report.walk is :no_corners and report.rulings() == []
 }

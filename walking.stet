@@ -1,0 +1,232 @@
+// Walks the parcel's lines from corner to corner, on their senior courses and distances.
+
+part of platdeed
+
+// A corner's controlling monument. It's `:tied` if the earliest there differ and neither is senior.
+pub type Marker = marked(CitedCall) | tied | unmarked
+
+// One line, as it's walked. `bearing` is in the direction of travel, so it may be the reverse of
+// the `course` that's cited. `length` is what `distance` says, and `marker` is what stands at
+// `end`.
+pub data Step {
+  line: Line,
+  start: Corner,
+  end: Corner,
+  bearing: Course,
+  length: Distance,
+  course: CitedCall,
+  distance: CitedCall,
+  marker: Marker,
+}
+
+// The steps go clockwise from `beginning`, and back to it.
+pub data Description { beginning: Corner, steps: List<Step>, is_provisional: Bool }
+
+// What's wrong with a line's senior course or distance, so that the line can't be walked.
+pub type Flaw = no_course | tied_course | course_without_corners | no_distance | tied_distance
+
+pub data Obstacle { line: Line, flaw: Flaw }
+
+// The parcel's description, or why there's none. It's `:no_corners` if no call on the parcel's
+// lines names a corner, and `:no_ring` if every line can be walked but they aren't one ring of
+// three or more.
+pub type Walk = described(Description) | blocked(List<Obstacle>) | no_ring | no_corners
+
+fn walk(boundaries: [Boundary], is_provisional: Bool) -> Walk {
+  claim is_rightly_walked(result, boundaries)
+  claim if result is :described(description) { description.is_provisional == is_provisional }
+
+  has_corners = boundaries.any(boundary => boundary.calls.any(cited => cited.call.names_a_corner()))
+  if not has_corners { return :no_corners }
+
+  obstacles = boundaries.flat_map(boundary => {
+    boundary.flaws().map(flaw => Obstacle { line: boundary.line, flaw })
+  })
+
+  if not obstacles.is_empty() { return :blocked(obstacles) }
+  steps = clockwise_ring(boundaries) else return :no_ring
+  :described(Description { beginning: steps[0].start, steps, is_provisional })
+}
+
+fn Boundary.flaws(self) -> List<Flaw> {
+  claim every flaw: Flaw { result.has(flaw) == has_flaw(self, flaw) }
+
+  var flaws = List<Flaw>()
+  match @senior(:course) {
+    some(course) => if not course.call.names_a_corner() { flaws.push(:course_without_corners) }
+    none => flaws.push(if @has_rank(:course) { :tied_course } else { :no_course })
+  }
+
+  if @senior(:distance) is none {
+    flaws.push(if @has_rank(:distance) { :tied_distance } else { :no_distance })
+  }
+
+  flaws
+}
+
+fn Boundary.has_rank(self, rank: Rank) -> Bool { @calls.any(cited => cited.call.rank() == rank) }
+
+// Returns the senior call of one rank, whatever controls the line.
+fn Boundary.senior(self, rank: Rank) -> CitedCall? {
+  controlling_call(@calls.filter(cited => cited.call.rank() == rank))
+}
+
+// Returns the line as it's walked from each of its ends, or nothing if it has a flaw.
+fn Boundary.both_ways(self) -> List<Step> {
+  claim every step in result { walks(step, self) }
+
+  course = @senior(:course) else return []
+  distance = @senior(:distance) else return []
+  (:course(written), :distance(length)) = (course.call, distance.call) else return []
+  [written, written.reversed()].filter_map(run => {
+    (start, end) = (try run.start, try run.end)
+    bearing = Course { ..run, start: none, end: none }
+    Step { line: @line, start, end, bearing, length, course, distance, marker: @marker_at(end) }
+  })
+}
+
+fn Course.reversed(self) -> Course {
+  Course {
+    ..self,
+    from: if @from is :north { :south } else { :north },
+    toward: if @toward is :east { :west } else { :east },
+    start: @end,
+    end: @start,
+  }
+}
+
+// A line has every monument that's at one of its corners.
+fn Boundary.marker_at(self, corner: Corner) -> Marker {
+  claim is_marker_at(result, corner, @calls)
+
+  monuments = @calls.filter(cited => cited.call.marked_corner() == corner)
+  if monuments.is_empty() { return :unmarked }
+  :marked(controlling_call(monuments) else return :tied)
+}
+
+// Returns none unless the lines form one ring of three or more corners.
+fn clockwise_ring(boundaries: [Boundary]) -> List<Step>? {
+  claim if result is some(steps) { walks_each_line_once(steps, boundaries) and is_ring(steps) }
+  claim if result is some(steps) {
+    every step in steps { steps[0].start <= step.start }
+  }
+
+  lines = Set.of(boundaries.map(boundary => boundary.line))
+  exits = boundaries.flat_map(boundary => boundary.both_ways()).group_by(step => step.start)
+  beginning = try exits.keys().min()
+
+  // They're sorted so that even a walk that encloses nothing doesn't depend on the pages' order.
+  [one_way, other_way] = exits[beginning].sorted_by(step => step.end) else return none
+  steps = try follow(one_way, exits, lines)
+  if clockwise_area(steps) >= 0.0 { steps } else { follow(other_way, exits, lines) }
+}
+
+// Takes the first step, and goes on until every line has been walked. Returns none if that comes to
+// a dead end, reaches a corner twice, or doesn't end at the beginning after three or more steps.
+fn follow(first: Step, exits: Map<Corner, List<Step>>, lines: Set<Line>) -> List<Step>? {
+  var steps = List<Step>(), unwalked = copy lines, reached = Set<Corner>()
+  var step = copy first
+  loop {
+    if not unwalked.swap_remove(step.line) or not reached.add(step.end) { return none }
+    steps.push(step)
+    if unwalked.is_empty() { break }
+    step = try (try exits.get(step.end)).first_where(next => unwalked.has(next.line))
+  }
+
+  if step.end == first.start and steps.size >= 3 { steps } else { none }
+}
+
+// The rest of this file says what a walk should be, for the claims.
+
+spec fn is_rightly_walked(walk: Walk, boundaries: [Boundary]) -> Bool {
+  opaque
+  has_corners = any boundary in boundaries {
+    any cited in boundary.calls { cited.call.names_a_corner() }
+  }
+
+  is_clear = every boundary in boundaries {
+    every flaw: Flaw { not has_flaw(boundary, flaw) }
+  }
+
+  match walk {
+    :described(description) => is_clear
+      and walks_each_line_once(description.steps, boundaries)
+      and is_ring(description.steps)
+      and description.beginning == description.steps[0].start
+      and every step in description.steps { description.beginning <= step.start }
+    :blocked(obstacles) =>
+      has_corners and not obstacles.is_empty() and are_the_obstacles(obstacles, boundaries)
+    :no_ring => has_corners and is_clear
+    :no_corners => not has_corners
+  }
+}
+
+spec fn are_the_obstacles(obstacles: [Obstacle], boundaries: [Boundary]) -> Bool {
+  (every obstacle in obstacles {
+    any boundary in boundaries {
+      boundary.line == obstacle.line and has_flaw(boundary, obstacle.flaw)
+    }
+  })
+    and every boundary in boundaries {
+      every flaw: Flaw {
+        not has_flaw(boundary, flaw) or obstacles.has(Obstacle { line: boundary.line, flaw })
+      }
+    }
+}
+
+spec fn has_flaw(boundary: Boundary, flaw: Flaw) -> Bool {
+  courses = boundary.calls.filter(cited => cited.call is :course(_))
+  distances = boundary.calls.filter(cited => cited.call is :distance(_))
+  match flaw {
+    :no_course => courses.is_empty()
+    :tied_course => is_dead_heat(courses)
+    :course_without_corners => any senior in courses {
+      controls(senior, courses)
+        and is_first_of_its_peers(senior, courses)
+        and not senior.call.names_a_corner()
+    }
+    :no_distance => distances.is_empty()
+    :tied_distance => is_dead_heat(distances)
+  }
+}
+
+spec fn walks_each_line_once(steps: [Step], boundaries: [Boundary]) -> Bool {
+  (every step in steps {
+    any boundary in boundaries { walks(step, boundary) }
+  })
+    and (every boundary in boundaries {
+      any step in steps { step.line == boundary.line }
+    })
+    and steps.all_distinct(step => step.line)
+}
+
+// Each step starts where the last one ended, no corner is reached twice, and the walk closes.
+spec fn is_ring(steps: [Step]) -> Bool {
+  steps.size >= 3
+    and (every at in 1..steps.size { steps[at].start == steps[at - 1].end })
+    and steps[steps.size - 1].end == steps[0].start
+    and steps.all_distinct(step => step.end)
+}
+
+// The step runs the line's senior course, one way or the other, for its senior distance.
+spec fn walks(step: Step, boundary: Boundary) -> Bool {
+  opaque
+  step.line == boundary.line
+    and controls(step.course, boundary.calls.filter(cited => cited.call is :course(_)))
+    and controls(step.distance, boundary.calls.filter(cited => cited.call is :distance(_)))
+    and step.course.call is :course(written)
+    and written.start is not none
+    and step.start != step.end
+    and is_same_course(written, Course { ..step.bearing, start: step.start, end: step.end })
+    and step.distance.call == :distance(step.length)
+    and is_marker_at(step.marker, step.end, boundary.calls)
+}
+
+spec fn is_marker_at(marker: Marker, corner: Str, calls: [CitedCall]) -> Bool {
+  monuments = calls.filter(cited => marks(cited.call, corner))
+  match marker {
+    :marked(senior) => controls(senior, monuments)
+    :tied => is_dead_heat(monuments)
+    :unmarked => monuments.is_empty()
+  }
+}
