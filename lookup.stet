@@ -70,7 +70,8 @@ pub fn look_up(parcel: ParcelId, options: Options = Options {}) -> Lookup fails 
 
   // The index may have matched another spelling of the parcel than the one that the calls use.
   if report.boundaries.is_empty() { report.gaps.push(:no_calls) }
-  report.walk = walk(report.boundaries, is_provisional: not report.gaps.is_empty())
+  report.walk =
+    walk(parcel, report.boundaries, gathered.pages, is_provisional: not report.gaps.is_empty())
   if report.gaps.is_empty() { :complete(report) } else { :provisional(report) }
 }
 

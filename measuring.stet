@@ -29,3 +29,21 @@ fn clockwise_area(steps: [Step]) -> F64 {
 
   doubled / 2.0
 }
+
+// Returns the feet between a walk's end and its beginning.
+fn misclosure(steps: [Step]) -> F64 {
+  end = plot(steps).last() else return 0.0
+  end.east.hypot(end.north)
+}
+
+// Returns the feet around, to 0.01. The sum is exact, so that a half always rounds up.
+fn perimeter(steps: [Step]) -> F64 {
+  hundredth = one_foot / 100
+  var total = hundredth / 2
+  for step in steps {
+    total = total.checked_add(step.length.exact_length())
+      else panic("that takes more lines than fit in memory")
+  }
+
+  F64(total / hundredth) / 100.0
+}

@@ -99,7 +99,15 @@ fn square_steps() -> List<Step> {
 }
 
 fn square_description() -> Description {
-  Description { beginning: "1", steps: square_steps(), is_provisional: false }
+  Description {
+    beginning: "1",
+    steps: square_steps(),
+    perimeter: 2640.0,
+    misclosure: 0.0,
+    acres: 10.0,
+    senior_area: by_a(acres(10)),
+    is_provisional: false,
+  }
 }
 
 test "deeds that agree have no conflict, and a monument controls both lines at its corner" {
@@ -119,7 +127,13 @@ test "a senior neighbor's shorter distance is the only conflict" {
   steps[2].course = by_b(run("N 10 E", "4", "3"), 1940)
   steps[2].distance = by_b(feet(655), 1940)
   steps[2].length = Distance { amount: 655 }
-  expect report.description().steps == steps
+  expect report.description() == Description {
+    ..square_description(),
+    steps,
+    perimeter: 2635.0,
+    misclosure: 5.0,
+    acres: 9.924,
+  }
 }
 
 test "a senior pipe that's filed between two other parcels controls its corner" {
@@ -211,4 +225,21 @@ test "corners that are named only on other parcels' lines change nothing" {
 
   report = complete_report(deeds)
   expect report.walk is :no_corners and report.rulings() == []
+}
+
+test "the parcel's senior area is beside the figures, unless it has none or they're tied" {
+  for (year, senior) in [
+    (1940, some(by_b(acres(12), 1940))),
+    (1948, none),
+    (1953, by_a(acres(10))),
+  ] {
+    var deeds = Deeds { ..square_lot(), year_of_b: year }
+    deeds.of_b += between("B", "C", [acres(12)])
+    expect complete_report(deeds).description().senior_area == senior
+  }
+
+  var deeds = square_lot()
+  deeds.of_a.retain(call => call.says is not :area(_))
+  deeds.of_b += between("B", "A", [acres(30, "B")])
+  expect complete_report(deeds).description().senior_area is none
 }

@@ -19,8 +19,18 @@ pub data Step {
   marker: Marker,
 }
 
-// The steps go clockwise from `beginning`, and back to it.
-pub data Description { beginning: Corner, steps: List<Step>, is_provisional: Bool }
+// The steps go clockwise from `beginning`, and back to it. `perimeter` and `misclosure`, which is
+// how far the walk ends from its beginning, are in feet, to 0.01. `acres` is what it encloses, to
+// 0.001. `senior_area` is none if the parcel has no area, or if its areas are tied.
+pub data Description {
+  beginning: Corner,
+  steps: List<Step>,
+  perimeter: F64,
+  misclosure: F64,
+  acres: F64,
+  senior_area: CitedCall?,
+  is_provisional: Bool,
+}
 
 // What's wrong with a line's senior course or distance, so that the line can't be walked.
 pub type Flaw = no_course | tied_course | course_without_corners | no_distance | tied_distance
@@ -32,7 +42,7 @@ pub data Obstacle { line: Line, flaw: Flaw }
 // three or more.
 pub type Walk = described(Description) | blocked(List<Obstacle>) | no_ring | no_corners
 
-fn walk(boundaries: [Boundary], is_provisional: Bool) -> Walk {
+fn walk(parcel: Str, boundaries: [Boundary], pages: [FetchedPage], is_provisional: Bool) -> Walk {
   claim is_rightly_walked(result, boundaries)
   claim if result is :described(description) { description.is_provisional == is_provisional }
 
@@ -45,7 +55,15 @@ fn walk(boundaries: [Boundary], is_provisional: Bool) -> Walk {
 
   if not obstacles.is_empty() { return :blocked(obstacles) }
   steps = clockwise_ring(boundaries) else return :no_ring
-  :described(Description { beginning: steps[0].start, steps, is_provisional })
+  :described(Description {
+    beginning: steps[0].start,
+    steps,
+    perimeter: perimeter(steps),
+    misclosure: misclosure(steps).round_to(2),
+    acres: (clockwise_area(steps).abs() / F64(AreaUnit.acres.in_square_feet)).round_to(3),
+    senior_area: controlling_call(areas_in(parcel, pages)),
+    is_provisional,
+  })
 }
 
 fn Boundary.flaws(self) -> List<Flaw> {

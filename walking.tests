@@ -1,13 +1,13 @@
 import ./samples { cite, deed, feet, marker, run }
 
-// Walks a parcel that has a line of 100 feet for each course.
-fn walk_courses(courses: [Call]) -> Walk {
+// Walks a parcel that has a line of one length for each course.
+fn walk_courses(courses: [Call], length: Call = feet(100)) -> Walk {
   boundaries = List.filled_by(courses.size, at => {
-    calls = [courses[at], feet(100)].map(call => cite(call, deed(1950)))
+    calls = [courses[at], length].map(call => cite(call, deed(1950)))
     weigh(Line { adjoiner: none, leg: "{at}" }, calls)
   })
 
-  walk(boundaries, is_provisional: false)
+  walk("A", boundaries, [], is_provisional: false)
 }
 
 fn Walk.route(self) -> List<Text> {
@@ -47,5 +47,43 @@ test "lines that aren't a single ring of three or more corners have no descripti
 test "one monument's corner is enough to say why there's no description" {
   line = Line { adjoiner: "B" }
   boundary = weigh(line, [marker("oak", "1"), feet(100)].map(call => cite(call, deed(1950))))
-  expect walk([boundary], is_provisional: false) == :blocked([Obstacle { line, flaw: :no_course }])
+  expect walk("A", [boundary], [], is_provisional: false)
+    == :blocked([Obstacle { line, flaw: :no_course }])
+}
+
+fn Walk.figures(self) -> (F64, F64, F64)? {
+  :described(description) = self else return none
+  (description.perimeter, description.misclosure, description.acres)
+}
+
+test "the figures are in feet and acres, whatever the distances are in" {
+  meters = Call.distance(Distance { amount: 100, unit: :meters })
+  expect walk_courses(triangle("1", "2", "3"), meters).figures() == (984.25, 0.0, 1.07)
+}
+
+test "a perimeter that's just halfway is rounded up" {
+  (side, around) = each((feet(0.335), 1.01), (feet(100.005), 300.02), (feet(100.004999), 300.01))
+  expect walk_courses(triangle("1", "2", "3"), side).figures()?.0 == around
+}
+
+test "a walk that doesn't close is closed by a straight line" {
+  three_sides = [run("N 0 E", "1", "2"), run("N 90 E", "2", "3"), run("S 0 E", "3", "1")]
+  expect walk_courses(three_sides, feet(660)).figures() == (1980.0, 660.0, 10.0)
+
+  straight = [run("N 10 E", "1", "2"), run("N 10 E", "2", "3"), run("N 10 E", "3", "1")]
+  expect walk_courses(straight).figures() == (300.0, 300.0, 0.0)
+}
+
+test "a lot that's too small to show in acres is still walked clockwise" {
+  walked = walk_courses(triangle("1", "3", "2"), feet(0.000001))
+  expect walked.route() == ["1", "3", "2", "1"] and walked.figures() == (0.0, 0.0, 0.0)
+}
+
+test "the longest distances that a page can give still have figures" {
+  longest = Call.distance(Distance { amount: Amount.units(Int.max_value()), unit: :chains })
+  side = 9_223_372_036_854.775807 * 66.0
+  (around, _, acres) =
+    walk_courses(triangle("1", "2", "3"), longest).figures() else panic("it's a ring")
+  expect (around / (3.0 * side)).is_near(1.0, 1e-12)
+  expect (acres / (side * side * 0.75.sqrt() / 2.0 / 43_560.0)).is_near(1.0, 1e-12)
 }
