@@ -22,6 +22,11 @@ Report is Shown {
       lines.push("  {conflict.explanation()}")
     }
 
+    if @walk is not :no_corners {
+      lines.push("")
+      for line in "{@walk}".lines() { lines.push(line) }
+    }
+
     if not @documents.is_empty() { lines.append(["", "Documents, senior first"]) }
     for document in @documents {
       has_parties = not document.grantor.is_empty() and not document.grantee.is_empty()
@@ -83,6 +88,64 @@ pub fn AreaConflict.explanation(self) -> Text uses nothing {
   }
 }
 
+Walk is Shown {
+  fn text(self) -> Text {
+    match self {
+      :described(description) => "{description}"
+      :blocked(obstacles) => {
+        reasons = obstacles.map(obstacle => "\n  {obstacle}").join("")
+        "No description, since these lines can't be walked:{reasons}"
+      }
+      :no_ring =>
+        "No description, since the lines don't form a single ring of three or more corners."
+      :no_corners => "No description, since no call on the parcel's lines names a corner."
+    }
+  }
+}
+
+Description is Shown {
+  fn text(self) -> Text {
+    var lines: List<Text> = ["Description, clockwise from corner {printable(@beginning)}"]
+    if @is_provisional {
+      lines.push("  PROVISIONAL: what couldn't be read or compared may change this description.")
+    }
+
+    for step in @steps { lines.push("  {step}") }
+    beside = if @senior_area is some(area) { ", beside the senior area of {area}" } else { "" }
+    lines.append([
+      "  Monuments hold over courses and distances.",
+      "  The perimeter is {@perimeter.to_fixed(2)} feet.",
+      "  It misses closing by {@misclosure.to_fixed(2)} feet.",
+      "  It encloses {@acres.to_fixed(3)} acres{beside}.",
+    ])
+    lines.join("\n")
+  }
+}
+
+Step is Shown {
+  fn text(self) -> Text {
+    destination = match @marker {
+      :marked(monument) => "{monument}"
+      :tied => "to corner {printable(@end)}, whose monuments are tied"
+      :unmarked => "to corner {printable(@end)}"
+    }
+
+    "{@line}: {bearing_text(@bearing)} ({@course.source()}), {@distance}, {destination}"
+  }
+}
+
+Obstacle is Shown {
+  fn text(self) -> Text { "{@line}: {flaw_text(@flaw)}" }
+}
+
+table flaw_text(flaw: Flaw) -> Str {
+  :no_course              => "it has no course"
+  :tied_course            => "its earliest courses differ, and neither is senior"
+  :course_without_corners => "its senior course gives no corners"
+  :no_distance            => "it has no distance"
+  :tied_distance          => "its earliest distances differ, and neither is senior"
+}
+
 // The recorder's text mustn't be able to forge a line of the report, or to control a terminal.
 // Each part that has some calls this, since a caller may print that part by itself.
 fn printable(line: Str) -> Text {
@@ -106,8 +169,10 @@ Document is Shown {
 }
 
 CitedCall is Shown {
-  fn text(self) -> Text { "{@call} ({@document}, page {@page})" }
+  fn text(self) -> Text { "{@call} ({@source()})" }
 }
+
+fn CitedCall.source(self) -> Text { "{@document}, page {@page}" }
 
 Cause is Shown {
   fn text(self) -> Text {

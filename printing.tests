@@ -163,15 +163,35 @@ test "any part of a report prints as one line that's safe for a terminal" (
   line: Line,
   conflict: Conflict,
   area_conflict: AreaConflict,
+  step: Step,
+  obstacle: Obstacle,
   gap: Gap,
   cause: Cause,
   failure: LookupError,
 ) {
   var texts = ["{line}", conflict.explanation(), "{gap}", "{cause}", "{failure}"].list()
-  texts.push(area_conflict.explanation())
+  texts.append([area_conflict.explanation(), "{step}", "{obstacle}"])
   for cited in conflict.calls {
     texts.append(["{cited}", "{cited.call}", "{cited.document}"])
   }
 
   for text in texts { expect is_one_safe_line(text) }
+}
+
+test "a recorder's text can't add a line to a description" (description: Description) {
+  lines = "{description}".split('\n').list()
+  expect lines.size == description.steps.size + if description.is_provisional { 6 } else { 5 }
+  expect lines.all(is_one_safe_line)
+}
+
+test "each reason that a line can't be walked is printed with the line" {
+  obstacles = Flaw.all.map(flaw => Obstacle { line: Line { adjoiner: "B" }, flaw })
+  expect "{Walk.blocked(obstacles)}" == """
+    No description, since these lines can't be walked:
+      Line shared with B: it has no course
+      Line shared with B: its earliest courses differ, and neither is senior
+      Line shared with B: its senior course gives no corners
+      Line shared with B: it has no distance
+      Line shared with B: its earliest distances differ, and neither is senior
+    """
 }

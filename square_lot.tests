@@ -170,6 +170,7 @@ test "two monuments that one deed gives at a corner tie both of its lines" {
   var description = square_description()
   description.steps[2].marker = :tied
   expect report.description() == description
+  expect "{report}".contains("page 1), to corner 4, whose monuments are tied\n")
 }
 
 test "a monument with no corner is weighed only on its own line" {
@@ -185,6 +186,8 @@ test "a monument that's filed under another line doesn't count as hearing a side
   expect "{lookup}".count("\n  No conflicts among the calls that were compared.\n") == 4
   expect lookup.report().description()
     == Description { ..square_description(), is_provisional: true }
+  expect "{lookup.report().description()}".lines()[1]
+    == "  PROVISIONAL: what couldn't be read or compared may change this description."
 }
 
 test "an overruled course still gives its line a corner, and no other corner is weighed" {
@@ -196,14 +199,17 @@ test "an overruled course still gives its line a corner, and no other corner is 
 }
 
 test "a senior course with no corners leaves no description, and no gap" {
-  expect complete_report(with_b(1940, [north_east(10), feet(660), stone])).walk
-    == :blocked([Obstacle { line: line_with_b, flaw: :course_without_corners }])
+  report = complete_report(with_b(1940, [north_east(10), feet(660), stone]))
+  expect report.walk == :blocked([Obstacle { line: line_with_b, flaw: :course_without_corners }])
+  expect "{report}".contains("\n  Line shared with B: its senior course gives no corners\n")
 }
 
 test "so does a line that's left out" {
   var deeds = square_lot()
   deeds.of_a.retain(call => call.leg != "south")
-  expect complete_report(deeds).walk is :no_ring
+  report = complete_report(deeds)
+  expect report.walk is :no_ring
+  expect "{report}".contains("\nNo description, since the lines don't form a single ring of three")
 }
 
 test "each line that can't be walked is named, with each of its reasons" {
@@ -225,6 +231,7 @@ test "corners that are named only on other parcels' lines change nothing" {
 
   report = complete_report(deeds)
   expect report.walk is :no_corners and report.rulings() == []
+  expect not "{report}".lower_ascii().contains("description")
 }
 
 test "the parcel's senior area is beside the figures, unless it has none or they're tied" {
@@ -242,4 +249,44 @@ test "the parcel's senior area is beside the figures, unless it has none or they
   deeds.of_a.retain(call => call.says is not :area(_))
   deeds.of_b += between("B", "A", [acres(30, "B")])
   expect complete_report(deeds).description().senior_area is none
+  expect "{complete_report(deeds).description()}".ends_with("\n  It encloses 10.000 acres.")
+}
+
+test "the printed description follows the rulings, and cites each call" {
+  expect "{look_up_lot(with_b(1940, [run("N 10 E", "4", "3"), feet(655), stone]))}" == """
+    Parcel A
+
+    Unshared line (west)
+      Controlling call: N 10°00'00" E from corner 1 to corner 2 (deed A-1 of 1948-01-01, page 1)
+      No conflicts.
+
+    Unshared line (north)
+      Controlling call: to stone at corner 3 (deed B-1 of 1940-01-01, page 1)
+      No conflicts.
+
+    Line shared with B
+      Controlling call: to stone at corner 3 (deed B-1 of 1940-01-01, page 1)
+      Conflict over the distance:
+        655 feet (deed B-1 of 1940-01-01, page 1)
+        660 feet (deed A-1 of 1948-01-01, page 1)
+        to stone at corner 3 (deed B-1 of 1940-01-01, page 1) controls, since monuments outrank distances. The senior distance is 655 feet.
+
+    Unshared line (south)
+      Controlling call: to oak at corner 4 (deed A-1 of 1948-01-01, page 1)
+      No conflicts.
+
+    Description, clockwise from corner 1
+      Unshared line (west): N 10°00'00" E (deed A-1 of 1948-01-01, page 1), 660 feet (deed A-1 of 1948-01-01, page 1), to corner 2
+      Unshared line (north): S 80°00'00" E (deed A-1 of 1948-01-01, page 1), 10 chains (deed A-1 of 1948-01-01, page 1), to stone at corner 3 (deed B-1 of 1940-01-01, page 1)
+      Line shared with B: S 10°00'00" W (deed B-1 of 1940-01-01, page 1), 655 feet (deed B-1 of 1940-01-01, page 1), to oak at corner 4 (deed A-1 of 1948-01-01, page 1)
+      Unshared line (south): N 80°00'00" W (deed A-1 of 1948-01-01, page 1), 660 feet (deed A-1 of 1948-01-01, page 1), to corner 1
+      Monuments hold over courses and distances.
+      The perimeter is 2635.00 feet.
+      It misses closing by 5.00 feet.
+      It encloses 9.924 acres, beside the senior area of 10 acres in A (deed A-1 of 1948-01-01, page 1).
+
+    Documents, senior first
+      deed B-1 of 1940-01-01
+      deed A-1 of 1948-01-01
+    """
 }
