@@ -34,7 +34,7 @@ spec fn compares_every_area(conflict: AreaConflict?, parcel: Str, pages: [Fetche
         every other in pages {
           every b in other.page.calls {
             if is_area_of(a.says, parcel) and is_area_of(b.says, parcel) {
-              a.says.agrees_with(b.says)
+              says_the_same(a.says, b.says)
             }
           }
         }
@@ -59,7 +59,7 @@ spec fn are_the_areas(areas: [CitedCall], parcel: Str, pages: [FetchedPage]) -> 
 }
 
 spec fn is_rightly_compared(conflict: AreaConflict) -> Bool {
-  conflict.calls.any(a => conflict.calls.any(b => not a.call.agrees_with(b.call)))
+  conflict.calls.any(a => conflict.calls.any(b => not says_the_same(a.call, b.call)))
     and is_strongest_first(conflict.calls)
     and match conflict.senior {
       some(senior) => controls(senior, conflict.calls)

@@ -43,14 +43,73 @@ fn weigh(line: Line, found: [CitedCall]) -> Boundary {
 
   calls = found.sorted_by(cited => cited.priority())
   controlling = controlling_call(calls)
-  conflicts = conflicts_at_corners(calls)
-    + Rank.all.filter_map(rank => conflict_of_rank(rank, calls, controlling))
+  at_corners = conflicts_at_corners(calls)
+  by_rank = conflicts_by_rank(calls, controlling)
+  spec cornered = at_corners
+  spec ranked = by_rank
+  conflicts = at_corners + by_rank
+  prove is_strongest_first(calls)
+  prove every conflict in cornered { conflict.corner is not none and conflicts.has(conflict) }
+  prove every conflict in ranked { conflicts.has(conflict) }
+  prove every conflict in conflicts { cornered.has(conflict) or ranked.has(conflict) }
+  prove every a in calls {
+    every b in calls {
+      if a.call.rank() == b.call.rank() and disagree(a.call, b.call, controlling) {
+        any conflict in conflicts { conflict.calls.has(a) and conflict.calls.has(b) }
+      }
+    }
+  } by {
+    prove disagree(b.call, a.call, controlling)
+    prove are_at_odds(a.call, b.call) and not mark_two_corners(a.call, b.call)
+    cases a.call.marked_corner() is none
+    cases b.call.marked_corner() is none
+  }
 
   Boundary { line, calls, controlling, conflicts }
 }
 
-fn conflict_of_rank(rank: Rank, calls: [CitedCall], controlling: CitedCall?) -> Conflict? {
+fn conflicts_by_rank(calls: [CitedCall], controlling: CitedCall?) -> List<Conflict> {
   proved require if controlling is some(winner) { controls(winner, calls) }
+  claim every conflict in result {
+    conflict.corner is none and follows_the_line(conflict, controlling)
+  }
+
+  claim every conflict in result {
+    is_real(conflict, controlling, calls) and conflict.calls.all(cited => calls.has(cited))
+  }
+
+  claim if is_strongest_first(calls) {
+    every conflict in result { is_strongest_first(conflict.calls) }
+  }
+
+  claim every a in calls {
+    every b in calls {
+      if a.call.rank() == b.call.rank()
+          and a.call.marked_corner() is none
+          and disagree(a.call, b.call, controlling) {
+        any conflict in result { conflict.calls.has(a) and conflict.calls.has(b) }
+      }
+    }
+  }
+
+  claim every cited in calls {
+    if controlling is some(winner) and outranks(winner.call, cited.call) {
+      one_document_gives(cited.call, winner.call, calls)
+        or any conflict in result { conflict.calls.has(cited) }
+    }
+  }
+
+  prove if controlling is some(winner) {
+    every other in calls {
+      not beats(other, winner)
+        and (beats(winner, other) or not are_at_odds(other.call, winner.call))
+    }
+  }
+
+  Rank.all.filter_map(rank => conflict_of_rank(rank, calls, controlling))
+}
+
+fn conflict_of_rank(rank: Rank, calls: [CitedCall], controlling: CitedCall?) -> Conflict? {
   claim if result is some(conflict) {
     conflict.rank == rank
       and conflict.corner is none
@@ -92,22 +151,59 @@ fn conflict_of_rank(rank: Rank, calls: [CitedCall], controlling: CitedCall?) -> 
 // Monuments that all give corners are left to the conflicts at those corners.
 fn is_in_doubt(rivals: [CitedCall], controlling: CitedCall?, calls: [CitedCall]) -> Bool {
   proved require is_whole_rank(rivals, calls)
-  proved require if controlling is some(winner) { controls(winner, calls) }
   claim result == has_doubtful_call(rivals, controlling, calls)
 
-  if rivals.all(rival => rival.call is :monument(_)) {
-    return rivals.any(rival => not rival.call.names_a_corner()) and has_contradiction(rivals)
-  }
-
-  // A confirmed course with no corners can agree with two that differ.
-  if rivals.any(rival => rival.call.names_a_corner()) and has_contradiction(rivals) { return true }
+  if rivals.all(rival => rival.call is :monument(_)) { return has_unplaced_contradiction(rivals) }
+  if has_disagreement(rivals, controlling) { return true }
 
   confirmed = confirmed_among(rivals, controlling, calls)
-  by_subject = Map.of(confirmed, cited => (subject_of(cited.call, controlling), cited.call))
-  rivals.any(rival => {
-    known = by_subject.get(subject_of(rival.call, controlling)) else return true
-    not known.agrees_with(rival.call)
-  })
+  subjects = Set.of(confirmed.map(cited => subject_of(cited.call, controlling)))
+  prove every a in rivals {
+    every b in rivals {
+      subject_of(a.call, controlling) != subject_of(b.call, controlling)
+        or says_the_same(a.call, b.call)
+    }
+  }
+
+  prove every a in rivals {
+    subjects.has(subject_of(a.call, controlling))
+      == not (controlling is some(winner) and not one_document_gives(a.call, winner.call, calls))
+  }
+
+  rivals.any(rival => not subjects.has(subject_of(rival.call, controlling)))
+}
+
+// Says whether a monument with no corner differs from any other.
+fn has_unplaced_contradiction(monuments: [CitedCall]) -> Bool {
+  proved require every cited in monuments { cited.call is :monument(_) }
+  claim result == any a in monuments {
+    a.call.marked_corner() is none and any b in monuments { are_at_odds(b.call, a.call) }
+  }
+
+  unplaced = monuments.first_where(cited => cited.call.marked_corner() is none) else return false
+  monuments.any(cited => cited.call.contradicts(unplaced.call))
+}
+
+fn has_disagreement(rivals: [CitedCall], controlling: CitedCall?) -> Bool {
+  proved require every a in rivals {
+    every b in rivals { a.call.rank() == b.call.rank() }
+  }
+
+  claim result == any a in rivals {
+    any b in rivals { disagree(b.call, a.call, controlling) }
+  }
+
+  prove every a in rivals {
+    every b in rivals {
+      disagree(b.call, a.call, controlling)
+        == (are_at_odds(b.call, a.call)
+          and subject_of(a.call, controlling) == subject_of(b.call, controlling))
+    }
+  }
+
+  rivals
+    .group_by(rival => subject_of(rival.call, controlling))
+    .any((_, group) => has_contradiction(group))
 }
 
 // Returns the rivals whose documents give the controlling call too, or all of them in a tie. Calls
@@ -121,7 +217,7 @@ fn confirmed_among(
   proved require is_whole_rank(rivals, calls)
   claim every cited in result { rivals.has(cited) }
   claim every a in rivals {
-    if controlling is some(winner) and result.any(b => b.call.agrees_with(a.call)) {
+    if controlling is some(winner) and result.any(b => says_the_same(b.call, a.call)) {
       one_document_gives(a.call, winner.call, calls)
     }
   }
@@ -137,7 +233,7 @@ fn confirmed_among(
   witnesses = Set.of(agreeing.map(cited => cited.document.id))
   prove every a in calls {
     witnesses.has(a.document.id) == any b in calls {
-      a.document.id == b.document.id and b.call.agrees_with(winner.call)
+      a.document.id == b.document.id and says_the_same(b.call, winner.call)
     }
   }
 
@@ -191,7 +287,7 @@ spec fn follows_the_line(conflict: Conflict, controlling: CitedCall?) -> Bool {
       and every other in conflict.calls { outranks(winner.call, other.call) }
     :by_seniority(winner) => controlling == winner and every other in conflict.calls {
       not outranks(winner.call, other.call)
-        and (not other.call.contradicts(winner.call) or is_senior(winner.document, other.document))
+        and (not are_at_odds(other.call, winner.call) or is_senior(winner.document, other.document))
     }
     :tied => controlling is none
   }
@@ -212,7 +308,7 @@ spec fn reports_every_disagreement(boundary: Boundary) -> Bool {
 spec fn disagree(a: Call, b: Call, controlling: CitedCall?) -> Bool {
   are_of_two_parcels = a is :area(one) and b is :area(other) and one.parcel != other.parcel
   is_line_fixed = controlling is some(winner) and outranks(winner.call, a)
-  a.contradicts(b) and not (are_of_two_parcels and is_line_fixed)
+  are_at_odds(a, b) and not (are_of_two_parcels and is_line_fixed)
 }
 
 // A call that's outranked is in a conflict, unless one document gives both it and the winner.
@@ -229,7 +325,7 @@ spec fn one_document_gives(one: Call, other: Call, calls: [CitedCall]) -> Bool {
   opaque
   any a in calls {
     any b in calls {
-      a.document.id == b.document.id and a.call.agrees_with(one) and b.call.agrees_with(other)
+      a.document.id == b.document.id and says_the_same(a.call, one) and says_the_same(b.call, other)
     }
   }
 }
@@ -258,7 +354,7 @@ spec fn has_doubtful_call(
     (cited.call.marked_corner() is none
         and any other in rivals { disagree(other.call, cited.call, controlling) })
       or (controlling is some(winner)
-        and outranks(winner.call, cited.call)
+        and cited.call is not :monument(_)
         and not one_document_gives(cited.call, winner.call, calls))
   }
 }

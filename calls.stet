@@ -78,6 +78,8 @@ fn Call.marked_corner(self) -> read Corner? {
 }
 
 fn Call.corners(self) -> List<Corner> {
+  claim every corner: Corner { result.has(corner) == names(self, corner) }
+
   match self {
     :monument(Monument { corner: some(corner), .. }) => [corner]
     :course(Course { start: some(start), end: some(end), .. }) => [start, end]
@@ -109,7 +111,7 @@ pub fn Call.agrees_with(self, other: Call) -> Bool {
 
 // Monuments at different corners neither agree nor contradict each other.
 fn Call.contradicts(self, other: Call) -> Bool {
-  claim result == not (says_the_same(self, other) or mark_two_corners(self, other))
+  claim result == are_at_odds(self, other)
 
   not @is_apart_from(other) and not @agrees_with(other)
 }
@@ -176,6 +178,7 @@ fn amount_text(amount: Amount) -> Text { amount.text().without_trailing_zeros() 
 // neither `azimuth` nor the units' tables, so that a slip in those can't change both.
 
 spec fn says_the_same(one: Call, other: Call) -> Bool {
+  opaque
   match one {
     :monument(a) =>
       other is :monument(b) and a.key() == b.key() and not mark_two_corners(one, other)
@@ -183,6 +186,11 @@ spec fn says_the_same(one: Call, other: Call) -> Bool {
     :distance(a) => other is :distance(b) and length_of(a) == length_of(b)
     :area(a) => other is :area(b) and a.parcel == b.parcel and size_of(a) == size_of(b)
   }
+}
+
+spec fn are_at_odds(one: Call, other: Call) -> Bool {
+  opaque
+  not says_the_same(one, other) and not mark_two_corners(one, other)
 }
 
 spec fn mark_two_corners(one: Call, other: Call) -> Bool {

@@ -7,7 +7,7 @@ type ByCorner = Map<Corner?, List<CitedCall>>
 
 // This includes a monument that's filed under a line between two other parcels.
 fn monuments_by_corner(pages: [FetchedPage]) -> ByCorner {
-  claim are_the_monuments(result, pages)
+  claim is_by_corner(result) and are_the_monuments(result, pages)
 
   marked = pages.flat_map(fetched => fetched.page.calls.filter_map(call => {
     if call.says.marked_corner() is none { none } else { citation(call, fetched) }
@@ -19,11 +19,17 @@ fn monuments_by_corner(pages: [FetchedPage]) -> ByCorner {
 // Returns a line's own calls, and the other monuments at the corners that they name. A corner's
 // monuments are in the same order for each of its lines, so that all of them cite the same one.
 fn with_corner_monuments(own: [CitedCall], monuments: ByCorner) -> List<CitedCall> {
+  proved require is_by_corner(monuments)
   claim are_weighed_with(result, own, monuments)
 
-  corners = Set.of(own.flat_map(cited => cited.call.corners()))
   own.filter(cited => cited.call.marked_corner() is none)
-    + corners.keys().sorted().flat_map(corner => monuments.get(corner) else [])
+    + corners_named(own).flat_map(corner => monuments.get(corner) else [])
+}
+
+fn corners_named(calls: [CitedCall]) -> List<Corner> {
+  claim every corner: Corner { result.has(corner) == is_named(corner, calls) }
+
+  Set.of(calls.flat_map(cited => cited.call.corners())).keys().sorted()
 }
 
 // Returns a conflict for each corner whose monuments differ, in the order of their names.
@@ -36,20 +42,35 @@ fn conflicts_at_corners(calls: [CitedCall]) -> List<Conflict> {
 
   marked = calls.filter(cited => cited.call.marked_corner() is not none)
   by_corner = marked.group_by(cited => cited.call.marked_corner())
-  conflicts = by_corner.filter_map((corner, monuments) => {
-    if not has_contradiction(monuments) { return none }
-    ruling = ruling_on(:monument, controlling_call(monuments))
-    Conflict { rank: :monument, corner, calls: monuments, ruling }
-  })
+  prove every corner, monuments in by_corner { are_all_at(corner, monuments, calls) }
+  prove if is_strongest_first(calls) {
+    is_strongest_first(marked) and every _, monuments in by_corner { is_strongest_first(monuments) }
+  }
 
+  conflicts = by_corner.filter_map((corner, monuments) => conflict_at(corner, monuments))
+  prove every conflict in conflicts { is_right_at_corner(conflict, calls) }
+  prove reports_every_corner(conflicts, calls)
   conflicts.sorted_by(conflict => conflict.corner else "")
 }
 
+fn conflict_at(corner: Corner?, monuments: [CitedCall]) -> Conflict? {
+  claim (result is not none) == monuments.any(a => monuments.any(b => are_at_odds(a.call, b.call)))
+  claim if result is some(conflict) {
+    conflict.rank is :monument and conflict.corner == corner and conflict.calls == monuments
+  }
+
+  claim if result is some(conflict) and monuments.all(cited => cited.call is :monument(_)) {
+    is_ruled_by_its_senior(conflict)
+  }
+
+  if not has_contradiction(monuments) { return none }
+  ruling = ruling_on(:monument, controlling_call(monuments))
+  Conflict { rank: :monument, corner, calls: monuments, ruling }
+}
+
 spec fn are_the_monuments(monuments: ByCorner, pages: [FetchedPage]) -> Bool {
-  (every corner, together in monuments {
-    every cited in together {
-      cited.call.marked_corner() == corner and is_on_any_page(cited, pages)
-    }
+  (every _, together in monuments {
+    every cited in together { is_on_any_page(cited, pages) }
   })
     and every fetched in pages {
       every call in fetched.page.calls {
@@ -62,13 +83,28 @@ spec fn are_the_monuments(monuments: ByCorner, pages: [FetchedPage]) -> Bool {
 }
 
 spec fn are_weighed_with(calls: [CitedCall], own: [CitedCall], monuments: ByCorner) -> Bool {
-  every cited: CitedCall {
-    calls.has(cited) == match cited.call.marked_corner() {
-      some(corner) => own.any(call => names(call.call, corner))
-        and monuments.get(corner) is some(together)
-        and together.has(cited)
+  (every cited in calls {
+    match cited.call.marked_corner() {
+      some(corner) =>
+        is_named(corner, own) and monuments.get(corner) is some(together) and together.has(cited)
       none => own.has(cited)
     }
+  })
+    and (every cited in own { cited.call.marked_corner() is not none or calls.has(cited) })
+    and every corner, together in monuments {
+      if corner is some(name) and is_named(name, own) {
+        every cited in together { calls.has(cited) }
+      }
+    }
+}
+
+spec fn is_named(corner: Str, calls: [CitedCall]) -> Bool {
+  any cited in calls { names(cited.call, corner) }
+}
+
+spec fn is_by_corner(monuments: ByCorner) -> Bool {
+  every corner, together in monuments {
+    every cited in together { cited.call.marked_corner() == corner }
   }
 }
 
@@ -76,15 +112,23 @@ spec fn are_weighed_with(calls: [CitedCall], own: [CitedCall], monuments: ByCorn
 spec fn is_right_at_corner(conflict: Conflict, calls: [CitedCall]) -> Bool {
   opaque
   conflict.rank is :monument
-    and conflict.corner is some(corner)
-    and (every cited in conflict.calls { calls.has(cited) and marks(cited.call, corner) })
-    and (every cited in calls { not marks(cited.call, corner) or conflict.calls.has(cited) })
-    and conflict.calls.any(a => conflict.calls.any(b => not a.call.agrees_with(b.call)))
-    and match conflict.ruling {
-      :by_seniority(senior) => controls(senior, conflict.calls)
-      :tied => is_dead_heat(conflict.calls)
-      :by_rank(_) => false
-    }
+    and are_all_at(conflict.corner, conflict.calls, calls)
+    and conflict.calls.any(a => conflict.calls.any(b => are_at_odds(a.call, b.call)))
+    and is_ruled_by_its_senior(conflict)
+}
+
+spec fn are_all_at(place: Corner?, monuments: [CitedCall], calls: [CitedCall]) -> Bool {
+  place is some(corner)
+    and (every cited in monuments { calls.has(cited) and marks(cited.call, corner) })
+    and every cited in calls { not marks(cited.call, corner) or monuments.has(cited) }
+}
+
+spec fn is_ruled_by_its_senior(conflict: Conflict) -> Bool {
+  match conflict.ruling {
+    :by_seniority(senior) => controls(senior, conflict.calls)
+    :tied => is_dead_heat(conflict.calls)
+    :by_rank(_) => false
+  }
 }
 
 // Any two monuments that differ at one corner are together in a conflict that names it.
@@ -94,7 +138,7 @@ spec fn reports_every_corner(conflicts: [Conflict], calls: [CitedCall]) -> Bool 
       if a.call is :monument(monument)
           and monument.corner is some(corner)
           and marks(b.call, corner)
-          and not a.call.agrees_with(b.call) {
+          and are_at_odds(a.call, b.call) {
         any conflict in conflicts {
           conflict.corner == corner and conflict.calls.has(a) and conflict.calls.has(b)
         }

@@ -45,6 +45,8 @@ pub fn look_up(parcel: ParcelId, options: Options = Options {}) -> Lookup fails 
       cites_only(result.report().boundaries, parcel, dossier.pages)
         and leaves_nothing_out(result.report().boundaries, parcel, dossier.pages)
         and weighs_every_corner(result.report().boundaries, parcel, dossier.pages)
+        and settles_every_corner(result.report().boundaries, parcel, dossier.pages)
+        and is_walked_on_the_pages(result.report().walk, parcel, dossier.pages)
         and compares_every_area(result.report().area_conflict, parcel, dossier.pages)
         and is_as_indexed(dossier.pages, dossier.searches)
         and lists_documents(result.report().documents, dossier.pages)
@@ -59,33 +61,68 @@ pub fn look_up(parcel: ParcelId, options: Options = Options {}) -> Lookup fails 
 
   gathered = gather(parcel, options)
   filed = file_by_line(parcel, gathered.pages)
-  boundaries = line_up(filed, monuments_by_corner(gathered.pages))
+  boundaries = line_up(parcel, filed, gathered.pages)
+  unheard = unheard_sides(parcel, filed, gathered)
+  prove if gathered.gaps.is_empty() and unheard.is_empty() {
+    hears_both_sides(boundaries, parcel, gathered)
+  }
+
   var report = Report {
     parcel,
     boundaries,
     area_conflict: compare_areas(parcel, gathered.pages),
     documents: documents_of(gathered.pages),
-    gaps: gathered.gaps + unheard_sides(parcel, filed, gathered) + stray_documents(gathered),
+    gaps: gathered.gaps + unheard + stray_documents(gathered),
   }
 
   // The index may have matched another spelling of the parcel than the one that the calls use.
   if report.boundaries.is_empty() { report.gaps.push(:no_calls) }
   report.walk =
     walk(parcel, report.boundaries, gathered.pages, is_provisional: not report.gaps.is_empty())
+  proof corners_are_settled(report.boundaries, parcel, gathered.pages)
+  proof walk_cites_the_pages(report.walk, report.boundaries, parcel, gathered.pages)
   if report.gaps.is_empty() { :complete(report) } else { :provisional(report) }
 }
 
 // The calls that are filed under each of the parcel's lines.
 type Filed = Map<Line, List<CitedCall>>
 
-fn line_up(filed: Filed, monuments: ByCorner) -> List<Boundary> {
+fn line_up(parcel: Str, filed: Filed, pages: [FetchedPage]) -> List<Boundary> {
+  proved require is_as_filed(filed, parcel, pages)
   claim every boundary in result { is_rightly_weighed(boundary) }
-  claim every line, _ in filed { result.any(boundary => boundary.line == line) }
   claim every boundary in result {
+    filed.get(boundary.line) is some(own) and every cited in own { boundary.calls.has(cited) }
+  }
+
+  claim cites_only(result, parcel, pages)
+  claim leaves_nothing_out(result, parcel, pages)
+  claim weighs_every_corner(result, parcel, pages)
+
+  monuments = monuments_by_corner(pages)
+  boundaries = filed.map((line, own) => weigh_line(line, own, monuments))
+  prove every line, _ in filed { boundaries.any(boundary => boundary.line == line) }
+  prove every boundary in boundaries {
     filed.get(boundary.line) is some(own) and are_weighed_with(boundary.calls, own, monuments)
   }
 
-  filed.map((line, own) => weigh(line, with_corner_monuments(own, monuments)))
+  prove every boundary in boundaries {
+    filed.get(boundary.line) is some(own) and has_its_calls(boundary, own, parcel, pages)
+  } by {
+    if filed.get(boundary.line) is some(own) {
+      line_has_its_calls(boundary, own, filed, monuments, parcel, pages)
+    }
+  }
+
+  boundaries
+}
+
+fn weigh_line(line: Line, own: [CitedCall], monuments: ByCorner) -> Boundary {
+  proved require is_by_corner(monuments)
+  claim result.line == line
+  claim is_rightly_weighed(result)
+  claim are_weighed_with(result.calls, own, monuments)
+
+  weigh(line, with_corner_monuments(own, monuments))
 }
 
 fn file_by_line(parcel: Str, pages: [FetchedPage]) -> Filed {
@@ -197,7 +234,72 @@ spec fn weighs_every_corner(boundaries: [Boundary], parcel: Str, pages: [Fetched
 
 // It's a monument at a corner that one of the line's own calls names.
 spec fn is_at_corner_of(says: Call, line: Line, parcel: Str, pages: [FetchedPage]) -> Bool {
+  opaque
   says is :monument(monument) and monument.corner is some(corner) and any fetched in pages {
     any call in fetched.page.calls { call.line_of(parcel) == line and names(call.says, corner) }
   }
+}
+
+// Two monuments that differ at one of the parcel's corners are never passed over, and what controls
+// that corner was recorded no later than either.
+spec fn settles_every_corner(boundaries: [Boundary], parcel: Str, pages: [FetchedPage]) -> Bool {
+  opaque
+  every boundary in boundaries {
+    every one in pages {
+      every a in one.page.calls {
+        every other in pages {
+          every b in other.page.calls {
+            if is_at_corner_of(a.says, boundary.line, parcel, pages)
+                and a.says.marked_corner() == b.says.marked_corner()
+                and not says_the_same(a.says, b.says) {
+              settles(boundary, citation(a, one), citation(b, other))
+            }
+          }
+        }
+      }
+    }
+  }
+}
+
+spec fn settles(boundary: Boundary, a: CitedCall, b: CitedCall) -> Bool {
+  opaque
+  any conflict in boundary.conflicts {
+    conflict.corner == a.call.marked_corner()
+      and conflict.calls.has(a)
+      and conflict.calls.has(b)
+      and if conflict.ruling.controlling() is some(winner) {
+        not is_senior(a.document, winner.document)
+      }
+  }
+}
+
+// Each call of a description is on the page that it cites, and no page has a senior one in its
+// place.
+spec fn is_walked_on_the_pages(walk: Walk, parcel: Str, pages: [FetchedPage]) -> Bool {
+  opaque
+  if walk is :described(description) {
+    every step in description.steps { is_step_on_the_pages(step, parcel, pages) }
+  }
+}
+
+spec fn is_step_on_the_pages(step: Step, parcel: Str, pages: [FetchedPage]) -> Bool {
+  opaque
+  is_on_some_page(step.course, step.line, parcel, pages)
+    and is_on_some_page(step.distance, step.line, parcel, pages)
+    and (if step.marker is :marked(monument) { is_on_any_page(monument, pages) })
+    and every fetched in pages {
+      every call in fetched.page.calls {
+        is_on_line = call.line_of(parcel) == step.line
+        match call.says {
+          :course(_) => not (is_on_line and is_senior(fetched.document, step.course.document))
+          :distance(_) => not (is_on_line and is_senior(fetched.document, step.distance.document))
+          :monument(monument) => monument.corner != step.end or match step.marker {
+            :marked(winner) => not is_senior(fetched.document, winner.document)
+            :tied => true
+            :unmarked => false
+          }
+          :area(_) => true
+        }
+      }
+    }
 }

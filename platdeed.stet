@@ -15,6 +15,7 @@ part hearing
 part lookup
 part site
 part printing
+part proofs/pages
 
 must only panic explicitly
 

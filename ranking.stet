@@ -11,14 +11,22 @@ pub fn controlling_call(calls: [CitedCall]) -> CitedCall? uses nothing {
 
   best = try calls.min_by(cited => cited.priority())
   earliest = calls.filter(rival => rival.priority() == best.priority())
-  if has_contradiction(earliest) { return none }
+  prove every a in earliest {
+    calls.has(a) and every other in calls { not beats(other, a) }
+  }
+
+  if has_contradiction(earliest) {
+    prove is_dead_heat(calls) by { unfold is_dead_heat(calls) }
+    return none
+  }
+
   earliest.min_by(cited => (not cited.call.names_a_corner(), cited.call.marked_corner() else ""))
 }
 
 // Says whether any two of the calls contradict each other, without trying every pair.
 fn has_contradiction(calls: [CitedCall]) -> Bool {
   claim result == any a in calls {
-    any b in calls { a.call.contradicts(b.call) }
+    any b in calls { are_at_odds(a.call, b.call) }
   }
 
   // A course with no corners can agree with two that differ, so it's the last choice. A monument at
@@ -62,9 +70,10 @@ spec fn beats(a: CitedCall, b: CitedCall) -> Bool {
 
 // The winner is one of the calls, none beats it, and it beats one of any two that differ.
 spec fn controls(winner: CitedCall, calls: [CitedCall]) -> Bool {
+  opaque
   calls.has(winner) and every a in calls {
     not beats(a, winner) and every b in calls {
-      beats(winner, a) or beats(winner, b) or not a.call.contradicts(b.call)
+      beats(winner, a) or beats(winner, b) or not are_at_odds(a.call, b.call)
     }
   }
 }
@@ -72,6 +81,7 @@ spec fn controls(winner: CitedCall, calls: [CitedCall]) -> Bool {
 // Among the calls that it doesn't beat, the winner gives corners if any does, and its corner sorts
 // first.
 spec fn is_first_of_its_peers(winner: CitedCall, calls: [CitedCall]) -> Bool {
+  opaque
   every peer in calls {
     if not beats(winner, peer) and peer.call.names_a_corner() {
       winner.call.names_a_corner()
@@ -87,7 +97,7 @@ spec fn is_dead_heat(calls: [CitedCall]) -> Bool {
   opaque
   any a in calls {
     any b in calls {
-      b.call.contradicts(a.call)
+      are_at_odds(b.call, a.call)
         and every other in calls { not beats(other, a) and not beats(other, b) }
     }
   }

@@ -53,6 +53,7 @@ fn walk(parcel: Str, boundaries: [Boundary], pages: [FetchedPage], is_provisiona
     boundary.flaws().map(flaw => Obstacle { line: boundary.line, flaw })
   })
 
+  prove are_the_obstacles(obstacles, boundaries)
   if not obstacles.is_empty() { return :blocked(obstacles) }
   steps = clockwise_ring(boundaries) else return :no_ring
   :described(Description {
@@ -86,6 +87,26 @@ fn Boundary.has_rank(self, rank: Rank) -> Bool { @calls.any(cited => cited.call.
 
 // Returns the senior call of one rank, whatever controls the line.
 fn Boundary.senior(self, rank: Rank) -> CitedCall? {
+  spec rivals = of_rank(@calls, rank)
+
+  claim if result is some(senior) {
+    is_senior_among(senior, rivals) and senior.call.rank() == rank
+  }
+
+  claim if result is some(senior) {
+    every other in rivals {
+      if is_senior_among(other, rivals) {
+        other.call.names_a_corner() == senior.call.names_a_corner()
+      }
+    }
+  }
+
+  claim if result is none {
+    every other in rivals { not is_senior_among(other, rivals) }
+  }
+
+  claim (result is none) == (rivals.is_empty() or is_dead_heat(rivals))
+
   controlling_call(@calls.filter(cited => cited.call.rank() == rank))
 }
 
@@ -131,10 +152,19 @@ fn clockwise_ring(boundaries: [Boundary]) -> List<Step>? {
 
   lines = Set.of(boundaries.map(boundary => boundary.line))
   exits = boundaries.flat_map(boundary => boundary.both_ways()).group_by(step => step.start)
+  prove every _, ways in exits {
+    every step in ways {
+      any boundary in boundaries { walks(step, boundary) }
+    }
+  }
+
   beginning = try exits.keys().min()
+  prove every corner, _ in exits { beginning <= corner }
 
   // They're sorted so that even a walk that encloses nothing doesn't depend on the pages' order.
   [one_way, other_way] = exits[beginning].sorted_by(step => step.end) else return none
+  prove is_an_exit(one_way, exits) and one_way.start == beginning
+  prove is_an_exit(other_way, exits) and other_way.start == beginning
   steps = try follow(one_way, exits, lines)
   if clockwise_area(steps) >= 0.0 { steps } else { follow(other_way, exits, lines) }
 }
@@ -142,9 +172,42 @@ fn clockwise_ring(boundaries: [Boundary]) -> List<Step>? {
 // Takes the first step, and goes on until every line has been walked. Returns none if that comes to
 // a dead end, reaches a corner twice, or doesn't end at the beginning after three or more steps.
 fn follow(first: Step, exits: Map<Corner, List<Step>>, lines: Set<Line>) -> List<Step>? {
+  proved require every corner, steps in exits {
+    every step in steps { step.start == corner }
+  }
+
+  claim if result is some(steps) { is_ring(steps) and steps[0] == first }
+  claim if result is some(steps) { steps.all_distinct(step => step.line) }
+  claim if result is some(steps) {
+    every line in lines {
+      any step in steps { step.line == line }
+    }
+  }
+
+  claim if result is some(steps) {
+    every step in steps { step == first or is_an_exit(step, exits) }
+  }
+
   var steps = List<Step>(), unwalked = copy lines, reached = Set<Corner>()
   var step = copy first
   loop {
+    invariant step == first or is_an_exit(step, exits)
+    invariant every done in steps { done == first or is_an_exit(done, exits) }
+    invariant if steps.is_empty() {
+      step == first
+    } else {
+      steps[0] == first and step.start == steps[steps.size - 1].end
+    }
+
+    invariant every at in 1..steps.size { steps[at].start == steps[at - 1].end }
+    invariant every done in steps { not unwalked.has(done.line) and reached.has(done.end) }
+    invariant steps.all_distinct(done => done.line) and steps.all_distinct(done => done.end)
+    invariant every line in lines {
+      unwalked.has(line) or any done in steps { done.line == line }
+    }
+
+    decreases unwalked.size
+
     if not unwalked.swap_remove(step.line) or not reached.add(step.end) { return none }
     steps.push(step)
     if unwalked.is_empty() { break }
@@ -193,19 +256,26 @@ spec fn are_the_obstacles(obstacles: [Obstacle], boundaries: [Boundary]) -> Bool
 }
 
 spec fn has_flaw(boundary: Boundary, flaw: Flaw) -> Bool {
-  courses = boundary.calls.filter(cited => cited.call is :course(_))
-  distances = boundary.calls.filter(cited => cited.call is :distance(_))
+  opaque
+  courses = of_rank(boundary.calls, :course)
+  distances = of_rank(boundary.calls, :distance)
   match flaw {
     :no_course => courses.is_empty()
     :tied_course => is_dead_heat(courses)
     :course_without_corners => any senior in courses {
-      controls(senior, courses)
-        and is_first_of_its_peers(senior, courses)
-        and not senior.call.names_a_corner()
+      is_senior_among(senior, courses) and not senior.call.names_a_corner()
     }
     :no_distance => distances.is_empty()
     :tied_distance => is_dead_heat(distances)
   }
+}
+
+spec fn of_rank(calls: [CitedCall], rank: Rank) -> [CitedCall] {
+  calls.filter(cited => cited.call.rank() == rank)
+}
+
+spec fn is_senior_among(senior: CitedCall, rivals: [CitedCall]) -> Bool {
+  controls(senior, rivals) and is_first_of_its_peers(senior, rivals)
 }
 
 spec fn walks_each_line_once(steps: [Step], boundaries: [Boundary]) -> Bool {
@@ -216,6 +286,10 @@ spec fn walks_each_line_once(steps: [Step], boundaries: [Boundary]) -> Bool {
       any step in steps { step.line == boundary.line }
     })
     and steps.all_distinct(step => step.line)
+}
+
+spec fn is_an_exit(step: Step, exits: Map<Corner, List<Step>>) -> Bool {
+  exits.get(step.start) is some(steps) and steps.has(step)
 }
 
 // Each step starts where the last one ended, no corner is reached twice, and the walk closes.
@@ -230,8 +304,8 @@ spec fn is_ring(steps: [Step]) -> Bool {
 spec fn walks(step: Step, boundary: Boundary) -> Bool {
   opaque
   step.line == boundary.line
-    and controls(step.course, boundary.calls.filter(cited => cited.call is :course(_)))
-    and controls(step.distance, boundary.calls.filter(cited => cited.call is :distance(_)))
+    and is_senior_among(step.course, of_rank(boundary.calls, :course))
+    and is_senior_among(step.distance, of_rank(boundary.calls, :distance))
     and step.course.call is :course(written)
     and written.start is not none
     and step.start != step.end
@@ -241,6 +315,7 @@ spec fn walks(step: Step, boundary: Boundary) -> Bool {
 }
 
 spec fn is_marker_at(marker: Marker, corner: Str, calls: [CitedCall]) -> Bool {
+  opaque
   monuments = calls.filter(cited => marks(cited.call, corner))
   match marker {
     :marked(senior) => controls(senior, monuments)
