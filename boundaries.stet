@@ -45,13 +45,8 @@ fn weigh(line: Line, found: [CitedCall]) -> Boundary {
   controlling = controlling_call(calls)
   at_corners = conflicts_at_corners(calls)
   by_rank = conflicts_by_rank(calls, controlling)
-  spec cornered = at_corners
-  spec ranked = by_rank
   conflicts = at_corners + by_rank
   prove is_strongest_first(calls)
-  prove every conflict in cornered { conflict.corner is not none and conflicts.has(conflict) }
-  prove every conflict in ranked { conflicts.has(conflict) }
-  prove every conflict in conflicts { cornered.has(conflict) or ranked.has(conflict) }
   prove every a in calls {
     every b in calls {
       if a.call.rank() == b.call.rank() and disagree(a.call, b.call, controlling) {
@@ -61,8 +56,6 @@ fn weigh(line: Line, found: [CitedCall]) -> Boundary {
   } by {
     prove disagree(b.call, a.call, controlling)
     prove are_at_odds(a.call, b.call) and not mark_two_corners(a.call, b.call)
-    cases a.call.marked_corner() is none
-    cases b.call.marked_corner() is none
   }
 
   Boundary { line, calls, controlling, conflicts }

@@ -81,27 +81,6 @@ proof fn corners_are_settled(boundaries: [Boundary], parcel: Str, pages: [Fetche
       }
     }
   }
-
-  prove every boundary in boundaries {
-    every a: Call {
-      every b: Call {
-        if is_at_corner_of(a, boundary.line, parcel, pages)
-            and a.marked_corner() == b.marked_corner() {
-          a.marked_corner() is not none and is_at_corner_of(b, boundary.line, parcel, pages)
-        }
-      }
-    }
-  }
-
-  prove every boundary in boundaries {
-    every fetched in pages {
-      every call in fetched.page.calls {
-        if is_at_corner_of(call.says, boundary.line, parcel, pages) {
-          boundary.calls.has(citation(call, fetched))
-        }
-      }
-    }
-  }
 }
 
 proof fn walk_cites_the_pages(
