@@ -10,8 +10,16 @@ fn compare_areas(parcel: Str, pages: [FetchedPage]) -> AreaConflict? {
   claim compares_every_area(result, parcel, pages)
 
   calls = areas_in(parcel, pages).sorted_by(cited => cited.priority())
+  prove are_the_areas(calls, parcel, pages)
   first = try calls.first()
-  if calls.all(cited => cited.call.agrees_with(first.call)) { return none }
+  if calls.all(cited => cited.call.agrees_with(first.call)) {
+    prove every a in calls {
+      every b in calls { says_the_same(a.call, b.call) }
+    }
+
+    return none
+  }
+
   AreaConflict { calls, senior: controlling_call(calls) }
 }
 

@@ -62,9 +62,10 @@ fn weigh(line: Line, found: [CitedCall]) -> Boundary {
 }
 
 fn conflicts_by_rank(calls: [CitedCall], controlling: CitedCall?) -> List<Conflict> {
-  proved require if controlling is some(winner) { controls(winner, calls) }
+  spec is_right_winner = if controlling is some(winner) { controls(winner, calls) }
+
   claim every conflict in result {
-    conflict.corner is none and follows_the_line(conflict, controlling)
+    conflict.corner is none and if is_right_winner { follows_the_line(conflict, controlling) }
   }
 
   claim every conflict in result {
@@ -92,7 +93,7 @@ fn conflicts_by_rank(calls: [CitedCall], controlling: CitedCall?) -> List<Confli
     }
   }
 
-  prove if controlling is some(winner) {
+  prove if controlling is some(winner) and controls(winner, calls) {
     every other in calls {
       not beats(other, winner)
         and (beats(winner, other) or not are_at_odds(other.call, winner.call))

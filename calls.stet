@@ -73,6 +73,8 @@ pub fn Call.rank(self) -> Rank {
 
 // Returns the corner of a monument that gives one.
 fn Call.marked_corner(self) -> read Corner? {
+  claim every corner: Corner { (result == corner) == marks(self, corner) }
+
   :monument(monument) = self else return none
   monument.corner
 }
@@ -88,6 +90,8 @@ fn Call.corners(self) -> List<Corner> {
 }
 
 fn Call.names_a_corner(self) -> Bool {
+  claim result == any corner: Corner { names(self, corner) }
+
   match self {
     :monument(monument) => monument.corner is not none
     :course(course) => course.start is not none

@@ -13,6 +13,13 @@ fn monuments_by_corner(pages: [FetchedPage]) -> ByCorner {
     if call.says.marked_corner() is none { none } else { citation(call, fetched) }
   }))
 
+  prove every cited in marked { is_on_any_page(cited, pages) }
+  prove every fetched in pages {
+    every call in fetched.page.calls {
+      call.says.marked_corner() is none or marked.has(citation(call, fetched))
+    }
+  }
+
   marked.group_by(cited => cited.call.marked_corner())
 }
 
