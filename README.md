@@ -1,5 +1,5 @@
 # platdeed
-A Stet package for settling a boundary. It searches a county recorder's index for a parcel, fetches the deeds and plats of that parcel and its adjoiners, and lines up the calls on each line. For every conflict it reports which call controls, why, and the document and page that it came from.
+A Stet package for settling a boundary. It searches a county recorder's index for a parcel, fetches the deeds and plats of that parcel and its adjoiners, and lines up the calls on each line. For every conflict it reports which call controls, why, and the document and page that it came from. Where the calls name corners, it also walks the parcel and checks its closure.
 
 Monuments outrank courses, courses outrank distances, and area ranks last. At equal rank, the document that was recorded first controls. If the strongest calls differ and neither is senior, the conflict is reported as tied.
 
@@ -26,11 +26,13 @@ fn main() {
 }
 ```
 
-- A `Report` has `boundaries`, `area_conflict`, `documents` and `gaps`. Each `Boundary` has its `calls`, strongest first, its `controlling` call and its `conflicts`. A conflict's `ruling` is `:by_rank(call)`, `:by_seniority(call)` or `:tied`.
+- A `Report` has `boundaries`, `area_conflict`, `walk`, `documents` and `gaps`. Each `Boundary` has its `calls`, strongest first, its `controlling` call and its `conflicts`. A conflict's `ruling` is `:by_rank(call)`, `:by_seniority(call)` or `:tied`.
+- A line's corners are those that its own calls name, and every fetched monument at one of them is among its `calls`, wherever it's filed. Monuments at different corners never conflict. If those at one corner differ, each line with that corner has a conflict whose `corner` names it, and which the senior of them controls. A monument with no corner is compared with all of its line's others.
+- `walk` is the parcel's description, or the reason that there's none. See below.
 - Every area of the parcel on the fetched pages is compared, whatever line it's filed under. If any differ, `area_conflict` has all of those `calls`, senior first, and the `senior` one, which is none in a tie. It isn't a gap, and changes nothing on any line.
 - A report is **provisional** if it has gaps, such as a missing page or an adjoiner's search that timed out. Its rulings cover only what was read, so a junior call may control where the senior deed's page is missing.
 - Calls are compared only if they spell a line's parcels and leg alike, so a senior deed that writes `12A` for `12-A` is left out of that line. Spellings aren't guessed at, but there's a gap, which changes no ruling, for:
-  - **A side that wasn't heard** (`:unheard`). Each shared line needs a call from a document that the parcel's search listed, and one from a document that the adjoiner's search listed. A plat that both list serves for both. A neighbor who's described only by lot and block isn't heard.
+  - **A side that wasn't heard** (`:unheard`). Each shared line needs a call from a document that the parcel's search listed, and one from a document that the adjoiner's search listed. A plat that both list serves for both, and a monument that's filed under another line serves for neither. A neighbor who's described only by lot and block isn't heard.
   - **A document that doesn't name its parcel** (`:stray`). All of its pages were read and it has calls, but none has on either side a parcel whose search listed it. A parent tract's deed is one.
 - **Complete** means that everything listed was read, and that there's no such gap. A misspelling that trips neither rule still goes unnoticed, as when B's senior deed writes `a` for `A`, and a later deed of B spells it rightly.
 - `look_up` fails if the parcel itself can't be searched, if its task is canceled, or if there are too many pages. Its second argument is `Options { time_limit: 2m, max_at_once: 4, max_pages: 10_000 }`, where the time limit is for each request.
@@ -39,6 +41,20 @@ There are two demos. The first needs no site, and shows how to provide `Recorder
 
     stet build demo/own_recorder.stet -o tmp/own_recorder && tmp/own_recorder
     stet build demo/main.stet -o tmp/look_up && RECORDER_URL=https://recorder.example tmp/look_up 12-A
+
+## The description
+Each line is walked on its senior course and its senior distance, whatever controls it, clockwise from the corner whose name sorts first. Monuments still hold over courses and distances, and the figures change no ruling. `report.walk` is one of these, none of which is a gap:
+
+| `walk` | When |
+|-|-|
+| `:described(description)` | Every line can be walked, and they form a single ring of three or more corners. |
+| `:blocked(obstacles)` | Some line's senior course or distance is missing or tied, or its senior course gives no corners. Each `Obstacle` has the `line` and its `flaw`. |
+| `:no_ring` | Every line can be walked, but they don't form such a ring. |
+| `:no_corners` | No call on the parcel's lines names a corner. The printed report then says nothing of a description. |
+
+- A `Description` has its `beginning` and its `steps`. A `Step` has its `line`, its `start` and `end`, the `bearing` in the direction of travel, and the `length` as written. Its `course` and `distance` cite the calls as their documents give them. Its `marker` is what stands at `end`: `:marked(call)`, `:tied` or `:unmarked`.
+- `perimeter` and `misclosure`, which is how far the walk ends from its beginning, are in feet, to 0.01. `acres` is the area that it encloses once a straight line has closed it, to 0.001, and `senior_area` is the parcel's own call to compare with that. The figures are F64s, so they keep about 15 digits.
+- In a provisional report, `is_provisional` is true, and the description says so even when it's printed by itself.
 
 ## Testing with the stand-in recorder
 A test in a .tests file that says `with platdeed` gets a sample county, with the lots 12-A, 12-B and 12-C. Time is simulated, so a slow search costs nothing.
@@ -56,7 +72,7 @@ test "any made-up chains of title can be looked up" (seed: u64) {
   with Recorder = platdeed.made_up_county(seed) { expect platdeed.look_up("lot-2") is :complete(_) }
 }
 ```
-To serve documents of your own, call `Recorder.record`. platdeed.fakes describes it and the sample county.
+To serve documents of your own, with corners or without, call `Recorder.record`. platdeed.fakes describes it and the sample county.
 
 ## The recorder's protocol
 `SiteRecorder` reads calls that have already been transcribed, and not scanned images. It makes two requests, takes a 404 to mean that there's no such parcel or page, and tries a busy site up to four times.
@@ -69,25 +85,31 @@ To serve documents of your own, call `Recorder.record`. platdeed.fakes describes
 `GET /page?document=D-1948-212&number=1` gives the calls on one page.
 ```json
 {"document": "D-1948-212", "number": 1, "calls": [
-  {"parcel": "12-A", "adjoiner": "12-B", "says": {"call": "monument", "description": "iron pin"}},
+  {"parcel": "12-A", "adjoiner": "12-B", "says": {"call": "monument", "description": "iron pin", "corner": "2"}},
   {"parcel": "12-A", "adjoiner": "12-B",
-   "says": {"call": "course", "from": "north", "degrees": 2, "minutes": 30, "seconds": 0, "toward": "east"}},
+   "says": {"call": "course", "from": "north", "degrees": 2, "minutes": 30, "seconds": 0, "toward": "east",
+            "start": "1", "end": "2"}},
   {"parcel": "12-A", "leg": "road", "says": {"call": "distance", "amount": 10.5, "unit": "chains"}},
   {"parcel": "12-A", "leg": "road", "says": {"call": "area", "parcel": "12-A", "amount": 10, "unit": "acres"}}
 ]}
 ```
-A line is known by the parcels on its two sides, in either order, and by its `leg` if they share several. `adjoiner` and `leg` may be left out or `null`. A monument is filed under the line whose end it marks, one to a line, and an area under the line that it would fix. Distances are in `feet`, `links`, `rods`, `chains` or `meters`, and areas in `acres` or `square_feet`, to at most six decimal places. If `unit` is left out it's feet or acres, and `minutes` and `seconds` are 0. A call can have no fields but those of its own kind, so a course and its distance are two calls. Another kind's field may be there only as `null`.
+A line is known by the parcels on its two sides, in either order, and by its `leg` if they share several. `adjoiner` and `leg` may be left out or `null`. A monument is filed under a line whose end it marks, and an area under the line that it would fix. Distances are in `feet`, `links`, `rods`, `chains` or `meters`, and areas in `acres` or `square_feet`, to at most six decimal places. If `unit` is left out it's feet or acres, and `minutes` and `seconds` are 0. A call can have no fields but those of its own kind, so a course and its distance are two calls. Another kind's field may be there only as `null`.
+
+A monument may give the `corner` that it marks. A course may give the corners that it runs between, `start` and `end`: both or neither, and different. Corner names are county-wide, can't be blank, and are compared and sorted exactly as text. `null` means left out. A provider of your own sets the same fields of `Monument` and `Course`, whose types keep the same rules.
 
 ## What's proved
 For every report that `look_up` returns:
-- No call on a line outranks its controlling call, and none of equal rank was recorded before it. A line has no controlling call only if its strongest calls differ and neither is senior.
-- Each conflict is ruled by its line's controlling call, and its `ruling` gives the right reason: rank if the ranks differ, and otherwise seniority.
-- Any two calls of equal rank that differ on a line are listed together in a conflict, except for two parcels' areas where a stronger call controls. A call that the controlling one outranks is in a conflict too, unless one document gives both. A line has no other conflict.
+- No call on a line outranks its controlling call, and none of equal rank was recorded before it. A line has no controlling call just when two of its strongest calls conflict and neither is senior. Between equally senior corners, the name that sorts first controls.
+- Each conflict that names no corner is ruled by its line's controlling call, and its `ruling` gives the right reason: rank if the ranks differ, and otherwise seniority.
+- Any two calls of equal rank that differ on a line are listed together in a conflict, except for monuments at different corners, and two parcels' areas where a stronger call controls. A call that the controlling one outranks is in a conflict too, unless one document gives both. A line has no other conflict.
+- If two monuments in the fetched pages differ at one of a line's corners, that line has a conflict that names the corner and lists just the monuments there. The senior of them controls it, unless the earliest differ and neither is senior.
 - There's a conflict over the parcel's area just when two of its areas in the fetched pages differ. It cites all of them and nothing else, senior first, and names the senior one unless the earliest differ and neither is senior.
-- Two courses agree just when they lie along one line, to the second. Two distances, or two areas of one parcel, agree just when they're exactly equal, in whatever units.
-- Every call is on the fetched page that it cites, and every call on the parcel's lines in those pages is weighed. Each document's date and order are from an entry that the index gave.
+- Two courses that both give corners agree just when they join the same two, and have one bearing when run from the same one. Any other two agree just when they lie along one line, to the second. Two distances, or two areas of one parcel, agree just when they're exactly equal, in whatever units.
+- Every call is on the fetched page that it cites, and every call on the parcel's lines in those pages is weighed. So is every monument at a line's corners, and nothing else. Each document's date and order are from an entry that the index gave.
+- A description walks each of the parcel's lines once, on its senior course and distance, with the bearing in the direction of travel. It begins at the corner that sorts first, starts each step where the last one ended, reaches three or more corners once each, and ends at the first. Each step gives its corner's senior monument, or says rightly that it's tied or has none. Each of its calls is on the fetched page that it cites, and it's marked provisional just when the report is.
+- `walk` is `:no_corners` just when no call on the lines names a corner. Otherwise it's `:blocked` just when some line can't be walked, and then it has each such line with each of its flaws, and no other.
 - If the report is complete, the parcel was searched, and so was every adjoiner that a fetched page gives it. Every page of every document that those searches listed was read, and none of those documents was listed with two dates, orders or page counts. A report is complete just when it has no gaps.
-- If the report is complete, each shared line has a call from a document that the parcel's search listed, and one from a document that the adjoiner's search listed. Each document that has calls has one on a line of a parcel whose search listed it.
+- If the report is complete, each shared line has a call of its own from a document that the parcel's search listed, and one from a document that the adjoiner's search listed. Each document that has calls has one on a line of a parcel whose search listed it.
 - Calls are listed strongest first. `documents` has just those that a page was fetched of, senior first.
 
 A page counts as fetched, or a parcel as searched, only if `Recorder` gave that answer to that request. Two small functions in requests.stet are proved to see to that, and no other module can make such a value.
@@ -97,11 +119,12 @@ The proofs begin at what `Recorder` answers, and end at the `Report` value. They
 ## What's only tested
 - Whether two descriptions are of the same monument. The proofs take that comparison as given.
 - That a lookup succeeds and is complete when the recorder has everything and there's no unheard side or stray document, that a provisional report uses every page that was fetched, that each gap names the right page, parcel, line, document and cause, and that no line, call, document or gap is listed twice.
+- That lines which form a ring are always described, and never taken for `:no_ring`. That the walk goes clockwise, its three figures, and the senior area beside them.
 - The time limits, the other options and canceling.
 - `SiteRecorder`: the requests that it makes, and how it reads the replies.
 - The printed report and each conflict's `explanation`, including the page in a citation and the call that's named as senior.
 
-Whole lookups are also compared with a plain model, on made-up counties that have ties, legs, unshared lines, mixed units, reversed courses, lost pages and failed searches. Several are run side by side with injected failures.
+Whole lookups are also compared with a plain model, on made-up counties that have ties, legs, unshared lines, mixed units, reversed courses, corners, lost pages and failed searches. Several are run side by side with injected failures. Descriptions are compared with generated lots whose true shapes are known, and test/longest_walk.stet walks a lot of 40,000 lines.
 
 ## What's checked at run time
-What a site sends is checked as it's read, so an impossible bearing or date, or a call with a misspelled or misplaced field, never reaches a ruling. Whether its index is complete and its transcriptions are true can't be checked here.
+What a site sends is checked as it's read, so an impossible bearing or date, a corner that breaks the rules, or a call with a misspelled or misplaced field, never reaches a ruling. Whether its index is complete and its transcriptions are true can't be checked here.

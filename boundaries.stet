@@ -15,7 +15,8 @@ pub type Ruling = by_rank(CitedCall) | by_seniority(CitedCall) | tied
 // monuments at that corner, and is ruled among those.
 pub data Conflict { rank: Rank, corner: Corner? = none, calls: List<CitedCall>, ruling: Ruling }
 
-// `calls` has the strongest first, and `controlling` is none only in a tie.
+// `calls` has the line's own and every other monument at its corners, strongest first.
+// `controlling` is none only in a tie.
 pub data Boundary {
   line: Line,
   calls: List<CitedCall>,
@@ -43,9 +44,7 @@ fn weigh(line: Line, found: [CitedCall]) -> Boundary {
 
   calls = found.sorted_by(cited => cited.priority())
   controlling = controlling_call(calls)
-  at_corners = conflicts_at_corners(calls)
-  by_rank = conflicts_by_rank(calls, controlling)
-  conflicts = at_corners + by_rank
+  conflicts = conflicts_at_corners(calls) + conflicts_by_rank(calls, controlling)
   prove is_strongest_first(calls)
   prove every a in calls {
     every b in calls {
@@ -61,6 +60,7 @@ fn weigh(line: Line, found: [CitedCall]) -> Boundary {
   Boundary { line, calls, controlling, conflicts }
 }
 
+// Returns the conflicts that name no corner, which the line's controlling call rules.
 fn conflicts_by_rank(calls: [CitedCall], controlling: CitedCall?) -> List<Conflict> {
   spec is_right_winner = if controlling is some(winner) { controls(winner, calls) }
 

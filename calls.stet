@@ -100,7 +100,8 @@ fn Call.names_a_corner(self) -> Bool {
 }
 
 // Says whether two calls mean the same, however each is written. There's no tolerance, since
-// whether a small difference matters is the surveyor's decision.
+// whether a small difference matters is the surveyor's decision. Monuments at different corners
+// don't agree.
 pub fn Call.agrees_with(self, other: Call) -> Bool {
   claim result == says_the_same(self, other)
 
