@@ -49,10 +49,7 @@ fn walk(parcel: Str, boundaries: [Boundary], pages: [FetchedPage], is_provisiona
   has_corners = boundaries.any(boundary => boundary.calls.any(cited => cited.call.names_a_corner()))
   if not has_corners { return :no_corners }
 
-  obstacles = boundaries.flat_map(boundary => {
-    boundary.flaws().map(flaw => Obstacle { line: boundary.line, flaw })
-  })
-
+  obstacles = boundaries.flat_map(boundary => boundary.obstacles())
   prove are_the_obstacles(obstacles, boundaries)
   if not obstacles.is_empty() { return :blocked(obstacles) }
   steps = clockwise_ring(boundaries) else return :no_ring
@@ -65,6 +62,15 @@ fn walk(parcel: Str, boundaries: [Boundary], pages: [FetchedPage], is_provisiona
     senior_area: controlling_call(areas_in(parcel, pages)),
     is_provisional,
   })
+}
+
+fn Boundary.obstacles(self) -> List<Obstacle> {
+  claim every obstacle in result { obstacle.line == @line and has_flaw(self, obstacle.flaw) }
+  claim every flaw: Flaw {
+    not has_flaw(self, flaw) or result.has(Obstacle { line: @line, flaw })
+  }
+
+  @flaws().map(flaw => Obstacle { line: @line, flaw })
 }
 
 fn Boundary.flaws(self) -> List<Flaw> {
