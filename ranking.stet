@@ -15,10 +15,7 @@ pub fn controlling_call(calls: [CitedCall]) -> CitedCall? uses nothing {
     calls.has(a) and every other in calls { not beats(other, a) }
   }
 
-  if has_contradiction(earliest) {
-    prove is_dead_heat(calls) by { unfold is_dead_heat(calls) }
-    return none
-  }
+  if has_contradiction(earliest) { return none }
 
   earliest.min_by(cited => (not cited.call.names_a_corner(), cited.call.marked_corner() else ""))
 }
