@@ -1,20 +1,21 @@
 # Notes
 
 ## Open questions about the spec
-- **Should a ring that crosses itself have a description?** Here it does, since its corners form a ring. Loops that turn opposite ways count against each other, so its area is their difference, and the larger one decides which way is clockwise. Nothing warns of the crossing.
-- **Should a senior monument with no corner show in the description?** Here it doesn't, since nothing says which end it marks. It controls its line, and its conflict with the line's other monuments, while each step still ends at the senior monument of that corner.
+- **Should two junior calls conflict if each is within tolerance of the senior one, but they aren't within tolerance of each other?** Here they don't, since the senior call is the only yardstick that the ticket gives. So at 0.1 foot, 659.9 and 660.1 feet both stand beside a senior 660, and a line with no conflict can have calls that are twice the tolerance apart.
 
 ## Rules that must always hold
 1. A monument always outranks a course, a course outranks a distance, and area ranks below everything.
 2. On a shared boundary, a junior deed's call never prevails over the senior deed's call of equal rank.
 3. Every controlling call cites a document that was really fetched, and the page that the call is on.
-4. No disagreement between the fetched documents goes unreported.
+4. No disagreement between the fetched documents goes unreported. A junior course or distance that's within my tolerance of the line's senior one counts as agreeing with it.
 5. I'm never told that a result is complete when a page or a neighbor's records couldn't be read.
 6. A complete report has heard both sides of every shared line, and has no document whose calls all miss its parcel.
 7. No two differing areas of my parcel in the fetched pages go unreported.
 8. An area never controls a line that has any other kind of call.
 9. A description walks every line of my parcel once, on its senior course and distance, and each of its calls cites the fetched page that it's on.
 10. No two differing monuments at one of my corners go unreported, and a junior one never controls that corner over a senior one.
+11. With both tolerances at zero, calls agree only if they're exactly the same, and the print says nothing of tolerance.
+12. A tolerance never changes what controls a line, a tie, the description or the gaps.
 
 ## Other rules
 - Seniority is the order of recording: the date, and then the recorder's order within that day. A plat takes its place in that order as a deed does. Dates of signing and notice of an unrecorded deed aren't weighed, and a later deed doesn't inherit the date of its chain's first deed.
@@ -26,12 +27,17 @@
 - Of equally senior calls that don't conflict, one that gives corners controls before one that doesn't, and then the monument whose corner sorts first. A line's senior course is chosen in the same way.
 - Corner names are sorted by their bytes, so "10" comes before "2", and "Z" before "a".
 - A line can keep the parcel from being described both by its course and by its distance, and both reasons are given. Whether the lines form a ring is asked only once all of them can be walked. A line that has only an area or a monument is still a line, and can't be walked.
+- A ring that crosses itself is described, with no warning. Loops that turn opposite ways count against each other, so its area is their difference, and the larger one decides which way is clockwise.
+- A monument with no corner doesn't show in the description, even if it controls its line. Each step still ends at the senior monument of its corner.
 - A description's figures are rounded to the nearest, and a perimeter that's just halfway is rounded up. If the parcel's areas are tied, none is given beside them. A walk that encloses nothing has no clockwise, and may go either way.
 - A site speaks the protocol in README.md, and a county with another gets a provider of its own. The index comes in one reply, so a `next` link isn't followed, and isn't a gap.
 - A site may not add fields of its own to a call. Other fields of a reply are ignored.
 - A unit that's left out is feet or acres.
-- There's no tolerance: 200 feet and 200.01 feet conflict. Units are converted exactly, and a foot is 0.3048 meters.
-- A course agrees with its reverse, unless both give corners. Then they have to join the same two, and have one bearing when run from the same one. Bearings are taken as written, with no correction for their basis.
+- Unless a tolerance is set, 200 feet and 200.01 feet conflict. Units are converted exactly, and a foot is 0.3048 meters.
+- A tolerance is measured from the line's senior course or distance, whatever controls the line, and even if stronger calls leave it tied. If the earliest courses differ at all and neither is senior, there's no senior course, and the line's courses get no tolerance. The same goes for distances.
+- Two junior courses that join different corners, or run opposite ways between the same two, conflict even if both are within tolerance of a senior course that gives no corners.
+- In asking whether one document gives both a weaker call and the controlling one, a call that's within tolerance of the senior one stands for it. So a plat's nearly equal course vouches for its distance and its area.
+- A course agrees with its reverse, unless both give corners. Then they have to join the same two, and have one bearing when run from the same one. A tolerance loosens only the bearing. Bearings are taken as written, with no correction for their basis.
 - Two monuments agree if their descriptions differ only in capitals, or in the spaces around their words, and they aren't at different corners. "Ironpin" isn't "iron pin". Natural and artificial monuments have the same rank.
 - Where a monument, course or distance controls a line, its areas conflict only if two of one parcel differ, or if one is given by no document together with the controlling call. The conflict then lists all of the line's areas. On a tied line, or one with only areas, those of different parcels conflict even if they're equal.
 - The conflict over a parcel's area cites an area once for each line that it's filed under, even if the line is between two other parcels. A neighbor's areas aren't compared across lines.
