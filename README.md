@@ -56,6 +56,10 @@ Each line is walked on its senior course and its senior distance, whatever contr
 - `perimeter` and `misclosure`, which is how far the walk ends from its beginning, are in feet, to 0.01. `acres` is the area that it encloses once a straight line has closed it, to 0.001, and `senior_area` is the parcel's own call to compare with that. The figures are F64s, so they keep about 15 digits.
 - In a provisional report, `is_provisional` is true, and the description says so even when it's printed by itself.
 
+A description has two limits:
+- A ring that crosses itself is described, with its net area and no warning. Loops that turn opposite ways count against each other.
+- A monument with no corner doesn't show in it, even one that controls its line.
+
 ## Testing with the stand-in recorder
 A test in a .tests file that says `with platdeed` gets a sample county, with the lots 12-A, 12-B and 12-C. Time is simulated, so a slow search costs nothing.
 
