@@ -99,15 +99,14 @@ fn Call.names_a_corner(self) -> Bool {
   }
 }
 
-// Says whether two calls mean the same, however each is written. There's no tolerance, since
-// whether a small difference matters is the surveyor's decision. Monuments at different corners
-// don't agree.
+// Says whether two calls mean exactly the same, however each is written. Monuments at different
+// corners don't agree.
 pub fn Call.agrees_with(self, other: Call) -> Bool {
   claim result == says_the_same(self, other)
 
   match (self, other) {
     (:monument(a), :monument(b)) => a.key() == b.key() and not @is_apart_from(other)
-    (:course(a), :course(b)) => a.agrees_with(b)
+    (:course(a), :course(b)) => a.is_within(0, b)
     (:distance(a), :distance(b)) => a.exact_length() == b.exact_length()
     (:area(a), :area(b)) => a.parcel == b.parcel and a.exact_size() == b.exact_size()
     else => false
@@ -131,11 +130,13 @@ const half_turn = 180 * 3600
 
 // Neighbors' deeds run their shared line in opposite directions, so N 45° E and S 45° W are the
 // same unless corners say which way each is run.
-fn Course.agrees_with(self, other: Course) -> Bool {
+fn Course.is_within(self, seconds: Int, other: Course) -> Bool {
   turn = (@azimuth() - other.azimuth()).abs()
-  if @start is none or other.start is none { return turn == 0 or turn == half_turn }
-  (@start == other.start and @end == other.end and turn == 0)
-    or (@start == other.end and @end == other.start and turn == half_turn)
+  is_ahead = min(turn, 2 * half_turn - turn) <= seconds
+  is_back = (turn - half_turn).abs() <= seconds
+  if @start is none or other.start is none { return is_ahead or is_back }
+  (@start == other.start and @end == other.end and is_ahead)
+    or (@start == other.end and @end == other.start and is_back)
 }
 
 // Returns the seconds of arc clockwise from north, less than a whole turn.

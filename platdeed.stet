@@ -3,6 +3,7 @@
 pub module
 
 part calls
+part tolerances
 part records
 part ranking
 part boundaries

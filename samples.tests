@@ -27,7 +27,22 @@ pub fn run(bearing: Str, start: Corner, end: Corner) -> Call {
   })
 }
 
+// Makes a course to the second. Its bearing is written as "S 9 59 41 W".
+pub fn heading(written: Str, start: Corner? = none, end: Corner? = none) -> Call {
+  [pole, degrees, minutes, seconds, side] = written.words().list() else panic("it has five parts")
+  :course(Course {
+    from: if pole == "N" { :north } else { :south },
+    degrees: degrees.to_int() else panic("that's a number"),
+    minutes: minutes.to_int() else panic("that's a number"),
+    seconds: seconds.to_int() else panic("that's a number"),
+    toward: if side == "E" { :east } else { :west },
+    start,
+    end,
+  })
+}
+
 pub fn feet(amount: Amount) -> Call { :distance(Distance { amount }) }
+pub fn meters(amount: Amount) -> Call { :distance(Distance { amount, unit: :meters }) }
 pub fn acres(amount: Amount, parcel: Str = "A") -> Call { :area(Area { parcel, amount }) }
 
 pub fn square_feet(amount: Amount, parcel: Str) -> Call {

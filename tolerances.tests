@@ -1,0 +1,57 @@
+import ./samples { acres, heading, feet, meters, monument }
+
+const usual = Tolerance { seconds: 20, feet: 0.1 }
+const widest = Tolerance { seconds: 3600, feet: ToleranceFeet.units(Int.max_value()) }
+
+test "a tolerance can't be negative, or more than a degree" {
+  expect ToleranceSeconds.of(each(-1, 3601)) is none
+  expect ToleranceSeconds.of(each(0, 3600)) is not none
+  expect json.try_decode<ToleranceFeet>(each("-0.000001", "0.0000001")) is none
+}
+
+test "a course is within tolerance up to the last second, on either side and in either direction" {
+  senior = heading("N 10 0 0 E")
+  for written in ["N 10 0 20 E", "N 9 59 40 E", "S 10 0 20 W", "S 9 59 40 W"] {
+    expect heading(written).is_within(usual, senior)
+  }
+
+  for written in ["N 10 0 21 E", "N 9 59 39 E", "S 10 0 21 W", "S 9 59 39 W", "N 10 0 0 W"] {
+    expect not heading(written).is_within(usual, senior)
+  }
+}
+
+test "courses differ by the angle between them, across each edge of a quadrant" {
+  (senior, near, far) = each(
+    ("N 0 0 5 E", "N 0 0 15 W", "N 0 0 16 W"),
+    ("S 0 0 5 E", "S 0 0 15 W", "S 0 0 16 W"),
+    ("N 89 59 55 E", "S 89 59 45 E", "S 89 59 44 E"),
+    ("N 89 59 55 W", "S 89 59 45 W", "S 89 59 44 W"),
+  )
+  placed = heading(senior, "1", "2")
+  expect heading(near, "1", "2").is_within(usual, placed)
+  expect not heading(far, "1", "2").is_within(usual, placed)
+  expect heading(near).is_within(usual, placed) and not heading(far).is_within(usual, placed)
+}
+
+test "no tolerance makes up for another corner or the wrong direction" {
+  (start, end) = each(("2", "1"), ("1", "3"), ("3", "2"))
+  senior = heading("N 10 0 0 E", "1", "2")
+  expect not heading("N 10 0 0 E", start, end).is_within(widest, senior)
+}
+
+test "a distance is within tolerance up to the last place, in any unit" {
+  expect each(feet(660.1), feet(659.9), meters(201.19848)).is_within(usual, feet(660))
+  expect not each(feet(660.100001), feet(659.899999), meters(201.198481))
+    .is_within(usual, feet(660))
+}
+
+test "the widest tolerance and the longest distance are compared exactly" {
+  most = Amount.units(Int.max_value())
+  expect feet(most).is_within(widest, feet(0.000001))
+  expect not Call.distance(Distance { amount: most, unit: :chains }).is_within(widest, feet(most))
+}
+
+test "monuments and areas get no tolerance" {
+  expect not acres(10).is_within(widest, acres(10.000001))
+  expect not monument("iron pin").is_within(widest, monument("iron pipe"))
+}
