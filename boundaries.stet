@@ -10,7 +10,7 @@ pub data Line { adjoiner: ParcelId?, leg: Text = "" }
 // at the conflict's corner, differ and neither is senior. That leaves the matter to the surveyor.
 pub type Ruling = by_rank(CitedCall) | by_seniority(CitedCall) | tied
 
-// The calls of one rank that are in doubt, senior first. They differ from each other, or no
+// The calls of one rank that are in doubt, senior first. They differ beyond tolerance, or no
 // document shows that they fit the line's controlling call. One with a `corner` has just the
 // monuments at that corner, and is ruled among those.
 pub data Conflict { rank: Rank, corner: Corner? = none, calls: List<CitedCall>, ruling: Ruling }
@@ -32,23 +32,24 @@ pub fn Ruling.controlling(self) -> CitedCall? uses nothing {
 }
 
 // Weighs all the calls that were found for a line.
-fn weigh(line: Line, found: [CitedCall]) -> Boundary {
+fn weigh(line: Line, found: [CitedCall], tolerance: Tolerance = Tolerance {}) -> Boundary {
   claim result.line == line and is_permutation(result.calls, found)
   claim every conflict in result.conflicts { conflict.calls.all(cited => result.calls.has(cited)) }
   claim is_rightly_ruled(result)
-  claim reports_every_disagreement(result)
+  claim reports_every_disagreement(result, tolerance)
   claim reports_every_corner(result.conflicts, result.calls)
-  claim reports_every_misfit(result)
-  claim reports_only_real_conflicts(result)
+  claim reports_every_misfit(result, tolerance)
+  claim reports_only_real_conflicts(result, tolerance)
   claim is_in_order(result)
 
   calls = found.sorted_by(cited => cited.priority())
   controlling = controlling_call(calls)
-  conflicts = conflicts_at_corners(calls) + conflicts_by_rank(calls, controlling)
+  conflicts = conflicts_at_corners(calls) + conflicts_by_rank(calls, controlling, tolerance)
   prove is_strongest_first(calls)
   prove every a in calls {
     every b in calls {
-      if a.call.rank() == b.call.rank() and disagree(a.call, b.call, controlling) {
+      if a.call.rank() == b.call.rank()
+          and disagree_beyond(a.call, b.call, controlling, calls, tolerance) {
         any conflict in conflicts { conflict.calls.has(a) and conflict.calls.has(b) }
       }
     }
@@ -61,7 +62,11 @@ fn weigh(line: Line, found: [CitedCall]) -> Boundary {
 }
 
 // Returns the conflicts that name no corner, which the line's controlling call rules.
-fn conflicts_by_rank(calls: [CitedCall], controlling: CitedCall?) -> List<Conflict> {
+fn conflicts_by_rank(
+  calls: [CitedCall],
+  controlling: CitedCall?,
+  tolerance: Tolerance,
+) -> List<Conflict> {
   spec is_right_winner = if controlling is some(winner) { controls(winner, calls) }
 
   claim every conflict in result {
@@ -69,7 +74,8 @@ fn conflicts_by_rank(calls: [CitedCall], controlling: CitedCall?) -> List<Confli
   }
 
   claim every conflict in result {
-    is_real(conflict, controlling, calls) and conflict.calls.all(cited => calls.has(cited))
+    is_real(conflict, controlling, calls, tolerance)
+      and conflict.calls.all(cited => calls.has(cited))
   }
 
   claim if is_strongest_first(calls) {
@@ -80,7 +86,7 @@ fn conflicts_by_rank(calls: [CitedCall], controlling: CitedCall?) -> List<Confli
     every b in calls {
       if a.call.rank() == b.call.rank()
           and a.call.marked_corner() is none
-          and disagree(a.call, b.call, controlling) {
+          and disagree_beyond(a.call, b.call, controlling, calls, tolerance) {
         any conflict in result { conflict.calls.has(a) and conflict.calls.has(b) }
       }
     }
@@ -88,7 +94,7 @@ fn conflicts_by_rank(calls: [CitedCall], controlling: CitedCall?) -> List<Confli
 
   claim every cited in calls {
     if controlling is some(winner) and outranks(winner.call, cited.call) {
-      one_document_gives(cited.call, winner.call, calls)
+      one_document_gives(cited.call, winner.call, calls, tolerance)
         or any conflict in result { conflict.calls.has(cited) }
     }
   }
@@ -100,10 +106,15 @@ fn conflicts_by_rank(calls: [CitedCall], controlling: CitedCall?) -> List<Confli
     }
   }
 
-  Rank.all.filter_map(rank => conflict_of_rank(rank, calls, controlling))
+  Rank.all.filter_map(rank => conflict_of_rank(rank, calls, controlling, tolerance))
 }
 
-fn conflict_of_rank(rank: Rank, calls: [CitedCall], controlling: CitedCall?) -> Conflict? {
+fn conflict_of_rank(
+  rank: Rank,
+  calls: [CitedCall],
+  controlling: CitedCall?,
+  tolerance: Tolerance,
+) -> Conflict? {
   claim if result is some(conflict) {
     conflict.rank == rank
       and conflict.corner is none
@@ -116,13 +127,13 @@ fn conflict_of_rank(rank: Rank, calls: [CitedCall], controlling: CitedCall?) -> 
       if a.call.rank() == rank
           and b.call.rank() == rank
           and a.call.marked_corner() is none
-          and disagree(a.call, b.call, controlling) {
+          and disagree_beyond(a.call, b.call, controlling, calls, tolerance) {
         result is some(conflict) and conflict.calls.has(a) and conflict.calls.has(b)
       }
     }
   }
 
-  claim if result is some(conflict) { is_real(conflict, controlling, calls) }
+  claim if result is some(conflict) { is_real(conflict, controlling, calls, tolerance) }
   claim if result is some(conflict) and is_strongest_first(calls) {
     is_strongest_first(conflict.calls)
   }
@@ -131,37 +142,45 @@ fn conflict_of_rank(rank: Rank, calls: [CitedCall], controlling: CitedCall?) -> 
     if cited.call.rank() == rank
         and controlling is some(winner)
         and outranks(winner.call, cited.call) {
-      one_document_gives(cited.call, winner.call, calls)
+      one_document_gives(cited.call, winner.call, calls, tolerance)
         or (result is some(conflict) and conflict.calls.has(cited))
     }
   }
 
   rivals = calls.filter(cited => cited.call.rank() == rank)
-  if not is_in_doubt(rivals, controlling, calls) { return none }
+  if not is_in_doubt(rivals, controlling, calls, tolerance) { return none }
   Conflict { rank, calls: rivals, ruling: ruling_on(rank, controlling) }
 }
 
-// Says whether two rivals on one subject differ, or none of those on some subject is confirmed.
-// Monuments that all give corners are left to the conflicts at those corners.
-fn is_in_doubt(rivals: [CitedCall], controlling: CitedCall?, calls: [CitedCall]) -> Bool {
+// Says whether two rivals on one subject differ beyond tolerance, or none of those on some subject
+// is confirmed. Monuments that all give corners are left to the conflicts at those corners.
+fn is_in_doubt(
+  rivals: [CitedCall],
+  controlling: CitedCall?,
+  calls: [CitedCall],
+  tolerance: Tolerance,
+) -> Bool {
   proved require is_whole_rank(rivals, calls)
-  claim result == has_doubtful_call(rivals, controlling, calls)
+  claim result == has_doubtful_call(rivals, controlling, calls, tolerance)
 
   if rivals.all(rival => rival.call is :monument(_)) { return has_unplaced_contradiction(rivals) }
-  if has_disagreement(rivals, controlling) { return true }
+  if has_disagreement(rivals, controlling) and not are_all_tolerated(rivals, tolerance) {
+    return true
+  }
 
-  confirmed = confirmed_among(rivals, controlling, calls)
+  confirmed = confirmed_among(rivals, controlling, calls, tolerance)
   subjects = Set.of(confirmed.map(cited => subject_of(cited.call, controlling)))
   prove every a in rivals {
     every b in rivals {
       subject_of(a.call, controlling) != subject_of(b.call, controlling)
-        or says_the_same(a.call, b.call)
+        or count_as_one(a.call, b.call, calls, tolerance)
     }
   }
 
   prove every a in rivals {
     subjects.has(subject_of(a.call, controlling))
-      == not (controlling is some(winner) and not one_document_gives(a.call, winner.call, calls))
+      == not (controlling is some(winner)
+        and not one_document_gives(a.call, winner.call, calls, tolerance))
   }
 
   rivals.any(rival => not subjects.has(subject_of(rival.call, controlling)))
@@ -207,27 +226,31 @@ fn confirmed_among(
   rivals: [CitedCall],
   controlling: CitedCall?,
   calls: [CitedCall],
+  tolerance: Tolerance,
 ) -> List<CitedCall> {
   proved require is_whole_rank(rivals, calls)
   claim every cited in result { rivals.has(cited) }
   claim every a in rivals {
-    if controlling is some(winner) and result.any(b => says_the_same(b.call, a.call)) {
-      one_document_gives(a.call, winner.call, calls)
+    if controlling is some(winner)
+        and result.any(b => count_as_one(b.call, a.call, calls, tolerance)) {
+      one_document_gives(a.call, winner.call, calls, tolerance)
     }
   }
 
   claim every a in rivals {
     (any b in result {
       subject_of(b.call, controlling) == subject_of(a.call, controlling)
-    }) or (controlling is some(winner) and not one_document_gives(a.call, winner.call, calls))
+    })
+      or (controlling is some(winner)
+        and not one_document_gives(a.call, winner.call, calls, tolerance))
   }
 
   winner = controlling else return copy rivals
-  agreeing = calls.filter(cited => cited.call.agrees_with(winner.call))
+  agreeing = calls.filter(cited => cited.call.is_within(tolerance, winner.call))
   witnesses = Set.of(agreeing.map(cited => cited.document.id))
   prove every a in calls {
     witnesses.has(a.document.id) == any b in calls {
-      a.document.id == b.document.id and says_the_same(b.call, winner.call)
+      a.document.id == b.document.id and are_close(b.call, winner.call, tolerance)
     }
   }
 
@@ -248,13 +271,13 @@ fn ruling_on(rank: Rank, controlling: CitedCall?) -> Ruling {
 }
 
 // All that's claimed of a boundary's rulings, under one name for the callers of `weigh`.
-spec fn is_rightly_weighed(boundary: Boundary) -> Bool {
+spec fn is_rightly_weighed(boundary: Boundary, tolerance: Tolerance) -> Bool {
   opaque
   is_rightly_ruled(boundary)
-    and reports_every_disagreement(boundary)
+    and reports_every_disagreement(boundary, tolerance)
     and reports_every_corner(boundary.conflicts, boundary.calls)
-    and reports_every_misfit(boundary)
-    and reports_only_real_conflicts(boundary)
+    and reports_every_misfit(boundary, tolerance)
+    and reports_only_real_conflicts(boundary, tolerance)
     and is_in_order(boundary)
 }
 
@@ -287,15 +310,29 @@ spec fn follows_the_line(conflict: Conflict, controlling: CitedCall?) -> Bool {
   }
 }
 
-spec fn reports_every_disagreement(boundary: Boundary) -> Bool {
+spec fn reports_every_disagreement(boundary: Boundary, tolerance: Tolerance) -> Bool {
   every a in boundary.calls {
     every b in boundary.calls {
       outranks(a.call, b.call)
         or outranks(b.call, a.call)
-        or not disagree(a.call, b.call, boundary.controlling)
+        or not disagree_beyond(a.call, b.call, boundary.controlling, boundary.calls, tolerance)
         or any conflict in boundary.conflicts { conflict.calls.has(a) and conflict.calls.has(b) }
     }
   }
+}
+
+spec fn disagree_beyond(
+  a: Call,
+  b: Call,
+  controlling: CitedCall?,
+  calls: [CitedCall],
+  tolerance: Tolerance,
+) -> Bool {
+  disagree(a, b, controlling) and not are_tolerated(a, b, calls, tolerance)
+}
+
+spec fn count_as_one(a: Call, b: Call, calls: [CitedCall], tolerance: Tolerance) -> Bool {
+  says_the_same(a, b) or are_tolerated(a, b, calls, tolerance)
 }
 
 // Two neighbors' own areas can both be right, once some stronger call has fixed their line.
@@ -306,50 +343,65 @@ spec fn disagree(a: Call, b: Call, controlling: CitedCall?) -> Bool {
 }
 
 // A call that's outranked is in a conflict, unless one document gives both it and the winner.
-spec fn reports_every_misfit(boundary: Boundary) -> Bool {
+spec fn reports_every_misfit(boundary: Boundary, tolerance: Tolerance) -> Bool {
   every cited in boundary.calls {
     if boundary.controlling is some(winner) and outranks(winner.call, cited.call) {
-      one_document_gives(cited.call, winner.call, boundary.calls)
+      one_document_gives(cited.call, winner.call, boundary.calls, tolerance)
         or any conflict in boundary.conflicts { conflict.calls.has(cited) }
     }
   }
 }
 
-spec fn one_document_gives(one: Call, other: Call, calls: [CitedCall]) -> Bool {
+spec fn one_document_gives(
+  one: Call,
+  winner: Call,
+  calls: [CitedCall],
+  tolerance: Tolerance,
+) -> Bool {
   opaque
   any a in calls {
     any b in calls {
-      a.document.id == b.document.id and says_the_same(a.call, one) and says_the_same(b.call, other)
+      a.document.id == b.document.id
+        and count_as_one(a.call, one, calls, tolerance)
+        and are_close(b.call, winner, tolerance)
     }
   }
 }
 
 // That a conflict at a corner is real is part of `is_right_at_corner`.
-spec fn reports_only_real_conflicts(boundary: Boundary) -> Bool {
+spec fn reports_only_real_conflicts(boundary: Boundary, tolerance: Tolerance) -> Bool {
   every conflict in boundary.conflicts {
-    conflict.corner is not none or is_real(conflict, boundary.controlling, boundary.calls)
+    conflict.corner is not none
+      or is_real(conflict, boundary.controlling, boundary.calls, tolerance)
   }
 }
 
 // Its calls are the line's own, of the rank that it names, and one of them is in doubt.
-spec fn is_real(conflict: Conflict, controlling: CitedCall?, calls: [CitedCall]) -> Bool {
+spec fn is_real(
+  conflict: Conflict,
+  controlling: CitedCall?,
+  calls: [CitedCall],
+  tolerance: Tolerance,
+) -> Bool {
   opaque
   (every cited in conflict.calls { calls.has(cited) and cited.call.rank() == conflict.rank })
-    and has_doubtful_call(conflict.calls, controlling, calls)
+    and has_doubtful_call(conflict.calls, controlling, calls, tolerance)
 }
 
 spec fn has_doubtful_call(
   rivals: [CitedCall],
   controlling: CitedCall?,
   calls: [CitedCall],
+  tolerance: Tolerance,
 ) -> Bool {
   opaque
   any cited in rivals {
-    (cited.call.marked_corner() is none
-        and any other in rivals { disagree(other.call, cited.call, controlling) })
+    (cited.call.marked_corner() is none and any other in rivals {
+      disagree_beyond(other.call, cited.call, controlling, calls, tolerance)
+    })
       or (controlling is some(winner)
         and cited.call is not :monument(_)
-        and not one_document_gives(cited.call, winner.call, calls))
+        and not one_document_gives(cited.call, winner.call, calls, tolerance))
   }
 }
 

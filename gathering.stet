@@ -6,7 +6,12 @@ pub type Count = Int where it >= 1
 
 // `time_limit` is for each search and each page. `max_pages` is for the whole lookup, so that a
 // wrong page count in the index can't keep it going for days.
-pub data Options { time_limit: Duration = 2m, max_at_once: Count = 4, max_pages: Count = 10_000 }
+pub data Options {
+  time_limit: Duration = 2m,
+  max_at_once: Count = 4,
+  max_pages: Count = 10_000,
+  tolerance: Tolerance = Tolerance {},
+}
 
 pub type Cause = missing | timed_out | unavailable(Text)
 

@@ -2,9 +2,10 @@
 
 part of platdeed
 
-// `documents` has each one that a page was fetched of, senior first.
+// `tolerance` is the lookup's. `documents` has each one that a page was fetched of, senior first.
 pub data Report {
   parcel: ParcelId,
+  tolerance: Tolerance = Tolerance {},
   boundaries: List<Boundary>,
   area_conflict: AreaConflict? = none,
   walk: Walk = :no_corners,
@@ -28,7 +29,7 @@ pub fn look_up(parcel: ParcelId, options: Options = Options {}) -> Lookup fails 
     uses Recorder, tasks {
   claim if succeeds { (result is :complete(_)) == result.report().gaps.is_empty() }
   claim if succeeds {
-    every boundary in result.report().boundaries { is_rightly_weighed(boundary) }
+    every boundary in result.report().boundaries { is_rightly_weighed(boundary, options.tolerance) }
   }
 
   claim if succeeds {
@@ -40,6 +41,7 @@ pub fn look_up(parcel: ParcelId, options: Options = Options {}) -> Lookup fails 
   }
 
   claim if succeeds { result.report().parcel == parcel }
+  claim if succeeds { result.report().tolerance == options.tolerance }
   claim if succeeds {
     any gather returned dossier {
       cites_only(result.report().boundaries, parcel, dossier.pages)
@@ -61,7 +63,7 @@ pub fn look_up(parcel: ParcelId, options: Options = Options {}) -> Lookup fails 
 
   gathered = gather(parcel, options)
   filed = file_by_line(parcel, gathered.pages)
-  boundaries = line_up(parcel, filed, gathered.pages)
+  boundaries = line_up(parcel, filed, gathered.pages, options.tolerance)
   unheard = unheard_sides(parcel, filed, gathered)
   prove if gathered.gaps.is_empty() and unheard.is_empty() {
     hears_both_sides(boundaries, parcel, gathered)
@@ -69,6 +71,7 @@ pub fn look_up(parcel: ParcelId, options: Options = Options {}) -> Lookup fails 
 
   var report = Report {
     parcel,
+    tolerance: options.tolerance,
     boundaries,
     area_conflict: compare_areas(parcel, gathered.pages),
     documents: documents_of(gathered.pages),
@@ -79,7 +82,7 @@ pub fn look_up(parcel: ParcelId, options: Options = Options {}) -> Lookup fails 
   if report.boundaries.is_empty() { report.gaps.push(:no_calls) }
   report.walk =
     walk(parcel, report.boundaries, gathered.pages, is_provisional: not report.gaps.is_empty())
-  proof corners_are_settled(report.boundaries, parcel, gathered.pages)
+  proof corners_are_settled(report.boundaries, parcel, gathered.pages, options.tolerance)
   proof walk_cites_the_pages(report.walk, report.boundaries, parcel, gathered.pages)
   if report.gaps.is_empty() { :complete(report) } else { :provisional(report) }
 }
@@ -87,9 +90,14 @@ pub fn look_up(parcel: ParcelId, options: Options = Options {}) -> Lookup fails 
 // The calls that are filed under each of the parcel's lines.
 type Filed = Map<Line, List<CitedCall>>
 
-fn line_up(parcel: Str, filed: Filed, pages: [FetchedPage]) -> List<Boundary> {
+fn line_up(
+  parcel: Str,
+  filed: Filed,
+  pages: [FetchedPage],
+  tolerance: Tolerance,
+) -> List<Boundary> {
   proved require is_as_filed(filed, parcel, pages)
-  claim every boundary in result { is_rightly_weighed(boundary) }
+  claim every boundary in result { is_rightly_weighed(boundary, tolerance) }
   claim every boundary in result {
     filed.get(boundary.line) is some(own) and every cited in own { boundary.calls.has(cited) }
   }
@@ -99,7 +107,7 @@ fn line_up(parcel: Str, filed: Filed, pages: [FetchedPage]) -> List<Boundary> {
   claim weighs_every_corner(result, parcel, pages)
 
   monuments = monuments_by_corner(pages)
-  boundaries = filed.map((line, own) => weigh_line(line, own, monuments))
+  boundaries = filed.map((line, own) => weigh_line(line, own, monuments, tolerance))
   prove every line, _ in filed { boundaries.any(boundary => boundary.line == line) }
   prove every boundary in boundaries {
     filed.get(boundary.line) is some(own) and are_weighed_with(boundary.calls, own, monuments)
@@ -116,13 +124,13 @@ fn line_up(parcel: Str, filed: Filed, pages: [FetchedPage]) -> List<Boundary> {
   boundaries
 }
 
-fn weigh_line(line: Line, own: [CitedCall], monuments: ByCorner) -> Boundary {
+fn weigh_line(line: Line, own: [CitedCall], monuments: ByCorner, tolerance: Tolerance) -> Boundary {
   proved require is_by_corner(monuments)
   claim result.line == line
-  claim is_rightly_weighed(result)
+  claim is_rightly_weighed(result, tolerance)
   claim are_weighed_with(result.calls, own, monuments)
 
-  weigh(line, with_corner_monuments(own, monuments))
+  weigh(line, with_corner_monuments(own, monuments), tolerance)
 }
 
 fn file_by_line(parcel: Str, pages: [FetchedPage]) -> Filed {

@@ -22,8 +22,41 @@ fn Call.is_within(self, tolerance: Tolerance, other: Call) -> Bool {
 
 fn Tolerance.exact_length(self) -> i128 { i128(@feet.units) * i128(LengthUnit.feet.micrometers) }
 
+// Says whether all of a line's calls of one rank count as agreeing with the senior one. If they're
+// tied, none is senior, so a tolerance never breaks a tie.
+fn are_all_tolerated(rivals: [CitedCall], tolerance: Tolerance) -> Bool {
+  senior = controlling_call(rivals) else return false
+  if not rivals.all(rival => rival.call.is_within(tolerance, senior.call)) { return false }
+
+  // A senior course with no corners can be near two that join different ones, or run opposite ways.
+  placed = rivals.first_where(rival => rival.call.names_a_corner()) else return true
+  rivals.all(rival => rival.call.runs_with(placed.call))
+}
+
+// This is false only of two courses that join different corners, or run opposite ways.
+fn Call.runs_with(self, other: Call) -> Bool {
+  claim result == not run_apart(self, other)
+
+  (:course(a), :course(b)) = (self, other) else return true
+  a.is_within(half_turn / 2, b)
+}
+
 // The rest of this file says what's within tolerance in a surveyor's terms, for the claims. It uses
 // neither `azimuth` nor the units' tables, so that a slip in those can't change both.
+
+// Two courses or distances stand together if both are close to the senior one of their line.
+spec fn are_tolerated(a: Call, b: Call, calls: [CitedCall], tolerance: Tolerance) -> Bool {
+  opaque
+  a is :course(_) | :distance(_)
+    and controlling_call(of_rank(calls, a.rank())) is some(senior)
+    and are_close(a, senior.call, tolerance)
+    and are_close(b, senior.call, tolerance)
+    and not run_apart(a, b)
+}
+
+spec fn run_apart(one: Call, other: Call) -> Bool {
+  one is :course(a) and other is :course(b) and not are_close_courses(a, b, 90 * 3600)
+}
 
 spec fn are_close(one: Call, other: Call, tolerance: Tolerance) -> Bool {
   opaque

@@ -1,4 +1,4 @@
-import ./samples { acres, heading, feet, meters, monument }
+import ./samples { acres, cite, deed, feet, heading, meters, monument }
 
 const usual = Tolerance { seconds: 20, feet: 0.1 }
 const widest = Tolerance { seconds: 3600, feet: ToleranceFeet.units(Int.max_value()) }
@@ -54,4 +54,50 @@ test "the widest tolerance and the longest distance are compared exactly" {
 test "monuments and areas get no tolerance" {
   expect not acres(10).is_within(widest, acres(10.000001))
   expect not monument("iron pin").is_within(widest, monument("iron pipe"))
+}
+
+// Weighs the calls of deeds that were recorded a year apart, senior first.
+fn weigh_chain(deeds: [List<Call>]) -> Boundary {
+  var found = List<CitedCall>()
+  for at, calls in reverse deeds { found.extend(calls.map(call => cite(call, deed(1950 + at)))) }
+  weigh(Line { adjoiner: "B" }, found, usual)
+}
+
+fn disputed(deeds: [List<Call>]) -> List<Rank> {
+  weigh_chain(deeds).conflicts.map(conflict => conflict.rank)
+}
+
+test "each junior call is measured from the senior one, and not from another junior" {
+  expect disputed([[feet(660)], [feet(660.1)], [feet(659.9)]]) == []
+  expect disputed([[feet(660)], [feet(660.1)], [feet(660.2)]]) == [:distance]
+
+  (senior, left) = (heading("N 10 0 0 E"), heading("N 9 59 40 E", "1", "2"))
+  expect disputed([[senior], [left], [heading("S 10 0 20 W", "2", "1")]]) == []
+  expect disputed([[senior], [left], [heading("N 9 59 20 E", "1", "2")]]) == [:course]
+}
+
+test "two junior courses that run apart conflict, though each is near a senior one with no corners" {
+  other = each(heading("N 10 0 5 E", "2", "1"), heading("N 10 0 5 E", "1", "3"))
+  expect disputed([[heading("N 10 0 0 E")], [heading("N 10 0 5 E", "1", "2")], [other]])
+    == [:course]
+}
+
+test "the earliest calls are tied however little they differ" {
+  boundary = weigh_chain([[feet(660), feet(660.01)]])
+  expect boundary.controlling is none and boundary.conflicts.map(it => it.ruling) == [:tied]
+  expect disputed([[monument("oak"), feet(660), feet(660.01)]]) == [:distance]
+}
+
+test "a line that's tied by its monuments still has a senior distance" {
+  expect disputed([[monument("oak"), monument("elm"), feet(660)], [feet(660.01)]]) == [:monument]
+}
+
+test "a call that's within tolerance stands for the senior one in vouching for another" {
+  expect disputed([[feet(660)], [monument("oak"), feet(660.1)]]) == []
+  expect disputed([[feet(660)], [feet(660.1), acres(10)]]) == []
+  expect disputed([[feet(660)], [feet(660.2), acres(10)]]) == [:distance, :area]
+}
+
+test "distances that nearly agree still need a document that gives the controlling call" {
+  expect disputed([[feet(660)], [feet(660.1)], [monument("oak")]]) == [:distance]
 }

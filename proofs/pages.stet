@@ -50,8 +50,13 @@ proof fn line_has_its_calls(
   }
 }
 
-proof fn corners_are_settled(boundaries: [Boundary], parcel: Str, pages: [FetchedPage]) {
-  require every boundary in boundaries { is_rightly_weighed(boundary) }
+proof fn corners_are_settled(
+  boundaries: [Boundary],
+  parcel: Str,
+  pages: [FetchedPage],
+  tolerance: Tolerance,
+) {
+  require every boundary in boundaries { is_rightly_weighed(boundary, tolerance) }
   require weighs_every_corner(boundaries, parcel, pages)
   claim settles_every_corner(boundaries, parcel, pages)
 

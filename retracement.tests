@@ -1,0 +1,134 @@
+// Looks up A with a tolerance, after a modern plat has measured its old deed's line again.
+
+import ./platdeed {
+  Call, CitedCall, Conflict, Document, LineCall, Lookup, Options, Rank, Recorder, Report, StandIn,
+  Tolerance, look_up, made_up_document,
+}
+import ./samples { acres, cite, feet, heading, meters }
+
+const usual = Tolerance { seconds: 20, feet: 0.1 }
+const old_course = heading("N 10 0 0 E", "1", "2")
+const old_calls: List<Call> = [old_course, feet(660)]
+const new_calls: List<Call> = [heading("S 9 59 41 W", "2", "1"), feet(659.94)]
+
+fn deed_a() -> Document { made_up_document("A-1", :deed, "1948-01-01") }
+fn deed_b() -> Document { made_up_document("B-1", :deed, "1953-01-01") }
+fn plat() -> Document { made_up_document("P-1", :plat, "2004-01-01") }
+
+fn shared(calls: [Call]) -> List<LineCall> {
+  calls.map(says => LineCall { parcel: "A", adjoiner: "B", says })
+}
+
+fn along(leg: Str, calls: [Call]) -> List<LineCall> {
+  calls.map(says => LineCall { parcel: "A", leg, says })
+}
+
+fn county_of(in_deed: List<LineCall>, in_plat: List<LineCall>) -> StandIn {
+  var county = StandIn {}
+  county.record(deed_a(), ["A"], [in_deed])
+  county.record(plat(), ["A", "B"], [in_plat])
+  county
+}
+
+fn retraced(in_deed: [Call], in_plat: [Call]) -> StandIn {
+  county_of(shared(in_deed), shared(in_plat))
+}
+
+fn complete_report(county: StandIn, tolerance: Tolerance = usual) -> Report {
+  lookup = with Recorder = county { look_up("A", Options { tolerance }) }
+  expect lookup is :complete(_)
+  lookup.report()
+}
+
+fn Report.conflicts(self) -> List<Conflict> { @boundaries.flat_map(boundary => boundary.conflicts) }
+fn Report.disputed(self) -> List<Rank> { @conflicts().map(conflict => conflict.rank) }
+
+test "a plat that's within tolerance of the deed has no conflict with it" {
+  county = retraced(old_calls, new_calls)
+  report = complete_report(county)
+  expect report.tolerance == usual and report.disputed() == []
+  expect report.boundaries[0].controlling == cite(old_course, deed_a())
+
+  exact = with Recorder = county { look_up("A").report() }
+  expect exact.tolerance == Tolerance { seconds: 0, feet: 0 }
+  expect exact.disputed() == [:course, :distance]
+}
+
+test "each tolerance is only for its own kind of call" {
+  county = retraced(old_calls, new_calls)
+  expect complete_report(county, Tolerance { seconds: 20 }).disputed() == [:distance]
+  expect complete_report(county, Tolerance { feet: 20 }).disputed() == [:course]
+}
+
+test "a difference of exactly the tolerance is within it" {
+  (at_limit, past_limit) = (heading("N 10 0 20 E", "1", "2"), heading("N 10 0 21 E", "1", "2"))
+  expect complete_report(retraced(old_calls, [at_limit, feet(660.1)])).disputed() == []
+  expect complete_report(retraced(old_calls, [past_limit, feet(660.1)])).disputed() == [:course]
+  expect complete_report(retraced(old_calls, [at_limit, feet(660.100001)])).disputed()
+    == [:distance]
+}
+
+test "a distance in meters is converted exactly" {
+  expect complete_report(retraced(old_calls, [meters(201.19)])).disputed() == []
+  expect complete_report(retraced(old_calls, [meters(201.2)])).disputed() == [:distance]
+}
+
+test "a course may be in the next quadrant, but not at another corner or run the wrong way" {
+  in_deed = [heading("N 0 0 5 E", "1", "2"), feet(660)]
+  for course in [heading("N 0 0 10 W", "1", "2"), heading("S 0 0 10 E")] {
+    expect complete_report(retraced(in_deed, [course])).disputed() == []
+  }
+
+  for course in [heading("N 0 0 5 E", "1", "3"), heading("N 0 0 5 E", "2", "1")] {
+    expect complete_report(retraced(in_deed, [course])).disputed() == [:course]
+  }
+}
+
+test "a blunder's conflict lists every distance, even one that's within tolerance" {
+  var county = retraced(old_calls, new_calls)
+  county.record(deed_b(), ["B"], [shared([feet(600)])])
+  expect complete_report(county).conflicts() == [
+    Conflict {
+      rank: :distance,
+      calls: [cite(feet(660), deed_a()), cite(feet(600), deed_b()), cite(feet(659.94), plat())],
+      ruling: :by_rank(cite(old_course, deed_a())),
+    },
+  ]
+}
+
+test "areas that nearly agree still conflict" {
+  county = retraced(old_calls + [acres(10)], new_calls + [acres(9.999)])
+  report = complete_report(county)
+  expect report.disputed() == [:area] and report.area_conflict is not none
+  expect report.area_conflict == complete_report(county, Tolerance {}).area_conflict
+}
+
+test "a tolerance doesn't close a gap" {
+  var county = StandIn {}
+  county.record(deed_a(), ["A"], [shared(old_calls)])
+  county.record(plat(), ["A"], [shared(new_calls)])
+  county.slow_search("B", 1h)
+  lookup = with Recorder = county { look_up("A", Options { tolerance: usual }) }
+  expect lookup is :provisional(_) and lookup.report().gaps == [:unsearched("B", :timed_out)]
+  expect lookup.report().disputed() == []
+}
+
+test "a plat's nearly equal course vouches for its distance, and the description is the same" {
+  county = county_of(
+    along("west", [heading("N 30 30 0 E", "1", "2"), feet(300)])
+      + along("east", [heading("S 59 30 0 E", "2", "3"), feet(400)])
+      + along("south", [heading("S 83 37 48 W", "3", "1")]),
+    along("south", [heading("S 83 37 55 W", "3", "1"), feet(500)]),
+  )
+  report = complete_report(county)
+  expect report.disputed() == []
+  :described(description) = report.walk else panic("there's no description: {report.walk}")
+  expect "{description.steps[2]}"
+    == `Unshared line (south): S 83°37'48" W (deed A-1 of 1948-01-01, page 1), 500 feet (plat P-1 of 2004-01-01, page 1), to corner 1`
+  expect (description.perimeter, description.misclosure, description.acres) == (1200.0, 0.0, 1.377)
+
+  exact = complete_report(county, Tolerance {})
+  expect exact.walk == report.walk
+  expect exact.disputed() == [:course, :distance]
+  expect exact.boundaries[2].line.leg == "south" and exact.boundaries[2].conflicts.size == 2
+}
