@@ -9,13 +9,17 @@ Lookup is Shown {
 Report is Shown {
   fn text(self) -> Text {
     var lines: List<Text> = ["Parcel {@parcel}"]
+    if not @tolerance.is_zero() { lines.push("Tolerances: {@tolerance}") }
     is_provisional = not @gaps.is_empty()
     if is_provisional {
       lines.push("PROVISIONAL: what couldn't be read or compared may change any of these rulings.")
       for gap in @gaps { lines.push("  {gap}") }
     }
 
-    for boundary in @boundaries { lines.append(boundary_lines(boundary, is_provisional)) }
+    for boundary in @boundaries {
+      lines.append(boundary_lines(boundary, is_provisional, @tolerance))
+    }
+
     if @area_conflict is some(conflict) {
       lines.append(["", "Conflict over the area of {@parcel}:"])
       for cited in conflict.calls { lines.push("  {cited}") }
@@ -38,7 +42,11 @@ Report is Shown {
   }
 }
 
-fn boundary_lines(boundary: Boundary, is_provisional: Bool) -> List<Text> {
+fn boundary_lines(
+  boundary: Boundary,
+  is_provisional: Bool,
+  tolerance: Tolerance = Tolerance {},
+) -> List<Text> {
   var lines: List<Text> = ["", "{boundary.line}"]
   lines.push(match boundary.controlling {
     some(winner) => "  Controlling call: {winner}"
@@ -46,8 +54,9 @@ fn boundary_lines(boundary: Boundary, is_provisional: Bool) -> List<Text> {
   })
 
   if boundary.conflicts.is_empty() {
+    degree = if tolerance.is_zero() { "" } else { " beyond tolerance" }
     scope = if is_provisional { " among the calls that were compared" } else { "" }
-    lines.push("  No conflicts{scope}.")
+    lines.push("  No conflicts{degree}{scope}.")
   }
 
   for conflict in boundary.conflicts {
@@ -155,6 +164,13 @@ fn printable(line: Str) -> Text {
   }
 
   text
+}
+
+Tolerance is Shown {
+  fn text(self) -> Text {
+    unit = if @seconds == 1 { "second" } else { "seconds" }
+    "{@seconds} {unit} for courses, {@feet.text().without_trailing_zeros()} feet for distances"
+  }
 }
 
 Line is Shown {

@@ -54,6 +54,38 @@ test "a plat that's within tolerance of the deed has no conflict with it" {
   expect exact.disputed() == [:course, :distance]
 }
 
+test "the print gives both tolerances, and says that a line has no conflict beyond them" {
+  expect "{complete_report(retraced(old_calls, new_calls))}".starts_with("""
+    Parcel A
+    Tolerances: 20 seconds for courses, 0.1 feet for distances
+
+    Line shared with B
+      Controlling call: N 10°00'00" E from corner 1 to corner 2 (deed A-1 of 1948-01-01, page 1)
+      No conflicts beyond tolerance.
+
+    """)
+}
+
+test "the print gives both tolerances if only one is set" {
+  (tolerance, expected) = each(
+    (Tolerance { seconds: 1 }, "Tolerances: 1 second for courses, 0 feet for distances"),
+    (Tolerance { seconds: 3600 }, "Tolerances: 3600 seconds for courses, 0 feet for distances"),
+    (
+      Tolerance { feet: 0.000001 },
+      "Tolerances: 0 seconds for courses, 0.000001 feet for distances",
+    ),
+    (Tolerance { feet: 10 }, "Tolerances: 0 seconds for courses, 10 feet for distances"),
+  )
+  lines =
+    "{complete_report(retraced(old_calls, old_calls), tolerance)}".lines().map(line => copy line)
+  expect lines[1] == expected and lines[5] == "  No conflicts beyond tolerance."
+}
+
+test "with none set, the print says nothing of tolerance" {
+  report = complete_report(retraced(old_calls, each(old_calls, new_calls)), Tolerance {})
+  expect not "{report}".lower_ascii().contains("tolerance")
+}
+
 test "each tolerance is only for its own kind of call" {
   county = retraced(old_calls, new_calls)
   expect complete_report(county, Tolerance { seconds: 20 }).disputed() == [:distance]
@@ -111,6 +143,14 @@ test "a tolerance doesn't close a gap" {
   lookup = with Recorder = county { look_up("A", Options { tolerance: usual }) }
   expect lookup is :provisional(_) and lookup.report().gaps == [:unsearched("B", :timed_out)]
   expect lookup.report().disputed() == []
+  expect "{lookup}".starts_with("""
+    Parcel A
+    Tolerances: 20 seconds for courses, 0.1 feet for distances
+    PROVISIONAL: what couldn't be read or compared may change any of these rulings.
+    """)
+  expect "{lookup}".contains(
+    "\n  No conflicts beyond tolerance among the calls that were compared.\n"
+  )
 }
 
 test "a plat's nearly equal course vouches for its distance, and the description is the same" {

@@ -20,6 +20,7 @@ fn Call.is_within(self, tolerance: Tolerance, other: Call) -> Bool {
   }
 }
 
+fn Tolerance.is_zero(self) -> Bool { @seconds == 0 and @feet == 0 }
 fn Tolerance.exact_length(self) -> i128 { i128(@feet.units) * i128(LengthUnit.feet.micrometers) }
 
 // Says whether all of a line's calls of one rank count as agreeing with the senior one. If they're
