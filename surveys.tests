@@ -3,8 +3,8 @@
 
 import random
 import ./platdeed {
-  Amount, Corner, Course, Distance, LengthUnit, Line, LineCall, Pole, Recorder, Side, StandIn, Step,
-  look_up,
+  Amount, Corner, Course, Distance, LengthUnit, Line, LineCall, Options, Pole, Recorder, Side,
+  StandIn, Step, Tolerance, look_up,
 }
 import ./samples { cite, deed, feet, marker, run }
 
@@ -125,6 +125,14 @@ test "a lot is described as it was laid out, however its calls are written" (see
     and description.perimeter == F64(66 * edges.sum(edge => edge.chains))
     and description.misclosure == 0.0
     and description.acres == F64(heights.sum()) / 10.0
+}
+
+test "no tolerance changes a lot's description" (seed: u64, tolerance: Tolerance) {
+  var rng = random.new(seed)
+  steps = true_steps(outline([1 + rng.below(3), 1 + rng.below(3)]), edit rng)
+  with Recorder = county_of(steps, edit rng) {
+    expect look_up("A", Options { tolerance }).report().walk == look_up("A").report().walk
+  }
 }
 
 test "a lot that lacks any one of its lines has no description" (seed: u64) {

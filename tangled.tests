@@ -5,42 +5,53 @@ import random
 import tasks
 import ./platdeed {
   AreaConflict, Boundary, Call, CitedCall, Conflict, Corner, Course, Distance, Document, Gap, Line,
-  LineCall, Lookup, Monument, Page, ParcelId, Rank, Recorder, StandIn, look_up,
+  LineCall, Lookup, Monument, Options, Page, ParcelId, Rank, Recorder, Report, StandIn, Tolerance,
+  look_up,
 }
-import ./samples { acres, deed, feet, monument, north_east, square_feet }
+import ./samples { acres, deed, feet, heading, monument, north_east, square_feet }
 
-// One thing that a document can say, and the ways to word it.
-data Saying { rank: Rank, wordings: List<Call> }
+// One thing that a document can say, and the ways to word it. `measure` is a distance's feet, or
+// the seconds by which a course's northern end is east of north.
+data Saying { rank: Rank, measure: Int = 0, wordings: List<Call> }
 
 const sayings: List<Saying> = [
   Saying { rank: :monument, wordings: [monument("iron pin"), monument(" Iron  PIN")] },
   Saying { rank: :monument, wordings: [monument("iron pipe")] },
   Saying {
     rank: :course,
+    measure: 7200,
     wordings: [north_east(2), :course(Course { from: :south, degrees: 2, toward: :west })],
   },
   Saying {
     rank: :course,
+    measure: 9000,
     wordings: [:course(Course { from: :north, degrees: 2, minutes: 30, toward: :east })],
   },
-  Saying { rank: :course, wordings: [:course(Course { from: :south, degrees: 2, toward: :east })] },
+  Saying {
+    rank: :course,
+    measure: -7200,
+    wordings: [:course(Course { from: :south, degrees: 2, toward: :east })],
+  },
   Saying {
     rank: :distance,
+    measure: 660,
     wordings: [
       feet(660),
       :distance(Distance { amount: 10, unit: :chains }),
       :distance(Distance { amount: 201.168, unit: :meters }),
     ],
   },
-  Saying { rank: :distance, wordings: [feet(10)] },
+  Saying { rank: :distance, measure: 10, wordings: [feet(10)] },
   Saying {
     rank: :distance,
+    measure: 165,
     wordings: [
       feet(165),
       :distance(Distance { amount: 10, unit: :rods }),
       :distance(Distance { amount: 250, unit: :links }),
     ],
   },
+  Saying { rank: :course, measure: 5400, wordings: [heading("N 1 30 0 E"), heading("S 1 30 0 W")] },
   Saying { rank: :area, wordings: [acres(1), square_feet(43_560, "A")] },
   Saying { rank: :area, wordings: [acres(2), square_feet(87_120, "A")] },
   Saying { rank: :area, wordings: [acres(1, "B"), square_feet(43_560, "B")] },
@@ -265,9 +276,12 @@ fn are_apart(a: CitedCall, b: CitedCall) -> Bool {
   corner_of(a) is not none and corner_of(b) is not none and corner_of(a) != corner_of(b)
 }
 
-// No course here is due east or west, so its first letter says which way it's run.
 fn are_alike(a: CitedCall, b: CitedCall) -> Bool {
-  if meaning(a) != meaning(b) or are_apart(a, b) { return false }
+  meaning(a) == meaning(b) and not are_apart(a, b) and are_run_alike(a, b)
+}
+
+// No course here is near east or west, so its first letter says which way it's run.
+fn are_run_alike(a: CitedCall, b: CitedCall) -> Bool {
   (:course(one), :course(other)) = (a.call, b.call) else return true
   if one.start is none or other.start is none { return true }
   ends = if one.from == other.from { (other.start, other.end) } else { (other.end, other.start) }
@@ -290,6 +304,27 @@ const ranks: List<Rank> = [:monument, :course, :distance, :area]
 fn strongest(calls: [CitedCall]) -> List<CitedCall> {
   best = ranks.map(rank => of_rank(calls, rank)).filter(group => not group.is_empty())[0]
   best.filter(cited => best.all(other => age(cited.document) <= age(other.document)))
+}
+
+// Rewords each course or distance that's within tolerance of the senior one to say what that does.
+// A course keeps its corners and its direction.
+fn as_counted(calls: [CitedCall], tolerance: Tolerance) -> List<CitedCall> {
+  calls.map(cited => {
+    earliest = strongest(of_rank(calls, meaning(cited).rank))
+    senior = earliest[0]
+    if differ(earliest) or not are_run_alike(cited, senior) { return cited }
+    apart = (meaning(cited).measure - meaning(senior).measure).abs()
+    match (cited.call, senior.call) {
+      (:course(own), :course(it)) if apart <= tolerance.seconds => {
+        (start, end) = if own.from == it.from { (own.start, own.end) } else { (own.end, own.start) }
+        CitedCall { ..cited, call: placed(senior.call, start, end) }
+      }
+      (:distance(_), _) if apart <= tolerance.feet.to_int(:down) => {
+        CitedCall { ..cited, call: senior.call }
+      }
+      else => cited
+    }
+  })
 }
 
 fn is_in_doubt(rivals: [CitedCall], winner: CitedCall?, calls: [CitedCall]) -> Bool {
@@ -317,7 +352,7 @@ fn has_same_items<T: Equal>(a: [T], b: [T]) -> Bool {
   a.size == b.size and a.all(item => a.count(x => x == item) == b.count(x => x == item))
 }
 
-fn expect_right_rulings(boundary: Boundary, calls: [CitedCall]) {
+fn expect_right_rulings(boundary: Boundary, calls: [CitedCall], tolerance: Tolerance) {
   expect has_same_items(boundary.calls, calls)
   expect (boundary.controlling is none) == differ(strongest(calls))
   if boundary.controlling is some(winner) {
@@ -333,8 +368,9 @@ fn expect_right_rulings(boundary: Boundary, calls: [CitedCall]) {
   }
 
   others = boundary.conflicts[disputed.size..]
+  counted = as_counted(calls, tolerance)
   expect others.map(conflict => conflict.rank)
-    == ranks.filter(rank => is_in_doubt(of_rank(calls, rank), boundary.controlling, calls))
+    == ranks.filter(rank => is_in_doubt(of_rank(counted, rank), boundary.controlling, counted))
   for conflict in others {
     expect conflict.corner is none
     expect has_same_items(conflict.calls, of_rank(calls, conflict.rank))
@@ -370,8 +406,9 @@ fn expect_right_areas(found: AreaConflict?, areas: [CitedCall]) {
   if conflict.senior is some(senior) { expect strongest(areas).has(senior) }
 }
 
-fn expect_right_report(county: StandIn, lookup: Lookup) {
+fn expect_right_report(county: StandIn, lookup: Lookup, tolerance: Tolerance = Tolerance {}) {
   report = lookup.report()
+  expect report.tolerance == tolerance
   notebook = research(county, report.parcel)
   expect has_same_items(report.gaps, notebook.gaps)
   expect (lookup is :complete(_)) == notebook.gaps.is_empty()
@@ -379,7 +416,7 @@ fn expect_right_report(county: StandIn, lookup: Lookup) {
   expect report.documents.map(age).is_sorted()
   expect has_same_items(report.boundaries.map(boundary => boundary.line), notebook.lines.keys())
   for boundary in report.boundaries {
-    expect_right_rulings(boundary, notebook.calls_on(boundary.line, report.parcel))
+    expect_right_rulings(boundary, notebook.calls_on(boundary.line, report.parcel), tolerance)
   }
 
   expect_right_areas(report.area_conflict, notebook.areas)
@@ -399,6 +436,43 @@ test "so does a lookup where the calls give corners" (seed: u64) {
     with_corners(neglected_county(seed), seed),
   ] {
     expect_right_report(county, with Recorder = county { look_up("A") })
+  }
+}
+
+// These are at the differences between the sayings, or just short of them.
+const tolerances: List<Tolerance> = [
+  Tolerance { seconds: 1799, feet: 155 },
+  Tolerance { seconds: 1800, feet: 494.999999 },
+  Tolerance { seconds: 1800, feet: 495 },
+  Tolerance { seconds: 3600, feet: 650 },
+]
+
+test "so does a lookup with a tolerance" (seed: u64) {
+  var rng = random.new(seed ^ 3)
+  for county in [resurveyed_county(seed), with_corners(neglected_county(seed), seed)] {
+    tolerance = pick(tolerances, edit rng)
+    lookup = with Recorder = county { look_up("A", Options { tolerance }) }
+    expect_right_report(county, lookup, tolerance)
+  }
+}
+
+fn Report.conflicts(self) -> List<(Line, Conflict)> {
+  @boundaries.flat_map(boundary => boundary.conflicts.map(conflict => (boundary.line, conflict)))
+}
+
+fn Report.apart_from_conflicts(self) -> Report {
+  boundaries = @boundaries.map(boundary => Boundary { ..boundary, conflicts: [] })
+  Report { ..self, tolerance: Tolerance {}, boundaries }
+}
+
+test "a tolerance only takes conflicts away, and never one over a monument" (seed: u64) {
+  var rng = random.new(seed ^ 3)
+  with Recorder = with_corners(neglected_county(seed), seed) {
+    exact = look_up("A").report()
+    loose = look_up("A", Options { tolerance: pick(tolerances, edit rng) }).report()
+    expect loose.apart_from_conflicts() == exact.apart_from_conflicts()
+    expect loose.conflicts() == exact.conflicts()
+      .filter(found => { found.1.rank is :monument or loose.conflicts().has(found) })
   }
 }
 
@@ -490,6 +564,17 @@ test "tangled counties have corners that are tied and settled, on lines that are
       })
     }
   }
+}
+
+test "tangled counties have courses, distances and areas whose conflicts a tolerance takes away" {
+  excused = List.filled_by(200, seed => u64(seed)).flat_map(seed => {
+    with Recorder = with_corners(tangled_county(seed), seed) {
+      loose = look_up("A", Options { tolerance: tolerances[3] }).report().conflicts()
+      look_up("A").report().conflicts().filter(found => not loose.has(found))
+    }
+  })
+
+  for rank in ranks[1..] { expect excused.any(found => found.1.rank == rank) }
 }
 
 test "tangled counties have unheard sides and stray documents" {
