@@ -41,8 +41,10 @@ fn weigh(line: Line, found: [CitedCall], tolerance: Tolerance = Tolerance {}) ->
   claim reports_every_misfit(result, tolerance)
   claim reports_only_real_conflicts(result, tolerance)
   claim is_in_order(result)
+  claim result.calls == strongest_first(found)
+  claim result.controlling == controlling_call(result.calls)
 
-  calls = found.sorted_by(cited => cited.priority())
+  calls = strongest_first(found)
   controlling = controlling_call(calls)
   conflicts = conflicts_at_corners(calls) + conflicts_by_rank(calls, controlling, tolerance)
   prove is_strongest_first(calls)
@@ -59,6 +61,10 @@ fn weigh(line: Line, found: [CitedCall], tolerance: Tolerance = Tolerance {}) ->
   }
 
   Boundary { line, calls, controlling, conflicts }
+}
+
+fn strongest_first(calls: [CitedCall]) -> List<CitedCall> {
+  calls.sorted_by(cited => cited.priority())
 }
 
 // Returns the conflicts that name no corner, which the line's controlling call rules.
@@ -148,6 +154,16 @@ fn conflict_of_rank(
   }
 
   rivals = calls.filter(cited => cited.call.rank() == rank)
+  prove every a in calls { a.call.rank() != rank or rivals.has(a) }
+  prove every a in rivals {
+    every b in rivals {
+      disagree_beyond(a.call, b.call, controlling, calls, tolerance)
+        == disagree_beyond(b.call, a.call, controlling, calls, tolerance)
+    }
+  } by {
+    disagreement_is_mutual(a.call, b.call, controlling, calls, tolerance)
+  }
+
   if not is_in_doubt(rivals, controlling, calls, tolerance) { return none }
   Conflict { rank, calls: rivals, ruling: ruling_on(rank, controlling) }
 }
@@ -160,10 +176,19 @@ fn is_in_doubt(
   calls: [CitedCall],
   tolerance: Tolerance,
 ) -> Bool {
-  proved require is_whole_rank(rivals, calls)
+  proved require is_whole_rank(rivals, calls) and is_rank_in_order(rivals, calls)
   claim result == has_doubtful_call(rivals, controlling, calls, tolerance)
 
+  prove every a in rivals {
+    every b in rivals {
+      a.call is not :monument(_)
+        or disagree_beyond(b.call, a.call, controlling, calls, tolerance)
+          == are_at_odds(b.call, a.call)
+    }
+  }
+
   if rivals.all(rival => rival.call is :monument(_)) { return has_unplaced_contradiction(rivals) }
+  proof tolerance_excuses_just_these(rivals, controlling, calls, tolerance)
   if has_disagreement(rivals, controlling) and not are_all_tolerated(rivals, tolerance) {
     return true
   }
@@ -174,6 +199,18 @@ fn is_in_doubt(
     every b in rivals {
       subject_of(a.call, controlling) != subject_of(b.call, controlling)
         or count_as_one(a.call, b.call, calls, tolerance)
+    }
+  }
+
+  prove every a in rivals {
+    subjects.has(subject_of(a.call, controlling)) == any b in confirmed {
+      subject_of(b.call, controlling) == subject_of(a.call, controlling)
+    }
+  }
+
+  prove every a in rivals {
+    if subjects.has(subject_of(a.call, controlling)) {
+      confirmed.any(b => count_as_one(b.call, a.call, calls, tolerance))
     }
   }
 
@@ -248,6 +285,22 @@ fn confirmed_among(
   winner = controlling else return copy rivals
   agreeing = calls.filter(cited => cited.call.is_within(tolerance, winner.call))
   witnesses = Set.of(agreeing.map(cited => cited.document.id))
+  prove every b in agreeing { calls.has(b) and are_close(b.call, winner.call, tolerance) }
+  prove every a in calls {
+    witnesses.has(a.document.id) == any b in agreeing { a.document.id == b.document.id }
+  }
+
+  prove every a in calls {
+    every b in calls {
+      if count_as_one(b.call, a.call, calls, tolerance) {
+        b.call.rank() == a.call.rank()
+          and subject_of(b.call, controlling) == subject_of(a.call, controlling)
+      }
+    }
+  } by {
+    one_call_has_one_subject(b.call, a.call, controlling, calls, tolerance)
+  }
+
   prove every a in calls {
     witnesses.has(a.document.id) == any b in calls {
       a.document.id == b.document.id and are_close(b.call, winner.call, tolerance)
@@ -332,6 +385,7 @@ spec fn disagree_beyond(
 }
 
 spec fn count_as_one(a: Call, b: Call, calls: [CitedCall], tolerance: Tolerance) -> Bool {
+  opaque
   says_the_same(a, b) or are_tolerated(a, b, calls, tolerance)
 }
 
@@ -410,6 +464,11 @@ spec fn is_whole_rank(rivals: [CitedCall], calls: [CitedCall]) -> Bool {
   every a in rivals {
     calls.has(a) and every b in calls { rivals.has(b) == (b.call.rank() == a.call.rank()) }
   }
+}
+
+// They're in the line's order too, so their senior is the line's.
+spec fn is_rank_in_order(rivals: [CitedCall], calls: [CitedCall]) -> Bool {
+  every a in rivals { rivals == of_rank(calls, a.call.rank()) }
 }
 
 spec fn is_in_order(boundary: Boundary) -> Bool {

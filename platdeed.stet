@@ -17,6 +17,7 @@ part lookup
 part site
 part printing
 part proofs/pages
+part proofs/tolerating
 
 must only panic explicitly
 

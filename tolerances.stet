@@ -26,11 +26,34 @@ fn Tolerance.exact_length(self) -> i128 { i128(@feet.units) * i128(LengthUnit.fe
 // Says whether all of a line's calls of one rank count as agreeing with the senior one. If they're
 // tied, none is senior, so a tolerance never breaks a tie.
 fn are_all_tolerated(rivals: [CitedCall], tolerance: Tolerance) -> Bool {
+  claim result == are_all_near(rivals, tolerance)
+
   senior = controlling_call(rivals) else return false
+  prove rivals.has(senior) and is_senior_among(senior, rivals)
+  prove senior_of(rivals) is some(found) and is_senior_among(found, rivals)
+  prove every a in rivals {
+    senior_of(rivals) is some(found)
+      and are_close(a.call, found.call, tolerance) == are_close(a.call, senior.call, tolerance)
+  } by {
+    if senior_of(rivals) is some(found) {
+      any_senior_will_do(a.call, found, senior, rivals, tolerance)
+    }
+  }
+
   if not rivals.all(rival => rival.call.is_within(tolerance, senior.call)) { return false }
 
   // A senior course with no corners can be near two that join different ones, or run opposite ways.
   placed = rivals.first_where(rival => rival.call.names_a_corner()) else return true
+  prove every a in rivals {
+    every b in rivals {
+      if not run_apart(a.call, placed.call) and not run_apart(b.call, placed.call) {
+        not run_apart(a.call, b.call)
+      }
+    }
+  } by {
+    near_courses_run_together(a.call, b.call, placed.call, senior.call, tolerance)
+  }
+
   rivals.all(rival => rival.call.runs_with(placed.call))
 }
 
@@ -48,14 +71,29 @@ fn Call.runs_with(self, other: Call) -> Bool {
 // Two courses or distances stand together if both are close to the senior one of their line.
 spec fn are_tolerated(a: Call, b: Call, calls: [CitedCall], tolerance: Tolerance) -> Bool {
   opaque
-  a is :course(_) | :distance(_)
-    and controlling_call(of_rank(calls, a.rank())) is some(senior)
-    and are_close(a, senior.call, tolerance)
-    and are_close(b, senior.call, tolerance)
+  a is :course(_) | :distance(_) and are_near(a, b, senior_of(of_rank(calls, a.rank())), tolerance)
+}
+
+spec fn senior_of(rivals: [CitedCall]) -> CitedCall? {
+  opaque
+  rivals.first_where(rival => is_senior_among(rival, rivals))
+}
+
+spec fn are_all_near(rivals: [CitedCall], tolerance: Tolerance) -> Bool {
+  senior_of(rivals) is not none and every a in rivals {
+    every b in rivals { are_near(a.call, b.call, senior_of(rivals), tolerance) }
+  }
+}
+
+spec fn are_near(a: Call, b: Call, senior: CitedCall?, tolerance: Tolerance) -> Bool {
+  senior is some(cited)
+    and are_close(a, cited.call, tolerance)
+    and are_close(b, cited.call, tolerance)
     and not run_apart(a, b)
 }
 
 spec fn run_apart(one: Call, other: Call) -> Bool {
+  opaque
   one is :course(a) and other is :course(b) and not are_close_courses(a, b, 90 * 3600)
 }
 

@@ -1,0 +1,125 @@
+// What a tolerance can and can't change, and lemmas about calls that are within one.
+
+part of platdeed
+
+// With both tolerances at zero, the claims on a boundary make no exception for any two calls.
+pub proof fn zero_tolerance_is_exact(a: Call, b: Call, calls: [CitedCall]) {
+  claim are_close(a, b, Tolerance { seconds: 0, feet: 0 }) == says_the_same(a, b)
+  claim if are_tolerated(a, b, calls, Tolerance { seconds: 0, feet: 0 }) { says_the_same(a, b) }
+}
+
+// A line has the same calls and the same controlling one, or the same tie, at any two tolerances.
+pub proof fn tolerance_changes_no_control(
+  line: Line,
+  found: [CitedCall],
+  one: Tolerance,
+  other: Tolerance,
+) {
+  claim weigh(line, found, one).calls == weigh(line, found, other).calls
+  claim weigh(line, found, one).controlling == weigh(line, found, other).controlling
+}
+
+proof fn same_calls_are_close(a: Call, b: Call, tolerance: Tolerance) {
+  claim if says_the_same(a, b) { are_close(a, b, tolerance) and not run_apart(a, b) }
+}
+
+// Equally senior calls that aren't tied mean the same, so it doesn't matter which is measured from.
+proof fn any_senior_will_do(
+  call: Call,
+  one: CitedCall,
+  other: CitedCall,
+  rivals: [CitedCall],
+  tolerance: Tolerance,
+) {
+  require is_senior_among(one, rivals), is_senior_among(other, rivals)
+  claim are_close(call, one.call, tolerance) == are_close(call, other.call, tolerance)
+
+  prove not beats(one, other) and not beats(other, one) and not are_at_odds(one.call, other.call)
+  prove one.call.names_a_corner() == other.call.names_a_corner()
+  prove one.call.marked_corner() == other.call.marked_corner()
+  prove says_the_same(one.call, other.call)
+}
+
+// This holds because a tolerance is far less than a right angle.
+proof fn near_courses_run_together(
+  a: Call,
+  b: Call,
+  placed: Call,
+  senior: Call,
+  tolerance: Tolerance,
+) {
+  require are_close(a, senior, tolerance), are_close(b, senior, tolerance)
+  require are_close(placed, senior, tolerance), placed.names_a_corner()
+  claim run_apart(a, placed) or run_apart(b, placed) or not run_apart(a, b)
+}
+
+proof fn one_call_has_one_subject(
+  a: Call,
+  b: Call,
+  controlling: CitedCall?,
+  calls: [CitedCall],
+  tolerance: Tolerance,
+) {
+  claim if count_as_one(a, b, calls, tolerance) {
+    a.rank() == b.rank() and subject_of(a, controlling) == subject_of(b, controlling)
+  }
+}
+
+proof fn disagreement_is_mutual(
+  a: Call,
+  b: Call,
+  controlling: CitedCall?,
+  calls: [CitedCall],
+  tolerance: Tolerance,
+) {
+  require a.rank() == b.rank()
+  claim disagree_beyond(a, b, controlling, calls, tolerance)
+    == disagree_beyond(b, a, controlling, calls, tolerance)
+}
+
+proof fn tolerance_excuses_just_these(
+  rivals: [CitedCall],
+  controlling: CitedCall?,
+  calls: [CitedCall],
+  tolerance: Tolerance,
+) {
+  require is_rank_in_order(rivals, calls)
+  require every a in rivals {
+    a.call is not :monument(_) and every b in rivals { a.call.rank() == b.call.rank() }
+  }
+
+  claim (any a in rivals {
+    any b in rivals {
+      disagree_beyond(b.call, a.call, controlling, calls, tolerance)
+    }
+  })
+    == (not are_all_near(rivals, tolerance) and any a in rivals {
+      any b in rivals { disagree(b.call, a.call, controlling) }
+    })
+
+  prove if senior_of(rivals) is some(senior) { rivals.has(senior) }
+  prove every a in rivals {
+    every b in rivals {
+      if says_the_same(a.call, b.call) {
+        are_close(a.call, b.call, tolerance) and not run_apart(a.call, b.call)
+      }
+    }
+  } by {
+    same_calls_are_close(a.call, b.call, tolerance)
+  }
+
+  prove every a in rivals {
+    every b in rivals {
+      if a.call is :area(_) {
+        disagree_beyond(b.call, a.call, controlling, calls, tolerance)
+            == disagree(b.call, a.call, controlling)
+          and not (are_near(b.call, a.call, senior_of(rivals), tolerance)
+            and disagree(b.call, a.call, controlling))
+      } else {
+        disagree(b.call, a.call, controlling) == not says_the_same(b.call, a.call)
+          and are_tolerated(b.call, a.call, calls, tolerance)
+            == are_near(b.call, a.call, senior_of(rivals), tolerance)
+      }
+    }
+  }
+}
