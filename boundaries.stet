@@ -47,7 +47,6 @@ fn weigh(line: Line, found: [CitedCall], tolerance: Tolerance = Tolerance {}) ->
   calls = strongest_first(found)
   controlling = controlling_call(calls)
   conflicts = conflicts_at_corners(calls) + conflicts_by_rank(calls, controlling, tolerance)
-  prove is_strongest_first(calls)
   prove every a in calls {
     every b in calls {
       if a.call.rank() == b.call.rank()
@@ -154,7 +153,6 @@ fn conflict_of_rank(
   }
 
   rivals = calls.filter(cited => cited.call.rank() == rank)
-  prove every a in calls { a.call.rank() != rank or rivals.has(a) }
   prove every a in rivals {
     every b in rivals {
       disagree_beyond(a.call, b.call, controlling, calls, tolerance)
@@ -214,6 +212,8 @@ fn is_in_doubt(
     }
   }
 
+  // The rivals on a subject count as one, so a document that confirms any of them confirms them
+  // all.
   prove every a in rivals {
     subjects.has(subject_of(a.call, controlling))
       == not (controlling is some(winner)

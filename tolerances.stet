@@ -29,7 +29,6 @@ fn are_all_tolerated(rivals: [CitedCall], tolerance: Tolerance) -> Bool {
   claim result == are_all_near(rivals, tolerance)
 
   senior = controlling_call(rivals) else return false
-  prove rivals.has(senior) and is_senior_among(senior, rivals)
   prove senior_of(rivals) is some(found) and is_senior_among(found, rivals)
   prove every a in rivals {
     senior_of(rivals) is some(found)

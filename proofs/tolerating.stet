@@ -19,10 +19,6 @@ pub proof fn tolerance_changes_no_control(
   claim weigh(line, found, one).controlling == weigh(line, found, other).controlling
 }
 
-proof fn same_calls_are_close(a: Call, b: Call, tolerance: Tolerance) {
-  claim if says_the_same(a, b) { are_close(a, b, tolerance) and not run_apart(a, b) }
-}
-
 // Equally senior calls that aren't tied mean the same, so it doesn't matter which is measured from.
 proof fn any_senior_will_do(
   call: Call,
@@ -35,9 +31,6 @@ proof fn any_senior_will_do(
   claim are_close(call, one.call, tolerance) == are_close(call, other.call, tolerance)
 
   prove not beats(one, other) and not beats(other, one) and not are_at_odds(one.call, other.call)
-  prove one.call.names_a_corner() == other.call.names_a_corner()
-  prove one.call.marked_corner() == other.call.marked_corner()
-  prove says_the_same(one.call, other.call)
 }
 
 // This holds because a tolerance is far less than a right angle.
@@ -104,8 +97,6 @@ proof fn tolerance_excuses_just_these(
         are_close(a.call, b.call, tolerance) and not run_apart(a.call, b.call)
       }
     }
-  } by {
-    same_calls_are_close(a.call, b.call, tolerance)
   }
 
   prove every a in rivals {
