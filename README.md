@@ -26,7 +26,7 @@ fn main() {
 }
 ```
 
-- A `Report` has `boundaries`, `area_conflict`, `walk`, `documents` and `gaps`. Each `Boundary` has its `calls`, strongest first, its `controlling` call and its `conflicts`. A conflict's `ruling` is `:by_rank(call)`, `:by_seniority(call)` or `:tied`.
+- A `Report` has its `tolerance`, `boundaries`, `area_conflict`, `walk`, `documents` and `gaps`. Each `Boundary` has its `calls`, strongest first, its `controlling` call and its `conflicts`. A conflict's `ruling` is `:by_rank(call)`, `:by_seniority(call)` or `:tied`.
 - A line's corners are those that its own calls name, and every fetched monument at one of them is among its `calls`, wherever it's filed. Monuments at different corners never conflict. If those at one corner differ, each line with that corner has a conflict whose `corner` names it, and which the senior of them controls. A monument with no corner is compared with all of its line's others.
 - `walk` is the parcel's description, or the reason that there's none. See below.
 - Every area of the parcel on the fetched pages is compared, whatever line it's filed under. If any differ, `area_conflict` has all of those `calls`, senior first, and the `senior` one, which is none in a tie. It isn't a gap, and changes nothing on any line.
@@ -35,12 +35,27 @@ fn main() {
   - **A side that wasn't heard** (`:unheard`). Each shared line needs a call from a document that the parcel's search listed, and one from a document that the adjoiner's search listed. A plat that both list serves for both, and a monument that's filed under another line serves for neither. A neighbor who's described only by lot and block isn't heard.
   - **A document that doesn't name its parcel** (`:stray`). All of its pages were read and it has calls, but none has on either side a parcel whose search listed it. A parent tract's deed is one.
 - **Complete** means that everything listed was read, and that there's no such gap. A misspelling that trips neither rule still goes unnoticed, as when B's senior deed writes `a` for `A`, and a later deed of B spells it rightly.
-- `look_up` fails if the parcel itself can't be searched, if its task is canceled, or if there are too many pages. Its second argument is `Options { time_limit: 2m, max_at_once: 4, max_pages: 10_000 }`, where the time limit is for each request.
+- `look_up` fails if the parcel itself can't be searched, if its task is canceled, or if there are too many pages. Its second argument is `Options { time_limit: 2m, max_at_once: 4, max_pages: 10_000, tolerance: Tolerance {} }`, where the time limit is for each request.
 
 There are two demos. The first needs no site, and shows how to provide `Recorder` yourself for a county with an API of its own. The second prints the report on any parcel.
 
     stet build demo/own_recorder.stet -o tmp/own_recorder && tmp/own_recorder
     stet build demo/main.stet -o tmp/look_up && RECORDER_URL=https://recorder.example tmp/look_up 12-A
+
+## Tolerances
+Calls have to agree exactly, unless you set a tolerance:
+
+```stet
+platdeed.look_up("12-A", platdeed.Options { tolerance: platdeed.Tolerance { seconds: 20, feet: 0.1 } })
+```
+
+`seconds` is for courses, and is a whole number from 0 to 3600. `feet` is for distances in any unit, has up to six decimal places, and can't be negative. Each is zero if it's left out. To check a number that a user typed, call `ToleranceSeconds.of` or `ToleranceFeet.of`, which return none if it's out of range.
+
+- A junior course or distance that's within tolerance of the line's senior one counts as agreeing with it. A difference of exactly the tolerance is within it. Courses differ by the angle between them, even across quadrants, and no tolerance makes up for another corner or the wrong direction.
+- Each junior call is measured from the senior one, so two that are on opposite sides of it can be twice the tolerance apart. If the earliest differ and neither is senior, that rank gets no tolerance on that line.
+- Monuments and areas get none. But a document whose course is within tolerance of the controlling one counts as giving it, so its distance and area aren't in conflict just for being outranked. The same goes for a controlling distance.
+- A conflict that remains lists all of its calls, even those that are within tolerance. What controls a line, ties, the description and the gaps are the same at any tolerance.
+- If either is above zero, the print gives both below the parcel's number, and a line with no conflict says "No conflicts beyond tolerance." In a provisional report, that goes on "among the calls that were compared."
 
 ## The description
 Each line is walked on its senior course and its senior distance, whatever controls it, clockwise from the corner whose name sorts first. Monuments still hold over courses and distances, and the figures change no ruling. `report.walk` is one of these, none of which is a gap:
@@ -105,10 +120,12 @@ A monument may give the `corner` that it marks. A course may give the corners th
 For every report that `look_up` returns:
 - No call on a line outranks its controlling call, and none of equal rank was recorded before it. A line has no controlling call just when two of its strongest calls conflict and neither is senior. Between equally senior corners, the name that sorts first controls.
 - Each conflict that names no corner is ruled by its line's controlling call, and its `ruling` gives the right reason: rank if the ranks differ, and otherwise seniority.
-- Any two calls of equal rank that differ on a line are listed together in a conflict, except for monuments at different corners, and two parcels' areas where a stronger call controls. A call that the controlling one outranks is in a conflict too, unless one document gives both. A line has no other conflict.
+- Any two calls of equal rank that differ on a line are listed together in a conflict, except for monuments at different corners, two parcels' areas where a stronger call controls, and two courses or distances that are both within tolerance of the line's senior one. Even then, two courses are listed if they join different corners or run opposite ways. A call that the controlling one outranks is in a conflict too, unless one document gives both, or calls that count as agreeing with them. A line has no other conflict.
 - If two monuments in the fetched pages differ at one of a line's corners, that line has a conflict that names the corner and lists just the monuments there. The senior of them controls it, unless the earliest differ and neither is senior.
 - There's a conflict over the parcel's area just when two of its areas in the fetched pages differ. It cites all of them and nothing else, senior first, and names the senior one unless the earliest differ and neither is senior.
 - Two courses that both give corners agree just when they join the same two, and have one bearing when run from the same one. Any other two agree just when they lie along one line, to the second. Two distances, or two areas of one parcel, agree just when they're exactly equal, in whatever units.
+- A course is within tolerance of another just when it would agree but for an angle of no more than `seconds`, and a distance just when they're no more than `feet` apart, exactly. With both at zero, that's just when they agree, so the rules above make no exception for tolerance. The report carries the tolerances that it was ruled with.
+- Given the same calls, a line has the same controlling call, or the same tie, at any two tolerances. The rules below for the description and for a complete report hold at every tolerance.
 - Every call is on the fetched page that it cites, and every call on the parcel's lines in those pages is weighed. So is every monument at a line's corners, and nothing else. Each document's date and order are from an entry that the index gave.
 - A description walks each of the parcel's lines once, on its senior course and distance, with the bearing in the direction of travel. It begins at the corner that sorts first, starts each step where the last one ended, reaches three or more corners once each, and ends at the first. Each step gives its corner's senior monument, or says rightly that it's tied or has none. Each of its calls is on the fetched page that it cites, and it's marked provisional just when the report is.
 - `walk` is `:no_corners` just when no call on the lines names a corner. Otherwise it's `:blocked` just when some line can't be walked, and then it has each such line with each of its flaws, and no other.
@@ -124,11 +141,12 @@ The proofs begin at what `Recorder` answers, and end at the `Report` value. They
 - Whether two descriptions are of the same monument. The proofs take that comparison as given.
 - That a lookup succeeds and is complete when the recorder has everything and there's no unheard side or stray document, that a provisional report uses every page that was fetched, that each gap names the right page, parcel, line, document and cause, and that no line, call, document or gap is listed twice.
 - That lines which form a ring are always described, and never taken for `:no_ring`. That the walk goes clockwise, its three figures, and the senior area beside them.
-- The time limits, the other options and canceling.
+- That two whole lookups which differ only in tolerance have the same description, gaps and conflict over the parcel's area, and that a tolerance only ever takes conflicts away.
+- The time limits, `max_at_once`, `max_pages` and canceling.
 - `SiteRecorder`: the requests that it makes, and how it reads the replies.
 - The printed report and each conflict's `explanation`, including the page in a citation and the call that's named as senior.
 
-Whole lookups are also compared with a plain model, on made-up counties that have ties, legs, unshared lines, mixed units, reversed courses, corners, lost pages and failed searches. Several are run side by side with injected failures. Descriptions are compared with generated lots whose true shapes are known, and test/longest_walk.stet walks a lot of 40,000 lines.
+Whole lookups are also compared with a plain model, on made-up counties that have ties, legs, unshared lines, mixed units, reversed courses, corners, lost pages and failed searches, with tolerances and without. Several are run side by side with injected failures. Descriptions are compared with generated lots whose true shapes are known, and test/longest_walk.stet walks a lot of 40,000 lines. test/most_retracements.stet finds one blunder among 10,000 plats.
 
 ## What's checked at run time
 What a site sends is checked as it's read, so an impossible bearing or date, a corner that breaks the rules, or a call with a misspelled or misplaced field, never reaches a ruling. Whether its index is complete and its transcriptions are true can't be checked here.
