@@ -49,7 +49,7 @@ Calls have to agree exactly, unless you set a tolerance:
 platdeed.look_up("12-A", platdeed.Options { tolerance: platdeed.Tolerance { seconds: 20, feet: 0.1 } })
 ```
 
-`seconds` is for courses, and is a whole number from 0 to 3600. `feet` is for distances in any unit, has up to six decimal places, and can't be negative. Each is zero if it's left out. To check a number that a user typed, call `ToleranceSeconds.of` or `ToleranceFeet.of`, which return none if it's out of range.
+`seconds` is for courses, and is a whole number from 0 to 3600. `feet` is for distances in any unit, has up to six decimal places, and can't be negative. Each is zero if it's left out. To check a number that a user typed, write `ToleranceSeconds.of(try text.to_int())` or `ToleranceFeet.of(try Feet.read(text))`, which is none if it's out of range.
 
 - A junior course or distance that's within tolerance of the line's senior one counts as agreeing with it. A difference of exactly the tolerance is within it. Courses differ by the angle between them, even across quadrants, and no tolerance makes up for another corner or the wrong direction.
 - Each junior call is measured from the senior one, so two that are on opposite sides of it can be twice the tolerance apart. If the earliest differ and neither is senior, that rank gets no tolerance on that line.

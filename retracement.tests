@@ -1,8 +1,8 @@
 // Looks up A with a tolerance, after a modern plat has measured its old deed's line again.
 
 import ./platdeed {
-  Call, CitedCall, Conflict, Document, LineCall, Lookup, Options, Rank, Recorder, Report, StandIn,
-  Tolerance, look_up, made_up_document,
+  Call, CitedCall, Conflict, Document, Feet, LineCall, Lookup, Options, Rank, Recorder, Report,
+  StandIn, Tolerance, ToleranceFeet, look_up, made_up_document,
 }
 import ./samples { acres, cite, feet, heading, meters }
 
@@ -42,6 +42,13 @@ fn complete_report(county: StandIn, tolerance: Tolerance = usual) -> Report {
 
 fn Report.conflicts(self) -> List<Conflict> { @boundaries.flat_map(boundary => boundary.conflicts) }
 fn Report.disputed(self) -> List<Rank> { @conflicts().map(conflict => conflict.rank) }
+
+fn typed_feet(text: Str) -> ToleranceFeet? { ToleranceFeet.of(try Feet.read(text)) }
+
+test "a caller can read a tolerance that a user typed" {
+  expect typed_feet("0.1") == usual.feet
+  expect typed_feet(each("-0.1", "0.0000001", "a foot")) is none
+}
 
 test "a plat that's within tolerance of the deed has no conflict with it" {
   county = retraced(old_calls, new_calls)

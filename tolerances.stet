@@ -3,7 +3,10 @@
 part of platdeed
 
 pub type ToleranceSeconds = Int where 0 <= it <= 3600
-pub type ToleranceFeet = Decimal(6) where it >= 0
+pub type ToleranceFeet = Feet where it >= 0
+
+// This has a name so that a caller can read one from text.
+pub type Feet = Decimal(6)
 
 // `seconds` of arc are for courses, and `feet` are for distances in any unit.
 pub data Tolerance { seconds: ToleranceSeconds = 0, feet: ToleranceFeet = 0 }
