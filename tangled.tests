@@ -309,6 +309,7 @@ fn strongest(calls: [CitedCall]) -> List<CitedCall> {
 // Rewords each course or distance that's within tolerance of the senior one to say what that does.
 // A course keeps its corners and its direction.
 fn as_counted(calls: [CitedCall], tolerance: Tolerance) -> List<CitedCall> {
+  if tolerance.seconds == 0 and tolerance.feet == 0 { return copy calls }
   calls.map(cited => {
     earliest = strongest(of_rank(calls, meaning(cited).rank))
     senior = earliest[0]
