@@ -117,31 +117,60 @@ A line is known by the parcels on its two sides, in either order, and by its `le
 A monument may give the `corner` that it marks. A course may give the corners that it runs between, `start` and `end`: both or neither, and different. Corner names are county-wide, can't be blank, and are compared and sorted exactly as text. `null` means left out. A provider of your own sets the same fields of `Monument` and `Course`, whose types keep the same rules.
 
 ## What's proved
-For every report that `look_up` returns:
-- No call on a line outranks its controlling call, and none of equal rank was recorded before it. A line has no controlling call just when two of its strongest calls conflict and neither is senior. Between equally senior corners, the name that sorts first controls.
-- Each conflict that names no corner is ruled by its line's controlling call, and its `ruling` gives the right reason: rank if the ranks differ, and otherwise seniority.
-- Any two calls of equal rank that differ on a line are listed together in a conflict, except for monuments at different corners, two parcels' areas where a stronger call controls, and two courses or distances that are both within tolerance of the line's senior one. Even then, two courses are listed if they join different corners or run opposite ways. A call that the controlling one outranks is in a conflict too, unless one document gives both, or calls that count as agreeing with them. A line has no other conflict.
-- If two monuments in the fetched pages differ at one of a line's corners, that line has a conflict that names the corner and lists just the monuments there. The senior of them controls it, unless the earliest differ and neither is senior.
-- There's a conflict over the parcel's area just when two of its areas in the fetched pages differ. It cites all of them and nothing else, senior first, and names the senior one unless the earliest differ and neither is senior.
-- Two courses that both give corners agree just when they join the same two, and have one bearing when run from the same one. Any other two agree just when they lie along one line, to the second. Two distances, or two areas of one parcel, agree just when they're exactly equal, in whatever units.
-- A course is within tolerance of another just when it would agree but for an angle of no more than `seconds`, and a distance just when they're no more than `feet` apart, exactly. With both at zero, that's just when they agree, so the rules above make no exception for tolerance. The report carries the tolerances that it was ruled with.
-- Given the same calls, a line has the same controlling call, or the same tie, at any two tolerances. The rules below for the description and for a complete report hold at every tolerance.
-- Every call is on the fetched page that it cites, and every call on the parcel's lines in those pages is weighed. So is every monument at a line's corners, and nothing else. Each document's date and order are from an entry that the index gave.
-- A description walks each of the parcel's lines once, on its senior course and distance, with the bearing in the direction of travel. It begins at the corner that sorts first, starts each step where the last one ended, reaches three or more corners once each, and ends at the first. Each step gives its corner's senior monument, or says rightly that it's tied or has none. Each of its calls is on the fetched page that it cites, and it's marked provisional just when the report is.
-- `walk` is `:no_corners` just when no call on the lines names a corner. Otherwise it's `:blocked` just when some line can't be walked, and then it has each such line with each of its flaws, and no other.
-- If the report is complete, the parcel was searched, and so was every adjoiner that a fetched page gives it. Every page of every document that those searches listed was read, and none of those documents was listed with two dates, orders or page counts. A report is complete just when it has no gaps.
-- If the report is complete, each shared line has a call of its own from a document that the parcel's search listed, and one from a document that the adjoiner's search listed. Each document that has calls has one on a line of a parcel whose search listed it.
-- Calls are listed strongest first. `documents` has just those that a page was fetched of, senior first.
+These hold for every report that `look_up` returns, at any tolerance.
 
-A page counts as fetched, or a parcel as searched, only if `Recorder` gave that answer to that request. Two small functions in requests.stet are proved to see to that, and no other module can make such a value.
+**What controls**
+- No call on a line outranks its controlling call, and none of equal rank was recorded before it. Of equally senior monuments at different corners, the one whose corner sorts first controls.
+- A line has no controlling call just when two of its strongest calls conflict and neither is senior.
+- A conflict that names no corner is ruled by its line's controlling call. Its `ruling` gives the right reason: rank if the ranks differ, and otherwise seniority.
 
-The proofs begin at what `Recorder` answers, and end at the `Report` value. They don't say that a lookup succeeds, or that it's complete when it could be. For a provisional report, they cover the fetched pages that it uses, and don't say that it uses them all.
+**What's in conflict**
+- Two calls of equal rank that differ on a line are listed together in a conflict, unless they're:
+  - monuments at different corners
+  - areas of two parcels, on a line that a stronger call controls
+  - courses or distances that are both within tolerance of the line's senior one. Two courses that join different corners, or run opposite ways between the same two, are still listed.
+- A call that the controlling one outranks is in a conflict too, unless one document gives both. For this, a course or distance that's within tolerance of the senior one stands for it.
+- If two fetched monuments differ at one of a line's corners, the line has a conflict that names the corner and lists just the monuments there. The senior one controls it, unless the earliest differ and neither is senior.
+- A line has no conflicts but those.
+- There's a conflict over the parcel's area just when two of its fetched areas differ. It cites all of them and nothing else, and names the senior one unless the earliest differ and neither is senior.
+
+**When calls agree**
+- Two courses that both give corners agree just when they join the same two, and have one bearing when run from the same one. Any other two agree just when they lie along one line, to the second.
+- Two distances, or two areas of one parcel, agree just when they're exactly equal, in whatever units.
+- Two courses are within tolerance just when they would agree but for an angle of no more than `seconds`, and two distances just when they're no more than `feet` apart. With both at zero, only calls that agree are within tolerance.
+- The report carries the tolerances that it was ruled with.
+- Weighing the same calls at two tolerances gives a line the same controlling call, or the same tie. Comparing two whole lookups is only tested.
+
+**Citations**
+- Every call on a line is on the fetched page that it cites. Its document's date and order are from an entry that the index gave.
+- A line has every fetched call that's filed under it, every fetched monument at its corners, and nothing else.
+- Calls are listed strongest first, and senior first within a rank. `documents` has just those that a page was fetched of, senior first.
+
+**The description**
+- It walks each of the parcel's lines once, on its senior course and distance, with the bearing in the direction of travel.
+- It begins at the corner that sorts first, starts each step where the last one ended, reaches three or more corners once each, and ends where it began.
+- Each step gives its corner's senior monument, or says rightly that it's tied or has none. A step's course, distance and monument are on the fetched pages that they cite.
+- It's marked provisional just when the report is.
+- `walk` is `:no_corners` just when no call on the lines names a corner. Otherwise it's `:blocked` just when some line can't be walked, and then it gives every flaw of every such line, and no other.
+
+**A complete report**
+- A report is complete just when it has no gaps.
+- The parcel was searched, and so was every adjoiner that a fetched page gives it. Every page of every document that those searches listed was read, and none of those documents was listed with two dates, orders or page counts.
+- Each shared line has a call of its own from a document that the parcel's search listed, and one from a document that the adjoiner's search listed.
+- Each document that has calls has one on a line of a parcel whose search listed it.
+
+**Where the proofs stop**
+- They begin at what `Recorder` answers, and end at the `Report` value. A page counts as fetched, or a parcel as searched, only if `Recorder` gave that answer to that request.
+- They know lines and corners only by their spelling. If a senior deed gives your line another adjoiner or leg, or none, it's another line, and a junior call can control yours even in a complete report.
+- Whether two monuments' descriptions mean the same is only tested, so each rule on monuments that differ depends on that.
+- For a provisional report, they cover only the pages that it uses.
 
 ## What's only tested
-- Whether two descriptions are of the same monument. The proofs take that comparison as given.
-- That a lookup succeeds and is complete when the recorder has everything and there's no unheard side or stray document, that a provisional report uses every page that was fetched, that each gap names the right page, parcel, line, document and cause, and that no line, call, document or gap is listed twice.
+- That a lookup succeeds and is complete when the recorder has everything and there's no unheard side or stray document.
+- That a provisional report uses every page that was fetched, and that each gap names the right page, parcel, line, document and cause.
+- That a line's conflict with no corner lists all of the calls of its rank, even those that agree. That no line, call, document or gap is listed twice.
 - That lines which form a ring are always described, and never taken for `:no_ring`. That the walk goes clockwise, its three figures, and the senior area beside them.
-- That two whole lookups which differ only in tolerance have the same description, gaps and conflict over the parcel's area, and that a tolerance only ever takes conflicts away.
+- That two whole lookups which differ only in tolerance have the same controlling calls, description, gaps and conflict over the parcel's area, and that a tolerance only ever takes conflicts away.
 - The time limits, `max_at_once`, `max_pages` and canceling.
 - `SiteRecorder`: the requests that it makes, and how it reads the replies.
 - The printed report and each conflict's `explanation`, including the page in a citation and the call that's named as senior.
