@@ -2,9 +2,9 @@
 
 import ./platdeed {
   AreaConflict, Call, Conflict, Document, DocumentId, Line, LineCall, Lookup, ParcelId, Recorder,
-  StandIn, look_up, made_up_document,
+  Boundary, Corner, Rank, Ruling, StandIn, look_up, made_up_document,
 }
-import ./samples { acres, cite, feet, monument, square_feet }
+import ./samples { acres, cite, feet, marker, monument, north_east, run, square_feet }
 
 // Records a deed of one page, which is listed only under the parcel that its number begins with.
 fn StandIn.add_deed(edit self, id: DocumentId, year: Int, calls: [LineCall]) {
@@ -200,4 +200,63 @@ test "an index entry that's repeated with a second date is one gap" {
   redated = deed_of("A-1", 1949)
   Recorder.index.get_or_insert("A", []).append([redated, redated])
   expect look_up("A").report().gaps == [:listed_differently(deed_of("A-1", 1948), redated)]
+}
+
+const the_course = run("N 10 E", "1", "2")
+
+fn shared(calls: [Call]) -> List<LineCall> { calls.map(says => between("A", "B", says)) }
+
+// Returns the first line of a complete report on A.
+fn first_line() -> Boundary {
+  lookup = look_up("A")
+  expect lookup is :complete(_)
+  lookup.report().boundaries[0]
+}
+
+fn Boundary.rulings(self) -> List<(Rank, Corner?, Ruling)> {
+  @conflicts.map(conflict => (conflict.rank, conflict.corner, conflict.ruling))
+}
+
+// B-1 miscopies A-1's course as running to corner 7, and B-0 has a stone on B's line with C.
+fn StandIn.add_miscopy(edit self, senior_course: Call, stone_at: Corner, more_in_b: [Call] = []) {
+  @add_deed("B-0", 1900, [between("B", "C", marker("stone", stone_at))])
+  @add_deed("A-1", 1948, shared([marker("iron pin", "2"), senior_course, feet(660)]))
+  @add_deed("B-1", 1953, shared([run("N 10 E", "1", "7"), feet(660)]) + shared(more_in_b))
+}
+
+test "a junior course's wrong corner brings no monument onto the line" {
+  posts = each(List<Call>(), [marker("post", "7")].list())
+  Recorder.add_miscopy(the_course, "7", posts)
+  pin = cite(marker("iron pin", "2"), deed_of("A-1", 1948))
+  line = first_line()
+  expect line.controlling == pin and line.rulings() == [(:course, none, :by_rank(pin))]
+  expect line.calls.map(cited => cited.call).filter(call => call is :monument(_))
+    == [pin.call] + posts
+}
+
+test "a senior stone that's filed elsewhere controls a line whose senior course runs to it" {
+  Recorder.add_miscopy(the_course, "2")
+  stone = cite(marker("stone", "2"), deed_of("B-0", 1900))
+  line = first_line()
+  expect line.controlling == stone and line.rulings()[0] == (:monument, "2", :by_seniority(stone))
+  expect line.conflicts[0].calls == [stone, cite(marker("iron pin", "2"), deed_of("A-1", 1948))]
+}
+
+test "if the senior course gives no corners, or is tied, a junior one's are the line's" {
+  is_tied = each(false, true)
+  Recorder.add_miscopy(if is_tied { the_course } else { north_east(10) }, "7")
+  if is_tied {
+    Recorder.add_deed("A-2", 1948, shared([run("N 11 E", "1", "2")]))
+  }
+
+  expect first_line().controlling == cite(marker("stone", "7"), deed_of("B-0", 1900))
+}
+
+test "a line's own monuments at another corner are compared with each other" {
+  Recorder.add_miscopy(the_course, "7", [marker("post", "7")])
+  Recorder.add_deed("B-2", 1960, shared([marker("pipe", "7")]))
+  post = cite(marker("post", "7"), deed_of("B-1", 1953))
+  calls = [post, cite(marker("pipe", "7"), deed_of("B-2", 1960))].list()
+  expect first_line().conflicts[0]
+    == Conflict { rank: :monument, corner: "7", calls, ruling: :by_seniority(post) }
 }
