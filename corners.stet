@@ -109,6 +109,17 @@ spec fn is_named(corner: Str, calls: [CitedCall]) -> Bool {
   any cited in calls { names(cited.call, corner) }
 }
 
+// The line's senior course gives corners, and this is neither of them.
+spec fn is_off_the_line(corner: Str, calls: [CitedCall]) -> Bool {
+  opaque
+  any course in calls { is_senior_course(course, calls) and not names(course.call, corner) }
+}
+
+// It's the line's senior course, and it gives corners.
+spec fn is_senior_course(course: CitedCall, calls: [CitedCall]) -> Bool {
+  is_senior_among(course, of_rank(calls, :course)) and course.call.names_a_corner()
+}
+
 spec fn is_by_corner(monuments: ByCorner) -> Bool {
   every corner, together in monuments {
     every cited in together { cited.call.marked_corner() == corner }

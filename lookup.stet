@@ -209,7 +209,7 @@ spec fn cites_only(boundaries: [Boundary], parcel: Str, pages: [FetchedPage]) ->
     every cited in boundary.calls {
       is_on_some_page(cited, boundary.line, parcel, pages)
         or (is_on_any_page(cited, pages)
-          and is_at_corner_of(cited.call, boundary.line, parcel, pages))
+          and is_at_corner_of(cited.call, boundary, parcel, pages))
     }
   }
 }
@@ -232,7 +232,7 @@ spec fn weighs_every_corner(boundaries: [Boundary], parcel: Str, pages: [Fetched
   every boundary in boundaries {
     every fetched in pages {
       every call in fetched.page.calls {
-        if is_at_corner_of(call.says, boundary.line, parcel, pages) {
+        if is_at_corner_of(call.says, boundary, parcel, pages) {
           any cited in boundary.calls { is_citation(cited, call, fetched) }
         }
       }
@@ -240,12 +240,18 @@ spec fn weighs_every_corner(boundaries: [Boundary], parcel: Str, pages: [Fetched
   }
 }
 
-// It's a monument at a corner that one of the line's own calls names.
-spec fn is_at_corner_of(says: Call, line: Line, parcel: Str, pages: [FetchedPage]) -> Bool {
+// It's a monument at a corner that one of the line's own calls names, and that the line's senior
+// course doesn't rule out.
+spec fn is_at_corner_of(says: Call, boundary: Boundary, parcel: Str, pages: [FetchedPage]) -> Bool {
   opaque
-  says is :monument(monument) and monument.corner is some(corner) and any fetched in pages {
-    any call in fetched.page.calls { call.line_of(parcel) == line and names(call.says, corner) }
-  }
+  says is :monument(monument)
+    and monument.corner is some(corner)
+    and not is_off_the_line(corner, boundary.calls)
+    and any fetched in pages {
+      any call in fetched.page.calls {
+        call.line_of(parcel) == boundary.line and names(call.says, corner)
+      }
+    }
 }
 
 // Two monuments that differ at one of the parcel's corners are never passed over, and what controls
@@ -257,7 +263,7 @@ spec fn settles_every_corner(boundaries: [Boundary], parcel: Str, pages: [Fetche
       every a in one.page.calls {
         every other in pages {
           every b in other.page.calls {
-            if is_at_corner_of(a.says, boundary.line, parcel, pages)
+            if is_at_corner_of(a.says, boundary, parcel, pages)
                 and a.says.marked_corner() == b.says.marked_corner()
                 and not says_the_same(a.says, b.says) {
               settles(boundary, citation(a, one), citation(b, other))

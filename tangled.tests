@@ -247,20 +247,41 @@ fn Notebook.copy_out(edit self, page: Page, document: Document, parcel: Str) {
   }
 }
 
-// Returns a line's own calls, and the monuments that other lines have at the corners of those.
+// Returns a line's own calls, and the monuments that other lines have at its corners.
 fn Notebook.calls_on(self, line: Line, parcel: ParcelId) -> List<CitedCall> {
   own = @lines[line]
   own + @monuments.filter_map(((filed, cited)) => {
     is_own = filed.leg == line.leg
       and ((filed.parcel == parcel and filed.adjoiner == line.adjoiner)
         or (filed.adjoiner == parcel and filed.parcel == line.adjoiner))
-    is_named = own.any(other => {
-      corner_of(other) == corner_of(cited)
-        or (other.call is :course(it) and [it.start, it.end].has(corner_of(cited)))
-    })
-
-    if is_named and not is_own { cited } else { none }
+    if corners_of(own).has(corner_of(cited)) and not is_own { cited } else { none }
   })
+}
+
+// A line's corners are those that its senior course joins, or else all that its calls name.
+fn corners_of(calls: [CitedCall]) -> List<Corner?> {
+  joined = senior_ends(calls)
+  if joined.is_empty() {
+    calls.flat_map(cited => ends_of(cited) + [corner_of(cited)])
+  } else {
+    joined
+  }
+}
+
+fn senior_ends(calls: [CitedCall]) -> List<Corner?> {
+  courses = calls.filter(cited => cited.call is :course(_))
+  if courses.all(cited => ends_of(cited).is_empty()) or differ(strongest(courses)) { return [] }
+  strongest(courses).flat_map(ends_of)
+}
+
+fn ends_of(cited: CitedCall) -> List<Corner?> {
+  if cited.call is :course(it) and it.start is not none { [it.start, it.end] } else { [] }
+}
+
+// Returns every monument at a corner, or none if no line of the parcel has that corner.
+fn Notebook.monuments_at(self, corner: Corner) -> List<CitedCall>? {
+  if not @lines.any((_, own) => corners_of(own).has(corner)) { return none }
+  at_corner(@monuments.map(found => found.1), corner)
 }
 
 fn corner_of(cited: CitedCall) -> Corner? {
@@ -353,7 +374,13 @@ fn has_same_items<T: Equal>(a: [T], b: [T]) -> Bool {
   a.size == b.size and a.all(item => a.count(x => x == item) == b.count(x => x == item))
 }
 
-fn expect_right_rulings(boundary: Boundary, calls: [CitedCall], tolerance: Tolerance) {
+fn expect_right_rulings(
+  boundary: Boundary,
+  notebook: Notebook,
+  parcel: ParcelId,
+  tolerance: Tolerance,
+) {
+  calls = notebook.calls_on(boundary.line, parcel)
   expect has_same_items(boundary.calls, calls)
   expect (boundary.controlling is none) == differ(strongest(calls))
   if boundary.controlling is some(winner) {
@@ -365,7 +392,8 @@ fn expect_right_rulings(boundary: Boundary, calls: [CitedCall], tolerance: Toler
   expect boundary.conflicts.map(conflict => conflict.corner)[..disputed.size]
     == disputed.map(corner => some(corner))
   for at, corner in disputed {
-    expect_right_corner(boundary.conflicts[at], at_corner(calls, corner))
+    listed = at_corner(calls, corner)
+    expect_right_corner(boundary.conflicts[at], listed, notebook.monuments_at(corner) else listed)
   }
 
   others = boundary.conflicts[disputed.size..]
@@ -388,8 +416,8 @@ fn at_corner(calls: [CitedCall], corner: Corner) -> List<CitedCall> {
   calls.filter(cited => corner_of(cited) == corner)
 }
 
-fn expect_right_corner(conflict: Conflict, monuments: [CitedCall]) {
-  expect conflict.rank is :monument and has_same_items(conflict.calls, monuments)
+fn expect_right_corner(conflict: Conflict, listed: [CitedCall], monuments: [CitedCall]) {
+  expect conflict.rank is :monument and has_same_items(conflict.calls, listed)
   expect conflict.calls.map(cited => age(cited.document)).is_sorted()
   if differ(strongest(monuments)) {
     expect conflict.ruling is :tied
@@ -417,7 +445,7 @@ fn expect_right_report(county: StandIn, lookup: Lookup, tolerance: Tolerance = T
   expect report.documents.map(age).is_sorted()
   expect has_same_items(report.boundaries.map(boundary => boundary.line), notebook.lines.keys())
   for boundary in report.boundaries {
-    expect_right_rulings(boundary, notebook.calls_on(boundary.line, report.parcel), tolerance)
+    expect_right_rulings(boundary, notebook, report.parcel, tolerance)
   }
 
   expect_right_areas(report.area_conflict, notebook.areas)

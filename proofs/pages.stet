@@ -12,11 +12,11 @@ spec fn has_its_calls(
     and (every cited in boundary.calls {
       own.has(cited)
         or (is_on_any_page(cited, pages)
-          and is_at_corner_of(cited.call, boundary.line, parcel, pages))
+          and is_at_corner_of(cited.call, boundary, parcel, pages))
     })
     and every fetched in pages {
       every call in fetched.page.calls {
-        if is_at_corner_of(call.says, boundary.line, parcel, pages) {
+        if is_at_corner_of(call.says, boundary, parcel, pages) {
           any cited in boundary.calls { is_citation(cited, call, fetched) }
         }
       }
@@ -39,7 +39,7 @@ proof fn line_has_its_calls(
 
   prove every cited in own { is_on_some_page(cited, boundary.line, parcel, pages) }
   prove every says: Call {
-    is_at_corner_of(says, boundary.line, parcel, pages)
+    is_at_corner_of(says, boundary, parcel, pages)
       == (says.marked_corner() is some(corner) and is_named(corner, own))
   }
 
@@ -127,7 +127,7 @@ proof fn step_cites_the_pages(
   prove is_on_some_page(step.distance, step.line, parcel, pages)
   prove names(step.course.call, step.end)
   prove every says: Call {
-    if marks(says, step.end) { is_at_corner_of(says, step.line, parcel, pages) }
+    if marks(says, step.end) { is_at_corner_of(says, boundary, parcel, pages) }
   }
 
   prove every cited in boundary.calls {
