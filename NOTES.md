@@ -16,13 +16,15 @@
 10. No two differing monuments at one of my corners go unreported, and a junior one never controls that corner over a senior one.
 11. With both tolerances at zero, calls agree only if they're exactly the same, and the print says nothing of tolerance.
 12. A tolerance never changes what controls a line, a tie, the description or the gaps.
+13. A junior document never changes the corners that my line's senior course gives.
 
 ## Other rules
 - Seniority is the order of recording: the date, and then the recorder's order within that day. A plat takes its place in that order as a deed does. Dates of signing and notice of an unrecorded deed aren't weighed, and a later deed doesn't inherit the date of its chain's first deed.
 - A junior deed's monument beats a senior deed's course. The senior deed is protected only at equal rank.
 - If two of the strongest calls on a line conflict, and are in one document or were recorded together, the line is tied and no call controls it. On a tied line, only calls of equal rank are compared. A conflict at a corner is ruled by itself, so it can be settled on a tied line, or tied on a settled one.
 - No ruling uses geometry, so the controlling call conflicts with a weaker one unless one document gives both. A monument counts for that whatever line it's filed under, but a stone at one corner isn't the stone at another.
-- A line's corners are all that its own calls name, even those of a junior course that's overruled. Every fetched monument at one of them is weighed on that line, and is cited once for each line that it's filed under.
+- If a line's senior course gives no corners, or it has none because its courses are tied, its corners are all that its own calls name, even those of a junior course that's overruled. A monument at one of a line's corners is cited once for each line that it's filed under.
+- A monument that's filed under a line stays on it, and can control it, even if it's at neither of the line's corners. If two of those differ at one corner, the conflict lists only the line's own. But if that's a corner of another of my lines, the ruling is among all of its monuments, to keep rule 10.
 - Monuments at different corners never conflict. If one with no corner differs from any other on its line, the conflict names no corner, lists all of the line's monuments, and comes after those at its corners.
 - Of equally senior calls that don't conflict, one that gives corners controls before one that doesn't, and then the monument whose corner sorts first. A line's senior course is chosen in the same way.
 - Corner names are sorted by their bytes, so "10" comes before "2", and "Z" before "a".

@@ -12,7 +12,7 @@ pub type Ruling = by_rank(CitedCall) | by_seniority(CitedCall) | tied
 
 // The calls of one rank that are in doubt, senior first. They differ beyond tolerance, or no
 // document shows that they fit the line's controlling call. One with a `corner` has just the
-// monuments at that corner, and is ruled among those.
+// line's monuments at that corner, and is ruled among the corner's.
 pub data Conflict { rank: Rank, corner: Corner? = none, calls: List<CitedCall>, ruling: Ruling }
 
 // `calls` has the line's own and every other monument at its corners, strongest first.
@@ -31,11 +31,19 @@ pub fn Ruling.controlling(self) -> CitedCall? uses nothing {
   }
 }
 
-// Weighs all the calls that were found for a line.
-fn weigh(line: Line, found: [CitedCall], tolerance: Tolerance = Tolerance {}) -> Boundary {
+// Weighs all the calls that were found for a line. `at_corners` has the monuments at each of the
+// parcel's corners.
+fn weigh(
+  line: Line,
+  found: [CitedCall],
+  tolerance: Tolerance = Tolerance {},
+  at_corners: ByCorner = Map(),
+) -> Boundary {
+  proved require is_by_corner(at_corners)
   claim result.line == line and is_permutation(result.calls, found)
   claim every conflict in result.conflicts { conflict.calls.all(cited => result.calls.has(cited)) }
   claim is_rightly_ruled(result)
+  claim are_ruled_by_corner(result.conflicts, at_corners)
   claim reports_every_disagreement(result, tolerance)
   claim reports_every_corner(result.conflicts, result.calls)
   claim reports_every_misfit(result, tolerance)
@@ -46,7 +54,8 @@ fn weigh(line: Line, found: [CitedCall], tolerance: Tolerance = Tolerance {}) ->
 
   calls = strongest_first(found)
   controlling = controlling_call(calls)
-  conflicts = conflicts_at_corners(calls) + conflicts_by_rank(calls, controlling, tolerance)
+  conflicts =
+    conflicts_at_corners(calls, at_corners) + conflicts_by_rank(calls, controlling, tolerance)
   prove every a in calls {
     every b in calls {
       if a.call.rank() == b.call.rank()
@@ -334,7 +343,8 @@ spec fn is_rightly_weighed(boundary: Boundary, tolerance: Tolerance) -> Bool {
     and is_in_order(boundary)
 }
 
-// The right call controls the line and each of its conflicts, and the reason that's given is true.
+// The right call controls the line and each conflict that names no corner, and the reason that's
+// given is true. `rules_every_corner` has the rulings at corners, which other lines can bear on.
 spec fn is_rightly_ruled(boundary: Boundary) -> Bool {
   is_line_right = match boundary.controlling {
     some(winner) =>

@@ -5,43 +5,60 @@ part of platdeed
 // The monuments that give a corner. No key is none.
 type ByCorner = Map<Corner?, List<CitedCall>>
 
-// This includes a monument that's filed under a line between two other parcels.
-fn monuments_by_corner(pages: [FetchedPage]) -> ByCorner {
-  claim is_by_corner(result) and are_the_monuments(result, pages)
+// Returns the monuments at some corners, even one that's filed under a line between two other
+// parcels.
+fn monuments_at(corners: Set<Corner>, pages: [FetchedPage]) -> ByCorner {
+  claim is_by_corner(result) and are_the_monuments(result, corners, pages)
 
   marked = pages.flat_map(fetched => fetched.page.calls.filter_map(call => {
-    if call.says.marked_corner() is none { none } else { citation(call, fetched) }
+    if call.says.marks_any(corners) { citation(call, fetched) } else { none }
   }))
 
-  prove every cited in marked { is_on_any_page(cited, pages) }
+  prove every cited in marked {
+    is_on_any_page(cited, pages) and cited.call.marks_any(corners)
+  }
+
   prove every fetched in pages {
     every call in fetched.page.calls {
-      call.says.marked_corner() is none or marked.has(citation(call, fetched))
+      not call.says.marks_any(corners) or marked.has(citation(call, fetched))
     }
   }
 
   marked.group_by(cited => cited.call.marked_corner())
 }
 
-// Returns a line's own calls, and the other monuments at the corners that they name. A corner's
-// monuments are in the same order for each of its lines, so that all of them cite the same one.
+fn Call.marks_any(self, corners: Set<Corner>) -> Bool {
+  @marked_corner() is some(corner) and corners.has(corner)
+}
+
+// Returns a line's own calls, and the other monuments at its corners. A corner's monuments are in
+// the same order for each of its lines, so that all of them cite the same one.
 fn with_corner_monuments(own: [CitedCall], monuments: ByCorner) -> List<CitedCall> {
   proved require is_by_corner(monuments)
   claim are_weighed_with(result, own, monuments)
 
-  own.filter(cited => cited.call.marked_corner() is none)
-    + corners_named(own).flat_map(corner => monuments.get(corner) else [])
+  corners = corners_of(own)
+  calls = own.filter(cited => not cited.call.marks_any(corners))
+    + corners.keys().flat_map(corner => monuments.get(corner) else [])
+  calls.sorted_by(cited => cited.call.marked_corner() else "")
 }
 
-fn corners_named(calls: [CitedCall]) -> List<Corner> {
-  claim every corner: Corner { result.has(corner) == is_named(corner, calls) }
+// A line's corners are the two that its senior course gives, or else all that its calls name.
+fn corners_of(calls: [CitedCall]) -> Set<Corner> {
+  claim every corner: Corner { result.has(corner) == is_corner_of(corner, calls) }
 
-  Set.of(calls.flat_map(cited => cited.call.corners())).keys().sorted()
+  if senior_call(calls, :course) is some(course) and course.call.names_a_corner() {
+    return Set.of(course.call.corners())
+  }
+
+  Set.of(calls.flat_map(cited => cited.call.corners()))
 }
 
 // Returns a conflict for each corner whose monuments differ, in the order of their names.
-fn conflicts_at_corners(calls: [CitedCall]) -> List<Conflict> {
+fn conflicts_at_corners(calls: [CitedCall], at_corners: ByCorner) -> List<Conflict> {
+  proved require is_by_corner(at_corners)
   claim every conflict in result { is_right_at_corner(conflict, calls) }
+  claim are_ruled_by_corner(result, at_corners)
   claim reports_every_corner(result, calls)
   claim if is_strongest_first(calls) {
     every conflict in result { is_strongest_first(conflict.calls) }
@@ -54,34 +71,47 @@ fn conflicts_at_corners(calls: [CitedCall]) -> List<Conflict> {
     is_strongest_first(marked) and every _, monuments in by_corner { is_strongest_first(monuments) }
   }
 
-  conflicts = by_corner.filter_map((corner, monuments) => conflict_at(corner, monuments))
+  conflicts =
+    by_corner.filter_map((corner, monuments) => conflict_at(corner, monuments, at_corners))
   prove every conflict in conflicts { is_right_at_corner(conflict, calls) }
   prove reports_every_corner(conflicts, calls)
   conflicts.sorted_by(conflict => conflict.corner else "")
 }
 
-fn conflict_at(corner: Corner?, monuments: [CitedCall]) -> Conflict? {
+// A line can have monuments of its own at another line's corner. It lists only those, but the
+// ruling is among all that are there, or a junior one could be said to control one of the parcel's
+// corners.
+fn conflict_at(corner: Corner?, monuments: [CitedCall], at_corners: ByCorner) -> Conflict? {
+  proved require is_by_corner(at_corners)
   claim (result is not none) == monuments.any(a => monuments.any(b => are_at_odds(a.call, b.call)))
   claim if result is some(conflict) {
     conflict.rank is :monument and conflict.corner == corner and conflict.calls == monuments
   }
 
-  claim if result is some(conflict) and monuments.all(cited => cited.call is :monument(_)) {
-    is_ruled_by_its_senior(conflict)
+  claim if result is some(conflict)
+      and corner is not none
+      and monuments.all(cited => cited.call is :monument(_)) {
+    is_ruled_by_corner(conflict, at_corners)
   }
 
   if not has_contradiction(monuments) { return none }
-  ruling = ruling_on(:monument, controlling_call(monuments))
-  Conflict { rank: :monument, corner, calls: monuments, ruling }
+  senior = match at_corners.get(corner) {
+    some(together) => controlling_call(together)
+    none => controlling_call(monuments)
+  }
+
+  Conflict { rank: :monument, corner, calls: monuments, ruling: ruling_on(:monument, senior) }
 }
 
-spec fn are_the_monuments(monuments: ByCorner, pages: [FetchedPage]) -> Bool {
+spec fn are_the_monuments(monuments: ByCorner, corners: Set<Corner>, pages: [FetchedPage]) -> Bool {
   (every _, together in monuments {
-    every cited in together { is_on_any_page(cited, pages) }
+    every cited in together {
+      is_on_any_page(cited, pages) and cited.call.marks_any(corners)
+    }
   })
     and every fetched in pages {
       every call in fetched.page.calls {
-        if call.says.marked_corner() is some(corner) {
+        if call.says.marked_corner() is some(corner) and corners.has(corner) {
           monuments.get(corner) is some(together)
             and any cited in together { is_citation(cited, call, fetched) }
         }
@@ -91,18 +121,24 @@ spec fn are_the_monuments(monuments: ByCorner, pages: [FetchedPage]) -> Bool {
 
 spec fn are_weighed_with(calls: [CitedCall], own: [CitedCall], monuments: ByCorner) -> Bool {
   (every cited in calls {
-    match cited.call.marked_corner() {
-      some(corner) =>
-        is_named(corner, own) and monuments.get(corner) is some(together) and together.has(cited)
-      none => own.has(cited)
+    if cited.call.marked_corner() is some(corner) and is_corner_of(corner, own) {
+      monuments.get(corner) is some(together) and together.has(cited)
+    } else {
+      own.has(cited)
     }
   })
-    and (every cited in own { cited.call.marked_corner() is not none or calls.has(cited) })
+    and (every cited in own {
+      (cited.call.marked_corner() is some(corner) and is_corner_of(corner, own)) or calls.has(cited)
+    })
     and every corner, together in monuments {
-      if corner is some(name) and is_named(name, own) {
+      if corner is some(name) and is_corner_of(name, own) {
         every cited in together { calls.has(cited) }
       }
     }
+}
+
+spec fn is_corner_of(corner: Str, calls: [CitedCall]) -> Bool {
+  is_named(corner, calls) and not is_off_the_line(corner, calls)
 }
 
 spec fn is_named(corner: Str, calls: [CitedCall]) -> Bool {
@@ -112,7 +148,9 @@ spec fn is_named(corner: Str, calls: [CitedCall]) -> Bool {
 // The line's senior course gives corners, and this is neither of them.
 spec fn is_off_the_line(corner: Str, calls: [CitedCall]) -> Bool {
   opaque
-  any course in calls { is_senior_course(course, calls) and not names(course.call, corner) }
+  any course in calls {
+    is_senior_course(course, calls) and not names(course.call, corner)
+  }
 }
 
 // It's the line's senior course, and it gives corners.
@@ -122,17 +160,16 @@ spec fn is_senior_course(course: CitedCall, calls: [CitedCall]) -> Bool {
 
 spec fn is_by_corner(monuments: ByCorner) -> Bool {
   every corner, together in monuments {
-    every cited in together { cited.call.marked_corner() == corner }
+    not together.is_empty() and every cited in together { cited.call.marked_corner() == corner }
   }
 }
 
-// It has all of the monuments at its corner, some of which differ, and the senior one controls it.
+// It has all of the line's monuments at its corner, and some of them differ.
 spec fn is_right_at_corner(conflict: Conflict, calls: [CitedCall]) -> Bool {
   opaque
   conflict.rank is :monument
     and are_all_at(conflict.corner, conflict.calls, calls)
     and conflict.calls.any(a => conflict.calls.any(b => are_at_odds(a.call, b.call)))
-    and is_ruled_by_its_senior(conflict)
 }
 
 spec fn are_all_at(place: Corner?, monuments: [CitedCall], calls: [CitedCall]) -> Bool {
@@ -141,10 +178,24 @@ spec fn are_all_at(place: Corner?, monuments: [CitedCall], calls: [CitedCall]) -
     and every cited in calls { not marks(cited.call, corner) or monuments.has(cited) }
 }
 
-spec fn is_ruled_by_its_senior(conflict: Conflict) -> Bool {
-  match conflict.ruling {
-    :by_seniority(senior) => controls(senior, conflict.calls)
-    :tied => is_dead_heat(conflict.calls)
+spec fn are_ruled_by_corner(conflicts: [Conflict], at_corners: ByCorner) -> Bool {
+  every conflict in conflicts {
+    conflict.corner is none or is_ruled_by_corner(conflict, at_corners)
+  }
+}
+
+spec fn is_ruled_by_corner(conflict: Conflict, at_corners: ByCorner) -> Bool {
+  opaque
+  match at_corners.get(conflict.corner) {
+    some(together) => names_the_senior(conflict.ruling, together)
+    none => names_the_senior(conflict.ruling, conflict.calls)
+  }
+}
+
+spec fn names_the_senior(ruling: Ruling, monuments: [CitedCall]) -> Bool {
+  match ruling {
+    :by_seniority(senior) => controls(senior, monuments)
+    :tied => is_dead_heat(monuments)
     :by_rank(_) => false
   }
 }

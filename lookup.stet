@@ -47,6 +47,7 @@ pub fn look_up(parcel: ParcelId, options: Options = Options {}) -> Lookup fails 
       cites_only(result.report().boundaries, parcel, dossier.pages)
         and leaves_nothing_out(result.report().boundaries, parcel, dossier.pages)
         and weighs_every_corner(result.report().boundaries, parcel, dossier.pages)
+        and rules_every_corner(result.report().boundaries, dossier.pages)
         and settles_every_corner(result.report().boundaries, parcel, dossier.pages)
         and is_walked_on_the_pages(result.report().walk, parcel, dossier.pages)
         and compares_every_area(result.report().area_conflict, parcel, dossier.pages)
@@ -105,8 +106,10 @@ fn line_up(
   claim cites_only(result, parcel, pages)
   claim leaves_nothing_out(result, parcel, pages)
   claim weighs_every_corner(result, parcel, pages)
+  claim rules_every_corner(result, pages)
 
-  monuments = monuments_by_corner(pages)
+  corners = Set.of(filed.map((_, own) => corners_of(own).keys()).flat_map(ends => ends))
+  monuments = monuments_at(corners, pages)
   boundaries = filed.map((line, own) => weigh_line(line, own, monuments, tolerance))
   prove every line, _ in filed { boundaries.any(boundary => boundary.line == line) }
   prove every boundary in boundaries {
@@ -117,7 +120,7 @@ fn line_up(
     filed.get(boundary.line) is some(own) and has_its_calls(boundary, own, parcel, pages)
   } by {
     if filed.get(boundary.line) is some(own) {
-      line_has_its_calls(boundary, own, filed, monuments, parcel, pages)
+      line_has_its_calls(boundary, own, filed, corners, monuments, parcel, pages)
     }
   }
 
@@ -129,8 +132,9 @@ fn weigh_line(line: Line, own: [CitedCall], monuments: ByCorner, tolerance: Tole
   claim result.line == line
   claim is_rightly_weighed(result, tolerance)
   claim are_weighed_with(result.calls, own, monuments)
+  claim are_ruled_by_corner(result.conflicts, monuments)
 
-  weigh(line, with_corner_monuments(own, monuments), tolerance)
+  weigh(line, with_corner_monuments(own, monuments), tolerance, monuments)
 }
 
 fn file_by_line(parcel: Str, pages: [FetchedPage]) -> Filed {
@@ -208,8 +212,7 @@ spec fn cites_only(boundaries: [Boundary], parcel: Str, pages: [FetchedPage]) ->
   every boundary in boundaries {
     every cited in boundary.calls {
       is_on_some_page(cited, boundary.line, parcel, pages)
-        or (is_on_any_page(cited, pages)
-          and is_at_corner_of(cited.call, boundary, parcel, pages))
+        or (is_on_any_page(cited, pages) and is_at_corner_of(cited.call, boundary, parcel, pages))
     }
   }
 }
@@ -252,6 +255,29 @@ spec fn is_at_corner_of(says: Call, boundary: Boundary, parcel: Str, pages: [Fet
         call.line_of(parcel) == boundary.line and names(call.says, corner)
       }
     }
+}
+
+// A conflict at one of the parcel's corners is ruled among all of the fetched monuments there,
+// whatever line it's on. One at any other corner is ruled among those that it lists.
+spec fn rules_every_corner(boundaries: [Boundary], pages: [FetchedPage]) -> Bool {
+  opaque
+  every boundary in boundaries {
+    every conflict in boundary.conflicts {
+      if conflict.corner is some(corner) {
+        if any other in boundaries { is_corner_of(corner, other.calls) } {
+          names_the_senior(conflict.ruling, fetched_at(corner, pages))
+        } else {
+          names_the_senior(conflict.ruling, conflict.calls)
+        }
+      }
+    }
+  }
+}
+
+spec fn fetched_at(corner: Str, pages: [FetchedPage]) -> [CitedCall] {
+  pages.flat_map(fetched => fetched.page.calls.filter_map(call => {
+    if marks(call.says, corner) { citation(call, fetched) } else { none }
+  }))
 }
 
 // Two monuments that differ at one of the parcel's corners are never passed over, and what controls

@@ -260,3 +260,15 @@ test "a line's own monuments at another corner are compared with each other" {
   expect first_line().conflicts[0]
     == Conflict { rank: :monument, corner: "7", calls, ruling: :by_seniority(post) }
 }
+
+test "but a junior one doesn't control that corner, if it's one of the parcel's" {
+  Recorder.add_miscopy(the_course, "7", [marker("post", "7")])
+  Recorder.add_deed("B-2", 1960, shared([marker("pipe", "7")]))
+  Recorder.add_deed("A-2", 1977, [along("road", run("S 80 E", "2", "7"))])
+  stone = cite(marker("stone", "7"), deed_of("B-0", 1900))
+  line = first_line()
+  expect line.controlling?.call == marker("iron pin", "2") and not line.calls.has(stone)
+  expect line.rulings()[0] == (:monument, "7", :by_seniority(stone))
+  expect line.conflicts[0].calls.map(cited => cited.call)
+    == [marker("post", "7"), marker("pipe", "7")]
+}

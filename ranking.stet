@@ -20,6 +20,31 @@ pub fn controlling_call(calls: [CitedCall]) -> CitedCall? uses nothing {
   earliest.min_by(cited => (not cited.call.names_a_corner(), cited.call.marked_corner() else ""))
 }
 
+// Returns the senior call of one rank, whatever controls the line.
+fn senior_call(calls: [CitedCall], rank: Rank) -> CitedCall? {
+  spec rivals = of_rank(calls, rank)
+
+  claim if result is some(senior) {
+    is_senior_among(senior, rivals) and senior.call.rank() == rank
+  }
+
+  claim if result is some(senior) {
+    every other in rivals {
+      if is_senior_among(other, rivals) {
+        other.call.names_a_corner() == senior.call.names_a_corner()
+      }
+    }
+  }
+
+  claim if result is none {
+    every other in rivals { not is_senior_among(other, rivals) }
+  }
+
+  claim (result is none) == (rivals.is_empty() or is_dead_heat(rivals))
+
+  controlling_call(calls.filter(cited => cited.call.rank() == rank))
+}
+
 // Says whether any two of the calls contradict each other, without trying every pair.
 fn has_contradiction(calls: [CitedCall]) -> Bool {
   claim result == any a in calls {

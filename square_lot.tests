@@ -190,12 +190,11 @@ test "a monument that's filed under another line doesn't count as hearing a side
     == "  PROVISIONAL: what couldn't be read or compared may change this description."
 }
 
-test "an overruled course still gives its line a corner, and no other corner is weighed" {
+test "an overruled course gives its line no corner, and no other corner is weighed" {
   var deeds = with_b(1953, [run("N 10 E", "4", "5"), feet(660), stone])
   deeds.of_b += between("B", "C", [marker("pin", "5"), marker("pipe", "5")])
     + between("B", "C", [marker("pin", "6"), marker("pipe", "6")])
-  expect complete_report(deeds).rulings()
-    == [("", :monument, "5", :tied), ("", :course, none, :by_rank(by_a(stone)))]
+  expect complete_report(deeds).rulings() == [("", :course, none, :by_rank(by_a(stone)))]
 }
 
 test "a senior course with no corners leaves no description, and no gap" {

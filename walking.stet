@@ -77,12 +77,12 @@ fn Boundary.flaws(self) -> List<Flaw> {
   claim every flaw: Flaw { result.has(flaw) == has_flaw(self, flaw) }
 
   var flaws = List<Flaw>()
-  match @senior(:course) {
+  match senior_call(@calls, :course) {
     some(course) => if not course.call.names_a_corner() { flaws.push(:course_without_corners) }
     none => flaws.push(if @has_rank(:course) { :tied_course } else { :no_course })
   }
 
-  if @senior(:distance) is none {
+  if senior_call(@calls, :distance) is none {
     flaws.push(if @has_rank(:distance) { :tied_distance } else { :no_distance })
   }
 
@@ -91,37 +91,12 @@ fn Boundary.flaws(self) -> List<Flaw> {
 
 fn Boundary.has_rank(self, rank: Rank) -> Bool { @calls.any(cited => cited.call.rank() == rank) }
 
-// Returns the senior call of one rank, whatever controls the line.
-fn Boundary.senior(self, rank: Rank) -> CitedCall? {
-  spec rivals = of_rank(@calls, rank)
-
-  claim if result is some(senior) {
-    is_senior_among(senior, rivals) and senior.call.rank() == rank
-  }
-
-  claim if result is some(senior) {
-    every other in rivals {
-      if is_senior_among(other, rivals) {
-        other.call.names_a_corner() == senior.call.names_a_corner()
-      }
-    }
-  }
-
-  claim if result is none {
-    every other in rivals { not is_senior_among(other, rivals) }
-  }
-
-  claim (result is none) == (rivals.is_empty() or is_dead_heat(rivals))
-
-  controlling_call(@calls.filter(cited => cited.call.rank() == rank))
-}
-
 // Returns the line as it's walked from each of its ends, or nothing if it has a flaw.
 fn Boundary.both_ways(self) -> List<Step> {
   claim every step in result { walks(step, self) }
 
-  course = @senior(:course) else return []
-  distance = @senior(:distance) else return []
+  course = senior_call(@calls, :course) else return []
+  distance = senior_call(@calls, :distance) else return []
   (:course(written), :distance(length)) = (course.call, distance.call) else return []
   [written, written.reversed()].filter_map(run => {
     (start, end) = (try run.start, try run.end)

@@ -11,8 +11,7 @@ spec fn has_its_calls(
   (every cited in own { boundary.calls.has(cited) })
     and (every cited in boundary.calls {
       own.has(cited)
-        or (is_on_any_page(cited, pages)
-          and is_at_corner_of(cited.call, boundary, parcel, pages))
+        or (is_on_any_page(cited, pages) and is_at_corner_of(cited.call, boundary, parcel, pages))
     })
     and every fetched in pages {
       every call in fetched.page.calls {
@@ -27,13 +26,15 @@ proof fn line_has_its_calls(
   boundary: Boundary,
   own: [CitedCall],
   filed: Filed,
+  corners: Set<Corner>,
   monuments: ByCorner,
   parcel: Str,
   pages: [FetchedPage],
 ) {
   require is_as_filed(filed, parcel, pages),
     filed.get(boundary.line) is some(found) and found == own
-  require is_by_corner(monuments), are_the_monuments(monuments, pages)
+  require is_by_corner(monuments), are_the_monuments(monuments, corners, pages)
+  require every corner: Corner { not is_corner_of(corner, own) or corners.has(corner) }
   require are_weighed_with(boundary.calls, own, monuments)
   claim has_its_calls(boundary, own, parcel, pages)
 
@@ -57,7 +58,7 @@ proof fn corners_are_settled(
   tolerance: Tolerance,
 ) {
   require every boundary in boundaries { is_rightly_weighed(boundary, tolerance) }
-  require weighs_every_corner(boundaries, parcel, pages)
+  require weighs_every_corner(boundaries, parcel, pages), rules_every_corner(boundaries, pages)
   claim settles_every_corner(boundaries, parcel, pages)
 
   prove every boundary in boundaries {
