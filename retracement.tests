@@ -135,6 +135,44 @@ test "a blunder's conflict lists every distance, even one that's within toleranc
   ]
 }
 
+// A-1, B-1 and P-1 each give one call.
+fn measured_thrice(calls: [Call]) -> StandIn {
+  var county = retraced([calls[0]], [calls[2]])
+  county.record(deed_b(), ["B"], [shared([calls[1]])])
+  county
+}
+
+fn conflict_of_three(calls: [Call]) -> Conflict {
+  cited = [cite(calls[0], deed_a()), cite(calls[1], deed_b()), cite(calls[2], plat())].list()
+  Conflict { rank: calls[0].rank(), calls: cited, ruling: :by_seniority(cited[0]) }
+}
+
+test "two distances that are beyond tolerance of each other conflict, however near the senior one" {
+  apart = [feet(660), feet(659.92), feet(660.08)]
+  expect complete_report(measured_thrice(apart), Tolerance { feet: 0.1 }).conflicts()
+    == [conflict_of_three(apart)]
+
+  near = measured_thrice([feet(660), feet(659.95), feet(660.05)])
+  expect "{complete_report(near, Tolerance { feet: 0.1 })}".contains(
+    "\n  No conflicts beyond tolerance.\n"
+  )
+}
+
+fn either_side_of_north(seconds: Int) -> List<Call> {
+  [
+    heading("N 0 0 0 E", "1", "2"),
+    heading("N 0 0 {seconds} W", "1", "2"),
+    heading("S 0 0 {seconds} W", "2", "1"),
+  ]
+}
+
+test "so do two courses, in whatever quadrants and directions" {
+  (apart, near) = (either_side_of_north(15), either_side_of_north(10))
+  expect complete_report(measured_thrice(apart), Tolerance { seconds: 20 }).conflicts()
+    == [conflict_of_three(apart)]
+  expect complete_report(measured_thrice(near), Tolerance { seconds: 20 }).conflicts() == []
+}
+
 test "areas that nearly agree still conflict" {
   county = retraced(old_calls + [acres(10)], new_calls + [acres(9.999)])
   report = complete_report(county)
