@@ -45,6 +45,7 @@ fn weigh(
   claim is_rightly_ruled(result)
   claim are_ruled_by_corner(result.conflicts, at_corners)
   claim reports_every_disagreement(result, tolerance)
+  claim reports_all_beyond_tolerance(result, tolerance)
   claim reports_every_corner(result.conflicts, result.calls)
   claim reports_every_misfit(result, tolerance)
   claim reports_only_real_conflicts(result, tolerance)
@@ -337,6 +338,7 @@ spec fn is_rightly_weighed(boundary: Boundary, tolerance: Tolerance) -> Bool {
   opaque
   is_rightly_ruled(boundary)
     and reports_every_disagreement(boundary, tolerance)
+    and reports_all_beyond_tolerance(boundary, tolerance)
     and reports_every_corner(boundary.conflicts, boundary.calls)
     and reports_every_misfit(boundary, tolerance)
     and reports_only_real_conflicts(boundary, tolerance)
@@ -380,6 +382,18 @@ spec fn reports_every_disagreement(boundary: Boundary, tolerance: Tolerance) -> 
         or outranks(b.call, a.call)
         or not disagree_beyond(a.call, b.call, boundary.controlling, boundary.calls, tolerance)
         or any conflict in boundary.conflicts { conflict.calls.has(a) and conflict.calls.has(b) }
+    }
+  }
+}
+
+// Whatever else is on the line, two courses or distances that are too far apart are in conflict.
+spec fn reports_all_beyond_tolerance(boundary: Boundary, tolerance: Tolerance) -> Bool {
+  every a in boundary.calls {
+    every b in boundary.calls {
+      if (a.call, b.call) is (:course(_), :course(_)) | (:distance(_), :distance(_))
+          and not are_close(a.call, b.call, tolerance) {
+        any conflict in boundary.conflicts { conflict.calls.has(a) and conflict.calls.has(b) }
+      }
     }
   }
 }

@@ -327,46 +327,54 @@ fn strongest(calls: [CitedCall]) -> List<CitedCall> {
   best.filter(cited => best.all(other => age(cited.document) <= age(other.document)))
 }
 
-// Rewords each course or distance that's within tolerance of the senior one to say what that does.
-// A course keeps its corners and its direction.
-fn as_counted(calls: [CitedCall], tolerance: Tolerance) -> List<CitedCall> {
-  if tolerance.seconds == 0 and tolerance.feet == 0 { return copy calls }
-  calls.map(cited => {
-    earliest = strongest(of_rank(calls, meaning(cited).rank))
-    senior = earliest[0]
-    if differ(earliest) or not are_run_alike(cited, senior) { return cited }
-    apart = (meaning(cited).measure - meaning(senior).measure).abs()
-    match (cited.call, senior.call) {
-      (:course(own), :course(it)) if apart <= tolerance.seconds => {
-        (start, end) = if own.from == it.from { (own.start, own.end) } else { (own.end, own.start) }
-        CitedCall { ..cited, call: placed(senior.call, start, end) }
-      }
-      (:distance(_), _) if apart <= tolerance.feet.to_int(:down) => {
-        CitedCall { ..cited, call: senior.call }
-      }
-      else => cited
-    }
-  })
+fn are_close(a: CitedCall, b: CitedCall, tolerance: Tolerance) -> Bool {
+  apart = (meaning(a).measure - meaning(b).measure).abs()
+  match (a.call, b.call) {
+    (:course(_), :course(_)) => apart <= tolerance.seconds and are_run_alike(a, b)
+    (:distance(_), :distance(_)) => apart <= tolerance.feet.to_int(:down)
+    else => are_alike(a, b)
+  }
 }
 
-fn is_in_doubt(rivals: [CitedCall], winner: CitedCall?, calls: [CitedCall]) -> Bool {
+// Two calls that differ count as one only if they're close to each other and to the senior one.
+fn count_as_one(a: CitedCall, b: CitedCall, calls: [CitedCall], tolerance: Tolerance) -> Bool {
+  if are_alike(a, b) { return true }
+  if not are_close(a, b, tolerance) { return false }
+  earliest = strongest(of_rank(calls, meaning(a).rank))
+  not differ(earliest)
+    and earliest.all(senior => are_close(a, senior, tolerance) and are_close(b, senior, tolerance))
+}
+
+fn is_in_doubt(
+  rivals: [CitedCall],
+  winner: CitedCall?,
+  calls: [CitedCall],
+  tolerance: Tolerance,
+) -> Bool {
   if rivals.is_empty() { return false }
   if rivals[0].call is :monument(_) {
     return rivals.any(a => corner_of(a) is none and rivals.any(b => clash(a, b)))
   }
 
-  best = winner else return differ(rivals)
-  if rivals.any(rival => not is_given_with(rival, best, calls)) { return true }
-  if meaning(best).rank is :area or meaning(rivals[0]).rank is not :area { return differ(rivals) }
+  disagree = rivals.any(a => rivals.any(b => not count_as_one(a, b, calls, tolerance)))
+  best = winner else return disagree
+  if rivals.any(rival => not is_given_with(rival, best, calls, tolerance)) { return true }
+  if meaning(best).rank is :area or meaning(rivals[0]).rank is not :area { return disagree }
   parcels.any(parcel => {
     differ(rivals.filter(rival => rival.call is :area(area) and area.parcel == parcel))
   })
 }
 
 // Says whether any one document says both things.
-fn is_given_with(one: CitedCall, other: CitedCall, calls: [CitedCall]) -> Bool {
+fn is_given_with(
+  one: CitedCall,
+  other: CitedCall,
+  calls: [CitedCall],
+  tolerance: Tolerance,
+) -> Bool {
   calls.any(a => {
-    are_alike(a, one) and calls.any(b => b.document == a.document and are_alike(b, other))
+    count_as_one(a, one, calls, tolerance)
+      and calls.any(b => b.document == a.document and are_close(b, other, tolerance))
   })
 }
 
@@ -397,9 +405,9 @@ fn expect_right_rulings(
   }
 
   others = boundary.conflicts[disputed.size..]
-  counted = as_counted(calls, tolerance)
-  expect others.map(conflict => conflict.rank)
-    == ranks.filter(rank => is_in_doubt(of_rank(counted, rank), boundary.controlling, counted))
+  expect others.map(conflict => conflict.rank) == ranks.filter(
+    rank => is_in_doubt(of_rank(calls, rank), boundary.controlling, calls, tolerance)
+  )
   for conflict in others {
     expect conflict.corner is none
     expect has_same_items(conflict.calls, of_rank(calls, conflict.rank))

@@ -70,7 +70,8 @@ fn Call.runs_with(self, other: Call) -> Bool {
 // The rest of this file says what's within tolerance in a surveyor's terms, for the claims. It uses
 // neither `azimuth` nor the units' tables, so that a slip in those can't change both.
 
-// Two courses or distances stand together if both are close to the senior one of their line.
+// Two courses or distances stand together if they're close to each other, and to the senior one of
+// their line.
 spec fn are_tolerated(a: Call, b: Call, calls: [CitedCall], tolerance: Tolerance) -> Bool {
   opaque
   a is :course(_) | :distance(_) and are_near(a, b, senior_of(of_rank(calls, a.rank())), tolerance)
@@ -91,7 +92,7 @@ spec fn are_near(a: Call, b: Call, senior: CitedCall?, tolerance: Tolerance) -> 
   senior is some(cited)
     and are_close(a, cited.call, tolerance)
     and are_close(b, cited.call, tolerance)
-    and not run_apart(a, b)
+    and are_close(a, b, tolerance)
 }
 
 spec fn run_apart(one: Call, other: Call) -> Bool {

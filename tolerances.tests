@@ -101,3 +101,37 @@ test "a call that's within tolerance stands for the senior one in vouching for a
 test "distances that nearly agree still need a document that gives the controlling call" {
   expect disputed([[feet(660)], [feet(660.1)], [monument("oak")]]) == [:distance]
 }
+
+// A call that's up to 30 steps from 660 feet, or from a bearing at the edge of a quadrant. `usual`
+// allows 20 steps.
+type Steps = Int where -30 <= it <= 30
+data Measurement { steps: Steps, is_reversed: Bool, has_corners: Bool }
+
+fn Measurement.distance(self) -> Call { feet(Amount.units(660_000_000 + @steps * 5000)) }
+
+fn Measurement.course(self, azimuth: Int) -> Call {
+  turned = (azimuth + @steps + if @is_reversed { 180 * 3600 } else { 0 }).floor_mod(360 * 3600)
+  (pole, angle, side) = match turned / (90 * 3600) {
+    0 => ("N", turned, "E")
+    1 => ("S", 180 * 3600 - turned, "E")
+    2 => ("S", turned - 180 * 3600, "W")
+    else => ("N", 360 * 3600 - turned, "W")
+  }
+
+  written = "{pole} {angle / 3600} {angle / 60 % 60} {angle % 60} {side}"
+  if not @has_corners { return heading(written) }
+  if @is_reversed { heading(written, "2", "1") } else { heading(written, "1", "2") }
+}
+
+test "measurements conflict just when the furthest apart are beyond tolerance" (
+  first: Measurement,
+  second: Measurement,
+  third: Measurement,
+) {
+  chain = [first, second, third]
+  is_apart = chain.any(a => chain.any(b => a.steps - b.steps > 20))
+  expect disputed(chain.map(it => [it.distance()].list())).has(:distance) == is_apart
+  for degrees in [0, 10, 90, 180, 270] {
+    expect disputed(chain.map(it => [it.course(degrees * 3600)].list())).has(:course) == is_apart
+  }
+}
