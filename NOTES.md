@@ -1,13 +1,13 @@
 # Notes
 
 ## Open questions about the spec
-- **Should two junior calls conflict if each is within tolerance of the senior one, but they aren't within tolerance of each other?** Here they don't, since the senior call is the only yardstick that the ticket gives. So at 0.1 foot, 659.9 and 660.1 feet both stand beside a senior 660, and a line with no conflict can have calls that are twice the tolerance apart.
+None.
 
 ## Rules that must always hold
 1. A monument always outranks a course, a course outranks a distance, and area ranks below everything.
 2. On a shared boundary, a junior deed's call never prevails over the senior deed's call of equal rank.
 3. Every controlling call cites a document that was really fetched, and the page that the call is on.
-4. No disagreement between the fetched documents goes unreported. A junior course or distance that's within my tolerance of the line's senior one counts as agreeing with it.
+4. No disagreement between the fetched documents goes unreported. Two courses or distances that differ count as agreeing only if they're within my tolerance of the line's senior one and of each other.
 5. I'm never told that a result is complete when a page or a neighbor's records couldn't be read.
 6. A complete report has heard both sides of every shared line, and has no document whose calls all miss its parcel.
 7. No two differing areas of my parcel in the fetched pages go unreported.
@@ -17,6 +17,7 @@
 11. With both tolerances at zero, calls agree only if they're exactly the same, and the print says nothing of tolerance.
 12. A tolerance never changes what controls a line, a tie, the description or the gaps.
 13. A junior document never changes the corners that my line's senior course gives.
+14. Two courses or distances on a line that are further apart than my tolerance are always in conflict.
 
 ## Other rules
 - Seniority is the order of recording: the date, and then the recorder's order within that day. A plat takes its place in that order as a deed does. Dates of signing and notice of an unrecorded deed aren't weighed, and a later deed doesn't inherit the date of its chain's first deed.
@@ -36,7 +37,7 @@
 - A site may not add fields of its own to a call. Other fields of a reply are ignored.
 - A unit that's left out is feet or acres.
 - Unless a tolerance is set, 200 feet and 200.01 feet conflict. Units are converted exactly, and a foot is 0.3048 meters.
-- A tolerance is measured from the line's senior course or distance, whatever controls the line, and even if stronger calls leave it tied. If the earliest courses differ at all and neither is senior, there's no senior course, and the line's courses get no tolerance. The same goes for distances.
+- A tolerance applies to a line that has a senior course or distance, whatever controls it, and even if stronger calls leave it tied. If the earliest courses differ at all and neither is senior, there's no senior course, and the line's courses get no tolerance. The same goes for distances.
 - Two junior courses that join different corners, or run opposite ways between the same two, conflict even if both are within tolerance of a senior course that gives no corners.
 - In asking whether one document gives both a weaker call and the controlling one, a call that's within tolerance of the senior one stands for it. So a plat's nearly equal course vouches for its distance and its area.
 - A course agrees with its reverse, unless both give corners. Then they have to join the same two, and have one bearing when run from the same one. A tolerance loosens only the bearing. Bearings are taken as written, with no correction for their basis.

@@ -51,8 +51,8 @@ platdeed.look_up("12-A", platdeed.Options { tolerance: platdeed.Tolerance { seco
 
 `seconds` is for courses, and is a whole number from 0 to 3600. `feet` is for distances in any unit, has up to six decimal places, and can't be negative. Each is zero if it's left out. To check a number that a user typed, write `ToleranceSeconds.of(try text.to_int())` or `ToleranceFeet.of(try Feet.read(text))`, which is none if it's out of range.
 
-- A junior course or distance that's within tolerance of the line's senior one counts as agreeing with it. A difference of exactly the tolerance is within it. Courses differ by the angle between them, even across quadrants, and no tolerance makes up for another corner or the wrong direction.
-- Each junior call is measured from the senior one, so two that are on opposite sides of it can be twice the tolerance apart. If the earliest differ and neither is senior, that rank gets no tolerance on that line.
+- Two courses or distances that differ count as agreeing if they're within tolerance of each other, and of the line's senior one. A difference of exactly the tolerance is within it. Courses differ by the angle between them, even across quadrants, and no tolerance makes up for another corner or the wrong direction.
+- So at 0.1 foot, 659.92 and 660.08 feet conflict, even beside a senior 660. If the earliest differ and neither is senior, that rank gets no tolerance on that line.
 - Monuments and areas get none. But a document whose course is within tolerance of the controlling one counts as giving it, so its distance and area aren't in conflict just for being outranked. The same goes for a controlling distance.
 - A conflict that remains lists all of its calls, even those that are within tolerance. What controls a line, ties, the description and the gaps are the same at any tolerance.
 - If either is above zero, the print gives both below the parcel's number, and a line with no conflict says "No conflicts beyond tolerance." In a provisional report, that goes on "among the calls that were compared."

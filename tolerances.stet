@@ -26,9 +26,10 @@ fn Call.is_within(self, tolerance: Tolerance, other: Call) -> Bool {
 fn Tolerance.is_zero(self) -> Bool { @seconds == 0 and @feet == 0 }
 fn Tolerance.exact_length(self) -> i128 { i128(@feet.units) * i128(LengthUnit.feet.micrometers) }
 
-// Says whether all of a line's calls of one rank count as agreeing with the senior one. If they're
-// tied, none is senior, so a tolerance never breaks a tie.
+// Says whether all of a line's calls of one rank are within tolerance of the senior one, and of
+// each other. If they're tied, none is senior, so a tolerance never breaks a tie.
 fn are_all_tolerated(rivals: [CitedCall], tolerance: Tolerance) -> Bool {
+  proved require every rival in rivals { rival.call is not :monument(_) }
   claim result == are_all_near(rivals, tolerance)
 
   senior = controlling_call(rivals) else return false
@@ -44,6 +45,10 @@ fn are_all_tolerated(rivals: [CitedCall], tolerance: Tolerance) -> Bool {
 
   if not rivals.all(rival => rival.call.is_within(tolerance, senior.call)) { return false }
 
+  // No two are further apart than the least is from some other.
+  least = rivals.min_by(rival => rival.call.offset_from(senior.call)) else panic("one is senior")
+  if not rivals.all(rival => rival.call.is_within(tolerance, least.call)) { return false }
+
   // A senior course with no corners can be near two that join different ones, or run opposite ways.
   placed = rivals.first_where(rival => rival.call.names_a_corner()) else return true
   prove every a in rivals {
@@ -57,6 +62,19 @@ fn are_all_tolerated(rivals: [CitedCall], tolerance: Tolerance) -> Bool {
   }
 
   rivals.all(rival => rival.call.runs_with(placed.call))
+}
+
+// Returns how much longer a distance is than the senior one, or how far clockwise a course is
+// turned, whichever way it's run.
+fn Call.offset_from(self, senior: Call) -> i128 {
+  match (self, senior) {
+    (:course(a), :course(b)) => {
+      right_angle = half_turn / 2
+      (a.azimuth() - b.azimuth() + right_angle).floor_mod(half_turn) - right_angle
+    }
+    (:distance(a), :distance(b)) => a.exact_length() - b.exact_length()
+    else => 0
+  }
 }
 
 // This is false only of two courses that join different corners, or run opposite ways.

@@ -67,12 +67,14 @@ fn disputed(deeds: [List<Call>]) -> List<Rank> {
   weigh_chain(deeds).conflicts.map(conflict => conflict.rank)
 }
 
-test "each junior call is measured from the senior one, and not from another junior" {
-  expect disputed([[feet(660)], [feet(660.1)], [feet(659.9)]]) == []
+test "each junior call is measured from the senior one, and from every other junior" {
+  expect disputed([[feet(660)], [feet(660.05)], [feet(659.95)]]) == []
+  expect disputed([[feet(660)], [feet(660.1)], [feet(659.9)]]) == [:distance]
   expect disputed([[feet(660)], [feet(660.1)], [feet(660.2)]]) == [:distance]
 
   (senior, left) = (heading("N 10 0 0 E"), heading("N 9 59 40 E", "1", "2"))
-  expect disputed([[senior], [left], [heading("S 10 0 20 W", "2", "1")]]) == []
+  expect disputed([[senior], [left], [heading("S 10 0 0 W", "2", "1")]]) == []
+  expect disputed([[senior], [left], [heading("S 10 0 20 W", "2", "1")]]) == [:course]
   expect disputed([[senior], [left], [heading("N 9 59 20 E", "1", "2")]]) == [:course]
 }
 

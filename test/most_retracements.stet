@@ -35,7 +35,7 @@ fn calls_on(line: Int, plat: Int) -> List<LineCall> {
     :course(Course {
       from: :north,
       degrees: 10,
-      seconds: (20 + plat) % 41,
+      seconds: (10 + plat) % 21,
       toward: :east,
       start: "{line}",
       end: "{line + 1}",
