@@ -2,7 +2,7 @@
 
 import ./platdeed {
   AreaConflict, Call, Conflict, Document, DocumentId, Line, LineCall, Lookup, ParcelId, Recorder,
-  Boundary, Corner, Rank, Ruling, StandIn, look_up, made_up_document,
+  Boundary, Corner, Rank, Ruling, Options, Tolerance, StandIn, look_up, made_up_document,
 }
 import ./samples { acres, cite, feet, marker, monument, north_east, run, square_feet }
 
@@ -271,4 +271,75 @@ test "but a junior one doesn't control that corner, if it's one of the parcel's"
   expect line.rulings()[0] == (:monument, "7", :by_seniority(stone))
   expect line.conflicts[0].calls.map(cited => cited.call)
     == [marker("post", "7"), marker("pipe", "7")]
+}
+
+const near_pin = marker("pin", "1")
+const far_stone = marker("stone", "2")
+
+// A-1 runs the line from a pin at corner 1, and B-1 has a stone at corner 2.
+fn StandIn.add_two_ends(edit self, more_in_a: [Call], more_in_b: [Call]) {
+  @add_deed("A-1", 1948, shared([near_pin, the_course, feet(660)]) + shared(more_in_a))
+  @add_deed("B-1", 1953, shared([far_stone]) + shared(more_in_b))
+}
+
+fn Boundary.disputed(self) -> List<Rank> { @conflicts.map(conflict => conflict.rank) }
+
+test "a course and a distance conflict if no document shows that they reach the far monument" {
+  Recorder.add_two_ends([], [])
+  pin = cite(near_pin, deed_of("A-1", 1948))
+  expect first_line().rulings()
+    == [(:course, none, :by_rank(pin)), (:distance, none, :by_rank(pin))]
+  for conflict in first_line().conflicts {
+    expect conflict.explanation()
+      == "to pin at corner 1 (deed A-1 of 1948-01-01, page 1) controls, "
+        + "since monuments outrank {conflict.rank.plural}. "
+        + "The documents don't show that every {conflict.rank.name} here runs "
+        + "to stone at corner 2 (deed B-1 of 1953-01-01, page 1)."
+  }
+}
+
+test "a different document may serve for each corner" {
+  Recorder.add_two_ends([], [the_course])
+  expect first_line().disputed() == [:distance]
+
+  Recorder.add_deed("B-2", 1960, shared([each(far_stone, monument("Stone")), feet(660)]))
+  expect first_line().disputed() == []
+}
+
+test "the far monument's document may give a distance that's within tolerance" {
+  (distance, exactly) = each((feet(660), List<Rank>()), (feet(659.95), [Rank.distance].list()))
+  Recorder.add_two_ends([], [the_course, distance])
+  expect first_line().disputed() == exactly
+  expect look_up("A", Options { tolerance: Tolerance { feet: 0.1 } }) is :complete(report)
+    and report.boundaries[0].conflicts == []
+}
+
+test "only a corner's senior monument has to be reached" {
+  Recorder.add_two_ends([], [the_course])
+  Recorder.add_deed("B-2", 1960, shared([marker("pipe", "2"), feet(660)]))
+  expect first_line().disputed() == [:monument, :distance]
+  explanation = first_line().conflicts[1].explanation()
+  expect explanation.contains("stone") and not explanation.contains("pipe")
+}
+
+test "a far monument is cited only if some call isn't shown to reach it" {
+  is_reached = each(true, false)
+  Recorder.add_two_ends(if is_reached { [far_stone].list() } else { [] }, [the_course, feet(600)])
+  expect first_line().disputed() == [:distance]
+  expect first_line().conflicts[0].explanation().contains("stone") == not is_reached
+}
+
+test "a tied corner asks for nothing, and nor does one that isn't the line's" {
+  Recorder.add_two_ends([], [marker("pipe", "2"), marker("post", "7")])
+  expect first_line().rulings() == [(:monument, "2", :tied)]
+}
+
+test "on a tied line, no monument has to be reached" {
+  Recorder.add_two_ends([marker("pipe", "1")], [])
+  expect first_line().rulings() == [(:monument, "1", :tied)]
+}
+
+test "an area needn't be given with the far monument" {
+  Recorder.add_two_ends([acres(10)], [the_course, feet(660)])
+  expect first_line().disputed() == []
 }
