@@ -48,6 +48,7 @@ fn weigh(
   claim reports_all_beyond_tolerance(result, tolerance)
   claim reports_every_corner(result.conflicts, result.calls)
   claim reports_every_misfit(result, tolerance)
+  claim reaches_every_monument(result, tolerance)
   claim reports_only_real_conflicts(result, tolerance)
   claim is_in_order(result)
   claim result.calls == strongest_first(found)
@@ -341,6 +342,7 @@ spec fn is_rightly_weighed(boundary: Boundary, tolerance: Tolerance) -> Bool {
     and reports_all_beyond_tolerance(boundary, tolerance)
     and reports_every_corner(boundary.conflicts, boundary.calls)
     and reports_every_misfit(boundary, tolerance)
+    and reaches_every_monument(boundary, tolerance)
     and reports_only_real_conflicts(boundary, tolerance)
     and is_in_order(boundary)
 }
@@ -426,6 +428,19 @@ spec fn reports_every_misfit(boundary: Boundary, tolerance: Tolerance) -> Bool {
     if boundary.controlling is some(winner) and outranks(winner.call, cited.call) {
       one_document_gives(cited.call, winner.call, boundary.calls, tolerance)
         or any conflict in boundary.conflicts { conflict.calls.has(cited) }
+    }
+  }
+}
+
+// On a line that isn't tied, a course or a distance is in a conflict unless, for each of the line's
+// corners, some document gives both it and the senior monument there.
+spec fn reaches_every_monument(boundary: Boundary, tolerance: Tolerance) -> Bool {
+  boundary.controlling is none or every cited in boundary.calls {
+    every monument in boundary.calls {
+      if cited.call is :course(_) | :distance(_) and holds_a_corner(monument, boundary.calls) {
+        one_document_gives(cited.call, monument.call, boundary.calls, tolerance)
+          or any conflict in boundary.conflicts { conflict.calls.has(cited) }
+      }
     }
   }
 }

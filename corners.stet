@@ -137,6 +137,14 @@ spec fn are_weighed_with(calls: [CitedCall], own: [CitedCall], monuments: ByCorn
     }
 }
 
+// It's the senior monument at one of the line's corners.
+spec fn holds_a_corner(monument: CitedCall, calls: [CitedCall]) -> Bool {
+  opaque
+  monument.call.marked_corner() is some(corner)
+    and is_corner_of(corner, calls)
+    and is_marker_at(:marked(monument), corner, calls)
+}
+
 spec fn is_corner_of(corner: Str, calls: [CitedCall]) -> Bool {
   is_named(corner, calls) and not is_off_the_line(corner, calls)
 }

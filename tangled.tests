@@ -359,9 +359,27 @@ fn is_in_doubt(
   disagree = rivals.any(a => rivals.any(b => not count_as_one(a, b, calls, tolerance)))
   best = winner else return disagree
   if rivals.any(rival => not is_given_with(rival, best, calls, tolerance)) { return true }
+  if not unreached_corners(rivals, calls, tolerance).is_empty() { return true }
   if meaning(best).rank is :area or meaning(rivals[0]).rank is not :area { return disagree }
   parcels.any(parcel => {
     differ(rivals.filter(rival => rival.call is :area(area) and area.parcel == parcel))
+  })
+}
+
+// Returns the line's corners whose senior monument some course or distance isn't given with.
+fn unreached_corners(
+  rivals: [CitedCall],
+  calls: [CitedCall],
+  tolerance: Tolerance,
+) -> List<Corner> {
+  corners.filter(corner => {
+    monuments = at_corner(calls, corner)
+    if monuments.is_empty() or not corners_of(calls).has(corner) { return false }
+    earliest = strongest(monuments)
+    not differ(earliest) and rivals.any(rival => {
+      rival.call is :course(_) | :distance(_)
+        and not is_given_with(rival, earliest[0], calls, tolerance)
+    })
   })
 }
 
@@ -417,6 +435,26 @@ fn expect_right_rulings(
       some(winner) => :by_rank(winner)
       none => :tied
     }
+
+    if conflict.ruling is :by_rank(winner) {
+      expect_right_explanation(conflict, winner, calls, tolerance)
+    }
+  }
+}
+
+// Besides the controlling call, it cites the senior monument of each corner that isn't reached.
+fn expect_right_explanation(
+  conflict: Conflict,
+  winner: CitedCall,
+  calls: [CitedCall],
+  tolerance: Tolerance,
+) {
+  remarks = conflict.explanation().strip_prefix("{winner} controls") else panic("it begins so")
+  unreached = unreached_corners(conflict.calls, calls, tolerance)
+    .filter(corner => corner != corner_of(winner))
+  expect remarks.count(", page ") == unreached.size
+  for corner in unreached {
+    expect strongest(at_corner(calls, corner)).any(senior => remarks.contains("{senior}"))
   }
 }
 
