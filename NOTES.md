@@ -24,6 +24,7 @@ None.
 - A junior deed's monument beats a senior deed's course. The senior deed is protected only at equal rank.
 - If two of the strongest calls on a line conflict, and are in one document or were recorded together, the line is tied and no call controls it. On a tied line, only calls of equal rank are compared. A conflict at a corner is ruled by itself, so it can be settled on a tied line, or tied on a settled one.
 - No ruling uses geometry, so the controlling call conflicts with a weaker one unless one document gives both. A monument counts for that whatever line it's filed under, but a stone at one corner isn't the stone at another.
+- An explanation cites a corner's senior monument if any course or distance in the conflict isn't given with it, even where the calls also differ and would conflict without it. A monument with no corner counts as giving the same one at either end.
 - If a line's senior course gives no corners, or it has none because its courses are tied, its corners are all that its own calls name, even those of a junior course that's overruled. A monument at one of a line's corners is cited once for each line that it's filed under.
 - A monument that's filed under a line stays on it, and can control it, even if it's at neither of the line's corners. If two of those differ at one corner, the conflict lists only the line's own. But if that's a corner of another of my lines, the ruling is among all of its monuments, to keep rule 10.
 - Monuments at different corners never conflict. If one with no corner differs from any other on its line, the conflict names no corner, lists all of the line's monuments, and comes after those at its corners.

@@ -11,9 +11,16 @@ pub data Line { adjoiner: ParcelId?, leg: Text = "" }
 pub type Ruling = by_rank(CitedCall) | by_seniority(CitedCall) | tied
 
 // The calls of one rank that are in doubt, senior first. They differ beyond tolerance, or no
-// document shows that they fit the line's controlling call. One with a `corner` has just the
-// line's monuments at that corner, and is ruled among the corner's.
-pub data Conflict { rank: Rank, corner: Corner? = none, calls: List<CitedCall>, ruling: Ruling }
+// document shows that they fit the line's controlling call or the monuments at its corners.
+// `unreached` has each such monument other than the controlling call. A conflict with a `corner`
+// has just the line's monuments at that corner, and is ruled among the corner's.
+pub data Conflict {
+  rank: Rank,
+  corner: Corner? = none,
+  calls: List<CitedCall>,
+  ruling: Ruling,
+  unreached: List<CitedCall> = [],
+}
 
 // `calls` has the line's own and every other monument at its corners, strongest first.
 // `controlling` is none only in a tie.
@@ -173,8 +180,9 @@ fn conflict_of_rank(
     disagreement_is_mutual(a.call, b.call, controlling, calls, tolerance)
   }
 
-  if not is_in_doubt(rivals, controlling, calls, tolerance) { return none }
-  Conflict { rank, calls: rivals, ruling: ruling_on(rank, controlling) }
+  unreached = unreached_by(rivals, controlling, calls, tolerance)
+  if unreached.is_empty() and not is_in_doubt(rivals, controlling, calls, tolerance) { return none }
+  Conflict { rank, calls: rivals, ruling: ruling_on(rank, controlling), unreached }
 }
 
 // Says whether two rivals on one subject differ beyond tolerance, or none of those on some subject
@@ -469,7 +477,8 @@ spec fn reports_only_real_conflicts(boundary: Boundary, tolerance: Tolerance) ->
   }
 }
 
-// Its calls are the line's own, of the rank that it names, and one of them is in doubt.
+// Its calls are the line's own, of the rank that it names, and one of them is in doubt. It cites
+// the right monuments for that.
 spec fn is_real(
   conflict: Conflict,
   controlling: CitedCall?,
@@ -478,7 +487,9 @@ spec fn is_real(
 ) -> Bool {
   opaque
   (every cited in conflict.calls { calls.has(cited) and cited.call.rank() == conflict.rank })
-    and has_doubtful_call(conflict.calls, controlling, calls, tolerance)
+    and are_the_unreached(conflict.unreached, conflict.calls, controlling, calls, tolerance)
+    and (not conflict.unreached.is_empty()
+      or has_doubtful_call(conflict.calls, controlling, calls, tolerance))
 }
 
 spec fn has_doubtful_call(

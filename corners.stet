@@ -85,7 +85,10 @@ fn conflict_at(corner: Corner?, monuments: [CitedCall], at_corners: ByCorner) ->
   proved require is_by_corner(at_corners)
   claim (result is not none) == monuments.any(a => monuments.any(b => are_at_odds(a.call, b.call)))
   claim if result is some(conflict) {
-    conflict.rank is :monument and conflict.corner == corner and conflict.calls == monuments
+    conflict.rank is :monument
+      and conflict.corner == corner
+      and conflict.calls == monuments
+      and conflict.unreached.is_empty()
   }
 
   claim if result is some(conflict)
@@ -137,14 +140,6 @@ spec fn are_weighed_with(calls: [CitedCall], own: [CitedCall], monuments: ByCorn
     }
 }
 
-// It's the senior monument at one of the line's corners.
-spec fn holds_a_corner(monument: CitedCall, calls: [CitedCall]) -> Bool {
-  opaque
-  monument.call.marked_corner() is some(corner)
-    and is_corner_of(corner, calls)
-    and is_marker_at(:marked(monument), corner, calls)
-}
-
 spec fn is_corner_of(corner: Str, calls: [CitedCall]) -> Bool {
   is_named(corner, calls) and not is_off_the_line(corner, calls)
 }
@@ -176,6 +171,7 @@ spec fn is_by_corner(monuments: ByCorner) -> Bool {
 spec fn is_right_at_corner(conflict: Conflict, calls: [CitedCall]) -> Bool {
   opaque
   conflict.rank is :monument
+    and conflict.unreached.is_empty()
     and are_all_at(conflict.corner, conflict.calls, calls)
     and conflict.calls.any(a => conflict.calls.any(b => are_at_odds(a.call, b.call)))
 }

@@ -302,8 +302,14 @@ test "a different document may serve for each corner" {
   Recorder.add_two_ends([], [the_course])
   expect first_line().disputed() == [:distance]
 
-  Recorder.add_deed("B-2", 1960, shared([each(far_stone, monument("Stone")), feet(660)]))
+  Recorder.add_deed("B-2", 1960, shared([far_stone, feet(660)]))
   expect first_line().disputed() == []
+}
+
+test "a stone with no corner stands for the far one, though it differs from the pin" {
+  Recorder.add_two_ends([], [the_course])
+  Recorder.add_deed("B-2", 1960, shared([monument("Stone"), feet(660)]))
+  expect first_line().disputed() == [:monument]
 }
 
 test "the far monument's document may give a distance that's within tolerance" {

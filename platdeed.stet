@@ -8,6 +8,7 @@ part records
 part ranking
 part boundaries
 part corners
+part reaching
 part areas
 part walking
 part measuring

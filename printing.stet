@@ -75,10 +75,11 @@ pub fn Conflict.explanation(self) -> Text uses nothing {
     :by_seniority(winner) => "{winner} controls, since it was recorded first."
     :by_rank(winner) => {
       why = "{winner} controls, since {winner.call.rank().plural} outrank {@rank.plural}."
+      doubts = @unreached.map(monument => {
+        " The documents don't show that every {@rank.name} here runs {monument}."
+      })
 
-      // A course fixes no length, so a surveyor still needs to know which distance comes next.
-      senior = controlling_call(@calls) else return why
-      if @calls.size == 1 { why } else { "{why} The senior {@rank.name} is {senior.call}." }
+      why + @senior_remark() + doubts.join("")
     }
     :tied => match @corner {
       some(corner) => {
@@ -87,6 +88,12 @@ pub fn Conflict.explanation(self) -> Text uses nothing {
       none => "No call controls, since the line's strongest calls differ and neither is senior."
     }
   }
+}
+
+// A course fixes no length, so a surveyor still needs to know which distance comes next.
+fn Conflict.senior_remark(self) -> Text {
+  senior = controlling_call(@calls) else return ""
+  if @calls.size == 1 { "" } else { " The senior {@rank.name} is {senior.call}." }
 }
 
 // Says which area is senior.

@@ -268,7 +268,7 @@ test "the printed description follows the rulings, and cites each call" {
       Conflict over the distance:
         655 feet (deed B-1 of 1940-01-01, page 1)
         660 feet (deed A-1 of 1948-01-01, page 1)
-        to stone at corner 3 (deed B-1 of 1940-01-01, page 1) controls, since monuments outrank distances. The senior distance is 655 feet.
+        to stone at corner 3 (deed B-1 of 1940-01-01, page 1) controls, since monuments outrank distances. The senior distance is 655 feet. The documents don't show that every distance here runs to oak at corner 4 (deed A-1 of 1948-01-01, page 1).
 
     Unshared line (south)
       Controlling call: to oak at corner 4 (deed A-1 of 1948-01-01, page 1)

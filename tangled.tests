@@ -531,8 +531,18 @@ test "so does a lookup with a tolerance" (seed: u64) {
   }
 }
 
+// A tolerance can take away a monument that a conflict cites and leave the conflict, so those are
+// listed separately.
 fn Report.conflicts(self) -> List<(Line, Conflict)> {
-  @boundaries.flat_map(boundary => boundary.conflicts.map(conflict => (boundary.line, conflict)))
+  @boundaries.flat_map(boundary => {
+    boundary.conflicts.map(conflict => (boundary.line, Conflict { ..conflict, unreached: [] }))
+  })
+}
+
+fn Report.unreached(self) -> List<(Line, Rank, CitedCall)> {
+  @boundaries.flat_map(boundary => boundary.conflicts.flat_map(conflict => {
+    conflict.unreached.map(monument => (boundary.line, conflict.rank, monument))
+  }))
 }
 
 fn Report.apart_from_conflicts(self) -> Report {
@@ -548,6 +558,7 @@ test "a tolerance only takes conflicts away, and never one over a monument" (see
     expect loose.apart_from_conflicts() == exact.apart_from_conflicts()
     expect loose.conflicts() == exact.conflicts()
       .filter(found => { found.1.rank is :monument or loose.conflicts().has(found) })
+    expect loose.unreached().all(found => exact.unreached().has(found))
   }
 }
 

@@ -23,6 +23,17 @@ fn Call.is_within(self, tolerance: Tolerance, other: Call) -> Bool {
   }
 }
 
+// Says whether two courses or distances count as agreeing, on a line with this senior one.
+fn Call.counts_as(self, other: Call, senior: CitedCall?, tolerance: Tolerance) -> Bool {
+  claim result == (says_the_same(self, other) or are_near(self, other, senior, tolerance))
+
+  @agrees_with(other)
+    or (senior is some(cited)
+      and @is_within(tolerance, other)
+      and @is_within(tolerance, cited.call)
+      and other.is_within(tolerance, cited.call))
+}
+
 fn Tolerance.is_zero(self) -> Bool { @seconds == 0 and @feet == 0 }
 fn Tolerance.exact_length(self) -> i128 { i128(@feet.units) * i128(LengthUnit.feet.micrometers) }
 
