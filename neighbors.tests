@@ -349,3 +349,43 @@ test "an area needn't be given with the far monument" {
   Recorder.add_two_ends([acres(10)], [the_course, feet(660)])
   expect first_line().disputed() == []
 }
+
+// A-1 names no adjoiner for the line that B-1 and A-2 give as shared, and 60 feet shorter.
+fn StandIn.add_unnamed_adjoiner(edit self, senior_course: Call) {
+  @add_deed("A-1", 1948, [along("", senior_course), along("", feet(660))])
+  @add_deed("B-1", 1953, shared([run("S 10 W", "2", "1"), feet(600)]))
+  @add_deed("A-2", 1977, shared([run("S 10 W", "2", "1"), feet(600)]))
+}
+
+fn Lookup.printed_gaps(self) -> List<Text> { @report().gaps.map(gap => "{gap}") }
+
+test "two lines whose senior courses join the same corners are a gap, which changes no ruling" {
+  Recorder.add_unnamed_adjoiner(the_course)
+  lookup = look_up("A")
+  expect lookup is :provisional(_)
+  expect lookup.printed_gaps() == [
+    "These lines weren't compared, though their senior courses all join corners 1 and 2: Unshared line; Line shared with B",
+  ]
+  expect lookup.report().boundaries.map(boundary => boundary.controlling)
+    == [cite(the_course, deed_of("A-1", 1948)), cite(run("S 10 W", "2", "1"), deed_of("B-1", 1953))]
+  expect "{lookup}".count("\n  No conflicts among the calls that were compared.\n") == 2
+}
+
+test "a line whose senior course gives no corners is no such gap, whatever a junior one gives" {
+  Recorder.add_unnamed_adjoiner(north_east(10))
+  expect look_up("A") is :complete(_)
+
+  Recorder.add_deed("A-3", 1980, [along("", the_course)])
+  expect look_up("A") is :complete(_)
+}
+
+test "one gap names all of the lines that join two corners, and no other" {
+  (second_course, named) = each(
+    (the_course, "Unshared line (road); Unshared line (Road); Unshared line (ROAD)"),
+    (run("N 10 E", "2", "3"), "Unshared line (road); Unshared line (ROAD)"),
+  )
+  Recorder.add_deed("A-1", 1948, [along("road", the_course)])
+  Recorder.add_deed("A-2", 1977, [along("Road", second_course)])
+  Recorder.add_deed("A-3", 1980, [along("ROAD", the_course)])
+  expect look_up("A").printed_gaps() is [gap] and gap.ends_with("corners 1 and 2: {named}")
+}
