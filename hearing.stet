@@ -114,6 +114,32 @@ spec fn all_name_their_parcels(pages: [FetchedPage], searches: [Search]) -> Bool
   }
 }
 
+spec fn are_all_distinct(boundaries: [Boundary]) -> Bool {
+  every one in boundaries {
+    every other in boundaries {
+      one.line == other.line or not join_the_same_corners(one, other)
+    }
+  }
+}
+
+spec fn join_the_same_corners(one: Boundary, other: Boundary) -> Bool {
+  any cited in one.calls {
+    cited.call is :course(Course { start: some(start), end: some(end), .. })
+      and is_senior_course(cited, one.calls)
+      and joins(other, start, end)
+  }
+}
+
+// The line's senior course runs between these corners, one way or the other.
+spec fn joins(boundary: Boundary, one: Corner, other: Corner) -> Bool {
+  any cited in boundary.calls {
+    is_senior_course(cited, boundary.calls)
+      and cited.call is :course(course)
+      and ((course.start == one and course.end == other)
+        or (course.start == other and course.end == one))
+  }
+}
+
 spec fn was_listed_under(parcel: Str, id: Str, searches: [Search]) -> Bool {
   any search in searches {
     search.parcel == parcel and any document in search.documents { document.id == id }

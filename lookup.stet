@@ -40,6 +40,7 @@ pub fn look_up(parcel: ParcelId, options: Options = Options {}) -> Lookup fails 
     description.is_provisional == (result is :provisional(_))
   }
 
+  claim if succeeds and result is :complete(report) { are_all_distinct(report.boundaries) }
   claim if succeeds { result.report().parcel == parcel }
   claim if succeeds { result.report().tolerance == options.tolerance }
   claim if succeeds {
