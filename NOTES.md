@@ -18,6 +18,7 @@ None.
 12. A tolerance never changes what controls a line, a tie, the description or the gaps.
 13. A junior document never changes the corners that my line's senior course gives.
 14. Two courses or distances on a line that are further apart than my tolerance are always in conflict.
+15. A complete report never has two lines whose senior courses join the same corners.
 
 ## Other rules
 - Seniority is the order of recording: the date, and then the recorder's order within that day. A plat takes its place in that order as a deed does. Dates of signing and notice of an unrecorded deed aren't weighed, and a later deed doesn't inherit the date of its chain's first deed.

@@ -35,7 +35,8 @@ fn main() {
 - Calls are compared only if they spell a line's parcels and leg alike, so a senior deed that writes `12A` for `12-A` is left out of that line. Spellings aren't guessed at, but there's a gap, which changes no ruling, for:
   - **A side that wasn't heard** (`:unheard`). Each shared line needs a call from a document that the parcel's search listed, and one from a document that the adjoiner's search listed. A plat that both list serves for both, and a monument that's filed under another line serves for neither. A neighbor who's described only by lot and block isn't heard.
   - **A document that doesn't name its parcel** (`:stray`). All of its pages were read and it has calls, but none has on either side a parcel whose search listed it. A parent tract's deed is one.
-- **Complete** means that everything listed was read, and that there's no such gap. A misspelling that trips neither rule still goes unnoticed, as when B's senior deed writes `a` for `A`, and a later deed of B spells it rightly.
+  - **Lines that join the same corners** (`:same_corners`). The senior courses of two or more lines run between the same two corners, either way round, as when a senior deed names no adjoiner. One gap names those corners and all of those lines.
+- **Complete** means that everything listed was read, and that there's no such gap. A misspelling that trips none of these rules still goes unnoticed, as when B's senior deed writes `a` for `A`, and a later deed of B spells it rightly. **Lines without corners still escape the last rule.** If a line's senior course gives no corners, or it has no course or its courses are tied, it can be another of your lines under a second name, and the report can be complete.
 - `look_up` fails if the parcel itself can't be searched, if its task is canceled, or if there are too many pages. Its second argument is `Options { time_limit: 2m, max_at_once: 4, max_pages: 10_000, tolerance: Tolerance {} }`, where the time limit is for each request.
 
 There are two demos. The first needs no site, and shows how to provide `Recorder` yourself for a county with an API of its own. The second prints the report on any parcel.

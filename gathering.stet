@@ -17,7 +17,8 @@ pub type Cause = missing | timed_out | unavailable(Text)
 
 // Something that a lookup couldn't learn, and that might have changed a ruling. A parcel's side of
 // a shared line is `:unheard` if none of the documents that are listed under it has a call there. A
-// document is `:stray` if none of its calls names a parcel that it's listed under.
+// document is `:stray` if none of its calls names a parcel that it's listed under. Lines have the
+// `:same_corners` if their senior courses all join those two, either way round.
 pub type Gap =
   | unsearched(ParcelId, Cause)
   | unread(Document, PageNumber, Cause)
@@ -25,6 +26,7 @@ pub type Gap =
   | no_calls
   | unheard(Line, ParcelId)
   | stray(Document)
+  | same_corners(Corner, Corner, List<Line>)
 
 pub type LookupError = unsearched(Cause) | too_many_pages(Count) | canceled
 

@@ -55,6 +55,33 @@ fn stray_documents(dossier: Dossier) -> List<Gap> {
   documents_of(strays).map(document => Gap.stray(document))
 }
 
+// Returns a gap for each pair of corners that the senior courses of several lines join. They may be
+// one line under two names, but that would be a guess.
+fn lines_with_same_corners(boundaries: [Boundary]) -> List<Gap> {
+  claim if result.is_empty() { are_all_distinct(boundaries) }
+
+  placed = boundaries.filter_map(boundary => (try boundary.ends(), boundary.line))
+  placed.group_by(((ends, _)) => ends).filter_map(((first, second), together) => {
+    if together.size < 2 { return none }
+    Gap.same_corners(first, second, together.map(((_, line)) => line))
+  })
+}
+
+// Returns the corners that the line's senior course joins, in the order of their names.
+fn Boundary.ends(self) -> (Corner, Corner)? {
+  claim every one: Corner {
+    every other: Corner {
+      joins(self, one, other) == (result == (one, other) or result == (other, one))
+    }
+  }
+
+  claim if result is some((first, second)) { first < second }
+
+  :course(course) = (try senior_call(@calls, :course)).call else return none
+  (start, end) = (try course.start, try course.end)
+  if start < end { (start, end) } else { (end, start) }
+}
+
 // Pairs each parcel that was searched with each document that its search listed.
 fn Dossier.listings(self) -> Set<(Text, Text)> {
   claim every listing in result { was_listed_under(listing.0, listing.1, @searches) }

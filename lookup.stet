@@ -77,7 +77,7 @@ pub fn look_up(parcel: ParcelId, options: Options = Options {}) -> Lookup fails 
     boundaries,
     area_conflict: compare_areas(parcel, gathered.pages),
     documents: documents_of(gathered.pages),
-    gaps: gathered.gaps + unheard + stray_documents(gathered),
+    gaps: gathered.gaps + unheard + stray_documents(gathered) + lines_with_same_corners(boundaries),
   }
 
   // The index may have matched another spelling of the parcel than the one that the calls use.

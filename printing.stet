@@ -221,6 +221,11 @@ Gap is Shown {
         "{line}: {printable(side)}'s side wasn't heard, since none of its documents has a call there"
       }
       :stray(document) => "No call in {document} is on a line of a parcel that it's listed under"
+      :same_corners(first, second, lines) => {
+        corners = printable("corners {first} and {second}")
+        names = lines.map(line => "{line}").join("; ")
+        "These lines weren't compared, though their senior courses all join {corners}: {names}"
+      }
     }
   }
 }

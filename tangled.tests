@@ -199,8 +199,22 @@ fn research(county: StandIn, parcel: ParcelId) -> Notebook {
     if is_stray(county, notebook, document) { notebook.gaps.push(:stray(document)) }
   }
 
+  notebook.gaps.append(doubled_lines(notebook))
   if notebook.lines.is_empty() { notebook.gaps.push(:no_calls) }
   notebook
+}
+
+fn doubled_lines(notebook: Notebook) -> List<Gap> {
+  ends = notebook.lines.map((line, own) => (line, senior_ends(own)))
+  var gaps = List<Gap>()
+  for at, first in corners {
+    for second in corners[at + 1..] {
+      lines = ends.filter(it => it.1.has(first) and it.1.has(second)).map(it => it.0)
+      if lines.size > 1 { gaps.push(:same_corners(first, second, lines)) }
+    }
+  }
+
+  gaps
 }
 
 fn has_every_page(county: StandIn, document: Document) -> Bool {
@@ -671,6 +685,15 @@ test "tangled counties have unheard sides and stray documents" {
   expect gaps.any(gap => gap is :unheard(_, "A"))
   expect gaps.any(gap => gap is :unheard(_, side) and side != "A")
   expect gaps.any(gap => gap is :stray(_))
+}
+
+test "tangled counties have lines that join the same corners, and monuments that aren't reached" {
+  lookups = List.filled_by(100, seed => {
+    with Recorder = with_corners(tangled_county(u64(seed)), u64(seed)) { look_up("A") }
+  })
+
+  expect lookups.any(lookup => lookup.report().gaps.any(gap => gap is :same_corners(_, _, _)))
+  expect lookups.any(lookup => not lookup.report().unreached().is_empty())
 }
 
 // The index has an entry for each party, so one mistake in it may be repeated under any parcel.
