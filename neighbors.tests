@@ -389,3 +389,48 @@ test "one gap names all of the lines that join two corners, and no other" {
   Recorder.add_deed("A-3", 1980, [along("ROAD", the_course)])
   expect look_up("A").printed_gaps() is [gap] and gap.ends_with("corners 1 and 2: {named}")
 }
+
+const bare_pin = monument("pin")
+
+// B-1 and B-2 differ over B's area, beside a pin that every deed gives.
+fn StandIn.add_acreages(edit self) {
+  @add_deed("A-1", 1948, shared([bare_pin, acres(10)]))
+  @add_deed("B-1", 1953, shared([bare_pin, acres(20, "B")]))
+  @add_deed("B-2", 1960, shared([bare_pin, acres(19, "B")]))
+}
+
+// Returns what the line's one conflict says after its ruling.
+fn remark_on_areas() -> Text {
+  [conflict] = first_line().conflicts else panic("there's one conflict")
+  ruling = "to pin (deed A-1 of 1948-01-01, page 1) controls, since monuments outrank areas."
+  conflict.explanation().strip_prefix(ruling) else panic("the pin controls")
+}
+
+test "an explanation names the senior area of each parcel whose areas differ, senior first" {
+  Recorder.add_acreages()
+  expect first_line().conflicts[0].calls.map(cited => cited.call)
+    == [acres(10), acres(20, "B"), acres(19, "B")]
+  expect remark_on_areas() == " The senior area is 20 acres in B."
+
+  Recorder.add_deed("A-2", 1977, shared([bare_pin, acres(9)]))
+  expect remark_on_areas() == " The senior areas are 10 acres in A and 20 acres in B."
+
+  Recorder.add_deed("B-0", 1900, shared([acres(21, "B")]))
+  expect remark_on_areas() == " The senior areas are 21 acres in B and 10 acres in A."
+}
+
+test "it names none for a parcel whose earliest areas are tied" {
+  Recorder.add_acreages()
+  Recorder.add_deed("B-3", 1953, shared([bare_pin, acres(21, "B")]))
+  expect remark_on_areas() == ""
+
+  Recorder.add_deed("A-2", 1977, shared([bare_pin, acres(9)]))
+  expect remark_on_areas() == " The senior area is 10 acres in A."
+}
+
+test "nor for one whose areas agree, though no deed gives them with the controlling call" {
+  Recorder.add_deed("A-1", 1948, shared([bare_pin]))
+  Recorder.add_deed("B-1", 1953, shared([acres(10)]))
+  Recorder.add_deed("B-2", 1960, shared([square_feet(435_600, "A"), acres(20, "B")]))
+  expect remark_on_areas() == ""
+}
