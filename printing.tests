@@ -69,6 +69,32 @@ test "no distance is named as senior if the oldest ones differ, or if there's on
   expect remark_on([first]) == ""
 }
 
+// With so few values, generated areas often agree or are tied.
+type Few = Int where 1 <= it <= 3
+data Acreage { parcel: Few, acres: Few, year: Few }
+
+fn Acreage.call(self) -> Call { acres(Amount.units(@acres * 1_000_000), "lot {@parcel}") }
+
+// It's among the earliest of its parcel, those agree, and a later one differs.
+fn Acreage.wins_a_dispute(self, all: [Acreage]) -> Bool {
+  differing = all.filter(other => other.parcel == @parcel and other.acres != @acres)
+  not differing.is_empty()
+    and differing.all(other => other.year > @year)
+    and all.all(other => other.parcel != @parcel or other.year >= @year)
+}
+
+test "just the areas that win a dispute are named as senior, oldest first" (areas: List<Acreage>) {
+  found = areas.map(area => cite(area.call(), deed(1950 + area.year)))
+  boundary = weigh(Line { adjoiner: "B" }, found + [cite(feet(660), deed(2000))])
+  explanation = boundary.conflicts.map(conflict => conflict.explanation()).join("")
+
+  winners = Set.of(areas.filter(area => area.wins_a_dispute(areas))).keys()
+  expect explanation.count(" acres in ") == winners.size
+  expect winners.all(area => explanation.contains("{area.call()}"))
+  as_named = winners.sorted_by(area => explanation.cut_text("{area.call()}").0.size)
+  expect as_named.map(area => area.year).is_sorted()
+}
+
 test "an area is said to be outranked by distances" {
   boundary = weigh(Line { adjoiner: "B" }, [cite(acres(1), deed(1950)), cite(feet(2), deed(1990))])
   expect boundary.conflicts[0].explanation()
