@@ -29,6 +29,7 @@ fn main() {
 - A `Report` has its `tolerance`, `boundaries`, `area_conflict`, `walk`, `documents` and `gaps`. Each `Boundary` has its `calls`, strongest first, its `controlling` call and its `conflicts`. A conflict's `ruling` is `:by_rank(call)`, `:by_seniority(call)` or `:tied`.
 - A line's corners are the two that its senior course gives. If that gives none, they're all that the line's own calls name. Its `calls` are all of its own, and every fetched monument at one of its corners, wherever that's filed. Monuments at different corners never conflict. If those at one corner differ, each line with that corner has a conflict whose `corner` names it, and which the senior of them controls. A monument with no corner is compared with all of its line's others.
 - Unless a line is tied, each of its courses and distances is in conflict until some document gives it with the controlling call, and some document gives it with the senior monument at each of the line's corners. A different document may serve for each, and a tied corner asks for nothing. The controlling call rules the conflict, and `unreached` has the other monuments that caused it.
+- Where a stronger call rules a conflict over areas, its `explanation()` names the senior area of each parcel whose areas differ on that line, senior first. It names none for a parcel whose earliest areas are tied.
 - `walk` is the parcel's description, or the reason that there's none. See below.
 - Every area of the parcel on the fetched pages is compared, whatever line it's filed under. If any differ, `area_conflict` has all of those `calls`, senior first, and the `senior` one, which is none in a tie. It isn't a gap, and changes nothing on any line.
 - A report is **provisional** if it has gaps, such as a missing page or an adjoiner's search that timed out. Its rulings cover only what was read, so a junior call may control where the senior deed's page is missing.

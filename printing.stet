@@ -92,8 +92,22 @@ pub fn Conflict.explanation(self) -> Text uses nothing {
 
 // A course fixes no length, so a surveyor still needs to know which distance comes next.
 fn Conflict.senior_remark(self) -> Text {
+  if @rank is :area { return senior_areas_remark(@calls) }
   senior = controlling_call(@calls) else return ""
   if @calls.size == 1 { "" } else { " The senior {@rank.name} is {senior.call}." }
+}
+
+// Once a stronger call controls the line, an area is in dispute only with those of its own parcel.
+fn senior_areas_remark(areas: [CitedCall]) -> Text {
+  seniors = areas
+    .group_by(cited => if cited.call is :area(area) { some(area.parcel) } else { none })
+    .filter_map((_, own) => if has_contradiction(own) { controlling_call(own) } else { none })
+  names = strongest_first(seniors).map(senior => "{senior.call}").join(" and ")
+  match seniors.size {
+    0 => ""
+    1 => " The senior area is {names}."
+    else => " The senior areas are {names}."
+  }
 }
 
 // Says which area is senior.
