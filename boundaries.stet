@@ -77,6 +77,35 @@ fn weigh(
     prove are_at_odds(a.call, b.call) and not mark_two_corners(a.call, b.call)
   }
 
+  prove every cited in calls {
+    every monument in calls {
+      if cited.call is :course(_) | :distance(_)
+          and holds_a_corner(monument, calls)
+          and controlling is some(winner)
+          and is_same_monument(winner, monument) {
+        outranks(winner.call, cited.call)
+          and one_document_gives(cited.call, winner.call, calls, tolerance)
+            == one_document_gives(cited.call, monument.call, calls, tolerance)
+      }
+    }
+  } by {
+    if controlling is some(winner) {
+      same_monument_has_same_witnesses(cited.call, winner, monument, calls, tolerance)
+    }
+  }
+
+  prove every a in calls {
+    every b in calls {
+      if (a.call, b.call) is (:course(_), :course(_)) | (:distance(_), :distance(_))
+          and not are_close(a.call, b.call, tolerance) {
+        a.call.rank() == b.call.rank()
+          and disagree_beyond(a.call, b.call, controlling, calls, tolerance)
+      }
+    }
+  } by {
+    far_calls_disagree(a.call, b.call, controlling, calls, tolerance)
+  }
+
   Boundary { line, calls, controlling, conflicts }
 }
 
@@ -119,6 +148,12 @@ fn conflicts_by_rank(
     if controlling is some(winner) and outranks(winner.call, cited.call) {
       one_document_gives(cited.call, winner.call, calls, tolerance)
         or any conflict in result { conflict.calls.has(cited) }
+    }
+  }
+
+  claim every cited in calls {
+    if misses_another_monument(cited, controlling, calls, tolerance) {
+      any conflict in result { conflict.calls.has(cited) }
     }
   }
 
@@ -167,6 +202,12 @@ fn conflict_of_rank(
         and outranks(winner.call, cited.call) {
       one_document_gives(cited.call, winner.call, calls, tolerance)
         or (result is some(conflict) and conflict.calls.has(cited))
+    }
+  }
+
+  claim every cited in calls {
+    if cited.call.rank() == rank and misses_another_monument(cited, controlling, calls, tolerance) {
+      result is some(conflict) and conflict.calls.has(cited)
     }
   }
 

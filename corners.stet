@@ -38,8 +38,22 @@ fn with_corner_monuments(own: [CitedCall], monuments: ByCorner) -> List<CitedCal
   claim are_weighed_with(result, own, monuments)
 
   corners = corners_of(own)
-  calls = own.filter(cited => not cited.call.marks_any(corners))
-    + corners.keys().flat_map(corner => monuments.get(corner) else [])
+  placed = corners.keys().flat_map(corner => monuments.get(corner) else [])
+  prove every cited in placed {
+    cited.call.marked_corner() is some(corner)
+      and corners.has(corner)
+      and monuments.get(corner) is some(together)
+      and together.has(cited)
+  }
+
+  prove every corner, together in monuments {
+    if corner is some(name) and corners.has(name) {
+      every cited in together { placed.has(cited) }
+    }
+  }
+
+  calls = own.filter(cited => not cited.call.marks_any(corners)) + placed
+  prove are_weighed_with(calls, own, monuments)
   calls.sorted_by(cited => cited.call.marked_corner() else "")
 }
 
@@ -48,9 +62,15 @@ fn corners_of(calls: [CitedCall]) -> Set<Corner> {
   claim every corner: Corner { result.has(corner) == is_corner_of(corner, calls) }
 
   if senior_call(calls, :course) is some(course) and course.call.names_a_corner() {
+    proof senior_course_fixes_the_corners(course, calls)
     return Set.of(course.call.corners())
   }
 
+  prove every course in calls { not is_senior_course(course, calls) } by {
+    prove if is_senior_course(course, calls) { of_rank(calls, :course).has(course) }
+  }
+
+  prove every corner: Corner { is_corner_of(corner, calls) == is_named(corner, calls) }
   Set.of(calls.flat_map(cited => cited.call.corners()))
 }
 
@@ -74,6 +94,18 @@ fn conflicts_at_corners(calls: [CitedCall], at_corners: ByCorner) -> List<Confli
   conflicts =
     by_corner.filter_map((corner, monuments) => conflict_at(corner, monuments, at_corners))
   prove every conflict in conflicts { is_right_at_corner(conflict, calls) }
+  prove every corner, monuments in by_corner {
+    if monuments.any(a => monuments.any(b => are_at_odds(a.call, b.call))) {
+      any conflict in conflicts { conflict.corner == corner and conflict.calls == monuments }
+    }
+  }
+
+  prove every a in calls {
+    if a.call.marked_corner() is some(corner) {
+      by_corner.get(corner) is some(monuments) and monuments.has(a)
+    }
+  }
+
   prove reports_every_corner(conflicts, calls)
   conflicts.sorted_by(conflict => conflict.corner else "")
 }
@@ -141,6 +173,7 @@ spec fn are_weighed_with(calls: [CitedCall], own: [CitedCall], monuments: ByCorn
 }
 
 spec fn is_corner_of(corner: Str, calls: [CitedCall]) -> Bool {
+  opaque
   is_named(corner, calls) and not is_off_the_line(corner, calls)
 }
 
@@ -158,6 +191,7 @@ spec fn is_off_the_line(corner: Str, calls: [CitedCall]) -> Bool {
 
 // It's the line's senior course, and it gives corners.
 spec fn is_senior_course(course: CitedCall, calls: [CitedCall]) -> Bool {
+  opaque
   is_senior_among(course, of_rank(calls, :course)) and course.call.names_a_corner()
 }
 

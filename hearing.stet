@@ -61,7 +61,19 @@ fn lines_with_same_corners(boundaries: [Boundary]) -> List<Gap> {
   claim if result.is_empty() { are_all_distinct(boundaries) }
 
   placed = boundaries.filter_map(boundary => (try boundary.ends(), boundary.line))
-  placed.group_by(((ends, _)) => ends).filter_map(((first, second), together) => {
+  by_ends = placed.group_by(((ends, _)) => ends)
+  prove every one in boundaries {
+    every other in boundaries {
+      if join_the_same_corners(one, other) {
+        any a in placed {
+          a.1 == one.line and any b in placed { b.1 == other.line and a.0 == b.0 }
+        }
+      }
+    }
+  }
+
+  prove every a in placed { by_ends.get(a.0) is some(together) and together.has(a) }
+  by_ends.filter_map(((first, second), together) => {
     if together.size < 2 { return none }
     Gap.same_corners(first, second, together.map(((_, line)) => line))
   })
@@ -77,7 +89,25 @@ fn Boundary.ends(self) -> (Corner, Corner)? {
 
   claim if result is some((first, second)) { first < second }
 
-  :course(course) = (try senior_call(@calls, :course)).call else return none
+  senior = senior_call(@calls, :course)
+  prove every other in @calls {
+    if is_senior_course(other, @calls) {
+      senior is some(cited)
+        and is_senior_course(cited, @calls)
+        and cited.call is :course(a)
+        and other.call is :course(b)
+        and ((a.start == b.start and a.end == b.end) or (a.start == b.end and a.end == b.start))
+    }
+  } by {
+    prove of_rank(@calls, :course).has(other)
+    if senior is some(cited) { senior_courses_join_alike(cited, other, @calls) }
+  }
+
+  prove if senior is some(cited) and cited.call.names_a_corner() {
+    @calls.has(cited) and is_senior_course(cited, @calls)
+  }
+
+  :course(course) = (try senior).call else return none
   (start, end) = (try course.start, try course.end)
   if start < end { (start, end) } else { (end, start) }
 }
@@ -150,15 +180,14 @@ spec fn are_all_distinct(boundaries: [Boundary]) -> Bool {
 }
 
 spec fn join_the_same_corners(one: Boundary, other: Boundary) -> Bool {
-  any cited in one.calls {
-    cited.call is :course(Course { start: some(start), end: some(end), .. })
-      and is_senior_course(cited, one.calls)
-      and joins(other, start, end)
+  any start: Corner {
+    any end: Corner { joins(one, start, end) and joins(other, start, end) }
   }
 }
 
 // The line's senior course runs between these corners, one way or the other.
 spec fn joins(boundary: Boundary, one: Corner, other: Corner) -> Bool {
+  opaque
   any cited in boundary.calls {
     is_senior_course(cited, boundary.calls)
       and cited.call is :course(course)

@@ -109,7 +109,7 @@ fn line_up(
   claim weighs_every_corner(result, parcel, pages)
   claim rules_every_corner(result, pages)
 
-  corners = Set.of(filed.map((_, own) => corners_of(own).keys()).flat_map(ends => ends))
+  corners = parcel_corners(filed)
   monuments = monuments_at(corners, pages)
   boundaries = filed.map((line, own) => weigh_line(line, own, monuments, tolerance))
   prove every line, _ in filed { boundaries.any(boundary => boundary.line == line) }
@@ -118,14 +118,32 @@ fn line_up(
   }
 
   prove every boundary in boundaries {
-    filed.get(boundary.line) is some(own) and has_its_calls(boundary, own, parcel, pages)
+    filed.get(boundary.line) is some(own)
+      and has_its_calls(boundary, own, parcel, pages)
+      and has_its_corners(boundary, own)
   } by {
     if filed.get(boundary.line) is some(own) {
       line_has_its_calls(boundary, own, filed, corners, monuments, parcel, pages)
     }
   }
 
+  prove every boundary in boundaries { are_ruled_by_corner(boundary.conflicts, monuments) }
+  proof corners_are_ruled(boundaries, filed, corners, monuments, pages, tolerance)
   boundaries
+}
+
+fn parcel_corners(filed: Filed) -> Set<Corner> {
+  claim are_the_corners(result, filed)
+
+  var corners = Set<Corner>()
+  for _, own in filed { corners.add_all(corners_of(own)) }
+  corners
+}
+
+spec fn are_the_corners(corners: Set<Corner>, filed: Filed) -> Bool {
+  every corner: Corner {
+    corners.has(corner) == any _, own in filed { is_corner_of(corner, own) }
+  }
 }
 
 fn weigh_line(line: Line, own: [CitedCall], monuments: ByCorner, tolerance: Tolerance) -> Boundary {
@@ -276,6 +294,15 @@ spec fn rules_every_corner(boundaries: [Boundary], pages: [FetchedPage]) -> Bool
 }
 
 spec fn fetched_at(corner: Str, pages: [FetchedPage]) -> [CitedCall] {
+  opaque
+
+  claim every cited in result { marks(cited.call, corner) and is_on_any_page(cited, pages) }
+  claim every fetched in pages {
+    every call in fetched.page.calls {
+      not marks(call.says, corner) or result.has(citation(call, fetched))
+    }
+  }
+
   pages.flat_map(fetched => fetched.page.calls.filter_map(call => {
     if marks(call.says, corner) { citation(call, fetched) } else { none }
   }))

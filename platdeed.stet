@@ -18,7 +18,9 @@ part lookup
 part site
 part printing
 part proofs/pages
+part proofs/seniority
 part proofs/tolerating
+part proofs/vouching
 
 must only panic explicitly
 

@@ -19,15 +19,58 @@ fn unreached_by(
   if others.is_empty() { return [] }
 
   // These keep a line with thousands of documents from having every pair of its calls tried.
-  mentions = calls.group_by(cited => cited.call.mention())
+  mentions = by_mention(calls)
   by_document = rivals.group_by(rival => rival.document.id)
   distinct = Map.of(rivals, rival => (rival.call, rival)).values()
 
   senior = controlling_call(rivals)
-  others.filter(monument => {
-    witnesses = witnesses_of(monument.call, mentions)
-    distinct.any(rival => not is_vouched_for(rival, witnesses, by_document, senior, tolerance))
+  prove are_by_document(by_document, rivals)
+  prove every rival in distinct { rivals.has(rival) }
+  prove every rival in rivals {
+    any one in distinct { one.call == rival.call }
+  }
+
+  prove every monument in others {
+    calls.has(monument)
+      and holds_a_corner(monument, calls)
+      and monument.call.marked_corner() is not none
+  }
+
+  prove every monument in others {
+    every rival in distinct {
+      has_a_voucher(rival, monument.call, mentions, by_document, senior, tolerance)
+        == one_document_gives(rival.call, monument.call, calls, tolerance)
+    }
+  } by {
+    vouchers_give_both(
+      rival, monument.call, mentions, by_document, senior, rivals, calls, tolerance,
+    )
+  }
+
+  unreached = others.filter(monument => {
+    not are_all_vouched_for(distinct, monument.call, mentions, by_document, senior, tolerance)
   })
+
+  prove every monument in others {
+    unreached.has(monument) == is_unreached(monument, rivals, calls, tolerance)
+  }
+
+  prove every monument in calls {
+    every found in others {
+      if is_unreached(monument, rivals, calls, tolerance) and is_same_monument(found, monument) {
+        is_unreached(found, rivals, calls, tolerance)
+      }
+    }
+  } by {
+    prove every rival in rivals {
+      one_document_gives(rival.call, found.call, calls, tolerance)
+        == one_document_gives(rival.call, monument.call, calls, tolerance)
+    } by {
+      same_monument_has_same_witnesses(rival.call, found, monument, calls, tolerance)
+    }
+  }
+
+  unreached
 }
 
 // Returns the senior monument at each of the line's corners, but none for a corner that's tied.
@@ -39,39 +82,83 @@ fn corner_monuments(calls: [CitedCall]) -> List<CitedCall> {
 
   if calls.all(cited => cited.call.marked_corner() is none) { return [] }
   corners = corners_of(calls)
-  calls
+  by_corner = calls
     .filter(cited => cited.call.marks_any(corners))
     .group_by(cited => cited.call.marked_corner())
-    .filter_map((_, together) => controlling_call(together))
+  prove every place, together in by_corner {
+    are_all_at(place, together, calls) and place is some(corner) and is_corner_of(corner, calls)
+  }
+
+  prove every monument in calls {
+    if holds_a_corner(monument, calls) { by_corner.has(monument.call.marked_corner()) }
+  }
+
+  seniors = by_corner.filter_map((place, together) => {
+    senior = controlling_call(together)
+    proof corner_has_one_holder(senior, place, together, calls)
+    senior
+  })
+
+  prove every place, together in by_corner {
+    every monument in calls {
+      if holds_a_corner(monument, calls) and monument.call.marked_corner() == place {
+        any found in seniors { is_same_monument(found, monument) }
+      }
+    }
+  } by {
+    corner_has_one_holder(controlling_call(together), place, together, calls)
+  }
+
+  seniors
 }
 
-// What a monument is, and the corner that it gives.
-type Mention = (Text, Corner?)
+// The monuments on a line, by what each is and the corner that it gives.
+type ByMention = Map<(Text, Corner?), List<CitedCall>>
 
-fn Call.mention(self) -> Mention? {
-  :monument(monument) = self else return none
-  (monument.key(), monument.corner)
+fn by_mention(calls: [CitedCall]) -> ByMention {
+  claim are_by_mention(result, calls)
+
+  var mentions = ByMention()
+  for cited in calls {
+    :monument(it) = cited.call else continue
+    mentions.get_or_insert((it.key(), it.corner), []).push(cited)
+  }
+
+  mentions
 }
 
-// Returns the documents that give a monument, at its own corner or with none.
-fn witnesses_of(call: Call, mentions: Map<Mention?, List<CitedCall>>) -> Set<DocumentId> {
-  (key, corner) = call.mention() else return Set()
-  agreeing = (mentions.get((key, corner)) else []) + (mentions.get((key, none)) else [])
-  Set.of(agreeing.map(cited => cited.document.id))
-}
+type ByDocument = Map<DocumentId, List<CitedCall>>
 
-// Says whether some witness gives the rival, or a call that counts as agreeing with it.
-fn is_vouched_for(
-  rival: CitedCall,
-  witnesses: Set<DocumentId>,
-  by_document: Map<DocumentId, List<CitedCall>>,
+// Says whether each rival, or a call that counts as agreeing with it, is in some document that
+// gives the monument at its corner or with none.
+fn are_all_vouched_for(
+  rivals: [CitedCall],
+  monument: Call,
+  mentions: ByMention,
+  by_document: ByDocument,
   senior: CitedCall?,
   tolerance: Tolerance,
 ) -> Bool {
-  witnesses.has(rival.document.id) or witnesses.any(id => {
-    by_document.get(id) is some(given)
-      and given.any(other => other.call.counts_as(rival.call, senior, tolerance))
-  })
+  claim result == every rival in rivals {
+    has_a_voucher(rival, monument, mentions, by_document, senior, tolerance)
+  }
+
+  witnesses = witnesses_of(monument, mentions)
+  rivals.all(
+    rival => witnesses.has(rival.document.id) or witnesses.any(id => {
+      by_document.get(id) is some(given)
+        and given.any(other => other.call.counts_as(rival.call, senior, tolerance))
+    })
+  )
+}
+
+fn witnesses_of(monument: Call, mentions: ByMention) -> Set<DocumentId> {
+  claim every id: DocumentId { result.has(id) == is_a_witness(id, monument, mentions) }
+
+  :monument(it) = monument else return Set()
+  key = it.key()
+  agreeing = (mentions.get((key, it.corner)) else []) + (mentions.get((key, none)) else [])
+  Set.of(agreeing.map(cited => cited.document.id))
 }
 
 // They're the monuments that some rival isn't shown to reach, apart from the controlling one.
@@ -92,6 +179,22 @@ spec fn are_the_unreached(
         is_same_monument(winner, monument)
           or any found in unreached { is_same_monument(found, monument) }
       }
+    }
+}
+
+spec fn misses_another_monument(
+  cited: CitedCall,
+  controlling: CitedCall?,
+  calls: [CitedCall],
+  tolerance: Tolerance,
+) -> Bool {
+  opaque
+  controlling is some(winner)
+    and cited.call is :course(_) | :distance(_)
+    and any monument in calls {
+      holds_a_corner(monument, calls)
+        and not is_same_monument(winner, monument)
+        and not one_document_gives(cited.call, monument.call, calls, tolerance)
     }
 }
 

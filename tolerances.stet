@@ -60,6 +60,24 @@ fn are_all_tolerated(rivals: [CitedCall], tolerance: Tolerance) -> Bool {
   least = rivals.min_by(rival => rival.call.offset_from(senior.call)) else panic("one is senior")
   if not rivals.all(rival => rival.call.is_within(tolerance, least.call)) { return false }
 
+  prove every a in rivals {
+    every b in rivals {
+      run_apart(a.call, b.call) or are_close(a.call, b.call, tolerance)
+    }
+  } by {
+    close_to_the_least(a.call, b.call, least.call, senior.call, tolerance)
+  }
+
+  prove every a in rivals {
+    every b in rivals {
+      not (are_close(a.call, b.call, tolerance) and run_apart(a.call, b.call))
+    }
+  }
+
+  prove every a in rivals {
+    every b in rivals { a.call.names_a_corner() or not run_apart(a.call, b.call) }
+  }
+
   // A senior course with no corners can be near two that join different ones, or run opposite ways.
   placed = rivals.first_where(rival => rival.call.names_a_corner()) else return true
   prove every a in rivals {

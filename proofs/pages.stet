@@ -22,6 +22,13 @@ spec fn has_its_calls(
     }
 }
 
+spec fn has_its_corners(boundary: Boundary, own: [CitedCall]) -> Bool {
+  opaque
+  every corner: Corner {
+    is_corner_of(corner, boundary.calls) == is_corner_of(corner, own)
+  }
+}
+
 proof fn line_has_its_calls(
   boundary: Boundary,
   own: [CitedCall],
@@ -34,21 +41,116 @@ proof fn line_has_its_calls(
   require is_as_filed(filed, parcel, pages),
     filed.get(boundary.line) is some(found) and found == own
   require is_by_corner(monuments), are_the_monuments(monuments, corners, pages)
-  require every corner: Corner { not is_corner_of(corner, own) or corners.has(corner) }
+  require are_the_corners(corners, filed)
   require are_weighed_with(boundary.calls, own, monuments)
   claim has_its_calls(boundary, own, parcel, pages)
+  claim has_its_corners(boundary, own)
 
+  prove every corner: Corner { not is_corner_of(corner, own) or corners.has(corner) }
   prove every cited in own { is_on_some_page(cited, boundary.line, parcel, pages) }
-  prove every says: Call {
-    is_at_corner_of(says, boundary, parcel, pages)
-      == (says.marked_corner() is some(corner) and is_named(corner, own))
-  }
-
   prove every cited in own {
-    if cited.call.marked_corner() is some(corner) {
-      is_named(corner, own) and monuments.get(corner) is some(together) and together.has(cited)
+    if cited.call.marked_corner() is some(corner) and is_corner_of(corner, own) {
+      monuments.get(corner) is some(together) and together.has(cited)
     }
   }
+
+  prove every cited in own { boundary.calls.has(cited) }
+
+  monuments_add_no_corner(boundary.calls, own)
+  prove every corner: Corner {
+    is_named(corner, own) == any fetched in pages {
+      any call in fetched.page.calls {
+        call.line_of(parcel) == boundary.line and names(call.says, corner)
+      }
+    }
+  }
+
+  prove every says: Call {
+    is_at_corner_of(says, boundary, parcel, pages)
+      == (says.marked_corner() is some(corner) and is_corner_of(corner, own))
+  }
+
+  prove every fetched in pages {
+    every call in fetched.page.calls {
+      if call.says.marked_corner() is some(corner) and is_corner_of(corner, own) {
+        boundary.calls.has(citation(call, fetched))
+      }
+    }
+  } by {
+    if call.says.marked_corner() is some(corner) {
+      prove corners.has(corner)
+      prove monuments.get(corner) is some(together) and together.has(citation(call, fetched))
+    }
+  }
+}
+
+proof fn corners_are_ruled(
+  boundaries: [Boundary],
+  filed: Filed,
+  corners: Set<Corner>,
+  monuments: ByCorner,
+  pages: [FetchedPage],
+  tolerance: Tolerance,
+) {
+  require are_the_corners(corners, filed)
+  require is_by_corner(monuments), are_the_monuments(monuments, corners, pages)
+  require every line, _ in filed { boundaries.any(boundary => boundary.line == line) }
+  require every boundary in boundaries {
+    filed.get(boundary.line) is some(own) and has_its_corners(boundary, own)
+  }
+
+  require every boundary in boundaries { are_ruled_by_corner(boundary.conflicts, monuments) }
+  require every boundary in boundaries { is_rightly_weighed(boundary, tolerance) }
+  require every boundary in boundaries {
+    every cited in boundary.calls { is_on_any_page(cited, pages) }
+  }
+
+  claim rules_every_corner(boundaries, pages)
+
+  prove every corner: Corner {
+    corners.has(corner) == any other in boundaries { is_corner_of(corner, other.calls) }
+  }
+
+  prove every boundary in boundaries {
+    every conflict in boundary.conflicts {
+      if conflict.corner is some(corner) {
+        if corners.has(corner) {
+          names_the_senior(conflict.ruling, fetched_at(corner, pages))
+        } else {
+          names_the_senior(conflict.ruling, conflict.calls)
+        }
+      }
+    }
+  } by {
+    prove is_right_at_corner(conflict, boundary.calls)
+    corner_is_ruled(conflict, corners, monuments, pages)
+  }
+}
+
+proof fn corner_is_ruled(
+  conflict: Conflict,
+  corners: Set<Corner>,
+  monuments: ByCorner,
+  pages: [FetchedPage],
+) {
+  require is_by_corner(monuments), are_the_monuments(monuments, corners, pages)
+  require is_ruled_by_corner(conflict, monuments)
+  require conflict.corner is some(corner)
+    and any cited in conflict.calls { marks(cited.call, corner) and is_on_any_page(cited, pages) }
+  claim if conflict.corner is some(corner) {
+    if corners.has(corner) {
+      names_the_senior(conflict.ruling, fetched_at(corner, pages))
+    } else {
+      names_the_senior(conflict.ruling, conflict.calls)
+    }
+  }
+
+  corner = conflict.corner else return
+  prove monuments.has(corner) == corners.has(corner)
+  together = monuments.get(corner) else return
+  prove every cited in together { marks(cited.call, corner) and is_on_any_page(cited, pages) }
+  prove have_the_same_calls(together, fetched_at(corner, pages))
+  order_changes_no_ruling(conflict.ruling, together, fetched_at(corner, pages))
 }
 
 proof fn corners_are_settled(
@@ -69,22 +171,52 @@ proof fn corners_are_settled(
   }
 
   prove every boundary in boundaries {
-    every conflict in boundary.conflicts {
-      if conflict.corner is not none and conflict.ruling.controlling() is some(winner) {
-        every cited in conflict.calls { not is_senior(cited.document, winner.document) }
-      }
-    }
-  }
-
-  prove every boundary in boundaries {
-    every a in boundary.calls {
-      every b in boundary.calls {
-        if a.call.marked_corner() is not none
-            and a.call.marked_corner() == b.call.marked_corner()
-            and not says_the_same(a.call, b.call) {
-          are_at_odds(a.call, b.call) and settles(boundary, a, b)
+    every one in pages {
+      every a in one.page.calls {
+        every other in pages {
+          every b in other.page.calls {
+            if is_at_corner_of(a.says, boundary, parcel, pages)
+                and a.says.marked_corner() == b.says.marked_corner()
+                and not says_the_same(a.says, b.says) {
+              settles(boundary, citation(a, one), citation(b, other))
+            }
+          }
         }
       }
+    }
+  } by {
+    prove is_at_corner_of(b.says, boundary, parcel, pages)
+    prove boundary.calls.has(citation(a, one)) and boundary.calls.has(citation(b, other))
+    prove is_on_any_page(citation(a, one), pages)
+    corner_is_settled(citation(a, one), citation(b, other), boundary, boundaries, parcel, pages)
+  }
+}
+
+proof fn corner_is_settled(
+  a: CitedCall,
+  b: CitedCall,
+  boundary: Boundary,
+  boundaries: [Boundary],
+  parcel: Str,
+  pages: [FetchedPage],
+) {
+  require boundaries.has(boundary), rules_every_corner(boundaries, pages)
+  require reports_every_corner(boundary.conflicts, boundary.calls)
+  require boundary.calls.has(a), boundary.calls.has(b), is_on_any_page(a, pages)
+  require is_at_corner_of(a.call, boundary, parcel, pages)
+  require a.call.marked_corner() == b.call.marked_corner(), not says_the_same(a.call, b.call)
+  claim settles(boundary, a, b)
+
+  corner = a.call.marked_corner() else return
+  prove are_at_odds(a.call, b.call) and is_corner_of(corner, boundary.calls)
+  prove fetched_at(corner, pages).has(a)
+  prove every conflict in boundary.conflicts {
+    if conflict.corner == corner { names_the_senior(conflict.ruling, fetched_at(corner, pages)) }
+  }
+
+  prove every conflict in boundary.conflicts {
+    if conflict.corner == corner and conflict.ruling.controlling() is some(winner) {
+      fetched_at(corner, pages).has(winner) and winner.call is :monument(_) and not beats(a, winner)
     }
   }
 }
@@ -126,7 +258,16 @@ proof fn step_cites_the_pages(
   prove boundary.calls.has(step.course) and boundary.calls.has(step.distance)
   prove is_on_some_page(step.course, step.line, parcel, pages)
   prove is_on_some_page(step.distance, step.line, parcel, pages)
+  prove is_marker_at(step.marker, step.end, boundary.calls)
+  prove if step.marker is :marked(winner) {
+    boundary.calls.has(winner) and marks(winner.call, step.end)
+  }
+
   prove names(step.course.call, step.end)
+  prove is_senior_course(step.course, boundary.calls)
+
+  senior_course_fixes_the_corners(step.course, boundary.calls)
+  prove not is_off_the_line(step.end, boundary.calls)
   prove every says: Call {
     if marks(says, step.end) { is_at_corner_of(says, boundary, parcel, pages) }
   }

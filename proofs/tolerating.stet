@@ -46,6 +46,29 @@ proof fn near_courses_run_together(
   claim run_apart(a, placed) or run_apart(b, placed) or not run_apart(a, b)
 }
 
+// Near the senior call, how far apart two calls are is the difference of their offsets from it.
+proof fn offsets_tell_how_close(a: Call, b: Call, senior: Call, tolerance: Tolerance) {
+  require are_close(a, senior, tolerance), are_close(b, senior, tolerance), a is not :monument(_)
+
+  spec limit = if a is :course(_) { tolerance.seconds } else { tolerance.exact_length() }
+  claim are_close(a, b, tolerance)
+    == (not run_apart(a, b) and (a.offset_from(senior) - b.offset_from(senior)).abs() <= limit)
+  claim a.rank() == b.rank()
+}
+
+proof fn close_to_the_least(a: Call, b: Call, least: Call, senior: Call, tolerance: Tolerance) {
+  require are_close(a, senior, tolerance), are_close(b, senior, tolerance), a is not :monument(_)
+  require are_close(least, senior, tolerance)
+  require are_close(a, least, tolerance), are_close(b, least, tolerance)
+  require least.offset_from(senior) <= a.offset_from(senior)
+  require least.offset_from(senior) <= b.offset_from(senior)
+  claim run_apart(a, b) or are_close(a, b, tolerance)
+
+  offsets_tell_how_close(a, b, senior, tolerance)
+  offsets_tell_how_close(a, least, senior, tolerance)
+  offsets_tell_how_close(b, least, senior, tolerance)
+}
+
 proof fn one_call_has_one_subject(
   a: Call,
   b: Call,
@@ -56,6 +79,17 @@ proof fn one_call_has_one_subject(
   claim if count_as_one(a, b, calls, tolerance) {
     a.rank() == b.rank() and subject_of(a, controlling) == subject_of(b, controlling)
   }
+}
+
+proof fn far_calls_disagree(
+  a: Call,
+  b: Call,
+  controlling: CitedCall?,
+  calls: [CitedCall],
+  tolerance: Tolerance,
+) {
+  require a is :course(_) | :distance(_), not are_close(a, b, tolerance)
+  claim disagree_beyond(a, b, controlling, calls, tolerance)
 }
 
 proof fn disagreement_is_mutual(
