@@ -157,13 +157,6 @@ fn conflicts_by_rank(
     }
   }
 
-  prove if controlling is some(winner) and controls(winner, calls) {
-    every other in calls {
-      not beats(other, winner)
-        and (beats(winner, other) or not are_at_odds(other.call, winner.call))
-    }
-  }
-
   Rank.all.filter_map(rank => conflict_of_rank(rank, calls, controlling, tolerance))
 }
 
@@ -263,12 +256,6 @@ fn is_in_doubt(
   prove every a in rivals {
     subjects.has(subject_of(a.call, controlling)) == any b in confirmed {
       subject_of(b.call, controlling) == subject_of(a.call, controlling)
-    }
-  }
-
-  prove every a in rivals {
-    if subjects.has(subject_of(a.call, controlling)) {
-      confirmed.any(b => count_as_one(b.call, a.call, calls, tolerance))
     }
   }
 

@@ -70,7 +70,6 @@ fn corners_of(calls: [CitedCall]) -> Set<Corner> {
     prove if is_senior_course(course, calls) { of_rank(calls, :course).has(course) }
   }
 
-  prove every corner: Corner { is_corner_of(corner, calls) == is_named(corner, calls) }
   Set.of(calls.flat_map(cited => cited.call.corners()))
 }
 

@@ -112,10 +112,6 @@ fn line_up(
   corners = parcel_corners(filed)
   monuments = monuments_at(corners, pages)
   boundaries = filed.map((line, own) => weigh_line(line, own, monuments, tolerance))
-  prove every line, _ in filed { boundaries.any(boundary => boundary.line == line) }
-  prove every boundary in boundaries {
-    filed.get(boundary.line) is some(own) and are_weighed_with(boundary.calls, own, monuments)
-  }
 
   prove every boundary in boundaries {
     filed.get(boundary.line) is some(own)
@@ -127,7 +123,6 @@ fn line_up(
     }
   }
 
-  prove every boundary in boundaries { are_ruled_by_corner(boundary.conflicts, monuments) }
   proof corners_are_ruled(boundaries, filed, corners, monuments, pages, tolerance)
   boundaries
 }

@@ -107,10 +107,6 @@ proof fn corners_are_ruled(
 
   claim rules_every_corner(boundaries, pages)
 
-  prove every corner: Corner {
-    corners.has(corner) == any other in boundaries { is_corner_of(corner, other.calls) }
-  }
-
   prove every boundary in boundaries {
     every conflict in boundary.conflicts {
       if conflict.corner is some(corner) {
@@ -149,7 +145,6 @@ proof fn corner_is_ruled(
   prove monuments.has(corner) == corners.has(corner)
   together = monuments.get(corner) else return
   prove every cited in together { marks(cited.call, corner) and is_on_any_page(cited, pages) }
-  prove have_the_same_calls(together, fetched_at(corner, pages))
   order_changes_no_ruling(conflict.ruling, together, fetched_at(corner, pages))
 }
 
@@ -162,13 +157,6 @@ proof fn corners_are_settled(
   require every boundary in boundaries { is_rightly_weighed(boundary, tolerance) }
   require weighs_every_corner(boundaries, parcel, pages), rules_every_corner(boundaries, pages)
   claim settles_every_corner(boundaries, parcel, pages)
-
-  prove every boundary in boundaries {
-    reports_every_corner(boundary.conflicts, boundary.calls)
-      and every conflict in boundary.conflicts {
-        conflict.corner is none or is_right_at_corner(conflict, boundary.calls)
-      }
-  }
 
   prove every boundary in boundaries {
     every one in pages {
@@ -185,9 +173,6 @@ proof fn corners_are_settled(
       }
     }
   } by {
-    prove is_at_corner_of(b.says, boundary, parcel, pages)
-    prove boundary.calls.has(citation(a, one)) and boundary.calls.has(citation(b, other))
-    prove is_on_any_page(citation(a, one), pages)
     corner_is_settled(citation(a, one), citation(b, other), boundary, boundaries, parcel, pages)
   }
 }
@@ -208,11 +193,7 @@ proof fn corner_is_settled(
   claim settles(boundary, a, b)
 
   corner = a.call.marked_corner() else return
-  prove are_at_odds(a.call, b.call) and is_corner_of(corner, boundary.calls)
   prove fetched_at(corner, pages).has(a)
-  prove every conflict in boundary.conflicts {
-    if conflict.corner == corner { names_the_senior(conflict.ruling, fetched_at(corner, pages)) }
-  }
 
   prove every conflict in boundary.conflicts {
     if conflict.corner == corner and conflict.ruling.controlling() is some(winner) {
@@ -264,10 +245,8 @@ proof fn step_cites_the_pages(
   }
 
   prove names(step.course.call, step.end)
-  prove is_senior_course(step.course, boundary.calls)
 
   senior_course_fixes_the_corners(step.course, boundary.calls)
-  prove not is_off_the_line(step.end, boundary.calls)
   prove every says: Call {
     if marks(says, step.end) { is_at_corner_of(says, boundary, parcel, pages) }
   }

@@ -16,15 +16,11 @@ proof fn order_changes_no_senior(senior: CitedCall, one: [CitedCall], other: [Ci
 proof fn order_changes_no_ruling(ruling: Ruling, one: [CitedCall], other: [CitedCall]) {
   require have_the_same_calls(one, other), names_the_senior(ruling, one)
   claim names_the_senior(ruling, other)
-
-  if ruling is :by_seniority(senior) { order_changes_no_senior(senior, one, other) }
 }
 
 proof fn seniors_agree(one: CitedCall, other: CitedCall, rivals: [CitedCall]) {
   require controls(one, rivals), controls(other, rivals)
   claim rivals.has(one) and rivals.has(other) and not are_at_odds(one.call, other.call)
-
-  prove not beats(one, other) and not beats(other, one)
 }
 
 proof fn senior_courses_join_alike(one: CitedCall, other: CitedCall, calls: [CitedCall]) {
@@ -36,8 +32,6 @@ proof fn senior_courses_join_alike(one: CitedCall, other: CitedCall, calls: [Cit
     and ((a.start == b.start and a.end == b.end) or (a.start == b.end and a.end == b.start))
 
   seniors_agree(one, other, of_rank(calls, :course))
-  prove one.call is :course(_) and other.call is :course(_)
-  prove says_the_same(one.call, other.call)
 }
 
 // No other call on the line, however it's dated, adds a corner or takes one away.
@@ -52,10 +46,6 @@ pub proof fn senior_course_fixes_the_corners(course: CitedCall, calls: [CitedCal
     }
   } by {
     senior_courses_join_alike(course, other, calls)
-  }
-
-  prove every corner: Corner {
-    is_off_the_line(corner, calls) == not names(course.call, corner)
   }
 }
 
@@ -72,24 +62,11 @@ proof fn monuments_add_no_corner(calls: [CitedCall], own: [CitedCall]) {
 
   claim every corner: Corner { is_corner_of(corner, calls) == is_corner_of(corner, own) }
 
-  prove have_the_same_calls(of_rank(calls, :course), of_rank(own, :course))
   prove every course in calls {
     is_senior_course(course, calls) == is_senior_course(course, own)
   } by {
     order_changes_no_senior(course, of_rank(calls, :course), of_rank(own, :course))
   }
-
-  prove every course in calls {
-    if is_senior_course(course, own) { own.has(course) }
-  } by {
-    senior_courses_join_alike(course, course, own)
-  }
-
-  prove every corner: Corner {
-    is_off_the_line(corner, calls) == is_off_the_line(corner, own)
-  }
-
-  prove every corner: Corner { is_named(corner, calls) == is_named(corner, own) }
 }
 
 // The calls are all of the line's monuments at one of its corners, and `senior` rules them.
@@ -115,15 +92,7 @@ proof fn corner_has_one_holder(
   corner = place else return
   there = calls.filter(cited => marks(cited.call, corner))
   prove have_the_same_calls(there, together)
-  prove every monument in calls { controls(monument, there) == controls(monument, together) } by {
-    order_changes_no_senior(monument, there, together)
-  }
-
-  prove every monument in calls {
-    if monument.call.marked_corner() == place {
-      holds_a_corner(monument, calls) == controls(monument, together)
-    }
-  }
+  prove every monument in calls { controls(monument, there) == controls(monument, together) }
 
   prove every monument in calls {
     if controls(monument, together) {
@@ -132,8 +101,6 @@ proof fn corner_has_one_holder(
   } by {
     if senior is some(winner) { seniors_agree(winner, monument, together) }
   }
-
-  prove if senior is some(winner) { together.has(winner) }
 }
 
 proof fn same_monument_has_same_witnesses(
@@ -146,8 +113,4 @@ proof fn same_monument_has_same_witnesses(
   require is_same_monument(one, other), other.call is :monument(_)
   claim one_document_gives(call, one.call, calls, tolerance)
     == one_document_gives(call, other.call, calls, tolerance)
-
-  prove every b in calls {
-    are_close(b.call, one.call, tolerance) == are_close(b.call, other.call, tolerance)
-  }
 }

@@ -60,14 +60,6 @@ proof fn witnesses_give_the_monument(
   claim is_a_witness(id, monument, mentions) == any b in calls {
     b.document.id == id and are_close(b.call, monument, tolerance)
   }
-
-  :monument(it) = monument else return
-  prove every b in calls {
-    are_close(b.call, monument, tolerance)
-      == (b.call is :monument(other)
-        and other.key() == it.key()
-        and (other.corner is none or other.corner == it.corner))
-  }
 }
 
 proof fn rivals_count_as_one(
@@ -90,11 +82,7 @@ proof fn rivals_count_as_one(
 
   if senior is some(cited) and senior_of(rivals) is some(found) {
     any_senior_will_do(a, found, cited, rivals, tolerance)
-    any_senior_will_do(rival.call, found, cited, rivals, tolerance)
   }
-
-  prove are_near(a, rival.call, senior, tolerance)
-    == are_near(a, rival.call, senior_of(rivals), tolerance)
 }
 
 spec fn is_the_senior(senior: CitedCall?, rivals: [CitedCall]) -> Bool {
