@@ -264,11 +264,12 @@ fn Notebook.copy_out(edit self, page: Page, document: Document, parcel: Str) {
 // Returns a line's own calls, and the monuments that other lines have at its corners.
 fn Notebook.calls_on(self, line: Line, parcel: ParcelId) -> List<CitedCall> {
   own = @lines[line]
+  ends = corners_of(own)
   own + @monuments.filter_map(((filed, cited)) => {
     is_own = filed.leg == line.leg
       and ((filed.parcel == parcel and filed.adjoiner == line.adjoiner)
         or (filed.adjoiner == parcel and filed.parcel == line.adjoiner))
-    if corners_of(own).has(corner_of(cited)) and not is_own { cited } else { none }
+    if ends.has(corner_of(cited)) and not is_own { cited } else { none }
   })
 }
 
@@ -342,6 +343,7 @@ fn strongest(calls: [CitedCall]) -> List<CitedCall> {
 }
 
 fn are_close(a: CitedCall, b: CitedCall, tolerance: Tolerance) -> Bool {
+  if tolerance == Tolerance {} { return are_alike(a, b) }
   apart = (meaning(a).measure - meaning(b).measure).abs()
   match (a.call, b.call) {
     (:course(_), :course(_)) => apart <= tolerance.seconds and are_run_alike(a, b)
