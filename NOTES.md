@@ -1,7 +1,7 @@
 # Notes
 
 ## Open questions about the spec
-None.
+- **What rules a line's conflict at a corner that belongs to another of my lines?** Say that two monuments at corner 7 are filed under my line from 1 to 2 and differ, and an older stone at 7 is filed elsewhere. The stone isn't weighed on that line, so the conflict lists only the two. But if 7 is one of my corners, rule 10 forbids either to control it. Here the conflict gets the corner's own ruling, which cites the stone.
 
 ## Rules that must always hold
 1. A monument always outranks a course, a course outranks a distance, and area ranks below everything.
@@ -24,10 +24,10 @@ None.
 - Seniority is the order of recording: the date, and then the recorder's order within that day. A plat takes its place in that order as a deed does. Dates of signing and notice of an unrecorded deed aren't weighed, and a later deed doesn't inherit the date of its chain's first deed.
 - A junior deed's monument beats a senior deed's course. The senior deed is protected only at equal rank.
 - If two of the strongest calls on a line conflict, and are in one document or were recorded together, the line is tied and no call controls it. On a tied line, only calls of equal rank are compared. A conflict at a corner is ruled by itself, so it can be settled on a tied line, or tied on a settled one.
-- No ruling uses geometry, so the controlling call conflicts with a weaker one unless one document gives both. A monument counts for that whatever line it's filed under, but a stone at one corner isn't the stone at another.
+- No ruling uses geometry, so the controlling call conflicts with a weaker one unless one document gives both. A monument at one of the line's corners counts for that whatever line it's filed under, but a stone at one corner isn't the stone at another.
 - An explanation cites a corner's senior monument if any course or distance in the conflict isn't given with it, even where the calls also differ and would conflict without it. A monument with no corner counts as giving the same one at either end.
 - If a line's senior course gives no corners, or it has none because its courses are tied, its corners are all that its own calls name, even those of a junior course that's overruled. A monument at one of a line's corners is cited once for each line that it's filed under.
-- A monument that's filed under a line stays on it, and can control it, even if it's at neither of the line's corners. If two of those differ at one corner, the conflict lists only the line's own. But if that's a corner of another of my lines, the ruling is among all of its monuments, to keep rule 10.
+- A monument that's filed under a line stays on it, and can control it, even if it's at neither of the line's corners. If two of those differ at one corner, the conflict lists only the line's own.
 - Monuments at different corners never conflict. If one with no corner differs from any other on its line, the conflict names no corner, lists all of the line's monuments, and comes after those at its corners.
 - Of equally senior calls that don't conflict, one that gives corners controls before one that doesn't, and then the monument whose corner sorts first. A line's senior course is chosen in the same way.
 - Corner names are sorted by their bytes, so "10" comes before "2", and "Z" before "a".
@@ -40,7 +40,6 @@ None.
 - A unit that's left out is feet or acres.
 - Unless a tolerance is set, 200 feet and 200.01 feet conflict. Units are converted exactly, and a foot is 0.3048 meters.
 - A tolerance applies to a line that has a senior course or distance, whatever controls it, and even if stronger calls leave it tied. If the earliest courses differ at all and neither is senior, there's no senior course, and the line's courses get no tolerance. The same goes for distances.
-- Two junior courses that join different corners, or run opposite ways between the same two, conflict even if both are within tolerance of a senior course that gives no corners.
 - In asking whether one document gives both a weaker call and the controlling one, a call that's within tolerance of the senior one stands for it. So a plat's nearly equal course vouches for its distance and its area.
 - A course agrees with its reverse, unless both give corners. Then they have to join the same two, and have one bearing when run from the same one. A tolerance loosens only the bearing. Bearings are taken as written, with no correction for their basis.
 - Two monuments agree if their descriptions differ only in capitals, or in the spaces around their words, and they aren't at different corners. "Ironpin" isn't "iron pin". Natural and artificial monuments have the same rank.

@@ -131,9 +131,11 @@ These hold for every report that `look_up` returns, at any tolerance.
 - Two calls of equal rank that differ on a line are listed together in a conflict, unless they're:
   - monuments at different corners
   - areas of two parcels, on a line that a stronger call controls
-  - courses or distances that are both within tolerance of the line's senior one. Two courses that join different corners, or run opposite ways between the same two, are still listed.
-- A call that the controlling one outranks is in a conflict too, unless one document gives both. For this, a course or distance that's within tolerance of the senior one stands for it.
-- If two fetched monuments differ at one of a line's corners, the line has a conflict that names the corner and lists just the monuments there. The senior one controls it, unless the earliest differ and neither is senior.
+  - courses or distances that are within tolerance of each other, and of the line's senior one
+- Two courses or distances on a line that are further apart than the tolerance are always listed together in a conflict.
+- A call that the controlling one outranks is in a conflict too, unless one document gives both. For this, a course or distance that counts as agreeing with either stands for it.
+- On a line that isn't tied, so is a course or distance that no document gives with the senior monument at one of the line's corners. `unreached` has a senior monument for each such corner and no other, leaving out the controlling call.
+- If two of a line's monuments differ at one corner, the line has a conflict that names the corner and lists just its monuments there. If that's a corner of any of your lines, the senior of all the fetched monuments there controls it, and otherwise the senior of those listed does. It's tied just when the earliest differ and neither is senior.
 - A line has no conflicts but those.
 - There's a conflict over the parcel's area just when two of its fetched areas differ. It cites all of them and nothing else, and names the senior one unless the earliest differ and neither is senior.
 
@@ -146,7 +148,7 @@ These hold for every report that `look_up` returns, at any tolerance.
 
 **Citations**
 - Every call on a line is on the fetched page that it cites. Its document's date and order are from an entry that the index gave.
-- A line has every fetched call that's filed under it, every fetched monument at its corners, and nothing else.
+- A line has every fetched call that's filed under it, every fetched monument at its corners, and nothing else. If its senior course gives corners, those two alone are its corners, whatever any other call names.
 - Calls are listed strongest first, and senior first within a rank. `documents` has just those that a page was fetched of, senior first.
 
 **The description**
@@ -161,24 +163,25 @@ These hold for every report that `look_up` returns, at any tolerance.
 - The parcel was searched, and so was every adjoiner that a fetched page gives it. Every page of every document that those searches listed was read, and none of those documents was listed with two dates, orders or page counts.
 - Each shared line has a call of its own from a document that the parcel's search listed, and one from a document that the adjoiner's search listed.
 - Each document that has calls has one on a line of a parcel whose search listed it.
+- No two lines have senior courses that join the same corners.
 
 **Where the proofs stop**
 - They begin at what `Recorder` answers, and end at the `Report` value. A page counts as fetched, or a parcel as searched, only if `Recorder` gave that answer to that request.
-- They know lines and corners only by their spelling. If a senior deed gives your line another adjoiner or leg, or none, it's another line, and a junior call can control yours even in a complete report.
+- They know lines and corners only by their spelling. If a senior deed gives your line another adjoiner or leg, or none, it's another line, and a junior call can control yours. The report can still be complete, unless the senior courses of both give the same corners.
 - Whether two monuments' descriptions mean the same is only tested, so each rule on monuments that differ depends on that.
 - For a provisional report, they cover only the pages that it uses.
 
 ## What's only tested
-- That a lookup succeeds and is complete when the recorder has everything and there's no unheard side or stray document.
-- That a provisional report uses every page that was fetched, and that each gap names the right page, parcel, line, document and cause.
+- That a lookup succeeds and is complete when the recorder has everything and there's no unheard side, stray document or pair of lines that join the same corners.
+- That a provisional report uses every page that was fetched, and that each gap names the right page, parcel, lines, corners, document and cause.
 - That a line's conflict with no corner lists all of the calls of its rank, even those that agree. That no line, call, document or gap is listed twice.
 - That lines which form a ring are always described, and never taken for `:no_ring`. That the walk goes clockwise, its three figures, and the senior area beside them.
 - That two whole lookups which differ only in tolerance have the same controlling calls, description, gaps and conflict over the parcel's area, and that a tolerance only ever takes conflicts away.
 - The time limits, `max_at_once`, `max_pages` and canceling.
 - `SiteRecorder`: the requests that it makes, and how it reads the replies.
-- The printed report and each conflict's `explanation`, including the page in a citation and the call that's named as senior.
+- The printed report and each conflict's `explanation`, including the page in a citation, the monuments that it cites and the calls that are named as senior.
 
-Whole lookups are also compared with a plain model, on made-up counties that have ties, legs, unshared lines, mixed units, reversed courses, corners, lost pages and failed searches, with tolerances and without. Several are run side by side with injected failures. Descriptions are compared with generated lots whose true shapes are known, and test/longest_walk.stet walks a lot of 40,000 lines. test/most_retracements.stet finds one blunder among 10,000 plats.
+Whole lookups are also compared with a plain model, on made-up counties that have ties, legs, unshared lines, mixed units, reversed courses, corners, lost pages and failed searches, with tolerances and without. Several are run side by side with injected failures. Descriptions are compared with generated lots whose true shapes are known, and test/longest_walk.stet walks a lot of 40,000 lines. test/most_retracements.stet finds one blunder among 10,000 plats, and test/most_corners.stet one monument that isn't reached.
 
 ## What's checked at run time
 What a site sends is checked as it's read, so an impossible bearing or date, a corner that breaks the rules, or a call with a misspelled or misplaced field, never reaches a ruling. Whether its index is complete and its transcriptions are true can't be checked here.
