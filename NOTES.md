@@ -1,24 +1,16 @@
 # Notes
 
-## Open questions about the spec
-- **What rules a line's conflict at a corner that belongs to another of my lines?** Say that two monuments at corner 7 are filed under my line from 1 to 2 and differ, and an older stone at 7 is filed elsewhere. The stone isn't weighed on that line, so the conflict lists only the two. But if 7 is one of my corners, rule 10 forbids either to control it. Here the conflict gets the corner's own ruling, which cites the stone.
-
 ## Rules that must always hold
-1. A monument always outranks a course, a course outranks a distance, and area ranks below everything.
-2. On a shared boundary, a junior deed's call never prevails over the senior deed's call of equal rank.
-3. Every controlling call cites a document that was really fetched, and the page that the call is on.
-4. No disagreement between the fetched documents goes unreported. Two courses or distances that differ count as agreeing only if they're within my tolerance of the line's senior one and of each other.
-5. I'm never told that a result is complete when a page or a neighbor's records couldn't be read.
-6. A complete report has heard both sides of every shared line, and has no document whose calls all miss its parcel.
-7. No two differing areas of my parcel in the fetched pages go unreported.
-8. An area never controls a line that has any other kind of call.
-9. A description walks every line of my parcel once, on its senior course and distance, and each of its calls cites the fetched page that it's on.
-10. No two differing monuments at one of my corners go unreported, and a junior one never controls that corner over a senior one.
-11. With both tolerances at zero, calls agree only if they're exactly the same, and the print says nothing of tolerance.
-12. A tolerance never changes what controls a line, a tie, the description or the gaps.
-13. A junior document never changes the corners that my line's senior course gives.
-14. Two courses or distances on a line that are further apart than my tolerance are always in conflict.
-15. A complete report never has two lines whose senior courses join the same corners.
+The claims of `look_up`, in lookup.stet, refer to these by name.
+
+1. **Rank.** A monument always outranks a course, a course outranks a distance, and area ranks below everything, so an area never controls a line that has any other kind of call.
+2. **Seniority.** On a shared boundary, a junior deed's call never prevails over the senior deed's call of equal rank. Nor does a junior monument control one of my corners over a senior one.
+3. **Citations.** Every controlling call, and every call in a description, cites a document that was really fetched, and the page that the call is on.
+4. **Conflicts.** No disagreement between the fetched documents goes unreported. That includes two differing areas of my parcel, and two differing monuments at one of my corners. Two courses or distances on a line that differ count as agreeing only if they're within my tolerance of each other and of the line's senior one.
+5. **Completeness.** I'm never told that a report is complete when a page or a neighbor's records couldn't be read, a side of a shared line wasn't heard, a document's calls all miss its parcel, or the senior courses of two lines join the same corners.
+6. **Corners.** A junior document never changes the corners that my line's senior course gives.
+7. **Description.** A description walks every line of my parcel once, on its senior course and distance.
+8. **Tolerance.** A tolerance never changes what controls a line, a tie, the description or the gaps. With both tolerances at zero, calls agree only if they're exactly the same, and the print says nothing of tolerance.
 
 ## Other rules
 - Seniority is the order of recording: the date, and then the recorder's order within that day. A plat takes its place in that order as a deed does. Dates of signing and notice of an unrecorded deed aren't weighed, and a later deed doesn't inherit the date of its chain's first deed.
@@ -27,7 +19,7 @@
 - No ruling uses geometry, so the controlling call conflicts with a weaker one unless one document gives both. A monument at one of the line's corners counts for that whatever line it's filed under, but a stone at one corner isn't the stone at another.
 - An explanation cites a corner's senior monument if any course or distance in the conflict isn't given with it, even where the calls also differ and would conflict without it. A monument with no corner counts as giving the same one at either end.
 - If a line's senior course gives no corners, or it has none because its courses are tied, its corners are all that its own calls name, even those of a junior course that's overruled. A monument at one of a line's corners is cited once for each line that it's filed under.
-- A monument that's filed under a line stays on it, and can control it, even if it's at neither of the line's corners. If two of those differ at one corner, the conflict lists only the line's own.
+- A monument that's filed under a line stays on it, and can control it, even if it's at neither of the line's corners. If two of those differ at one corner, the conflict lists only the line's own. If that's a corner of another of my lines, the conflict takes the corner's ruling, which may cite an older monument that's filed elsewhere.
 - Monuments at different corners never conflict. If one with no corner differs from any other on its line, the conflict names no corner, lists all of the line's monuments, and comes after those at its corners.
 - Of equally senior calls that don't conflict, one that gives corners controls before one that doesn't, and then the monument whose corner sorts first. A line's senior course is chosen in the same way.
 - Corner names are sorted by their bytes, so "10" comes before "2", and "Z" before "a".
