@@ -1,13 +1,11 @@
-import ./samples { deed, feet, north_east }
+import ./lookups { winners }
+import ./samples { cite, deed, feet, monument, north_east }
 
 with platdeed
 
-// Returns the controlling call on each line, with its document and page.
-fn Lookup.winners(self) -> List<Text> {
-  @report().boundaries.map(boundary => {
-    winner = boundary.controlling else return "tied"
-    "{winner.call} in {winner.document.id}/{winner.page}"
-  })
+fn indexed(id: Str) -> Document {
+  documents = Recorder.index.values().flat_map(chain => chain)
+  documents.first_where(document => document.id == id) else panic("the test has recorded it")
 }
 
 test "each of a parcel's lines gets its controlling call" {
@@ -15,7 +13,10 @@ test "each of a parcel's lines gets its controlling call" {
   expect lookup is :complete(_)
   expect lookup.report().boundaries.map(boundary => boundary.line)
     == [Line { adjoiner: "12-A" }, Line { adjoiner: "12-C" }]
-  expect lookup.winners() == [`N 2°00'00" E in D-1948-212/1`, "to iron pin in P-1989-014/1"]
+  expect winners(lookup.report()) == [
+    cite(north_east(2), indexed("D-1948-212")),
+    cite(monument("iron pin"), indexed("P-1989-014")),
+  ]
   expect lookup.report().documents.map(document => document.id)
     == ["D-1948-212", "D-1953-087", "D-1961-301", "D-1977-540", "P-1989-014"]
 }
@@ -29,7 +30,7 @@ test "without the senior deed's page, the report is only provisional" {
   Recorder.lose_page("D-1948-212", 1)
   lookup = look_up("12-A")
   expect lookup is :provisional(_)
-  expect lookup.winners() == [`N 3°00'00" E in D-1953-087/1`]
+  expect winners(lookup.report()) == [cite(north_east(3), indexed("D-1953-087"))]
   expect not lookup.report().documents.any(document => document.id == "D-1948-212")
 }
 
@@ -39,7 +40,8 @@ test "calls on different legs don't conflict" {
     LineCall { parcel: "A", leg: "river", says: north_east(80) },
   ].list()
   Recorder.record(deed(1950), ["A"], [calls])
-  expect look_up("A").winners() == ["100 feet in 1950-1/1", `N 80°00'00" E in 1950-1/1`]
+  expect winners(look_up("A").report())
+    == [cite(feet(100), deed(1950)), cite(north_east(80), deed(1950))]
 }
 
 test "documents of one day are listed in the order that they were recorded" {
@@ -80,5 +82,6 @@ test "the senior call is found on the last of as many pages as a lookup allows" 
 
   lookup = look_up("A")
   expect lookup is :complete(_)
-  expect lookup.winners() == ["200 feet in 1900-1/100"]
+  expect winners(lookup.report())
+    == [CitedCall { call: feet(200), document: indexed("1900-1"), page: 100 }]
 }

@@ -4,46 +4,30 @@ import ./platdeed {
   AreaConflict, Call, Conflict, Document, DocumentId, Line, LineCall, Lookup, ParcelId, Recorder,
   Boundary, Corner, Rank, Ruling, Options, Tolerance, StandIn, look_up, made_up_document,
 }
+import ./lookups {
+  add_deed, along, between, complete_report, deed_a, deed_b, deed_of, disputed, line_with_b,
+  look_up_a, only_line, rulings, shared, winners,
+}
 import ./samples { acres, cite, feet, marker, monument, north_east, run, square_feet }
 
-// Records a deed of one page, which is listed only under the parcel that its number begins with.
-fn StandIn.add_deed(edit self, id: DocumentId, year: Int, calls: [LineCall]) {
-  (parcel, _) = id.cut('-')
-  @record(deed_of(id, year), [parcel], [copy calls])
-}
-
-fn deed_of(id: DocumentId, year: Int) -> Document { made_up_document(id, :deed, "{year}-01-01") }
-
-fn between(parcel: ParcelId, adjoiner: ParcelId, says: Call, leg: Str = "") -> LineCall {
-  LineCall { parcel, adjoiner, leg, says }
-}
-
-fn along(leg: Str, says: Call) -> LineCall { LineCall { parcel: "A", leg, says } }
-
-const line_with_b = Line { adjoiner: "B" }
-
-fn Lookup.winners(self) -> List<Call?> {
-  @report().boundaries.map(boundary => boundary.controlling?.call)
-}
-
-with Recorder = StandIn {}
-
 test "a senior deed that misspells the parcel leaves its side unheard" {
-  Recorder.add_deed("B-1", 1940, [between("B", "a", feet(600))])
-  Recorder.add_deed("A-1", 1948, [between("A", "B", feet(660))])
-  lookup = look_up("A")
+  var county = StandIn {}
+  add_deed(edit county, "B-1", 1940, between("B", "a", [feet(600)]))
+  add_deed(edit county, "A-1", 1948, shared([feet(660)]))
+  lookup = look_up_a(county)
   expect lookup is :provisional(report) and report.gaps == [:unheard(line_with_b, "B")]
-  expect lookup.winners() == [feet(660)]
+  expect winners(lookup.report()) == [cite(feet(660), deed_a())]
 
-  Recorder.lose_page("B-1", 1)
-  expect look_up("A").report().gaps == [:unread(deed_of("B-1", 1940), 1, :missing)]
+  county.lose_page("B-1", 1)
+  expect look_up_a(county).report().gaps == [:unread(deed_b(1940), 1, :missing)]
 }
 
 test "deeds that name the leg differently each leave the other side unheard" {
-  Recorder.add_deed("A-1", 1948, [between("A", "B", feet(660), "east")])
-  Recorder.add_deed("B-1", 1953, [between("B", "A", feet(600), "west")])
-  lookup = look_up("A")
-  expect lookup.winners() == [feet(660), feet(600)]
+  var county = StandIn {}
+  add_deed(edit county, "A-1", 1948, between("A", "B", [feet(660)], "east"))
+  add_deed(edit county, "B-1", 1953, between("B", "A", [feet(600)], "west"))
+  lookup = look_up_a(county)
+  expect winners(lookup.report()) == [cite(feet(660), deed_a()), cite(feet(600), deed_b())]
   expect lookup is :provisional(report)
     and report.gaps == [
       :unheard(Line { adjoiner: "B", leg: "east" }, "B"),
@@ -52,71 +36,78 @@ test "deeds that name the leg differently each leave the other side unheard" {
 }
 
 test "a plat that both parcels list is heard for both, and a deed needn't have calls" {
-  calls = [between("A", "B", feet(660)), along("road", feet(100))].list()
-  Recorder.record(made_up_document("P-1", :plat, "1948-01-01"), ["A", "B"], [calls])
-  Recorder.add_deed("A-2", 1977, [])
-  expect look_up("A") is :complete(report)
+  var county = StandIn {}
+  calls = shared([feet(660)]) + along("road", [feet(100)])
+  county.record(made_up_document("P-1", :plat, "1948-01-01"), ["A", "B"], [calls])
+  add_deed(edit county, "A-2", 1977, [])
+  expect look_up_a(county) is :complete(report)
     and report.boundaries.map(boundary => boundary.conflicts.size) == [0, 0]
 }
 
 test "a neighbor who's described only by lot and block isn't heard" {
-  Recorder.add_deed("A-1", 1948, [between("A", "B", feet(660))])
-  Recorder.add_deed("B-1", 1953, [])
-  expect look_up("A").report().gaps == [:unheard(line_with_b, "B")]
+  var county = StandIn {}
+  add_deed(edit county, "A-1", 1948, shared([feet(660)]))
+  add_deed(edit county, "B-1", 1953, [])
+  expect look_up_a(county).report().gaps == [:unheard(line_with_b, "B")]
 
   // The other parcel's lost page doesn't explain that.
-  Recorder.add_deed("A-2", 1977, [])
-  Recorder.lose_page("A-2", 1)
-  expect look_up("A").report().gaps is [:unread(_, 1, :missing), :unheard(_, "B")]
+  add_deed(edit county, "A-2", 1977, [])
+  county.lose_page("A-2", 1)
+  expect look_up_a(county).report().gaps is [:unread(_, 1, :missing), :unheard(_, "B")]
 
-  Recorder.slow_search("B", 1h)
-  expect look_up("A").report().gaps is [:unread(_, 1, :missing), :unsearched("B", :timed_out)]
+  county.slow_search("B", 1h)
+  expect look_up_a(county).report().gaps is [:unread(_, 1, :missing), :unsearched("B", :timed_out)]
 }
 
 test "a line with one parcel on both sides is unheard only once" {
-  Recorder.add_deed("A-1", 1948, [between("A", "B", feet(660))])
-  Recorder.add_deed("B-1", 1953, [between("B", "A", feet(660)), between("A", "A", feet(10))])
-  expect look_up("A").report().gaps == [:unheard(Line { adjoiner: "A" }, "A")]
+  var county = StandIn {}
+  add_deed(edit county, "A-1", 1948, shared([feet(660)]))
+  add_deed(edit county, "B-1", 1953, between("B", "A", [feet(660)]) + between("A", "A", [feet(10)]))
+  expect look_up_a(county).report().gaps == [:unheard(Line { adjoiner: "A" }, "A")]
 }
 
 test "a senior deed that doesn't name its own parcel is a gap, though both sides are heard" {
-  Recorder.add_deed("A-1", 1948, [between("a", "B", feet(660))])
-  Recorder.add_deed("B-1", 1953, [between("A", "B", feet(655))])
-  Recorder.add_deed("A-2", 1977, [between("A", "B", feet(655))])
-  lookup = look_up("A")
-  expect lookup is :provisional(report) and report.gaps == [:stray(deed_of("A-1", 1948))]
-  expect lookup.report().boundaries[0].controlling?.document == deed_of("B-1", 1953)
+  var county = StandIn {}
+  add_deed(edit county, "A-1", 1948, between("a", "B", [feet(660)]))
+  add_deed(edit county, "B-1", 1953, shared([feet(655)]))
+  add_deed(edit county, "A-2", 1977, shared([feet(655)]))
+  lookup = look_up_a(county)
+  expect lookup is :provisional(report) and report.gaps == [:stray(deed_a())]
+  expect lookup.report().boundaries[0].controlling?.document == deed_b()
 }
 
 test "a parent tract's deed is one gap, once all of its pages have been read" {
-  Recorder.add_deed("A-1", 1948, [between("A", "B", feet(660))])
-  Recorder.add_deed("B-1", 1953, [between("B", "A", feet(660))])
+  var county = StandIn {}
+  add_deed(edit county, "A-1", 1948, shared([feet(660)]))
+  add_deed(edit county, "B-1", 1953, between("B", "A", [feet(660)]))
   parent = made_up_document("farm", :deed, "1900-01-01", 3)
-  calls = [between("Alder's farm", "C", feet(2000))].list()
-  Recorder.record(parent, each(["A"].list(), ["B"].list(), ["A", "B"].list()), [calls, [], calls])
-  expect look_up("A").report().gaps == [:stray(parent)]
+  calls = between("Alder's farm", "C", [feet(2000)])
+  county.record(parent, each(["A"].list(), ["B"].list(), ["A", "B"].list()), [calls, [], calls])
+  expect look_up_a(county).report().gaps == [:stray(parent)]
 
-  Recorder.lose_page("farm", 2)
-  expect look_up("A").report().gaps == [:unread(parent, 2, :missing)]
+  county.lose_page("farm", 2)
+  expect look_up_a(county).report().gaps == [:unread(parent, 2, :missing)]
 }
 
 test "one call, on any page and on either side, is enough to name a document's parcel" {
-  Recorder.add_deed("A-1", 1948, [between("A", "B", feet(660))])
-  Recorder.add_deed("B-1", 1953, [between("B", "A", feet(660))])
-  plat = made_up_document("plat", :plat, "1990-01-01", 2)
-  call = each(between("B", "C", feet(10)), between("C", "B", feet(10)))
-  Recorder.record(plat, ["B"], [[between("C", "D", feet(10))].list(), [call].list()])
-  expect look_up("A") is :complete(_)
+  var county = StandIn {}
+  add_deed(edit county, "A-1", 1948, shared([feet(660)]))
+  add_deed(edit county, "B-1", 1953, between("B", "A", [feet(660)]))
+  document = made_up_document("plat", :plat, "1990-01-01", 2)
+  call = each(between("B", "C", [feet(10)]), between("C", "B", [feet(10)]))
+  county.record(document, ["B"], [between("C", "D", [feet(10)]), call])
+  expect look_up_a(county) is :complete(_)
 }
 
 test "a parcel's areas are compared across its lines" {
-  Recorder.add_deed("A-1", 1948, [along("road", feet(660)), along("road", acres(10))])
-  Recorder.add_deed("A-2", 1977, [along("river", feet(660)), along("river", acres(12))])
-  lookup = look_up("A")
+  var county = StandIn {}
+  add_deed(edit county, "A-1", 1948, along("road", [feet(660), acres(10)]))
+  add_deed(edit county, "A-2", 1977, along("river", [feet(660), acres(12)]))
+  lookup = look_up_a(county)
   expect lookup is :complete(report)
     and report.boundaries.map(boundary => boundary.conflicts.size) == [0, 0]
 
-  senior = cite(acres(10), deed_of("A-1", 1948))
+  senior = cite(acres(10), deed_a())
   junior = cite(acres(12), deed_of("A-2", 1977))
   expect lookup.report().area_conflict == AreaConflict { calls: [senior, junior], senior }
   expect "{lookup}" == """
@@ -142,16 +133,18 @@ test "a parcel's areas are compared across its lines" {
 }
 
 test "the same area in other units is no conflict" {
+  var county = StandIn {}
   same = square_feet(435_600, "A")
-  Recorder.add_deed("A-1", 1948, [along("road", feet(660)), along("road", acres(10))])
-  Recorder.add_deed("A-2", 1977, [along("river", feet(660)), along("river", same)])
-  expect look_up("A") is :complete(report) and report.area_conflict is none
+  add_deed(edit county, "A-1", 1948, along("road", [feet(660), acres(10)]))
+  add_deed(edit county, "A-2", 1977, along("river", [feet(660), same]))
+  expect look_up_a(county) is :complete(report) and report.area_conflict is none
 }
 
 test "areas that differ and were recorded together are tied" {
-  Recorder.add_deed("A-1", 1948, [along("road", feet(660)), along("road", acres(10))])
-  Recorder.add_deed("A-2", 1948, [along("river", feet(660)), along("river", acres(12))])
-  lookup = look_up("A")
+  var county = StandIn {}
+  add_deed(edit county, "A-1", 1948, along("road", [feet(660), acres(10)]))
+  add_deed(edit county, "A-2", 1948, along("river", [feet(660), acres(12)]))
+  lookup = look_up_a(county)
   expect lookup is :complete(report)
     and report.area_conflict is some(conflict)
     and conflict.calls.size == 2
@@ -160,115 +153,119 @@ test "areas that differ and were recorded together are tied" {
 }
 
 test "an area of the parcel counts even if it's filed under a line between two others" {
-  Recorder.add_deed("A-1", 1948, [between("A", "B", feet(660)), along("road", acres(10))])
-  Recorder.add_deed("B-1", 1940, [between("B", "A", feet(660)), between("B", "C", acres(12))])
-  expect look_up("A").report().area_conflict?.senior?.call == acres(12)
+  var county = StandIn {}
+  add_deed(edit county, "A-1", 1948, shared([feet(660)]) + along("road", [acres(10)]))
+  add_deed(
+    edit county,
+    "B-1",
+    1940,
+    between("B", "A", [feet(660)]) + between("B", "C", [acres(12)]),
+  )
+  expect look_up_a(county).report().area_conflict?.senior?.call == acres(12)
 }
 
 test "two neighbors' own acreages don't conflict beside a monument that they agree on" {
+  var county = StandIn {}
   pin = monument("iron pin")
-  Recorder.add_deed("A-1", 1948, [between("A", "B", pin), between("A", "B", acres(10))])
-  Recorder.add_deed("B-1", 1953, [between("A", "B", pin), between("A", "B", acres(30, "B"))])
-  expect look_up("A") is :complete(report)
+  add_deed(edit county, "A-1", 1948, shared([pin, acres(10)]))
+  add_deed(edit county, "B-1", 1953, shared([pin, acres(30, "B")]))
+  expect look_up_a(county) is :complete(report)
     and report.boundaries[0].conflicts == []
     and report.area_conflict is none
 }
 
 test "a neighbor's acreage that no deed gives with the monument is a conflict" {
+  var county = StandIn {}
   pin = monument("iron pin")
-  Recorder.add_deed("A-1", 1948, [between("A", "B", pin), between("A", "B", acres(10))])
-  Recorder.add_deed("B-1", 1953, [between("A", "B", acres(30, "B"))])
-  calls = [cite(acres(10), deed_of("A-1", 1948)), cite(acres(30, "B"), deed_of("B-1", 1953))].list()
-  expect look_up("A") is :complete(report)
+  add_deed(edit county, "A-1", 1948, shared([pin, acres(10)]))
+  add_deed(edit county, "B-1", 1953, shared([acres(30, "B")]))
+  calls = [cite(acres(10), deed_a()), cite(acres(30, "B"), deed_b())].list()
+  expect look_up_a(county) is :complete(report)
     and report.boundaries[0].conflicts
-      == [Conflict { rank: :area, calls, ruling: :by_rank(cite(pin, deed_of("A-1", 1948))) }]
+      == [Conflict { rank: :area, calls, ruling: :by_rank(cite(pin, deed_a())) }]
 }
 
 test "on a line that has only areas, the senior one controls" {
-  Recorder.add_deed("A-1", 1948, [between("A", "B", acres(10))])
-  Recorder.add_deed("B-1", 1953, [between("A", "B", acres(30, "B"))])
-  senior = cite(acres(10), deed_of("A-1", 1948))
-  calls = [senior, cite(acres(30, "B"), deed_of("B-1", 1953))].list()
-  expect look_up("A") is :complete(report)
+  var county = StandIn {}
+  add_deed(edit county, "A-1", 1948, shared([acres(10)]))
+  add_deed(edit county, "B-1", 1953, shared([acres(30, "B")]))
+  senior = cite(acres(10), deed_a())
+  calls = [senior, cite(acres(30, "B"), deed_b())].list()
+  expect look_up_a(county) is :complete(report)
     and report.boundaries[0].conflicts
       == [Conflict { rank: :area, calls, ruling: :by_seniority(senior) }]
     and report.area_conflict is none
 }
 
 test "an index entry that's repeated with a second date is one gap" {
-  Recorder.add_deed("A-1", 1948, [along("road", feet(660))])
+  var county = StandIn {}
+  add_deed(edit county, "A-1", 1948, along("road", [feet(660)]))
   redated = deed_of("A-1", 1949)
-  Recorder.index.get_or_insert("A", []).append([redated, redated])
-  expect look_up("A").report().gaps == [:listed_differently(deed_of("A-1", 1948), redated)]
+  county.index.get_or_insert("A", []).append([redated, redated])
+  expect look_up_a(county).report().gaps == [:listed_differently(deed_a(), redated)]
 }
 
 const the_course = run("N 10 E", "1", "2")
 
-fn shared(calls: [Call]) -> List<LineCall> { calls.map(says => between("A", "B", says)) }
-
-// Returns the first line of a complete report on A.
-fn first_line() -> Boundary {
-  lookup = look_up("A")
-  expect lookup is :complete(_)
-  lookup.report().boundaries[0]
-}
-
-fn Boundary.rulings(self) -> List<(Rank, Corner?, Ruling)> {
-  @conflicts.map(conflict => (conflict.rank, conflict.corner, conflict.ruling))
-}
-
 // B-1 miscopies A-1's course as running to corner 7, and B-0 has a stone on B's line with C.
-fn StandIn.add_miscopy(edit self, senior_course: Call, stone_at: Corner, more_in_b: [Call] = []) {
-  @add_deed("B-0", 1900, [between("B", "C", marker("stone", stone_at))])
-  @add_deed("A-1", 1948, shared([marker("iron pin", "2"), senior_course, feet(660)]))
-  @add_deed("B-1", 1953, shared([run("N 10 E", "1", "7"), feet(660)]) + shared(more_in_b))
+fn miscopied(senior_course: Call, stone_at: Corner, more_in_b: [Call] = []) -> StandIn {
+  var county = StandIn {}
+  add_deed(edit county, "B-0", 1900, between("B", "C", [marker("stone", stone_at)]))
+  add_deed(edit county, "A-1", 1948, shared([marker("iron pin", "2"), senior_course, feet(660)]))
+  add_deed(
+    edit county,
+    "B-1",
+    1953,
+    shared([run("N 10 E", "1", "7"), feet(660)]) + shared(more_in_b),
+  )
+  county
 }
 
 test "a junior course's wrong corner brings no monument onto the line" {
   posts = each(List<Call>(), [marker("post", "7")].list())
-  Recorder.add_miscopy(the_course, "7", posts)
-  pin = cite(marker("iron pin", "2"), deed_of("A-1", 1948))
-  line = first_line()
-  expect line.controlling == pin and line.rulings() == [(:course, none, :by_rank(pin))]
+  county = miscopied(the_course, "7", posts)
+  pin = cite(marker("iron pin", "2"), deed_a())
+  line = only_line(county)
+  expect line.controlling == pin and rulings(line) == [(:course, none, :by_rank(pin))]
   expect line.calls.map(cited => cited.call).filter(call => call is :monument(_))
     == [pin.call] + posts
 }
 
 test "a senior stone that's filed elsewhere controls a line whose senior course runs to it" {
-  Recorder.add_miscopy(the_course, "2")
+  county = miscopied(the_course, "2")
   stone = cite(marker("stone", "2"), deed_of("B-0", 1900))
-  line = first_line()
-  expect line.controlling == stone and line.rulings()[0] == (:monument, "2", :by_seniority(stone))
-  expect line.conflicts[0].calls == [stone, cite(marker("iron pin", "2"), deed_of("A-1", 1948))]
+  line = only_line(county)
+  expect line.controlling == stone and rulings(line)[0] == (:monument, "2", :by_seniority(stone))
+  expect line.conflicts[0].calls == [stone, cite(marker("iron pin", "2"), deed_a())]
 }
 
 test "if the senior course gives no corners, or is tied, a junior one's are the line's" {
   is_tied = each(false, true)
-  Recorder.add_miscopy(if is_tied { the_course } else { north_east(10) }, "7")
+  var county = miscopied(if is_tied { the_course } else { north_east(10) }, "7")
   if is_tied {
-    Recorder.add_deed("A-2", 1948, shared([run("N 11 E", "1", "2")]))
+    add_deed(edit county, "A-2", 1948, shared([run("N 11 E", "1", "2")]))
   }
 
-  expect first_line().controlling == cite(marker("stone", "7"), deed_of("B-0", 1900))
+  expect only_line(county).controlling == cite(marker("stone", "7"), deed_of("B-0", 1900))
 }
 
 test "a line's own monuments at another corner are compared with each other" {
-  Recorder.add_miscopy(the_course, "7", [marker("post", "7")])
-  Recorder.add_deed("B-2", 1960, shared([marker("pipe", "7")]))
-  post = cite(marker("post", "7"), deed_of("B-1", 1953))
+  var county = miscopied(the_course, "7", [marker("post", "7")])
+  add_deed(edit county, "B-2", 1960, shared([marker("pipe", "7")]))
+  post = cite(marker("post", "7"), deed_b())
   calls = [post, cite(marker("pipe", "7"), deed_of("B-2", 1960))].list()
-  expect first_line().conflicts[0]
+  expect only_line(county).conflicts[0]
     == Conflict { rank: :monument, corner: "7", calls, ruling: :by_seniority(post) }
 }
 
 test "but a junior one doesn't control that corner, if it's one of the parcel's" {
-  Recorder.add_miscopy(the_course, "7", [marker("post", "7")])
-  Recorder.add_deed("B-2", 1960, shared([marker("pipe", "7")]))
-  Recorder.add_deed("A-2", 1977, [along("road", run("S 80 E", "2", "7"))])
+  var county = miscopied(the_course, "7", [marker("post", "7")])
+  add_deed(edit county, "B-2", 1960, shared([marker("pipe", "7")]))
+  add_deed(edit county, "A-2", 1977, along("road", [run("S 80 E", "2", "7")]))
   stone = cite(marker("stone", "7"), deed_of("B-0", 1900))
-  line = first_line()
+  line = complete_report(county).boundaries[0]
   expect line.controlling?.call == marker("iron pin", "2") and not line.calls.has(stone)
-  expect line.rulings()[0] == (:monument, "7", :by_seniority(stone))
+  expect rulings(line)[0] == (:monument, "7", :by_seniority(stone))
   expect line.conflicts[0].calls.map(cited => cited.call)
     == [marker("post", "7"), marker("pipe", "7")]
 }
@@ -277,19 +274,19 @@ const near_pin = marker("pin", "1")
 const far_stone = marker("stone", "2")
 
 // A-1 runs the line from a pin at corner 1, and B-1 has a stone at corner 2.
-fn StandIn.add_two_ends(edit self, more_in_a: [Call], more_in_b: [Call]) {
-  @add_deed("A-1", 1948, shared([near_pin, the_course, feet(660)]) + shared(more_in_a))
-  @add_deed("B-1", 1953, shared([far_stone]) + shared(more_in_b))
+fn two_ends(more_in_a: [Call], more_in_b: [Call]) -> StandIn {
+  var county = StandIn {}
+  add_deed(edit county, "A-1", 1948, shared([near_pin, the_course, feet(660)]) + shared(more_in_a))
+  add_deed(edit county, "B-1", 1953, shared([far_stone]) + shared(more_in_b))
+  county
 }
 
-fn Boundary.disputed(self) -> List<Rank> { @conflicts.map(conflict => conflict.rank) }
-
 test "a course and a distance conflict if no document shows that they reach the far monument" {
-  Recorder.add_two_ends([], [])
-  pin = cite(near_pin, deed_of("A-1", 1948))
-  expect first_line().rulings()
+  county = two_ends([], [])
+  pin = cite(near_pin, deed_a())
+  expect rulings(only_line(county))
     == [(:course, none, :by_rank(pin)), (:distance, none, :by_rank(pin))]
-  for conflict in first_line().conflicts {
+  for conflict in only_line(county).conflicts {
     expect conflict.explanation()
       == "to pin at corner 1 (deed A-1 of 1948-01-01, page 1) controls, "
         + "since monuments outrank {conflict.rank.plural}. "
@@ -299,138 +296,144 @@ test "a course and a distance conflict if no document shows that they reach the 
 }
 
 test "a different document may serve for each corner" {
-  Recorder.add_two_ends([], [the_course])
-  expect first_line().disputed() == [:distance]
+  var county = two_ends([], [the_course])
+  expect disputed(only_line(county)) == [:distance]
 
-  Recorder.add_deed("B-2", 1960, shared([far_stone, feet(660)]))
-  expect first_line().disputed() == []
+  add_deed(edit county, "B-2", 1960, shared([far_stone, feet(660)]))
+  expect disputed(only_line(county)) == []
 }
 
 test "a stone with no corner stands for the far one, though it differs from the pin" {
-  Recorder.add_two_ends([], [the_course])
-  Recorder.add_deed("B-2", 1960, shared([monument("Stone"), feet(660)]))
-  expect first_line().disputed() == [:monument]
+  var county = two_ends([], [the_course])
+  add_deed(edit county, "B-2", 1960, shared([monument("Stone"), feet(660)]))
+  expect disputed(only_line(county)) == [:monument]
 }
 
 test "the far monument's document may give a distance that's within tolerance" {
   (distance, exactly) = each((feet(660), List<Rank>()), (feet(659.95), [Rank.distance].list()))
-  Recorder.add_two_ends([], [the_course, distance])
-  expect first_line().disputed() == exactly
-  expect look_up("A", Options { tolerance: Tolerance { feet: 0.1 } }) is :complete(report)
+  county = two_ends([], [the_course, distance])
+  expect disputed(only_line(county)) == exactly
+  expect look_up_a(county, Tolerance { feet: 0.1 }) is :complete(report)
     and report.boundaries[0].conflicts == []
 }
 
 test "only a corner's senior monument has to be reached" {
-  Recorder.add_two_ends([], [the_course])
-  Recorder.add_deed("B-2", 1960, shared([marker("pipe", "2"), feet(660)]))
-  expect first_line().disputed() == [:monument, :distance]
-  explanation = first_line().conflicts[1].explanation()
+  var county = two_ends([], [the_course])
+  add_deed(edit county, "B-2", 1960, shared([marker("pipe", "2"), feet(660)]))
+  expect disputed(only_line(county)) == [:monument, :distance]
+  explanation = only_line(county).conflicts[1].explanation()
   expect explanation.contains("stone") and not explanation.contains("pipe")
 }
 
 test "a far monument is cited only if some call isn't shown to reach it" {
   is_reached = each(true, false)
-  Recorder.add_two_ends(if is_reached { [far_stone].list() } else { [] }, [the_course, feet(600)])
-  expect first_line().disputed() == [:distance]
-  expect first_line().conflicts[0].explanation().contains("stone") == not is_reached
+  county = two_ends(if is_reached { [far_stone].list() } else { [] }, [the_course, feet(600)])
+  expect disputed(only_line(county)) == [:distance]
+  expect only_line(county).conflicts[0].explanation().contains("stone") == not is_reached
 }
 
 test "a tied corner asks for nothing, and nor does one that isn't the line's" {
-  Recorder.add_two_ends([], [marker("pipe", "2"), marker("post", "7")])
-  expect first_line().rulings() == [(:monument, "2", :tied)]
+  county = two_ends([], [marker("pipe", "2"), marker("post", "7")])
+  expect rulings(only_line(county)) == [(:monument, "2", :tied)]
 }
 
 test "on a tied line, no monument has to be reached" {
-  Recorder.add_two_ends([marker("pipe", "1")], [])
-  expect first_line().rulings() == [(:monument, "1", :tied)]
+  county = two_ends([marker("pipe", "1")], [])
+  expect rulings(only_line(county)) == [(:monument, "1", :tied)]
 }
 
 test "an area needn't be given with the far monument" {
-  Recorder.add_two_ends([acres(10)], [the_course, feet(660)])
-  expect first_line().disputed() == []
+  county = two_ends([acres(10)], [the_course, feet(660)])
+  expect disputed(only_line(county)) == []
 }
 
 // A-1 names no adjoiner for the line that B-1 and A-2 give as shared, and 60 feet shorter.
-fn StandIn.add_unnamed_adjoiner(edit self, senior_course: Call) {
-  @add_deed("A-1", 1948, [along("", senior_course), along("", feet(660))])
-  @add_deed("B-1", 1953, shared([run("S 10 W", "2", "1"), feet(600)]))
-  @add_deed("A-2", 1977, shared([run("S 10 W", "2", "1"), feet(600)]))
+fn unnamed_adjoiner(senior_course: Call) -> StandIn {
+  var county = StandIn {}
+  add_deed(edit county, "A-1", 1948, along("", [senior_course, feet(660)]))
+  add_deed(edit county, "B-1", 1953, shared([run("S 10 W", "2", "1"), feet(600)]))
+  add_deed(edit county, "A-2", 1977, shared([run("S 10 W", "2", "1"), feet(600)]))
+  county
 }
 
 fn Lookup.printed_gaps(self) -> List<Text> { @report().gaps.map(gap => "{gap}") }
 
 test "two lines whose senior courses join the same corners are a gap, which changes no ruling" {
-  Recorder.add_unnamed_adjoiner(the_course)
-  lookup = look_up("A")
+  county = unnamed_adjoiner(the_course)
+  lookup = look_up_a(county)
   expect lookup is :provisional(_)
   expect lookup.printed_gaps() == [
     "These lines weren't compared, though their senior courses all join corners 1 and 2: Unshared line; Line shared with B",
   ]
-  expect lookup.report().boundaries.map(boundary => boundary.controlling)
-    == [cite(the_course, deed_of("A-1", 1948)), cite(run("S 10 W", "2", "1"), deed_of("B-1", 1953))]
+  expect winners(lookup.report())
+    == [cite(the_course, deed_a()), cite(run("S 10 W", "2", "1"), deed_b())]
   expect "{lookup}".count("\n  No conflicts among the calls that were compared.\n") == 2
 }
 
 test "a line whose senior course gives no corners is no such gap, whatever a junior one gives" {
-  Recorder.add_unnamed_adjoiner(north_east(10))
-  expect look_up("A") is :complete(_)
+  var county = unnamed_adjoiner(north_east(10))
+  expect look_up_a(county) is :complete(_)
 
-  Recorder.add_deed("A-3", 1980, [along("", the_course)])
-  expect look_up("A") is :complete(_)
+  add_deed(edit county, "A-3", 1980, along("", [the_course]))
+  expect look_up_a(county) is :complete(_)
 }
 
 test "one gap names all of the lines that join two corners, and no other" {
+  var county = StandIn {}
   (second_course, named) = each(
     (the_course, "Unshared line (road); Unshared line (Road); Unshared line (ROAD)"),
     (run("N 10 E", "2", "3"), "Unshared line (road); Unshared line (ROAD)"),
   )
-  Recorder.add_deed("A-1", 1948, [along("road", the_course)])
-  Recorder.add_deed("A-2", 1977, [along("Road", second_course)])
-  Recorder.add_deed("A-3", 1980, [along("ROAD", the_course)])
-  expect look_up("A").printed_gaps() is [gap] and gap.ends_with("corners 1 and 2: {named}")
+  add_deed(edit county, "A-1", 1948, along("road", [the_course]))
+  add_deed(edit county, "A-2", 1977, along("Road", [second_course]))
+  add_deed(edit county, "A-3", 1980, along("ROAD", [the_course]))
+  expect look_up_a(county).printed_gaps() is [gap] and gap.ends_with("corners 1 and 2: {named}")
 }
 
 const bare_pin = monument("pin")
 
 // B-1 and B-2 differ over B's area, beside a pin that every deed gives.
-fn StandIn.add_acreages(edit self) {
-  @add_deed("A-1", 1948, shared([bare_pin, acres(10)]))
-  @add_deed("B-1", 1953, shared([bare_pin, acres(20, "B")]))
-  @add_deed("B-2", 1960, shared([bare_pin, acres(19, "B")]))
+fn acreages() -> StandIn {
+  var county = StandIn {}
+  add_deed(edit county, "A-1", 1948, shared([bare_pin, acres(10)]))
+  add_deed(edit county, "B-1", 1953, shared([bare_pin, acres(20, "B")]))
+  add_deed(edit county, "B-2", 1960, shared([bare_pin, acres(19, "B")]))
+  county
 }
 
 // Returns what the line's one conflict says after its ruling.
-fn remark_on_areas() -> Text {
-  [conflict] = first_line().conflicts else panic("there's one conflict")
+fn remark_on_areas(county: StandIn) -> Text {
+  [conflict] = only_line(county).conflicts else panic("there's one conflict")
   ruling = "to pin (deed A-1 of 1948-01-01, page 1) controls, since monuments outrank areas."
   conflict.explanation().strip_prefix(ruling) else panic("the pin controls")
 }
 
 test "an explanation names the senior area of each parcel whose areas differ, senior first" {
-  Recorder.add_acreages()
-  expect first_line().conflicts[0].calls.map(cited => cited.call)
+  var county = acreages()
+  expect only_line(county).conflicts[0].calls.map(cited => cited.call)
     == [acres(10), acres(20, "B"), acres(19, "B")]
-  expect remark_on_areas() == " The senior area is 20 acres in B."
+  expect remark_on_areas(county) == " The senior area is 20 acres in B."
 
-  Recorder.add_deed("A-2", 1977, shared([bare_pin, acres(9)]))
-  expect remark_on_areas() == " The senior areas are 10 acres in A and 20 acres in B."
+  add_deed(edit county, "A-2", 1977, shared([bare_pin, acres(9)]))
+  expect remark_on_areas(county) == " The senior areas are 10 acres in A and 20 acres in B."
 
-  Recorder.add_deed("B-0", 1900, shared([acres(21, "B")]))
-  expect remark_on_areas() == " The senior areas are 21 acres in B and 10 acres in A."
+  add_deed(edit county, "B-0", 1900, shared([acres(21, "B")]))
+  expect remark_on_areas(county) == " The senior areas are 21 acres in B and 10 acres in A."
 }
 
 test "it names none for a parcel whose earliest areas are tied" {
-  Recorder.add_acreages()
-  Recorder.add_deed("B-3", 1953, shared([bare_pin, acres(21, "B")]))
-  expect remark_on_areas() == ""
+  var county = acreages()
+  add_deed(edit county, "B-3", 1953, shared([bare_pin, acres(21, "B")]))
+  expect remark_on_areas(county) == ""
 
-  Recorder.add_deed("A-2", 1977, shared([bare_pin, acres(9)]))
-  expect remark_on_areas() == " The senior area is 10 acres in A."
+  add_deed(edit county, "A-2", 1977, shared([bare_pin, acres(9)]))
+  expect remark_on_areas(county) == " The senior area is 10 acres in A."
 }
 
 test "nor for one whose areas agree, though no deed gives them with the controlling call" {
-  Recorder.add_deed("A-1", 1948, shared([bare_pin]))
-  Recorder.add_deed("B-1", 1953, shared([acres(10)]))
-  Recorder.add_deed("B-2", 1960, shared([square_feet(435_600, "A"), acres(20, "B")]))
-  expect remark_on_areas() == ""
+  var county = StandIn {}
+  add_deed(edit county, "A-1", 1948, shared([bare_pin]))
+  add_deed(edit county, "B-1", 1953, shared([acres(10)]))
+  add_deed(edit county, "B-2", 1960, shared([square_feet(435_600, "A"), acres(20, "B")]))
+  expect remark_on_areas(county) == ""
 }

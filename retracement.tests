@@ -4,24 +4,15 @@ import ./platdeed {
   Call, CitedCall, Conflict, Document, Feet, LineCall, Lookup, Options, Rank, Recorder, Report,
   StandIn, Tolerance, ToleranceFeet, look_up, made_up_document,
 }
+import ./lookups {
+  along, complete_report, deed_a, deed_b, disputed, look_up_a, only_line, plat, shared,
+}
 import ./samples { acres, cite, feet, heading, meters }
 
 const usual = Tolerance { seconds: 20, feet: 0.1 }
 const old_course = heading("N 10 0 0 E", "1", "2")
 const old_calls: List<Call> = [old_course, feet(660)]
 const new_calls: List<Call> = [heading("S 9 59 41 W", "2", "1"), feet(659.94)]
-
-fn deed_a() -> Document { made_up_document("A-1", :deed, "1948-01-01") }
-fn deed_b() -> Document { made_up_document("B-1", :deed, "1953-01-01") }
-fn plat() -> Document { made_up_document("P-1", :plat, "2004-01-01") }
-
-fn shared(calls: [Call]) -> List<LineCall> {
-  calls.map(says => LineCall { parcel: "A", adjoiner: "B", says })
-}
-
-fn along(leg: Str, calls: [Call]) -> List<LineCall> {
-  calls.map(says => LineCall { parcel: "A", leg, says })
-}
 
 fn county_of(in_deed: List<LineCall>, in_plat: List<LineCall>) -> StandIn {
   var county = StandIn {}
@@ -34,15 +25,6 @@ fn retraced(in_deed: [Call], in_plat: [Call]) -> StandIn {
   county_of(shared(in_deed), shared(in_plat))
 }
 
-fn complete_report(county: StandIn, tolerance: Tolerance = usual) -> Report {
-  lookup = with Recorder = county { look_up("A", Options { tolerance }) }
-  expect lookup is :complete(_)
-  lookup.report()
-}
-
-fn Report.conflicts(self) -> List<Conflict> { @boundaries.flat_map(boundary => boundary.conflicts) }
-fn Report.disputed(self) -> List<Rank> { @conflicts().map(conflict => conflict.rank) }
-
 fn typed_feet(text: Str) -> ToleranceFeet? { ToleranceFeet.of(try Feet.read(text)) }
 
 test "a caller can read a tolerance that a user typed" {
@@ -52,17 +34,17 @@ test "a caller can read a tolerance that a user typed" {
 
 test "a plat that's within tolerance of the deed has no conflict with it" {
   county = retraced(old_calls, new_calls)
-  report = complete_report(county)
-  expect report.tolerance == usual and report.disputed() == []
+  report = complete_report(county, usual)
+  expect report.tolerance == usual and report.boundaries.map(disputed) == [[]]
   expect report.boundaries[0].controlling == cite(old_course, deed_a())
 
   exact = with Recorder = county { look_up("A").report() }
   expect exact.tolerance == Tolerance { seconds: 0, feet: 0 }
-  expect exact.disputed() == [:course, :distance]
+  expect exact.boundaries.map(disputed) == [[:course, :distance]]
 }
 
 test "the print gives both tolerances, and says that a line has no conflict beyond them" {
-  expect "{complete_report(retraced(old_calls, new_calls))}".starts_with("""
+  expect "{complete_report(retraced(old_calls, new_calls), usual)}".starts_with("""
     Parcel A
     Tolerances: 20 seconds for courses, 0.1 feet for distances
 
@@ -89,44 +71,44 @@ test "the print gives both tolerances if only one is set" {
 }
 
 test "with none set, the print says nothing of tolerance" {
-  report = complete_report(retraced(old_calls, each(old_calls, new_calls)), Tolerance {})
+  report = complete_report(retraced(old_calls, each(old_calls, new_calls)))
   expect not "{report}".lower_ascii().contains("tolerance")
 }
 
 test "each tolerance is only for its own kind of call" {
   county = retraced(old_calls, new_calls)
-  expect complete_report(county, Tolerance { seconds: 20 }).disputed() == [:distance]
-  expect complete_report(county, Tolerance { feet: 20 }).disputed() == [:course]
+  expect disputed(only_line(county, Tolerance { seconds: 20 })) == [:distance]
+  expect disputed(only_line(county, Tolerance { feet: 20 })) == [:course]
 }
 
 test "a difference of exactly the tolerance is within it" {
   (at_limit, past_limit) = (heading("N 10 0 20 E", "1", "2"), heading("N 10 0 21 E", "1", "2"))
-  expect complete_report(retraced(old_calls, [at_limit, feet(660.1)])).disputed() == []
-  expect complete_report(retraced(old_calls, [past_limit, feet(660.1)])).disputed() == [:course]
-  expect complete_report(retraced(old_calls, [at_limit, feet(660.100001)])).disputed()
+  expect disputed(only_line(retraced(old_calls, [at_limit, feet(660.1)]), usual)) == []
+  expect disputed(only_line(retraced(old_calls, [past_limit, feet(660.1)]), usual)) == [:course]
+  expect disputed(only_line(retraced(old_calls, [at_limit, feet(660.100001)]), usual))
     == [:distance]
 }
 
 test "a distance in meters is converted exactly" {
-  expect complete_report(retraced(old_calls, [meters(201.19)])).disputed() == []
-  expect complete_report(retraced(old_calls, [meters(201.2)])).disputed() == [:distance]
+  expect disputed(only_line(retraced(old_calls, [meters(201.19)]), usual)) == []
+  expect disputed(only_line(retraced(old_calls, [meters(201.2)]), usual)) == [:distance]
 }
 
 test "a course may be in the next quadrant, but not at another corner or run the wrong way" {
   in_deed = [heading("N 0 0 5 E", "1", "2"), feet(660)]
   for course in [heading("N 0 0 10 W", "1", "2"), heading("S 0 0 10 E")] {
-    expect complete_report(retraced(in_deed, [course])).disputed() == []
+    expect disputed(only_line(retraced(in_deed, [course]), usual)) == []
   }
 
   for course in [heading("N 0 0 5 E", "1", "3"), heading("N 0 0 5 E", "2", "1")] {
-    expect complete_report(retraced(in_deed, [course])).disputed() == [:course]
+    expect disputed(only_line(retraced(in_deed, [course]), usual)) == [:course]
   }
 }
 
 test "a blunder's conflict lists every distance, even one that's within tolerance" {
   var county = retraced(old_calls, new_calls)
   county.record(deed_b(), ["B"], [shared([feet(600)])])
-  expect complete_report(county).conflicts() == [
+  expect only_line(county, usual).conflicts == [
     Conflict {
       rank: :distance,
       calls: [cite(feet(660), deed_a()), cite(feet(600), deed_b()), cite(feet(659.94), plat())],
@@ -149,7 +131,7 @@ fn conflict_of_three(calls: [Call]) -> Conflict {
 
 test "two distances that are beyond tolerance of each other conflict, however near the senior one" {
   apart = [feet(660), feet(659.92), feet(660.08)]
-  expect complete_report(measured_thrice(apart), Tolerance { feet: 0.1 }).conflicts()
+  expect only_line(measured_thrice(apart), Tolerance { feet: 0.1 }).conflicts
     == [conflict_of_three(apart)]
 
   near = measured_thrice([feet(660), feet(659.95), feet(660.05)])
@@ -168,16 +150,16 @@ fn either_side_of_north(seconds: Int) -> List<Call> {
 
 test "so do two courses, in whatever quadrants and directions" {
   (apart, near) = (either_side_of_north(15), either_side_of_north(10))
-  expect complete_report(measured_thrice(apart), Tolerance { seconds: 20 }).conflicts()
+  expect only_line(measured_thrice(apart), Tolerance { seconds: 20 }).conflicts
     == [conflict_of_three(apart)]
-  expect complete_report(measured_thrice(near), Tolerance { seconds: 20 }).conflicts() == []
+  expect only_line(measured_thrice(near), Tolerance { seconds: 20 }).conflicts == []
 }
 
 test "areas that nearly agree still conflict" {
   county = retraced(old_calls + [acres(10)], new_calls + [acres(9.999)])
-  report = complete_report(county)
-  expect report.disputed() == [:area] and report.area_conflict is not none
-  expect report.area_conflict == complete_report(county, Tolerance {}).area_conflict
+  report = complete_report(county, usual)
+  expect report.boundaries.map(disputed) == [[:area]] and report.area_conflict is not none
+  expect report.area_conflict == complete_report(county).area_conflict
 }
 
 test "a tolerance doesn't close a gap" {
@@ -185,9 +167,9 @@ test "a tolerance doesn't close a gap" {
   county.record(deed_a(), ["A"], [shared(old_calls)])
   county.record(plat(), ["A"], [shared(new_calls)])
   county.slow_search("B", 1h)
-  lookup = with Recorder = county { look_up("A", Options { tolerance: usual }) }
+  lookup = look_up_a(county, usual)
   expect lookup is :provisional(_) and lookup.report().gaps == [:unsearched("B", :timed_out)]
-  expect lookup.report().disputed() == []
+  expect lookup.report().boundaries.map(disputed) == [[]]
   expect "{lookup}".starts_with("""
     Parcel A
     Tolerances: 20 seconds for courses, 0.1 feet for distances
@@ -205,15 +187,15 @@ test "a plat's nearly equal course vouches for its distance, and the description
       + along("south", [heading("S 83 37 48 W", "3", "1")]),
     along("south", [heading("S 83 37 55 W", "3", "1"), feet(500)]),
   )
-  report = complete_report(county)
-  expect report.disputed() == []
+  report = complete_report(county, usual)
+  expect report.boundaries.map(disputed) == [[], [], []]
   :described(description) = report.walk else panic("there's no description: {report.walk}")
   expect "{description.steps[2]}"
     == `Unshared line (south): S 83°37'48" W (deed A-1 of 1948-01-01, page 1), 500 feet (plat P-1 of 2004-01-01, page 1), to corner 1`
   expect (description.perimeter, description.misclosure, description.acres) == (1200.0, 0.0, 1.377)
 
-  exact = complete_report(county, Tolerance {})
+  exact = complete_report(county)
   expect exact.walk == report.walk
-  expect exact.disputed() == [:course, :distance]
-  expect exact.boundaries[2].line.leg == "south" and exact.boundaries[2].conflicts.size == 2
+  expect exact.boundaries.map(disputed) == [[], [], [:course, :distance]]
+  expect exact.boundaries[2].line.leg == "south"
 }

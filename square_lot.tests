@@ -1,23 +1,19 @@
 // Looks up A, a square lot of ten acres whose corners are 1 to 4, clockwise from the southwest.
+// A report lists its lines as west, north, the line with B, and south.
 
 import ./platdeed {
   Call, CitedCall, Corner, Course, Description, Flaw, Marker, Obstacle, Step, Document, Line,
   LineCall, Lookup, Rank, Recorder, Report, Ruling, StandIn, Distance, look_up, made_up_document,
+}
+import ./lookups {
+  add_deed, along, between, complete_report, deed_a, deed_b, line_with_b, look_up_a, rulings,
+  shared, winners,
 }
 import ./samples { acres, cite, feet, marker, monument, north_east, run }
 
 const stone = marker("stone", "3")
 const oak = marker("oak", "4")
 const ten_chains = Call.distance(Distance { amount: 10, unit: :chains })
-const line_with_b = Line { adjoiner: "B" }
-
-fn along(leg: Str, calls: [Call]) -> List<LineCall> {
-  calls.map(says => LineCall { parcel: "A", leg, says })
-}
-
-fn between(parcel: Str, adjoiner: Str, calls: [Call]) -> List<LineCall> {
-  calls.map(says => LineCall { parcel, adjoiner, says })
-}
 
 // The calls of the deeds A-1 and B-1, each of which is listed only under its own parcel.
 data Deeds { of_a: List<LineCall>, of_b: List<LineCall>, year_of_b: Int = 1953 }
@@ -26,42 +22,25 @@ fn square_lot() -> Deeds {
   Deeds {
     of_a: along("west", [run("N 10 E", "1", "2"), feet(660), acres(10)])
       + along("north", [run("S 80 E", "2", "3"), ten_chains])
-      + between("A", "B", [run("S 10 W", "3", "4"), feet(660), stone, oak])
+      + shared([run("S 10 W", "3", "4"), feet(660), stone, oak])
       + along("south", [run("S 80 E", "1", "4"), feet(660)]),
     of_b: between("B", "A", [run("N 10 E", "4", "3"), feet(660), stone]),
   }
 }
 
-fn deed_a() -> Document { made_up_document("A-1", :deed, "1948-01-01") }
-fn deed_b(year: Int) -> Document { made_up_document("B-1", :deed, "{year}-01-01") }
 fn by_a(call: Call) -> CitedCall { cite(call, deed_a()) }
 fn by_b(call: Call, year: Int = 1953) -> CitedCall { cite(call, deed_b(year)) }
 
-fn look_up_lot(deeds: Deeds) -> Lookup {
+fn Deeds.county(self) -> StandIn {
   var county = StandIn {}
-  county.record(deed_a(), ["A"], [deeds.of_a])
-  county.record(deed_b(deeds.year_of_b), ["B"], [deeds.of_b])
-  with Recorder = county { look_up("A") }
+  add_deed(edit county, "A-1", 1948, @of_a)
+  add_deed(edit county, "B-1", @year_of_b, @of_b)
+  county
 }
 
 // The square lot, after B-1 has been given another year or other calls on the line with A.
 fn with_b(year: Int, calls: [Call]) -> Deeds {
   Deeds { ..square_lot(), of_b: between("B", "A", calls), year_of_b: year }
-}
-
-fn complete_report(deeds: Deeds) -> Report {
-  lookup = look_up_lot(deeds)
-  expect lookup is :complete(_)
-  lookup.report()
-}
-
-fn Report.winners(self) -> List<CitedCall?> { @boundaries.map(boundary => boundary.controlling) }
-
-// Returns each conflict with its line's leg, which is "" for the line with B.
-fn Report.rulings(self) -> List<(Text, Rank, Corner?, Ruling)> {
-  @boundaries.flat_map(boundary => boundary.conflicts.map(conflict => {
-    (boundary.line.leg, conflict.rank, conflict.corner, conflict.ruling)
-  }))
 }
 
 fn Report.description(self) -> Description {
@@ -111,16 +90,17 @@ fn square_description() -> Description {
 }
 
 test "deeds that agree have no conflict, and a monument controls both lines at its corner" {
-  report = complete_report(square_lot())
-  expect report.rulings() == [] and report.area_conflict is none
-  expect report.winners() == [by_a(run("N 10 E", "1", "2")), by_a(stone), by_a(stone), by_a(oak)]
+  report = complete_report(square_lot().county())
+  expect report.boundaries.map(rulings) == [[], [], [], []] and report.area_conflict is none
+  expect winners(report) == [by_a(run("N 10 E", "1", "2")), by_a(stone), by_a(stone), by_a(oak)]
   expect report.boundaries.map(boundary => boundary.calls.size) == [3, 4, 7, 3]
   expect report.description() == square_description()
 }
 
 test "a senior neighbor's shorter distance is the only conflict" {
-  report = complete_report(with_b(1940, [run("N 10 E", "4", "3"), feet(655), stone]))
-  expect report.rulings() == [("", :distance, none, :by_rank(by_b(stone, 1940)))]
+  report = complete_report(with_b(1940, [run("N 10 E", "4", "3"), feet(655), stone]).county())
+  expect report.boundaries.map(rulings)
+    == [[], [], [(:distance, none, :by_rank(by_b(stone, 1940)))], []]
 
   var steps = square_steps()
   steps[1].marker = :marked(by_b(stone, 1940))
@@ -142,30 +122,37 @@ test "a senior pipe that's filed between two other parcels controls its corner" 
   deeds.of_b += between("B", "C", [pipe.call])
 
   // C isn't in the index, so a search for it would be a gap.
-  report = complete_report(deeds)
-  expect report.rulings() == [
-    ("north", :monument, "3", :by_seniority(pipe)),
-    ("north", :course, none, :by_rank(pipe)),
-    ("north", :distance, none, :by_rank(pipe)),
-    ("", :monument, "3", :by_seniority(pipe)),
+  report = complete_report(deeds.county())
+  expect report.boundaries.map(rulings) == [
+    [],
+    [
+      (:monument, "3", :by_seniority(pipe)),
+      (:course, none, :by_rank(pipe)),
+      (:distance, none, :by_rank(pipe)),
+    ],
+    [(:monument, "3", :by_seniority(pipe))],
+    [],
   ]
   expect report.boundaries[each(1, 2)].conflicts[0].calls == [pipe, by_a(stone)]
   expect report.description().steps[1].marker == :marked(pipe)
 }
 
 test "a course that's run from the wrong corner is a conflict" {
-  report = complete_report(with_b(1953, [run("N 10 E", "3", "4"), feet(660), stone]))
-  expect report.rulings() == [("", :course, none, :by_rank(by_a(stone)))]
+  report = complete_report(with_b(1953, [run("N 10 E", "3", "4"), feet(660), stone]).county())
+  expect report.boundaries.map(rulings) == [[], [], [(:course, none, :by_rank(by_a(stone)))], []]
   expect report.description() == square_description()
-  expect complete_report(with_b(1953, [north_east(10), feet(660), stone])).rulings() == []
+  expect complete_report(with_b(1953, [north_east(10), feet(660), stone]).county()).boundaries
+      .map(rulings)
+    == [[], [], [], []]
 }
 
 test "two monuments that one deed gives at a corner tie both of its lines" {
   var deeds = square_lot()
   deeds.of_a += along("south", [marker("post", "4")])
-  report = complete_report(deeds)
-  expect report.rulings() == [("", :monument, "4", :tied), ("south", :monument, "4", :tied)]
-  expect report.winners()[1..] == [by_a(stone), none, none]
+  report = complete_report(deeds.county())
+  expect report.boundaries.map(rulings)
+    == [[], [], [(:monument, "4", :tied)], [(:monument, "4", :tied)]]
+  expect winners(report)[1..] == [by_a(stone), none, none]
 
   var description = square_description()
   description.steps[2].marker = :tied
@@ -176,11 +163,12 @@ test "two monuments that one deed gives at a corner tie both of its lines" {
 test "a monument with no corner is weighed only on its own line" {
   var deeds = square_lot()
   deeds.of_b += between("B", "A", [monument("post")])
-  expect complete_report(deeds).rulings() == [("", :monument, none, :by_seniority(by_a(stone)))]
+  expect complete_report(deeds.county()).boundaries.map(rulings)
+    == [[], [], [(:monument, none, :by_seniority(by_a(stone)))], []]
 }
 
 test "a monument that's filed under another line doesn't count as hearing a side" {
-  lookup = look_up_lot(Deeds { ..square_lot(), of_b: between("B", "C", [stone]) })
+  lookup = look_up_a(Deeds { ..square_lot(), of_b: between("B", "C", [stone]) }.county())
   expect lookup is :provisional(report) and report.gaps == [:unheard(line_with_b, "B")]
   expect lookup.report().boundaries[2].calls.has(by_b(stone))
   expect "{lookup}".count("\n  No conflicts among the calls that were compared.\n") == 4
@@ -194,11 +182,12 @@ test "an overruled course gives its line no corner, and no other corner is weigh
   var deeds = with_b(1953, [run("N 10 E", "4", "5"), feet(660), stone])
   deeds.of_b += between("B", "C", [marker("pin", "5"), marker("pipe", "5")])
     + between("B", "C", [marker("pin", "6"), marker("pipe", "6")])
-  expect complete_report(deeds).rulings() == [("", :course, none, :by_rank(by_a(stone)))]
+  expect complete_report(deeds.county()).boundaries.map(rulings)
+    == [[], [], [(:course, none, :by_rank(by_a(stone)))], []]
 }
 
 test "a senior course with no corners leaves no description, and no gap" {
-  report = complete_report(with_b(1940, [north_east(10), feet(660), stone]))
+  report = complete_report(with_b(1940, [north_east(10), feet(660), stone]).county())
   expect report.walk == :blocked([Obstacle { line: line_with_b, flaw: :course_without_corners }])
   expect "{report}".contains("\n  Line shared with B: its senior course gives no corners\n")
 }
@@ -206,7 +195,7 @@ test "a senior course with no corners leaves no description, and no gap" {
 test "so does a line that's left out" {
   var deeds = square_lot()
   deeds.of_a.retain(call => call.leg != "south")
-  report = complete_report(deeds)
+  report = complete_report(deeds.county())
   expect report.walk is :no_ring
   expect "{report}".contains("\nNo description, since the lines don't form a single ring of three")
 }
@@ -214,7 +203,7 @@ test "so does a line that's left out" {
 test "each line that can't be walked is named, with each of its reasons" {
   var deeds = with_b(1948, [run("N 11 E", "4", "3"), feet(655)])
   deeds.of_a.retain(call => call.leg != "west" or call.says is :area(_))
-  expect complete_report(deeds).walk == :blocked([
+  expect complete_report(deeds.county()).walk == :blocked([
     Obstacle { line: unshared("west"), flaw: :no_course },
     Obstacle { line: unshared("west"), flaw: :no_distance },
     Obstacle { line: line_with_b, flaw: :tied_course },
@@ -224,12 +213,12 @@ test "each line that can't be walked is named, with each of its reasons" {
 
 test "corners that are named only on other parcels' lines change nothing" {
   deeds = Deeds {
-    of_a: between("A", "B", [monument("stone"), north_east(10)]),
+    of_a: shared([monument("stone"), north_east(10)]),
     of_b: between("B", "A", [monument("stone")]) + between("B", "C", [stone, marker("pipe", "3")]),
   }
 
-  report = complete_report(deeds)
-  expect report.walk is :no_corners and report.rulings() == []
+  report = complete_report(deeds.county())
+  expect report.walk is :no_corners and report.boundaries.map(rulings) == [[]]
   expect not "{report}".lower_ascii().contains("description")
 }
 
@@ -241,18 +230,20 @@ test "the parcel's senior area is beside the figures, unless it has none or they
   ] {
     var deeds = Deeds { ..square_lot(), year_of_b: year }
     deeds.of_b += between("B", "C", [acres(12)])
-    expect complete_report(deeds).description().senior_area == senior
+    expect complete_report(deeds.county()).description().senior_area == senior
   }
 
   var deeds = square_lot()
   deeds.of_a.retain(call => call.says is not :area(_))
   deeds.of_b += between("B", "A", [acres(30, "B")])
-  expect complete_report(deeds).description().senior_area is none
-  expect "{complete_report(deeds).description()}".ends_with("\n  It encloses 10.000 acres.")
+  expect complete_report(deeds.county()).description().senior_area is none
+  expect "{complete_report(deeds.county()).description()}".ends_with(
+    "\n  It encloses 10.000 acres."
+  )
 }
 
 test "the printed description follows the rulings, and cites each call" {
-  expect "{look_up_lot(with_b(1940, [run("N 10 E", "4", "3"), feet(655), stone]))}" == """
+  expect "{look_up_a(with_b(1940, [run("N 10 E", "4", "3"), feet(655), stone]).county())}" == """
     Parcel A
 
     Unshared line (west)
