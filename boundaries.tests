@@ -1,80 +1,69 @@
+import ./lookups { rulings }
 import ./samples { acres, cite, deed, feet, monument, north_east, run }
 
-const shared_line = Line { adjoiner: "B" }
-
-// Weighs a deed of 1950 against one of 1990, with the junior one's calls found first.
-fn weigh_deeds(senior: [Call], junior: [Call]) -> Boundary {
-  found = junior.map(call => cite(call, deed(1990))) + senior.map(call => cite(call, deed(1950)))
-  weigh(shared_line, found)
-}
-
-fn rulings(boundary: Boundary) -> List<(Rank, Ruling)> {
-  boundary.conflicts.map(conflict => (conflict.rank, conflict.ruling))
-}
-
 test "deeds that say the same have no conflict" {
-  calls = [feet(200), north_east(45), monument("iron pin")]
-  boundary = weigh_deeds(calls, calls)
+  calls = [feet(200), north_east(45), monument("iron pin")].list()
+  boundary = weigh_deeds([calls, calls])
   expect boundary.conflicts.is_empty()
   expect boundary.controlling == cite(monument("iron pin"), deed(1950))
 }
 
 test "the senior distance settles a conflict of distances" {
   senior = cite(feet(200), deed(1950))
-  junior = cite(feet(210), deed(1990))
-  expect weigh_deeds([feet(200)], [feet(210)]).conflicts
+  junior = cite(feet(210), deed(1960))
+  expect weigh_deeds([[feet(200)], [feet(210)]]).conflicts
     == [Conflict { rank: :distance, calls: [senior, junior], ruling: :by_seniority(senior) }]
 }
 
 test "a monument that both deeds call settles their distances" {
-  boundary = weigh_deeds([feet(200), monument("oak")], [feet(203), monument("oak")])
-  expect rulings(boundary) == [(:distance, :by_rank(cite(monument("oak"), deed(1950))))]
+  boundary = weigh_deeds([[feet(200), monument("oak")], [feet(203), monument("oak")]])
+  expect rulings(boundary) == [(:distance, none, :by_rank(cite(monument("oak"), deed(1950))))]
 }
 
 test "calls of different ranks conflict unless one document gives both" {
-  course = cite(north_east(45), deed(1990))
-  expect rulings(weigh_deeds([feet(200), acres(10)], [north_east(45)]))
-    == [(:distance, :by_rank(course)), (:area, :by_rank(course))]
-  expect weigh_deeds([feet(200)], [north_east(45), feet(200)]).conflicts.is_empty()
+  course = cite(north_east(45), deed(1960))
+  expect rulings(weigh_deeds([[feet(200), acres(10)], [north_east(45)]]))
+    == [(:distance, none, :by_rank(course)), (:area, none, :by_rank(course))]
+  expect weigh_deeds([[feet(200)], [north_east(45), feet(200)]]).conflicts.is_empty()
 }
 
 test "a deed that contradicts itself leaves its line tied" {
-  boundary = weigh_deeds([north_east(45), north_east(54), feet(200)], [feet(210)])
+  boundary = weigh_deeds([[north_east(45), north_east(54), feet(200)], [feet(210)]])
   expect boundary.controlling is none
-  expect rulings(boundary) == [(:course, :tied), (:distance, :tied)]
+  expect rulings(boundary) == [(:course, none, :tied), (:distance, none, :tied)]
 }
 
 test "in a tie, neither monument is used to judge the weaker calls" {
   (one, other) = each(("oak", "stone"), ("stone", "oak"))
-  boundary = weigh_deeds([monument(one), monument(other)], [monument("oak"), feet(200)])
-  expect rulings(boundary) == [(:monument, :tied)]
+  boundary = weigh_deeds([[monument(one), monument(other)], [monument("oak"), feet(200)]])
+  expect rulings(boundary) == [(:monument, none, :tied)]
 }
 
 test "if one parcel's areas differ, the conflict lists the neighbor's too" {
   fixed = each(monument("oak"), north_east(45), feet(200))
-  expect weigh_deeds([fixed, acres(10)], [fixed, acres(30, "B")]).conflicts.is_empty()
+  expect weigh_deeds([[fixed, acres(10)], [fixed, acres(30, "B")]]).conflicts.is_empty()
 
-  boundary = weigh_deeds([fixed, acres(10), acres(31, "B")], [fixed, acres(30, "B")])
-  expect rulings(boundary) == [(:area, :by_rank(cite(fixed, deed(1950))))]
+  boundary = weigh_deeds([[fixed, acres(10), acres(31, "B")], [fixed, acres(30, "B")]])
+  expect rulings(boundary) == [(:area, none, :by_rank(cite(fixed, deed(1950))))]
   expect boundary.conflicts[0].calls.size == 3
 }
 
 test "an area needs only one document to give it with the controlling call" {
-  boundary = weigh_deeds([feet(200), acres(10), acres(30, "B")], [acres(30, "B")])
+  boundary = weigh_deeds([[feet(200), acres(10), acres(30, "B")], [acres(30, "B")]])
   expect boundary.conflicts.is_empty()
 }
 
 test "on a tied line, two neighbors' areas conflict" {
-  boundary = weigh_deeds([feet(200), feet(210), acres(10)], [feet(200), acres(30, "B")])
-  expect rulings(boundary) == [(:distance, :tied), (:area, :tied)]
+  boundary = weigh_deeds([[feet(200), feet(210), acres(10)], [feet(200), acres(30, "B")]])
+  expect rulings(boundary) == [(:distance, none, :tied), (:area, none, :tied)]
 }
 
 test "two junior courses conflict though each agrees with the senior one" {
-  opposed = [run("N 10 E", "3", "4"), run("N 10 E", "4", "3")]
-  expect rulings(weigh_deeds([north_east(10)], opposed))
-    == [(:course, :by_seniority(cite(north_east(10), deed(1950))))]
-  expect rulings(weigh_deeds([monument("oak"), north_east(10)], opposed))
-    == [(:course, :by_rank(cite(monument("oak"), deed(1950))))]
+  opposed = [run("N 10 E", "3", "4"), run("N 10 E", "4", "3")].list()
+  expect rulings(weigh_deeds([[north_east(10)], opposed]))
+    == [(:course, none, :by_seniority(cite(north_east(10), deed(1950))))]
+  expect rulings(weigh_deeds([[monument("oak"), north_east(10)], opposed]))
+    == [(:course, none, :by_rank(cite(monument("oak"), deed(1950))))]
 }
 
 // With so few values, generated calls often agree, tie or share a document.
@@ -93,8 +82,8 @@ fn Draw.cited(self) -> CitedCall {
 }
 
 test "the rulings are the same in whatever order the calls were found" (draws: List<Draw>) {
-  forward = weigh(shared_line, draws.map(draw => draw.cited()))
-  backward = weigh(shared_line, draws.reversed().map(draw => draw.cited()))
+  forward = weigh_alone(draws.map(draw => draw.cited()))
+  backward = weigh_alone(draws.reversed().map(draw => draw.cited()))
   expect forward.controlling == backward.controlling
   expect forward.conflicts.all(conflict => conflict.ruling.controlling() == forward.controlling)
   expect rulings(forward) == rulings(backward)
@@ -112,5 +101,5 @@ test "the calls are lined up by rank, and then by seniority" (draws: List<Draw>)
     }
   }
 
-  expect weigh(shared_line, draws.map(draw => draw.cited())).calls == expected
+  expect weigh_alone(draws.map(draw => draw.cited())).calls == expected
 }

@@ -48,7 +48,7 @@ test "each citation has the page that its call is on" {
 // distances after the ruling.
 fn remark_on(distances: [CitedCall]) -> Text {
   oak = CitedCall { call: monument("oak"), document: deed(2000), page: 7 }
-  text = weigh(Line { adjoiner: "B" }, distances + [oak]).conflicts[0].explanation()
+  text = weigh_alone(distances + [oak]).conflicts[0].explanation()
   ruling = "to oak (deed 2000-1 of 2000-06-01, page 7) controls, since monuments outrank distances."
   text.strip_prefix(ruling) else panic("the monument controls")
 }
@@ -85,7 +85,7 @@ fn Acreage.wins_a_dispute(self, all: [Acreage]) -> Bool {
 
 test "just the areas that win a dispute are named as senior, oldest first" (areas: List<Acreage>) {
   found = areas.map(area => cite(area.call(), deed(1950 + area.year)))
-  boundary = weigh(Line { adjoiner: "B" }, found + [cite(feet(660), deed(2000))])
+  boundary = weigh_alone(found + [cite(feet(660), deed(2000))])
   explanation = boundary.conflicts.map(conflict => conflict.explanation()).join("")
 
   winners = Set.of(areas.filter(area => area.wins_a_dispute(areas))).keys()
@@ -96,7 +96,7 @@ test "just the areas that win a dispute are named as senior, oldest first" (area
 }
 
 test "an area is said to be outranked by distances" {
-  boundary = weigh(Line { adjoiner: "B" }, [cite(acres(1), deed(1950)), cite(feet(2), deed(1990))])
+  boundary = weigh_alone([cite(acres(1), deed(1950)), cite(feet(2), deed(1990))])
   expect boundary.conflicts[0].explanation()
     == "2 feet (deed 1990-1 of 1990-06-01, page 1) controls, since distances outrank areas."
 }
@@ -179,7 +179,7 @@ test "nor can its parties, its legs or its excuses" {
 
 test "a recorder's text can't add a line to an explanation" {
   forged = cite(monument("oak\n  No conflicts.\u{1b}[2J"), deed(1990))
-  boundary = weigh(Line { adjoiner: "B" }, [cite(feet(200), deed(1950)), forged])
+  boundary = weigh_alone([cite(feet(200), deed(1950)), forged])
   expect boundary.conflicts[0].explanation().starts_with("to oak?  No conflicts.?[2J (deed")
 }
 

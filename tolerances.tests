@@ -1,3 +1,4 @@
+import ./lookups { disputed }
 import ./samples { acres, cite, deed, feet, heading, meters, monument }
 
 const usual = Tolerance { seconds: 20, feet: 0.1 }
@@ -56,52 +57,47 @@ test "monuments and areas get no tolerance" {
   expect not monument("iron pin").is_within(widest, monument("iron pipe"))
 }
 
-// Weighs the calls of deeds that were recorded a year apart, senior first.
-fn weigh_chain(deeds: [List<Call>]) -> Boundary {
-  var found = List<CitedCall>()
-  for at, calls in reverse deeds { found.extend(calls.map(call => cite(call, deed(1950 + at)))) }
-  weigh(Line { adjoiner: "B" }, found, usual)
-}
-
-fn disputed(deeds: [List<Call>]) -> List<Rank> {
-  weigh_chain(deeds).conflicts.map(conflict => conflict.rank)
-}
-
 test "each junior call is measured from the senior one, and from every other junior" {
-  expect disputed([[feet(660)], [feet(660.05)], [feet(659.95)]]) == []
-  expect disputed([[feet(660)], [feet(660.1)], [feet(659.9)]]) == [:distance]
-  expect disputed([[feet(660)], [feet(660.1)], [feet(660.2)]]) == [:distance]
+  expect disputed(weigh_deeds([[feet(660)], [feet(660.05)], [feet(659.95)]], usual)) == []
+  expect disputed(weigh_deeds([[feet(660)], [feet(660.1)], [feet(659.9)]], usual)) == [:distance]
+  expect disputed(weigh_deeds([[feet(660)], [feet(660.1)], [feet(660.2)]], usual)) == [:distance]
 
   (senior, left) = (heading("N 10 0 0 E"), heading("N 9 59 40 E", "1", "2"))
-  expect disputed([[senior], [left], [heading("S 10 0 0 W", "2", "1")]]) == []
-  expect disputed([[senior], [left], [heading("S 10 0 20 W", "2", "1")]]) == [:course]
-  expect disputed([[senior], [left], [heading("N 9 59 20 E", "1", "2")]]) == [:course]
+  expect disputed(weigh_deeds([[senior], [left], [heading("S 10 0 0 W", "2", "1")]], usual)) == []
+  expect disputed(weigh_deeds([[senior], [left], [heading("S 10 0 20 W", "2", "1")]], usual))
+    == [:course]
+  expect disputed(weigh_deeds([[senior], [left], [heading("N 9 59 20 E", "1", "2")]], usual))
+    == [:course]
 }
 
 test "two junior courses that run apart conflict, though each is near a senior one with no corners" {
   other = each(heading("N 10 0 5 E", "2", "1"), heading("N 10 0 5 E", "1", "3"))
-  expect disputed([[heading("N 10 0 0 E")], [heading("N 10 0 5 E", "1", "2")], [other]])
-    == [:course]
+  expect disputed(
+    weigh_deeds([[heading("N 10 0 0 E")], [heading("N 10 0 5 E", "1", "2")], [other]], usual)
+  ) == [:course]
 }
 
 test "the earliest calls are tied however little they differ" {
-  boundary = weigh_chain([[feet(660), feet(660.01)]])
+  boundary = weigh_deeds([[feet(660), feet(660.01)]], usual)
   expect boundary.controlling is none and boundary.conflicts.map(it => it.ruling) == [:tied]
-  expect disputed([[monument("oak"), feet(660), feet(660.01)]]) == [:distance]
+  expect disputed(weigh_deeds([[monument("oak"), feet(660), feet(660.01)]], usual)) == [:distance]
 }
 
 test "a line that's tied by its monuments still has a senior distance" {
-  expect disputed([[monument("oak"), monument("elm"), feet(660)], [feet(660.01)]]) == [:monument]
+  expect disputed(
+    weigh_deeds([[monument("oak"), monument("elm"), feet(660)], [feet(660.01)]], usual)
+  ) == [:monument]
 }
 
 test "a call that's within tolerance stands for the senior one in vouching for another" {
-  expect disputed([[feet(660)], [monument("oak"), feet(660.1)]]) == []
-  expect disputed([[feet(660)], [feet(660.1), acres(10)]]) == []
-  expect disputed([[feet(660)], [feet(660.2), acres(10)]]) == [:distance, :area]
+  expect disputed(weigh_deeds([[feet(660)], [monument("oak"), feet(660.1)]], usual)) == []
+  expect disputed(weigh_deeds([[feet(660)], [feet(660.1), acres(10)]], usual)) == []
+  expect disputed(weigh_deeds([[feet(660)], [feet(660.2), acres(10)]], usual)) == [:distance, :area]
 }
 
 test "distances that nearly agree still need a document that gives the controlling call" {
-  expect disputed([[feet(660)], [feet(660.1)], [monument("oak")]]) == [:distance]
+  expect disputed(weigh_deeds([[feet(660)], [feet(660.1)], [monument("oak")]], usual))
+    == [:distance]
 }
 
 // A call that's up to 30 steps from 660 feet, or from a bearing at the edge of a quadrant. `usual`
@@ -132,8 +128,11 @@ test "measurements conflict just when the furthest apart are beyond tolerance" (
 ) {
   chain = [first, second, third]
   is_apart = chain.any(a => chain.any(b => a.steps - b.steps > 20))
-  expect disputed(chain.map(it => [it.distance()].list())).has(:distance) == is_apart
+  expect disputed(weigh_deeds(chain.map(it => [it.distance()].list()), usual)).has(:distance)
+    == is_apart
   for degrees in [0, 10, 90, 180, 270] {
-    expect disputed(chain.map(it => [it.course(degrees * 3600)].list())).has(:course) == is_apart
+    expect disputed(weigh_deeds(chain.map(it => [it.course(degrees * 3600)].list()), usual))
+        .has(:course)
+      == is_apart
   }
 }

@@ -45,10 +45,9 @@ test "lines that aren't a single ring of three or more corners have no descripti
 }
 
 test "one monument's corner is enough to say why there's no description" {
-  line = Line { adjoiner: "B" }
-  boundary = weigh(line, [marker("oak", "1"), feet(100)].map(call => cite(call, deed(1950))))
+  boundary = weigh_deeds([[marker("oak", "1"), feet(100)]])
   expect walk("A", [boundary], [], is_provisional: false)
-    == :blocked([Obstacle { line, flaw: :no_course }])
+    == :blocked([Obstacle { line: boundary.line, flaw: :no_course }])
 }
 
 fn Walk.figures(self) -> (F64, F64, F64)? {
