@@ -1,5 +1,7 @@
-import ./lookups { rulings }
-import ./samples { cite, deed, feet, marker, monument }
+import ./lookups {
+  add_deed, along, between, complete_report, deed_a, deed_b, deed_of, only_line, rulings, shared,
+}
+import ./samples { cite, deed, feet, marker, monument, north_east, run, the_course }
 
 test "monuments at different corners don't conflict, and the name that sorts first controls" {
   (first, later) = each(("3", "4"), ("10", "2"), ("Z", "a"), ("a", "a "))
@@ -63,4 +65,67 @@ test "a stone at the other end doesn't confirm a distance, though one with no co
     == [(:distance, none, :by_rank(senior))]
   expect weigh_deeds([[senior.call], [feet(660), each(monument("stone"), senior.call)]]).conflicts
     == []
+}
+
+// B-1 miscopies A-1's course as running to corner 7, and B-0 has a stone on B's line with C.
+fn miscopied(senior_course: Call, stone_at: Corner, more_in_b: [Call] = []) -> StandIn {
+  var county = StandIn {}
+  add_deed(edit county, "B-0", 1900, between("B", "C", [marker("stone", stone_at)]))
+  add_deed(edit county, "A-1", 1948, shared([marker("iron pin", "2"), senior_course, feet(660)]))
+  add_deed(
+    edit county,
+    "B-1",
+    1953,
+    shared([run("N 10 E", "1", "7"), feet(660)]) + shared(more_in_b),
+  )
+  county
+}
+
+test "a junior course's wrong corner brings no monument onto the line" {
+  posts = each(List<Call>(), [marker("post", "7")].list())
+  county = miscopied(the_course, "7", posts)
+  pin = cite(marker("iron pin", "2"), deed_a())
+  line = only_line(county)
+  expect line.controlling == pin and rulings(line) == [(:course, none, :by_rank(pin))]
+  expect line.calls.map(cited => cited.call).filter(call => call is :monument(_))
+    == [pin.call] + posts
+}
+
+test "a senior stone that's filed elsewhere controls a line whose senior course runs to it" {
+  county = miscopied(the_course, "2")
+  stone = cite(marker("stone", "2"), deed_of("B-0", 1900))
+  line = only_line(county)
+  expect line.controlling == stone and rulings(line)[0] == (:monument, "2", :by_seniority(stone))
+  expect line.conflicts[0].calls == [stone, cite(marker("iron pin", "2"), deed_a())]
+}
+
+test "if the senior course gives no corners, or is tied, a junior one's are the line's" {
+  is_tied = each(false, true)
+  var county = miscopied(if is_tied { the_course } else { north_east(10) }, "7")
+  if is_tied {
+    add_deed(edit county, "A-2", 1948, shared([run("N 11 E", "1", "2")]))
+  }
+
+  expect only_line(county).controlling == cite(marker("stone", "7"), deed_of("B-0", 1900))
+}
+
+test "a line's own monuments at another corner are compared with each other" {
+  var county = miscopied(the_course, "7", [marker("post", "7")])
+  add_deed(edit county, "B-2", 1960, shared([marker("pipe", "7")]))
+  post = cite(marker("post", "7"), deed_b())
+  calls = [post, cite(marker("pipe", "7"), deed_of("B-2", 1960))].list()
+  expect only_line(county).conflicts[0]
+    == Conflict { rank: :monument, corner: "7", calls, ruling: :by_seniority(post) }
+}
+
+test "but a junior one doesn't control that corner, if it's one of the parcel's" {
+  var county = miscopied(the_course, "7", [marker("post", "7")])
+  add_deed(edit county, "B-2", 1960, shared([marker("pipe", "7")]))
+  add_deed(edit county, "A-2", 1977, along("road", [run("S 80 E", "2", "7")]))
+  stone = cite(marker("stone", "7"), deed_of("B-0", 1900))
+  line = complete_report(county).boundaries[0]
+  expect line.controlling?.call == marker("iron pin", "2") and not line.calls.has(stone)
+  expect rulings(line)[0] == (:monument, "7", :by_seniority(stone))
+  expect line.conflicts[0].calls.map(cited => cited.call)
+    == [marker("post", "7"), marker("pipe", "7")]
 }

@@ -1,3 +1,4 @@
+import ./lookups { add_deed, along, deed_a, deed_of, look_up_a }
 import ./samples { deed, feet }
 
 with platdeed
@@ -151,4 +152,12 @@ test "adjoiners are searched side by side, but only so many at once" {
   start = Clock.now()
   _ = gather("A", Options { max_at_once: 4 })
   expect 20s <= Clock.now() - start < 21s
+}
+
+test "an index entry that's repeated with a second date is one gap" {
+  var county = StandIn {}
+  add_deed(edit county, "A-1", 1948, along("road", [feet(660)]))
+  redated = deed_of("A-1", 1949)
+  county.index.get_or_insert("A", []).append([redated, redated])
+  expect look_up_a(county).report().gaps == [:listed_differently(deed_a(), redated)]
 }

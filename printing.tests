@@ -1,4 +1,5 @@
-import ./samples { acres, cite, deed, feet, monument }
+import ./lookups { add_deed, only_line, shared }
+import ./samples { acres, cite, deed, feet, monument, square_feet }
 
 with platdeed
 
@@ -67,6 +68,54 @@ test "no distance is named as senior if the oldest ones differ, or if there's on
   expect remark_on([first, cite(feet(190), twin), junior]) == ""
   expect remark_on([first, cite(feet(200), twin), junior]) == " The senior distance is 200 feet."
   expect remark_on([first]) == ""
+}
+
+const bare_pin = monument("pin")
+
+// B-1 and B-2 differ over B's area, beside a pin that every deed gives.
+fn acreages() -> StandIn {
+  var county = StandIn {}
+  add_deed(edit county, "A-1", 1948, shared([bare_pin, acres(10)]))
+  add_deed(edit county, "B-1", 1953, shared([bare_pin, acres(20, "B")]))
+  add_deed(edit county, "B-2", 1960, shared([bare_pin, acres(19, "B")]))
+  county
+}
+
+// Returns what the line's one conflict says after its ruling.
+fn remark_on_areas(county: StandIn) -> Text {
+  [conflict] = only_line(county).conflicts else panic("there's one conflict")
+  ruling = "to pin (deed A-1 of 1948-01-01, page 1) controls, since monuments outrank areas."
+  conflict.explanation().strip_prefix(ruling) else panic("the pin controls")
+}
+
+test "an explanation names the senior area of each parcel whose areas differ, senior first" {
+  var county = acreages()
+  expect only_line(county).conflicts[0].calls.map(cited => cited.call)
+    == [acres(10), acres(20, "B"), acres(19, "B")]
+  expect remark_on_areas(county) == " The senior area is 20 acres in B."
+
+  add_deed(edit county, "A-2", 1977, shared([bare_pin, acres(9)]))
+  expect remark_on_areas(county) == " The senior areas are 10 acres in A and 20 acres in B."
+
+  add_deed(edit county, "B-0", 1900, shared([acres(21, "B")]))
+  expect remark_on_areas(county) == " The senior areas are 21 acres in B and 10 acres in A."
+}
+
+test "it names none for a parcel whose earliest areas are tied" {
+  var county = acreages()
+  add_deed(edit county, "B-3", 1953, shared([bare_pin, acres(21, "B")]))
+  expect remark_on_areas(county) == ""
+
+  add_deed(edit county, "A-2", 1977, shared([bare_pin, acres(9)]))
+  expect remark_on_areas(county) == " The senior area is 10 acres in A."
+}
+
+test "nor for one whose areas agree, though no deed gives them with the controlling call" {
+  var county = StandIn {}
+  add_deed(edit county, "A-1", 1948, shared([bare_pin]))
+  add_deed(edit county, "B-1", 1953, shared([acres(10)]))
+  add_deed(edit county, "B-2", 1960, shared([square_feet(435_600, "A"), acres(20, "B")]))
+  expect remark_on_areas(county) == ""
 }
 
 // With so few values, generated areas often agree or are tied.

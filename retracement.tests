@@ -7,11 +7,9 @@ import ./platdeed {
 import ./lookups {
   along, complete_report, deed_a, deed_b, disputed, look_up_a, only_line, plat, shared,
 }
-import ./samples { acres, cite, feet, heading, meters }
+import ./samples { acres, cite, feet, heading, meters, the_course, usual }
 
-const usual = Tolerance { seconds: 20, feet: 0.1 }
-const old_course = heading("N 10 0 0 E", "1", "2")
-const old_calls: List<Call> = [old_course, feet(660)]
+const old_calls: List<Call> = [the_course, feet(660)]
 const new_calls: List<Call> = [heading("S 9 59 41 W", "2", "1"), feet(659.94)]
 
 fn county_of(in_deed: List<LineCall>, in_plat: List<LineCall>) -> StandIn {
@@ -36,7 +34,7 @@ test "a plat that's within tolerance of the deed has no conflict with it" {
   county = retraced(old_calls, new_calls)
   report = complete_report(county, usual)
   expect report.tolerance == usual and report.boundaries.map(disputed) == [[]]
-  expect report.boundaries[0].controlling == cite(old_course, deed_a())
+  expect report.boundaries[0].controlling == cite(the_course, deed_a())
 
   exact = with Recorder = county { look_up("A").report() }
   expect exact.tolerance == Tolerance { seconds: 0, feet: 0 }
@@ -112,7 +110,7 @@ test "a blunder's conflict lists every distance, even one that's within toleranc
     Conflict {
       rank: :distance,
       calls: [cite(feet(660), deed_a()), cite(feet(600), deed_b()), cite(feet(659.94), plat())],
-      ruling: :by_rank(cite(old_course, deed_a())),
+      ruling: :by_rank(cite(the_course, deed_a())),
     },
   ]
 }

@@ -2,7 +2,7 @@
 
 import time
 import ./platdeed {
-  Amount, Area, Call, CitedCall, Corner, Course, Degrees, Distance, Document, Monument,
+  Amount, Area, Call, CitedCall, Corner, Course, Degrees, Distance, Document, Monument, Tolerance,
 }
 
 pub fn monument(description: Str) -> Call { :monument(Monument { description }) }
@@ -40,6 +40,9 @@ pub fn heading(written: Str, start: Corner? = none, end: Corner? = none) -> Call
     end,
   })
 }
+
+pub const the_course = run("N 10 E", "1", "2")
+pub const usual = Tolerance { seconds: 20, feet: 0.1 }
 
 pub fn feet(amount: Amount) -> Call { :distance(Distance { amount }) }
 pub fn meters(amount: Amount) -> Call { :distance(Distance { amount, unit: :meters }) }

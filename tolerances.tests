@@ -1,7 +1,6 @@
 import ./lookups { disputed }
-import ./samples { acres, cite, deed, feet, heading, meters, monument }
+import ./samples { acres, feet, heading, meters, monument, usual }
 
-const usual = Tolerance { seconds: 20, feet: 0.1 }
 const widest = Tolerance { seconds: 3600, feet: ToleranceFeet.units(Int.max_value()) }
 
 test "a tolerance can't be negative, or more than a degree" {
