@@ -59,7 +59,7 @@ test "a monument with no corner agrees with the same one at either end" {
   expect boundary.conflicts == [] and boundary.controlling?.call == marker("stone", "3")
 }
 
-test "a stone at the other end doesn't confirm a distance, though one with no corner does" {
+test "a distance isn't given with a stone by one at the other end, but is by one with no corner" {
   senior = cite(marker("stone", "3"), deed(1950))
   expect rulings(weigh_deeds([[senior.call], [feet(660), marker("stone", "4")]]))
     == [(:distance, none, :by_rank(senior))]
@@ -118,7 +118,7 @@ test "a line's own monuments at another corner are compared with each other" {
     == Conflict { rank: :monument, corner: "7", calls, ruling: :by_seniority(post) }
 }
 
-test "but a junior one doesn't control that corner, if it's one of the parcel's" {
+test "a line's own monuments at another line's corner take that corner's ruling" {
   var county = miscopied(the_course, "7", [marker("post", "7")])
   add_deed(edit county, "B-2", 1960, shared([marker("pipe", "7")]))
   add_deed(edit county, "A-2", 1977, along("road", [run("S 80 E", "2", "7")]))

@@ -120,7 +120,7 @@ test "the caller's deadline ends the lookup, and isn't passed off as a gap" {
   expect tasks.within(each(5s, 15s), () => gather("12-A", Options {})) fails :canceled
 }
 
-test "so does a deadline that passes during a search" {
+test "a deadline that passes during a search ends the lookup" {
   Recorder.slow_search(each("12-A", "12-B"), 10s)
   expect tasks.within(5s, () => gather("12-A", Options {})) fails :canceled
 }

@@ -117,7 +117,7 @@ test "two lines whose senior courses join the same corners are a gap, which chan
   expect "{lookup}".count("\n  No conflicts among the calls that were compared.\n") == 2
 }
 
-test "a line whose senior course gives no corners is no such gap, whatever a junior one gives" {
+test "a line whose senior course gives no corners joins none, whatever a junior one gives" {
   var county = unnamed_adjoiner(north_east(10))
   expect look_up_a(county) is :complete(_)
 

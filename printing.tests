@@ -101,7 +101,7 @@ test "an explanation names the senior area of each parcel whose areas differ, se
   expect remark_on_areas(county) == " The senior areas are 21 acres in B and 10 acres in A."
 }
 
-test "it names none for a parcel whose earliest areas are tied" {
+test "an explanation names no senior area for a parcel whose earliest areas are tied" {
   var county = acreages()
   add_deed(edit county, "B-3", 1953, shared([bare_pin, acres(21, "B")]))
   expect remark_on_areas(county) == ""
@@ -110,7 +110,7 @@ test "it names none for a parcel whose earliest areas are tied" {
   expect remark_on_areas(county) == " The senior area is 10 acres in A."
 }
 
-test "nor for one whose areas agree, though no deed gives them with the controlling call" {
+test "an explanation names no senior area for a parcel whose areas agree" {
   var county = StandIn {}
   add_deed(edit county, "A-1", 1948, shared([bare_pin]))
   add_deed(edit county, "B-1", 1953, shared([acres(10)]))
@@ -217,7 +217,7 @@ test "a recorder's text can't add a line to the report" {
   expect "{look_up("A")}".contains("to oak?  No conflicts.")
 }
 
-test "nor can its parties, its legs or its excuses" {
+test "a recorder's parties, legs and excuses can't add a line to the report" {
   forged = "x\n  No conflicts.\u{1b}[2J"
   calls = [LineCall { parcel: "A", adjoiner: "B", leg: forged, says: feet(1) }].list()
   Recorder.record(Document { ..deed(1950), grantor: forged, grantee: "Birch" }, ["A"], [calls])

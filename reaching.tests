@@ -14,7 +14,7 @@ fn two_ends(more_in_a: [Call], more_in_b: [Call]) -> StandIn {
   county
 }
 
-test "a course and a distance conflict if no document shows that they reach the far monument" {
+test "a course and a distance conflict if no document gives them with the far monument" {
   county = two_ends([], [])
   pin = cite(near_pin, deed_a())
   expect rulings(only_line(county))
@@ -28,7 +28,7 @@ test "a course and a distance conflict if no document shows that they reach the 
   }
 }
 
-test "a different document may serve for each corner" {
+test "a different document may give a call with the monument at each corner" {
   var county = two_ends([], [the_course])
   expect disputed(only_line(county)) == [:distance]
 
@@ -36,7 +36,7 @@ test "a different document may serve for each corner" {
   expect disputed(only_line(county)) == []
 }
 
-test "a stone with no corner stands for the far one, though it differs from the pin" {
+test "a call that's given with a stone with no corner is given with the far stone" {
   var county = two_ends([], [the_course])
   add_deed(edit county, "B-2", 1960, shared([monument("Stone"), feet(660)]))
   expect disputed(only_line(county)) == [:monument]
@@ -50,7 +50,7 @@ test "the far monument's document may give a distance that's within tolerance" {
     and report.boundaries[0].conflicts == []
 }
 
-test "only a corner's senior monument has to be reached" {
+test "a call has to be given with only the senior monument of a corner" {
   var county = two_ends([], [the_course])
   add_deed(edit county, "B-2", 1960, shared([marker("pipe", "2"), feet(660)]))
   expect disputed(only_line(county)) == [:monument, :distance]
@@ -58,19 +58,19 @@ test "only a corner's senior monument has to be reached" {
   expect explanation.contains("stone") and not explanation.contains("pipe")
 }
 
-test "a far monument is cited only if some call isn't shown to reach it" {
+test "a far monument is cited only if some call isn't given with it" {
   is_reached = each(true, false)
   county = two_ends(if is_reached { [far_stone].list() } else { [] }, [the_course, feet(600)])
   expect disputed(only_line(county)) == [:distance]
   expect only_line(county).conflicts[0].explanation().contains("stone") == not is_reached
 }
 
-test "a tied corner asks for nothing, and nor does one that isn't the line's" {
+test "no call has to be given with a monument at a tied corner, or at one that isn't the line's" {
   county = two_ends([], [marker("pipe", "2"), marker("post", "7")])
   expect rulings(only_line(county)) == [(:monument, "2", :tied)]
 }
 
-test "on a tied line, no monument has to be reached" {
+test "on a tied line, no call has to be given with a monument" {
   county = two_ends([marker("pipe", "1")], [])
   expect rulings(only_line(county)) == [(:monument, "1", :tied)]
 }

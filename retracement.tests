@@ -68,7 +68,7 @@ test "the print gives both tolerances if only one is set" {
   expect lines[1] == expected and lines[5] == "  No conflicts beyond tolerance."
 }
 
-test "with none set, the print says nothing of tolerance" {
+test "with no tolerance set, the print says nothing of one" {
   report = complete_report(retraced(old_calls, each(old_calls, new_calls)))
   expect not "{report}".lower_ascii().contains("tolerance")
 }
@@ -146,7 +146,7 @@ fn either_side_of_north(seconds: Int) -> List<Call> {
   ]
 }
 
-test "so do two courses, in whatever quadrants and directions" {
+test "two courses that are beyond tolerance of each other conflict, in any quadrant or direction" {
   (apart, near) = (either_side_of_north(15), either_side_of_north(10))
   expect only_line(measured_thrice(apart), Tolerance { seconds: 20 }).conflicts
     == [conflict_of_three(apart)]
@@ -178,7 +178,7 @@ test "a tolerance doesn't close a gap" {
   )
 }
 
-test "a plat's nearly equal course vouches for its distance, and the description is the same" {
+test "a distance that's given with a nearly equal course is no conflict, and is still walked" {
   county = county_of(
     along("west", [heading("N 30 30 0 E", "1", "2"), feet(300)])
       + along("east", [heading("S 59 30 0 E", "2", "3"), feet(400)])

@@ -192,7 +192,7 @@ test "a senior course with no corners leaves no description, and no gap" {
   expect "{report}".contains("\n  Line shared with B: its senior course gives no corners\n")
 }
 
-test "so does a line that's left out" {
+test "a line that's left out leaves no description, and no gap" {
   var deeds = square_lot()
   deeds.of_a.retain(call => call.leg != "south")
   report = complete_report(deeds.county())

@@ -20,7 +20,7 @@ test "a lookup reports just what a surveyor would" (seed: u64) {
   }
 }
 
-test "so does a lookup where the calls give corners" (seed: u64) {
+test "a lookup whose calls give corners reports just what a surveyor would" (seed: u64) {
   for county in [
     with_corners(tangled_county(seed), seed),
     with_corners(neglected_county(seed), seed),
@@ -29,7 +29,7 @@ test "so does a lookup where the calls give corners" (seed: u64) {
   }
 }
 
-test "so does a lookup with a tolerance" (seed: u64) {
+test "a lookup with a tolerance reports just what a surveyor would" (seed: u64) {
   var rng = random.new(seed ^ 3)
   for county in [resurveyed_county(seed), with_corners(neglected_county(seed), seed)] {
     tolerance = pick(tolerances, edit rng)

@@ -88,7 +88,7 @@ test "a line that's tied by its monuments still has a senior distance" {
   ) == [:monument]
 }
 
-test "a call that's within tolerance stands for the senior one in vouching for another" {
+test "a call that's given with one within tolerance of the senior call is given with that too" {
   expect disputed(weigh_deeds([[feet(660)], [monument("oak"), feet(660.1)]], usual)) == []
   expect disputed(weigh_deeds([[feet(660)], [feet(660.1), acres(10)]], usual)) == []
   expect disputed(weigh_deeds([[feet(660)], [feet(660.2), acres(10)]], usual)) == [:distance, :area]
