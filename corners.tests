@@ -1,5 +1,6 @@
 import ./lookups {
   add_deed, along, between, complete_report, deed_a, deed_b, deed_of, only_line, rulings, shared,
+  winners,
 }
 import ./samples { cite, deed, feet, marker, monument, north_east, run, the_course }
 
@@ -128,4 +129,43 @@ test "a line's own monuments at another line's corner take that corner's ruling"
   expect rulings(line)[0] == (:monument, "7", :by_seniority(stone))
   expect line.conflicts[0].calls.map(cited => cited.call)
     == [marker("post", "7"), marker("pipe", "7")]
+}
+
+test "a line's own monuments at another line's corner are tied if that corner is" {
+  var county = StandIn {}
+  pin = marker("pin", "2")
+  (stone, oak) = (marker("stone", "7"), marker("oak", "7"))
+  (post, pipe) = (marker("post", "7"), marker("pipe", "7"))
+  road = along("road", [run("S 80 E", "2", "7")])
+  add_deed(edit county, "B-0", 1900, between("B", "C", [stone, oak]))
+  add_deed(edit county, "A-1", 1948, shared([the_course, pin]) + road)
+  add_deed(edit county, "B-1", 1953, shared([post]))
+  add_deed(edit county, "B-2", 1960, shared([pipe]))
+  report = complete_report(county)
+  expect winners(report) == [cite(pin, deed_a()), none]
+  expect report.boundaries.map(rulings) == [[(:monument, "7", :tied)], [(:monument, "7", :tied)]]
+  expect report.boundaries.map(line => line.conflicts[0].calls.map(cited => cited.call))
+    == [[post, pipe], [stone, oak, post, pipe]]
+}
+
+test "a parcel that touches only at a corner isn't searched, so its senior monument is missed" {
+  var county = StandIn {}
+  pin = marker("pin", "2")
+  add_deed(edit county, "C-1", 1900, between("C", "B", [marker("stone", "2")]))
+  add_deed(edit county, "A-1", 1948, shared([the_course, pin]))
+  add_deed(edit county, "B-1", 1953, shared([the_course]) + between("B", "C", [pin]))
+  with Recorder = county {
+    expect look_up("A") is :complete(report) and report.documents == [deed_a(), deed_b()]
+    expect Recorder.search(parcel: "C") never called
+  }
+
+  line = only_line(county)
+  expect line.controlling == cite(pin, deed_a()) and line.conflicts == []
+}
+
+test "a line lists equally senior monuments by corner, after any that has none" {
+  in_order = [monument("pin"), marker("pin", "1"), marker("pin", "2"), marker("pin", "7")].list()
+  var county = StandIn {}
+  add_deed(edit county, "A-1", 1948, along("road", in_order.reversed() + [run("S 10 W", "2", "1")]))
+  expect only_line(county).calls[..4].map(cited => cited.call) == in_order
 }

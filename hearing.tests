@@ -1,7 +1,7 @@
 // The gaps for an unheard side, a stray document, and lines that join the same corners.
 
 import ./lookups {
-  add_deed, along, between, deed_a, deed_b, line_with_b, look_up_a, shared, winners,
+  add_deed, along, between, deed_a, deed_b, deed_of, line_with_b, look_up_a, shared, winners,
 }
 import ./samples { cite, feet, north_east, run, the_course }
 
@@ -135,4 +135,19 @@ test "one gap names all of the lines that join two corners, and no other" {
   add_deed(edit county, "A-2", 1977, along("Road", [second_course]))
   add_deed(edit county, "A-3", 1980, along("ROAD", [the_course]))
   expect look_up_a(county).printed_gaps() is [gap] and gap.ends_with("corners 1 and 2: {named}")
+}
+
+test "the gaps are in order: what wasn't read, unheard sides, stray documents, then same corners" {
+  var county = StandIn {}
+  calls = shared([the_course]) + along("road", [the_course]) + between("A", "D", [feet(100)])
+  add_deed(edit county, "A-1", 1948, calls)
+  add_deed(edit county, "A-2", 1977, between("X", "Y", [feet(100)]))
+  add_deed(edit county, "B-1", 1953, between("B", "C", [feet(100)]))
+  expect look_up_a(county) is :provisional(report)
+    and report.gaps == [
+      :unsearched("D", :missing),
+      :unheard(line_with_b, "B"),
+      :stray(deed_of("A-2", 1977)),
+      :same_corners("1", "2", [line_with_b, Line { adjoiner: none, leg: "road" }]),
+    ]
 }

@@ -1,4 +1,4 @@
-import ./lookups { winners }
+import ./lookups { add_deed, between, deed_a, only_line, plat, shared, winners }
 import ./samples { cite, deed, feet, monument, north_east }
 
 with platdeed
@@ -84,4 +84,14 @@ test "the senior call is found on the last of as many pages as a lookup allows" 
   expect lookup is :complete(_)
   expect winners(lookup.report())
     == [CitedCall { call: feet(200), document: indexed("1900-1"), page: 100 }]
+}
+
+test "a call that a page gives from each side is listed twice" {
+  var county = StandIn {}
+  add_deed(edit county, "A-1", 1948, shared([feet(660)]))
+  county.record(plat(), ["A", "B"], [shared([feet(655)]) + between("B", "A", [feet(655)])])
+  (senior, junior) = (cite(feet(660), deed_a()), cite(feet(655), plat()))
+  expect only_line(county).conflicts == [
+    Conflict { rank: :distance, calls: [senior, junior, junior], ruling: :by_seniority(senior) },
+  ]
 }

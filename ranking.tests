@@ -1,4 +1,5 @@
-import ./samples { acres, cite, deed, feet, monument, north_east, run }
+import ./lookups { add_deed, disputed, only_line, shared }
+import ./samples { acres, cite, deed, feet, monument, north_east, run, the_course }
 
 test "a higher rank controls, even from the junior deed" {
   by_rank = [monument("oak"), north_east(45), feet(200), acres(10)]
@@ -47,4 +48,14 @@ test "of equally senior courses that agree, one with corners controls" {
   expect controlling_call([bare, cornered]) == cornered
   expect controlling_call([cornered, bare]) == cornered
   expect controlling_call([cite(cornered.call, deed(1951)), bare]) == bare
+}
+
+test "a later deed doesn't inherit its chain's date, so it can lose to the junior chain's first" {
+  var county = StandIn {}
+  add_deed(edit county, "A-1", 1948, shared([the_course]))
+  add_deed(edit county, "B-1", 1953, shared([the_course, feet(600)]))
+  add_deed(edit county, "A-2", 1977, shared([the_course, feet(660)]))
+  line = only_line(county)
+  expect disputed(line) == [:distance]
+  expect line.conflicts[0].explanation().ends_with("The senior distance is 600 feet.")
 }

@@ -1,6 +1,8 @@
 // Whether a line's courses and distances are given with the monuments at both of its corners.
 
-import ./lookups { add_deed, deed_a, disputed, look_up_a, only_line, rulings, shared }
+import ./lookups {
+  add_deed, deed_a, deed_b, deed_of, disputed, look_up_a, only_line, rulings, shared,
+}
 import ./samples { acres, cite, feet, marker, monument, the_course }
 
 const near_pin = marker("pin", "1")
@@ -78,4 +80,24 @@ test "on a tied line, no call has to be given with a monument" {
 test "an area needn't be given with the far monument" {
   county = two_ends([acres(10)], [the_course, feet(660)])
   expect disputed(only_line(county)) == []
+}
+
+test "the monuments that a call isn't given with are cited senior first, and then by corner" {
+  year_of_pin = each(1960, 1953)
+  var county = StandIn {}
+  add_deed(edit county, "A-1", 1948, shared([the_course, feet(660), marker("post", "7")]))
+  add_deed(edit county, "B-1", 1953, shared([far_stone]))
+  add_deed(edit county, "B-2", year_of_pin, shared([near_pin]))
+  post = cite(marker("post", "7"), deed_a())
+  line = only_line(county)
+  expect line.controlling == post
+  expect rulings(line) == [(:course, none, :by_rank(post)), (:distance, none, :by_rank(post))]
+
+  (stone, pin) = (cite(far_stone, deed_b()), cite(near_pin, deed_of("B-2", year_of_pin)))
+  (first, second) = if year_of_pin == 1960 { (stone, pin) } else { (pin, stone) }
+  for conflict in line.conflicts {
+    doubt = "The documents don't show that every {conflict.rank.name} here runs"
+    expect conflict.unreached == [first, second]
+    expect conflict.explanation().ends_with("{doubt} {first}. {doubt} {second}.")
+  }
 }

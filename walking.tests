@@ -1,4 +1,5 @@
-import ./samples { cite, deed, feet, marker, run }
+import ./lookups { add_deed, along, complete_report, disputed }
+import ./samples { acres, cite, deed, feet, marker, meters, run }
 
 // Walks a parcel that has a line of one length for each course.
 fn walk_courses(courses: [Call], length: Call = feet(100)) -> Walk {
@@ -85,4 +86,36 @@ test "the longest distances that a page can give still have figures" {
     walk_courses(triangle("1", "2", "3"), longest).figures() else panic("it's a ring")
   expect (around / (3.0 * side)).is_near(1.0, 1e-12)
   expect (acres / (side * side * 0.75.sqrt() / 2.0 / 43_560.0)).is_near(1.0, 1e-12)
+}
+
+// A-1 gives six unshared lines, the legs "a" to "f", whose ring crosses itself.
+fn crossed_lot(more_in_a: [LineCall]) -> StandIn {
+  calls = along("a", [run("N 0 E", "1", "2"), feet(660)])
+    + along("b", [run("N 90 E", "2", "3"), feet(330)])
+    + along("c", [run("S 0 E", "3", "4"), feet(330)])
+    + along("d", [run("N 90 W", "4", "5"), feet(990)])
+    + along("e", [run("S 0 E", "5", "6"), feet(330)])
+    + along("f", [run("N 90 E", "6", "1"), feet(660)])
+  var county = StandIn {}
+  add_deed(edit county, "A-1", 1948, calls + more_in_a)
+  county
+}
+
+test "a ring that crosses itself goes clockwise around its larger loop, and has its net area" {
+  walked = complete_report(crossed_lot([])).walk
+  expect walked.route() == ["1", "6", "5", "4", "3", "2", "1"]
+  expect walked.figures() == (3300.0, 0.0, 2.5)
+}
+
+test "an area with no adjoiner and no leg makes a line of its own, which blocks the description" {
+  line = Line { adjoiner: none }
+  expect complete_report(crossed_lot(along("", [acres(2.5)]))).walk
+    == :blocked([Obstacle { line, flaw: :no_course }, Obstacle { line, flaw: :no_distance }])
+}
+
+test "a senior distance in two units that differ at all blocks the description" {
+  report = complete_report(crossed_lot(along("a", [meters(201.17)])), Tolerance { feet: 0.1 })
+  expect report.boundaries.map(disputed) == [[:distance], [], [], [], [], []]
+  expect report.walk
+    == :blocked([Obstacle { line: Line { adjoiner: none, leg: "a" }, flaw: :tied_distance }])
 }
