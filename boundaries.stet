@@ -2,10 +2,6 @@
 
 part of platdeed
 
-// One straight line of the parcel that was looked up. There's no adjoiner along a road or a river.
-// `leg` tells apart lines that have the same adjoiner.
-pub data Line { adjoiner: ParcelId?, leg: Text = "" }
-
 // Which call controls a conflict, and why. It's `:tied` if the strongest calls on the line, or
 // at the conflict's corner, differ and neither is senior. That leaves the matter to the surveyor.
 pub type Ruling = by_rank(CitedCall) | by_seniority(CitedCall) | tied
@@ -36,6 +32,51 @@ pub fn Ruling.controlling(self) -> CitedCall? uses nothing {
     :by_rank(cited) | :by_seniority(cited) => cited
     :tied => none
   }
+}
+
+fn line_up(
+  parcel: Str,
+  filed: Filed,
+  pages: [FetchedPage],
+  tolerance: Tolerance,
+) -> List<Boundary> {
+  proved require is_as_filed(filed, parcel, pages)
+  claim every boundary in result { is_rightly_weighed(boundary, tolerance) }
+  claim every boundary in result {
+    filed.get(boundary.line) is some(own) and every cited in own { boundary.calls.has(cited) }
+  }
+
+  claim cites_only(result, parcel, pages)
+  claim leaves_nothing_out(result, parcel, pages)
+  claim weighs_every_corner(result, parcel, pages)
+  claim rules_every_corner(result, pages)
+
+  corners = parcel_corners(filed)
+  monuments = monuments_at(corners, pages)
+  boundaries = filed.map((line, own) => weigh_line(line, own, monuments, tolerance))
+
+  prove every boundary in boundaries {
+    filed.get(boundary.line) is some(own)
+      and has_its_calls(boundary, own, parcel, pages)
+      and has_its_corners(boundary, own)
+  } by {
+    if filed.get(boundary.line) is some(own) {
+      line_has_its_calls(boundary, own, filed, corners, monuments, parcel, pages)
+    }
+  }
+
+  proof corners_are_ruled(boundaries, filed, corners, monuments, pages, tolerance)
+  boundaries
+}
+
+fn weigh_line(line: Line, own: [CitedCall], monuments: ByCorner, tolerance: Tolerance) -> Boundary {
+  proved require is_by_corner(monuments)
+  claim result.line == line
+  claim is_rightly_weighed(result, tolerance)
+  claim are_weighed_with(result.calls, own, monuments)
+  claim are_ruled_by_corner(result.conflicts, monuments)
+
+  weigh(line, with_corner_monuments(own, monuments), tolerance, monuments)
 }
 
 // Weighs all the calls that were found for a line. `at_corners` has the monuments at each of the

@@ -73,6 +73,14 @@ fn corners_of(calls: [CitedCall]) -> Set<Corner> {
   Set.of(calls.flat_map(cited => cited.call.corners()))
 }
 
+fn parcel_corners(filed: Filed) -> Set<Corner> {
+  claim are_the_corners(result, filed)
+
+  var corners = Set<Corner>()
+  for _, own in filed { corners.add_all(corners_of(own)) }
+  corners
+}
+
 // Returns a conflict for each corner whose monuments differ, in the order of their names.
 fn conflicts_at_corners(calls: [CitedCall], at_corners: ByCorner) -> List<Conflict> {
   proved require is_by_corner(at_corners)
@@ -135,6 +143,12 @@ fn conflict_at(corner: Corner?, monuments: [CitedCall], at_corners: ByCorner) ->
   }
 
   Conflict { rank: :monument, corner, calls: monuments, ruling: ruling_on(:monument, senior) }
+}
+
+spec fn are_the_corners(corners: Set<Corner>, filed: Filed) -> Bool {
+  every corner: Corner {
+    corners.has(corner) == any _, own in filed { is_corner_of(corner, own) }
+  }
 }
 
 spec fn are_the_monuments(monuments: ByCorner, corners: Set<Corner>, pages: [FetchedPage]) -> Bool {
@@ -260,4 +274,96 @@ spec fn marks(call: Call, corner: Str) -> Bool {
 spec fn names(call: Call, corner: Str) -> Bool {
   marks(call, corner)
     or (call is :course(course) and (course.start == corner or course.end == corner))
+}
+
+// Each monument at one of a line's corners is weighed on that line, wherever it's filed.
+spec fn weighs_every_corner(boundaries: [Boundary], parcel: Str, pages: [FetchedPage]) -> Bool {
+  every boundary in boundaries {
+    every fetched in pages {
+      every call in fetched.page.calls {
+        if is_at_corner_of(call.says, boundary, parcel, pages) {
+          any cited in boundary.calls { is_citation(cited, call, fetched) }
+        }
+      }
+    }
+  }
+}
+
+// It's a monument at a corner that one of the line's own calls names, and that the line's senior
+// course doesn't rule out.
+spec fn is_at_corner_of(says: Call, boundary: Boundary, parcel: Str, pages: [FetchedPage]) -> Bool {
+  opaque
+  says is :monument(monument)
+    and monument.corner is some(corner)
+    and not is_off_the_line(corner, boundary.calls)
+    and any fetched in pages {
+      any call in fetched.page.calls {
+        call.line_of(parcel) == boundary.line and names(call.says, corner)
+      }
+    }
+}
+
+// A conflict at one of the parcel's corners is ruled among all of the fetched monuments there,
+// whatever line it's on. One at any other corner is ruled among those that it lists.
+spec fn rules_every_corner(boundaries: [Boundary], pages: [FetchedPage]) -> Bool {
+  opaque
+  every boundary in boundaries {
+    every conflict in boundary.conflicts {
+      if conflict.corner is some(corner) {
+        if any other in boundaries { is_corner_of(corner, other.calls) } {
+          names_the_senior(conflict.ruling, fetched_at(corner, pages))
+        } else {
+          names_the_senior(conflict.ruling, conflict.calls)
+        }
+      }
+    }
+  }
+}
+
+spec fn fetched_at(corner: Str, pages: [FetchedPage]) -> [CitedCall] {
+  opaque
+
+  claim every cited in result { marks(cited.call, corner) and is_on_any_page(cited, pages) }
+  claim every fetched in pages {
+    every call in fetched.page.calls {
+      not marks(call.says, corner) or result.has(citation(call, fetched))
+    }
+  }
+
+  pages.flat_map(fetched => fetched.page.calls.filter_map(call => {
+    if marks(call.says, corner) { citation(call, fetched) } else { none }
+  }))
+}
+
+// Two monuments that differ at one of the parcel's corners are never passed over, and what controls
+// that corner was recorded no later than either.
+spec fn settles_every_corner(boundaries: [Boundary], parcel: Str, pages: [FetchedPage]) -> Bool {
+  opaque
+  every boundary in boundaries {
+    every one in pages {
+      every a in one.page.calls {
+        every other in pages {
+          every b in other.page.calls {
+            if is_at_corner_of(a.says, boundary, parcel, pages)
+                and a.says.marked_corner() == b.says.marked_corner()
+                and not says_the_same(a.says, b.says) {
+              settles(boundary, citation(a, one), citation(b, other))
+            }
+          }
+        }
+      }
+    }
+  }
+}
+
+spec fn settles(boundary: Boundary, a: CitedCall, b: CitedCall) -> Bool {
+  opaque
+  any conflict in boundary.conflicts {
+    conflict.corner == a.call.marked_corner()
+      and conflict.calls.has(a)
+      and conflict.calls.has(b)
+      and if conflict.ruling.controlling() is some(winner) {
+        not is_senior(a.document, winner.document)
+      }
+  }
 }

@@ -227,21 +227,6 @@ fn search_adjoiners(adjoiners: [ParcelId], options: Options, edit gaps: List<Gap
   searches
 }
 
-// Returns the line as it's seen from a parcel, or none if it isn't one of that parcel's.
-fn LineCall.line_of(self, parcel: Str) -> Line? {
-  // Both neighbors' deeds get the same line, whichever side each names first.
-  claim (result is not none) == (@parcel == parcel or @adjoiner == parcel)
-  claim if result is some(line) {
-    line.leg == @leg
-      and ((@parcel == parcel and line.adjoiner == @adjoiner)
-        or (@adjoiner == parcel and line.adjoiner == @parcel))
-  }
-
-  if @parcel == parcel { return Line { adjoiner: @adjoiner, leg: @leg } }
-  if @adjoiner == parcel { return Line { adjoiner: @parcel, leg: @leg } }
-  none
-}
-
 // The parcel and each adjoiner that a page names were searched, and all that they listed was read.
 spec fn is_whole(dossier: Dossier, parcel: Str) -> Bool {
   was_searched(parcel, dossier.searches)

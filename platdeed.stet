@@ -5,6 +5,8 @@ pub module
 part calls
 part tolerances
 part records
+part citations
+part lines
 part ranking
 part boundaries
 part corners

@@ -304,3 +304,34 @@ spec fn is_marker_at(marker: Marker, corner: Str, calls: [CitedCall]) -> Bool {
     :unmarked => monuments.is_empty()
   }
 }
+
+// Each call of a description is on the page that it cites, and no page has a senior one in its
+// place.
+spec fn is_walked_on_the_pages(walk: Walk, parcel: Str, pages: [FetchedPage]) -> Bool {
+  opaque
+  if walk is :described(description) {
+    every step in description.steps { is_step_on_the_pages(step, parcel, pages) }
+  }
+}
+
+spec fn is_step_on_the_pages(step: Step, parcel: Str, pages: [FetchedPage]) -> Bool {
+  opaque
+  is_on_some_page(step.course, step.line, parcel, pages)
+    and is_on_some_page(step.distance, step.line, parcel, pages)
+    and (if step.marker is :marked(monument) { is_on_any_page(monument, pages) })
+    and every fetched in pages {
+      every call in fetched.page.calls {
+        is_on_line = call.line_of(parcel) == step.line
+        match call.says {
+          :course(_) => not (is_on_line and is_senior(fetched.document, step.course.document))
+          :distance(_) => not (is_on_line and is_senior(fetched.document, step.distance.document))
+          :monument(monument) => monument.corner != step.end or match step.marker {
+            :marked(winner) => not is_senior(fetched.document, winner.document)
+            :tied => true
+            :unmarked => false
+          }
+          :area(_) => true
+        }
+      }
+    }
+}
