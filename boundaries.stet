@@ -150,10 +150,6 @@ fn weigh(
   Boundary { line, calls, controlling, conflicts }
 }
 
-fn strongest_first(calls: [CitedCall]) -> List<CitedCall> {
-  calls.sorted_by(cited => cited.priority())
-}
-
 // Returns the conflicts that name no corner, which the line's controlling call rules.
 fn conflicts_by_rank(
   calls: [CitedCall],
@@ -578,25 +574,7 @@ spec fn has_doubtful_call(
   }
 }
 
-// The rivals are all of the calls of one rank.
-spec fn is_whole_rank(rivals: [CitedCall], calls: [CitedCall]) -> Bool {
-  every a in rivals {
-    calls.has(a) and every b in calls { rivals.has(b) == (b.call.rank() == a.call.rank()) }
-  }
-}
-
-// They're in the line's order too, so their senior is the line's.
-spec fn is_rank_in_order(rivals: [CitedCall], calls: [CitedCall]) -> Bool {
-  every a in rivals { rivals == of_rank(calls, a.call.rank()) }
-}
-
 spec fn is_in_order(boundary: Boundary) -> Bool {
   is_strongest_first(boundary.calls)
     and every conflict in boundary.conflicts { is_strongest_first(conflict.calls) }
-}
-
-spec fn is_strongest_first(calls: [CitedCall]) -> Bool {
-  every later in 0..calls.size {
-    every earlier in 0..later { not beats(calls[later], calls[earlier]) }
-  }
 }

@@ -92,20 +92,6 @@ test "a call agrees with itself, and never with one of another rank" (a: Call, b
   expect a.rank() == b.rank() or not a.agrees_with(b)
 }
 
-test "a call prints as a surveyor writes it" {
-  bearing = Course { from: :south, degrees: 7, minutes: 5, toward: :west }
-  expect "{Call.course(bearing)}" == `S 7°05'00" W`
-  expect "{Call.course(Course { ..bearing, seconds: 9, toward: :east })}" == `S 7°05'09" E`
-  expect "{Call.course(Course { ..bearing, start: "3", end: "4" })}"
-    == `S 7°05'00" W from corner 3 to corner 4`
-  expect "{Call.monument(Monument { description: "oak", corner: "4" })}" == "to oak at corner 4"
-  expect "{length(200.5, :feet)}" == "200.5 feet"
-  expect "{length(200, :rods)}" == "200 rods"
-  expect "{Call.area(Area { parcel: "A", amount: 10 })}" == "10 acres in A"
-  expect "{Call.area(Area { parcel: "B", amount: 0.5, unit: :square_feet })}"
-    == "0.5 square feet in B"
-}
-
 test "an impossible call isn't read" {
   text = each(
     `{"call":"course","from":"north","degrees":90,"minutes":1,"toward":"east"}`,

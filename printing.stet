@@ -205,6 +205,33 @@ Document is Shown {
   fn text(self) -> Text { "{@kind.name} {printable(@id)} of {@recorded}" }
 }
 
+Call is Shown {
+  fn text(self) -> Text {
+    match self {
+      :monument(monument) => {
+        place = if monument.corner is some(corner) { " at corner {corner}" } else { "" }
+        printable("to {monument.description}{place}")
+      }
+      :course(course) => match (course.start, course.end) {
+        (some(start), some(end)) => {
+          printable("{bearing_text(course)} from corner {start} to corner {end}")
+        }
+        else => bearing_text(course)
+      }
+      :distance(distance) => "{amount_text(distance.amount)} {distance.unit.name}"
+      :area(area) => "{amount_text(area.amount)} {area.unit.label} in {printable(area.parcel)}"
+    }
+  }
+}
+
+fn bearing_text(course: Course) -> Text {
+  pole = if course.from is :north { "N" } else { "S" }
+  side = if course.toward is :east { "E" } else { "W" }
+  "{pole} {course.degrees}°{course.minutes.zero_pad(2)}'{course.seconds.zero_pad(2)}\" {side}"
+}
+
+fn amount_text(amount: Amount) -> Text { amount.text().without_trailing_zeros() }
+
 CitedCall is Shown {
   fn text(self) -> Text { "{@call} ({@source()})" }
 }

@@ -45,6 +45,20 @@ test "each citation has the page that its call is on" {
     """
 }
 
+test "a call prints as a surveyor writes it" {
+  bearing = Course { from: :south, degrees: 7, minutes: 5, toward: :west }
+  expect "{Call.course(bearing)}" == `S 7°05'00" W`
+  expect "{Call.course(Course { ..bearing, seconds: 9, toward: :east })}" == `S 7°05'09" E`
+  expect "{Call.course(Course { ..bearing, start: "3", end: "4" })}"
+    == `S 7°05'00" W from corner 3 to corner 4`
+  expect "{Call.monument(Monument { description: "oak", corner: "4" })}" == "to oak at corner 4"
+  expect "{feet(200.5)}" == "200.5 feet"
+  expect "{Call.distance(Distance { amount: 200, unit: :rods })}" == "200 rods"
+  expect "{Call.area(Area { parcel: "A", amount: 10 })}" == "10 acres in A"
+  expect "{Call.area(Area { parcel: "B", amount: 0.5, unit: :square_feet })}"
+    == "0.5 square feet in B"
+}
+
 // Explains the conflict between some distances and a monument, and returns what's said of the
 // distances after the ruling.
 fn remark_on(distances: [CitedCall]) -> Text {

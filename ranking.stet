@@ -64,6 +64,10 @@ fn has_contradiction(calls: [CitedCall]) -> Bool {
   })
 }
 
+fn strongest_first(calls: [CitedCall]) -> List<CitedCall> {
+  calls.sorted_by(cited => cited.priority())
+}
+
 // The lower this is, the stronger the call.
 fn CitedCall.priority(self) -> (Int, Int, Int) {
   (Int(@call.rank()), @document.recorded.day_number(), @document.order_in_day)
@@ -123,4 +127,30 @@ spec fn is_dead_heat(calls: [CitedCall]) -> Bool {
         and every other in calls { not beats(other, a) and not beats(other, b) }
     }
   }
+}
+
+spec fn of_rank(calls: [CitedCall], rank: Rank) -> [CitedCall] {
+  calls.filter(cited => cited.call.rank() == rank)
+}
+
+spec fn is_senior_among(senior: CitedCall, rivals: [CitedCall]) -> Bool {
+  controls(senior, rivals) and is_first_of_its_peers(senior, rivals)
+}
+
+spec fn is_strongest_first(calls: [CitedCall]) -> Bool {
+  every later in 0..calls.size {
+    every earlier in 0..later { not beats(calls[later], calls[earlier]) }
+  }
+}
+
+// The rivals are all of the calls of one rank.
+spec fn is_whole_rank(rivals: [CitedCall], calls: [CitedCall]) -> Bool {
+  every a in rivals {
+    calls.has(a) and every b in calls { rivals.has(b) == (b.call.rank() == a.call.rank()) }
+  }
+}
+
+// They're in the line's order too, so their senior is the line's.
+spec fn is_rank_in_order(rivals: [CitedCall], calls: [CitedCall]) -> Bool {
+  every a in rivals { rivals == of_rank(calls, a.call.rank()) }
 }

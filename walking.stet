@@ -251,14 +251,6 @@ spec fn has_flaw(boundary: Boundary, flaw: Flaw) -> Bool {
   }
 }
 
-spec fn of_rank(calls: [CitedCall], rank: Rank) -> [CitedCall] {
-  calls.filter(cited => cited.call.rank() == rank)
-}
-
-spec fn is_senior_among(senior: CitedCall, rivals: [CitedCall]) -> Bool {
-  controls(senior, rivals) and is_first_of_its_peers(senior, rivals)
-}
-
 spec fn walks_each_line_once(steps: [Step], boundaries: [Boundary]) -> Bool {
   (every step in steps {
     any boundary in boundaries { walks(step, boundary) }
