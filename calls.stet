@@ -80,7 +80,7 @@ fn Call.marked_corner(self) -> read Corner? {
 }
 
 fn Call.corners(self) -> List<Corner> {
-  claim every corner: Corner { result.has(corner) == names(self, corner) }
+  claim every corner: Corner { result.has(corner) == names_corner(self, corner) }
 
   match self {
     :monument(Monument { corner: some(corner), .. }) => [corner]
@@ -90,7 +90,7 @@ fn Call.corners(self) -> List<Corner> {
 }
 
 fn Call.names_a_corner(self) -> Bool {
-  claim result == any corner: Corner { names(self, corner) }
+  claim result == any corner: Corner { names_corner(self, corner) }
 
   match self {
     :monument(monument) => monument.corner is not none

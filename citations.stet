@@ -30,7 +30,8 @@ spec fn is_citation(cited: CitedCall, call: LineCall, fetched: FetchedPage) -> B
     and cited.page == fetched.page.number
 }
 
-spec fn is_on_any_page(cited: CitedCall, pages: [FetchedPage]) -> Bool {
+// The page that it cites has the call, under whatever line of whatever parcel.
+spec fn is_on_cited_page(cited: CitedCall, pages: [FetchedPage]) -> Bool {
   any fetched in pages {
     any call in fetched.page.calls { is_citation(cited, call, fetched) }
   }
@@ -41,8 +42,8 @@ spec fn is_on_any_page(cited: CitedCall, pages: [FetchedPage]) -> Bool {
 spec fn cites_only(boundaries: [Boundary], parcel: Str, pages: [FetchedPage]) -> Bool {
   every boundary in boundaries {
     every cited in boundary.calls {
-      is_on_some_page(cited, boundary.line, parcel, pages)
-        or (is_on_any_page(cited, pages) and is_at_corner_of(cited.call, boundary, parcel, pages))
+      is_filed_under(cited, boundary.line, parcel, pages)
+        or (is_on_cited_page(cited, pages) and is_at_corner_of(cited.call, boundary, parcel, pages))
     }
   }
 }

@@ -15,7 +15,7 @@ fn monuments_at(corners: Set<Corner>, pages: [FetchedPage]) -> ByCorner {
   }))
 
   prove every cited in marked {
-    is_on_any_page(cited, pages) and cited.call.marks_any(corners)
+    is_on_cited_page(cited, pages) and cited.call.marks_any(corners)
   }
 
   prove every fetched in pages {
@@ -154,7 +154,7 @@ spec fn are_the_corners(corners: Set<Corner>, filed: Filed) -> Bool {
 spec fn are_the_monuments(monuments: ByCorner, corners: Set<Corner>, pages: [FetchedPage]) -> Bool {
   (every _, together in monuments {
     every cited in together {
-      is_on_any_page(cited, pages) and cited.call.marks_any(corners)
+      is_on_cited_page(cited, pages) and cited.call.marks_any(corners)
     }
   })
     and every fetched in pages {
@@ -187,18 +187,18 @@ spec fn are_weighed_with(calls: [CitedCall], own: [CitedCall], monuments: ByCorn
 
 spec fn is_corner_of(corner: Str, calls: [CitedCall]) -> Bool {
   opaque
-  is_named(corner, calls) and not is_off_the_line(corner, calls)
+  some_call_names_corner(corner, calls) and not is_off_the_line(corner, calls)
 }
 
-spec fn is_named(corner: Str, calls: [CitedCall]) -> Bool {
-  any cited in calls { names(cited.call, corner) }
+spec fn some_call_names_corner(corner: Str, calls: [CitedCall]) -> Bool {
+  any cited in calls { names_corner(cited.call, corner) }
 }
 
 // The line's senior course gives corners, and this is neither of them.
 spec fn is_off_the_line(corner: Str, calls: [CitedCall]) -> Bool {
   opaque
   any course in calls {
-    is_senior_course(course, calls) and not names(course.call, corner)
+    is_senior_course(course, calls) and not names_corner(course.call, corner)
   }
 }
 
@@ -238,12 +238,12 @@ spec fn are_ruled_by_corner(conflicts: [Conflict], at_corners: ByCorner) -> Bool
 spec fn is_ruled_by_corner(conflict: Conflict, at_corners: ByCorner) -> Bool {
   opaque
   match at_corners.get(conflict.corner) {
-    some(together) => names_the_senior(conflict.ruling, together)
-    none => names_the_senior(conflict.ruling, conflict.calls)
+    some(together) => is_ruled_by_seniority(conflict.ruling, together)
+    none => is_ruled_by_seniority(conflict.ruling, conflict.calls)
   }
 }
 
-spec fn names_the_senior(ruling: Ruling, monuments: [CitedCall]) -> Bool {
+spec fn is_ruled_by_seniority(ruling: Ruling, monuments: [CitedCall]) -> Bool {
   match ruling {
     :by_seniority(senior) => controls(senior, monuments)
     :tied => is_dead_heat(monuments)
@@ -271,7 +271,7 @@ spec fn marks(call: Call, corner: Str) -> Bool {
   call is :monument(monument) and monument.corner == corner
 }
 
-spec fn names(call: Call, corner: Str) -> Bool {
+spec fn names_corner(call: Call, corner: Str) -> Bool {
   marks(call, corner)
     or (call is :course(course) and (course.start == corner or course.end == corner))
 }
@@ -298,7 +298,7 @@ spec fn is_at_corner_of(says: Call, boundary: Boundary, parcel: Str, pages: [Fet
     and not is_off_the_line(corner, boundary.calls)
     and any fetched in pages {
       any call in fetched.page.calls {
-        call.line_of(parcel) == boundary.line and names(call.says, corner)
+        call.line_of(parcel) == boundary.line and names_corner(call.says, corner)
       }
     }
 }
@@ -311,9 +311,9 @@ spec fn rules_every_corner(boundaries: [Boundary], pages: [FetchedPage]) -> Bool
     every conflict in boundary.conflicts {
       if conflict.corner is some(corner) {
         if any other in boundaries { is_corner_of(corner, other.calls) } {
-          names_the_senior(conflict.ruling, fetched_at(corner, pages))
+          is_ruled_by_seniority(conflict.ruling, fetched_at(corner, pages))
         } else {
-          names_the_senior(conflict.ruling, conflict.calls)
+          is_ruled_by_seniority(conflict.ruling, conflict.calls)
         }
       }
     }
@@ -323,7 +323,7 @@ spec fn rules_every_corner(boundaries: [Boundary], pages: [FetchedPage]) -> Bool
 spec fn fetched_at(corner: Str, pages: [FetchedPage]) -> [CitedCall] {
   opaque
 
-  claim every cited in result { marks(cited.call, corner) and is_on_any_page(cited, pages) }
+  claim every cited in result { marks(cited.call, corner) and is_on_cited_page(cited, pages) }
   claim every fetched in pages {
     every call in fetched.page.calls {
       not marks(call.says, corner) or result.has(citation(call, fetched))

@@ -155,7 +155,7 @@ spec fn hears_both_sides(boundaries: [Boundary], parcel: Str, dossier: Dossier) 
 spec fn hears(boundary: Boundary, side: Str, parcel: Str, dossier: Dossier) -> Bool {
   any cited in boundary.calls {
     was_listed_under(side, cited.document.id, dossier.searches)
-      and is_on_some_page(cited, boundary.line, parcel, dossier.pages)
+      and is_filed_under(cited, boundary.line, parcel, dossier.pages)
   }
 }
 

@@ -40,7 +40,7 @@ fn file_by_line(parcel: Str, pages: [FetchedPage]) -> Filed {
 
 spec fn is_as_filed(filed: Filed, parcel: Str, pages: [FetchedPage]) -> Bool {
   (every line, own in filed {
-    every cited in own { is_on_some_page(cited, line, parcel, pages) }
+    every cited in own { is_filed_under(cited, line, parcel, pages) }
   })
     and every fetched in pages {
       every call in fetched.page.calls {
@@ -51,7 +51,8 @@ spec fn is_as_filed(filed: Filed, parcel: Str, pages: [FetchedPage]) -> Bool {
     }
 }
 
-spec fn is_on_some_page(cited: CitedCall, line: Line, parcel: Str, pages: [FetchedPage]) -> Bool {
+// The page that it cites has the call, under this line of the parcel.
+spec fn is_filed_under(cited: CitedCall, line: Line, parcel: Str, pages: [FetchedPage]) -> Bool {
   any fetched in pages {
     any call in fetched.page.calls {
       is_citation(cited, call, fetched) and call.line_of(parcel) == line

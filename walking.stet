@@ -308,9 +308,9 @@ spec fn is_walked_on_the_pages(walk: Walk, parcel: Str, pages: [FetchedPage]) ->
 
 spec fn is_step_on_the_pages(step: Step, parcel: Str, pages: [FetchedPage]) -> Bool {
   opaque
-  is_on_some_page(step.course, step.line, parcel, pages)
-    and is_on_some_page(step.distance, step.line, parcel, pages)
-    and (if step.marker is :marked(monument) { is_on_any_page(monument, pages) })
+  is_filed_under(step.course, step.line, parcel, pages)
+    and is_filed_under(step.distance, step.line, parcel, pages)
+    and (if step.marker is :marked(monument) { is_on_cited_page(monument, pages) })
     and every fetched in pages {
       every call in fetched.page.calls {
         is_on_line = call.line_of(parcel) == step.line

@@ -11,7 +11,7 @@ spec fn has_its_calls(
   (every cited in own { boundary.calls.has(cited) })
     and (every cited in boundary.calls {
       own.has(cited)
-        or (is_on_any_page(cited, pages) and is_at_corner_of(cited.call, boundary, parcel, pages))
+        or (is_on_cited_page(cited, pages) and is_at_corner_of(cited.call, boundary, parcel, pages))
     })
     and every fetched in pages {
       every call in fetched.page.calls {
@@ -47,7 +47,7 @@ proof fn line_has_its_calls(
   claim has_its_corners(boundary, own)
 
   prove every corner: Corner { not is_corner_of(corner, own) or corners.has(corner) }
-  prove every cited in own { is_on_some_page(cited, boundary.line, parcel, pages) }
+  prove every cited in own { is_filed_under(cited, boundary.line, parcel, pages) }
   prove every cited in own {
     if cited.call.marked_corner() is some(corner) and is_corner_of(corner, own) {
       monuments.get(corner) is some(together) and together.has(cited)
@@ -58,9 +58,9 @@ proof fn line_has_its_calls(
 
   monuments_add_no_corner(boundary.calls, own)
   prove every corner: Corner {
-    is_named(corner, own) == any fetched in pages {
+    some_call_names_corner(corner, own) == any fetched in pages {
       any call in fetched.page.calls {
-        call.line_of(parcel) == boundary.line and names(call.says, corner)
+        call.line_of(parcel) == boundary.line and names_corner(call.says, corner)
       }
     }
   }
@@ -102,7 +102,7 @@ proof fn corners_are_ruled(
   require every boundary in boundaries { are_ruled_by_corner(boundary.conflicts, monuments) }
   require every boundary in boundaries { is_rightly_weighed(boundary, tolerance) }
   require every boundary in boundaries {
-    every cited in boundary.calls { is_on_any_page(cited, pages) }
+    every cited in boundary.calls { is_on_cited_page(cited, pages) }
   }
 
   claim rules_every_corner(boundaries, pages)
@@ -111,9 +111,9 @@ proof fn corners_are_ruled(
     every conflict in boundary.conflicts {
       if conflict.corner is some(corner) {
         if corners.has(corner) {
-          names_the_senior(conflict.ruling, fetched_at(corner, pages))
+          is_ruled_by_seniority(conflict.ruling, fetched_at(corner, pages))
         } else {
-          names_the_senior(conflict.ruling, conflict.calls)
+          is_ruled_by_seniority(conflict.ruling, conflict.calls)
         }
       }
     }
@@ -132,19 +132,19 @@ proof fn corner_is_ruled(
   require is_by_corner(monuments), are_the_monuments(monuments, corners, pages)
   require is_ruled_by_corner(conflict, monuments)
   require conflict.corner is some(corner)
-    and any cited in conflict.calls { marks(cited.call, corner) and is_on_any_page(cited, pages) }
+    and any cited in conflict.calls { marks(cited.call, corner) and is_on_cited_page(cited, pages) }
   claim if conflict.corner is some(corner) {
     if corners.has(corner) {
-      names_the_senior(conflict.ruling, fetched_at(corner, pages))
+      is_ruled_by_seniority(conflict.ruling, fetched_at(corner, pages))
     } else {
-      names_the_senior(conflict.ruling, conflict.calls)
+      is_ruled_by_seniority(conflict.ruling, conflict.calls)
     }
   }
 
   corner = conflict.corner else return
   prove monuments.has(corner) == corners.has(corner)
   together = monuments.get(corner) else return
-  prove every cited in together { marks(cited.call, corner) and is_on_any_page(cited, pages) }
+  prove every cited in together { marks(cited.call, corner) and is_on_cited_page(cited, pages) }
   order_changes_no_ruling(conflict.ruling, together, fetched_at(corner, pages))
 }
 
@@ -187,7 +187,7 @@ proof fn corner_is_settled(
 ) {
   require boundaries.has(boundary), rules_every_corner(boundaries, pages)
   require reports_every_corner(boundary.conflicts, boundary.calls)
-  require boundary.calls.has(a), boundary.calls.has(b), is_on_any_page(a, pages)
+  require boundary.calls.has(a), boundary.calls.has(b), is_on_cited_page(a, pages)
   require is_at_corner_of(a.call, boundary, parcel, pages)
   require a.call.marked_corner() == b.call.marked_corner(), not says_the_same(a.call, b.call)
   claim settles(boundary, a, b)
@@ -237,14 +237,14 @@ proof fn step_cites_the_pages(
   claim is_step_on_the_pages(step, parcel, pages)
 
   prove boundary.calls.has(step.course) and boundary.calls.has(step.distance)
-  prove is_on_some_page(step.course, step.line, parcel, pages)
-  prove is_on_some_page(step.distance, step.line, parcel, pages)
+  prove is_filed_under(step.course, step.line, parcel, pages)
+  prove is_filed_under(step.distance, step.line, parcel, pages)
   prove is_marker_at(step.marker, step.end, boundary.calls)
   prove if step.marker is :marked(winner) {
     boundary.calls.has(winner) and marks(winner.call, step.end)
   }
 
-  prove names(step.course.call, step.end)
+  prove names_corner(step.course.call, step.end)
 
   senior_course_fixes_the_corners(step.course, boundary.calls)
   prove every says: Call {
@@ -260,7 +260,7 @@ proof fn step_cites_the_pages(
   }
 
   prove if step.marker is :marked(winner) {
-    boundary.calls.has(winner) and is_on_any_page(winner, pages)
+    boundary.calls.has(winner) and is_on_cited_page(winner, pages)
   }
 
   prove every cited in boundary.calls {

@@ -14,8 +14,8 @@ proof fn order_changes_no_senior(senior: CitedCall, one: [CitedCall], other: [Ci
 }
 
 proof fn order_changes_no_ruling(ruling: Ruling, one: [CitedCall], other: [CitedCall]) {
-  require have_the_same_calls(one, other), names_the_senior(ruling, one)
-  claim names_the_senior(ruling, other)
+  require have_the_same_calls(one, other), is_ruled_by_seniority(ruling, one)
+  claim is_ruled_by_seniority(ruling, other)
 }
 
 proof fn seniors_agree(one: CitedCall, other: CitedCall, rivals: [CitedCall]) {
@@ -37,12 +37,16 @@ proof fn senior_courses_join_alike(one: CitedCall, other: CitedCall, calls: [Cit
 // No other call on the line, however it's dated, adds a corner or takes one away.
 pub proof fn senior_course_fixes_the_corners(course: CitedCall, calls: [CitedCall]) {
   require is_senior_course(course, calls)
-  claim every corner: Corner { is_corner_of(corner, calls) == names(course.call, corner) }
+  claim every corner: Corner {
+    is_corner_of(corner, calls) == names_corner(course.call, corner)
+  }
 
   senior_courses_join_alike(course, course, calls)
   prove every other in calls {
     if is_senior_course(other, calls) {
-      every corner: Corner { names(other.call, corner) == names(course.call, corner) }
+      every corner: Corner {
+        names_corner(other.call, corner) == names_corner(course.call, corner)
+      }
     }
   } by {
     senior_courses_join_alike(course, other, calls)
