@@ -27,33 +27,48 @@ pub fn Lookup.report(self) -> read Report uses nothing {
 // them.
 pub fn look_up(parcel: ParcelId, options: Options = Options {}) -> Lookup fails LookupError
     uses Recorder, tasks {
-  claim if succeeds { (result is :complete(_)) == result.report().gaps.is_empty() }
+  // Each comment below names the rules in NOTES.md that its claims state. Tolerance compares two
+  // lookups, so what's proved of it is at the top of proofs/tolerating.stet.
+
+  claim if succeeds { result.report().parcel == parcel }
+  claim if succeeds { result.report().tolerance == options.tolerance }
+
+  // Rank, Seniority and Conflicts, among the calls that each line has.
   claim if succeeds {
     every boundary in result.report().boundaries { is_rightly_weighed(boundary, options.tolerance) }
   }
 
+  // Description.
   claim if succeeds {
     is_rightly_walked(result.report().walk, result.report().boundaries)
   }
 
+  // Completeness, as far as the report itself shows it.
+  claim if succeeds { (result is :complete(_)) == result.report().gaps.is_empty() }
+  claim if succeeds and result is :complete(report) { are_all_distinct(report.boundaries) }
   claim if succeeds and result.report().walk is :described(description) {
     description.is_provisional == (result is :provisional(_))
   }
 
-  claim if succeeds and result is :complete(report) { are_all_distinct(report.boundaries) }
-  claim if succeeds { result.report().parcel == parcel }
-  claim if succeeds { result.report().tolerance == options.tolerance }
+  // This holds the report against what was fetched. It's one claim so that it's about one dossier.
   claim if succeeds {
     any gather returned dossier {
+      // Citations and Corners: each call is on its page, and is the line's own or at its corners.
       cites_only(result.report().boundaries, parcel, dossier.pages)
-        and leaves_nothing_out(result.report().boundaries, parcel, dossier.pages)
-        and weighs_every_corner(result.report().boundaries, parcel, dossier.pages)
-        and rules_every_corner(result.report().boundaries, dossier.pages)
-        and settles_every_corner(result.report().boundaries, parcel, dossier.pages)
-        and is_walked_on_the_pages(result.report().walk, parcel, dossier.pages)
-        and compares_every_area(result.report().area_conflict, parcel, dossier.pages)
+        // Citations: a document has the date that the index gave it, and is listed.
         and is_as_indexed(dossier.pages, dossier.searches)
         and lists_documents(result.report().documents, dossier.pages)
+        // Citations and Description, for each step.
+        and is_walked_on_the_pages(result.report().walk, parcel, dossier.pages)
+        // Conflicts: no call on a line, and no area of the parcel, escapes comparison.
+        and leaves_nothing_out(result.report().boundaries, parcel, dossier.pages)
+        and compares_every_area(result.report().area_conflict, parcel, dossier.pages)
+        // Corners: a line has every monument at the corners that its senior course gives.
+        and weighs_every_corner(result.report().boundaries, parcel, dossier.pages)
+        // Seniority and Conflicts, at each corner.
+        and rules_every_corner(result.report().boundaries, dossier.pages)
+        and settles_every_corner(result.report().boundaries, parcel, dossier.pages)
+        // Completeness: all was read, both sides were heard, and no document is stray.
         and dossier.gaps.is_prefix_of(result.report().gaps)
         and (result is :provisional(_) or (dossier.gaps.is_empty() and is_whole(dossier, parcel)))
         and (result is :provisional(_) or is_consistent(dossier.searches))
