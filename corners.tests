@@ -30,7 +30,7 @@ test "a corner can be tied on a line that isn't" {
   boundary = weigh_deeds([[marker("stone", "3")], [marker("oak", "4"), marker("post", "4")]])
   expect boundary.controlling?.call == marker("stone", "3")
   expect rulings(boundary) == [(:monument, "4", :tied)]
-  expect boundary_lines(boundary, is_provisional: false)[3..] == [
+  expect boundary_lines(boundary, is_provisional: false, tolerance: Tolerance {})[3..] == [
     "  Conflict over the monument at corner 4:",
     "    to oak at corner 4 (deed 1960-1 of 1960-06-01, page 1)",
     "    to post at corner 4 (deed 1960-1 of 1960-06-01, page 1)",

@@ -42,11 +42,7 @@ Report is Shown {
   }
 }
 
-fn boundary_lines(
-  boundary: Boundary,
-  is_provisional: Bool,
-  tolerance: Tolerance = Tolerance {},
-) -> List<Text> {
+fn boundary_lines(boundary: Boundary, is_provisional: Bool, tolerance: Tolerance) -> List<Text> {
   var lines: List<Text> = ["", "{boundary.line}"]
   lines.push(match boundary.controlling {
     some(winner) => "  Controlling call: {winner}"

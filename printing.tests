@@ -173,9 +173,9 @@ test "a document's parties are printed only if both are known" {
 
 test "a line says that it has no conflicts only if it has none" {
   boundary = weigh(Line { adjoiner: "B", leg: "creek" }, [cite(feet(1), deed(1950))])
-  expect boundary_lines(boundary, is_provisional: true)[3..]
+  expect boundary_lines(boundary, is_provisional: true, tolerance: Tolerance {})[3..]
     == ["  No conflicts among the calls that were compared."]
-  expect boundary_lines(boundary, is_provisional: false) == [
+  expect boundary_lines(boundary, is_provisional: false, tolerance: Tolerance {}) == [
     "",
     "Line shared with B (creek)",
     "  Controlling call: 1 feet (deed 1950-1 of 1950-06-01, page 1)",
@@ -220,7 +220,7 @@ test "a tie names no winner" {
     cite(feet(1), deed(1950)),
     cite(feet(2), deed(1950)),
   ])
-  lines = boundary_lines(boundary, is_provisional: false)
+  lines = boundary_lines(boundary, is_provisional: false, tolerance: Tolerance {})
   expect lines[1] == "Unshared line (road)" and lines[2] == "  No call controls."
   expect boundary.conflicts[0].explanation().starts_with("No call controls")
 }

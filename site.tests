@@ -25,7 +25,7 @@ const first_page = `
 fn lent_site(replies: [web.SendResult]) -> grants.FakeSite {
   rules = [
     grants.get("/index").allow_extra([], ["parcel"]).max_calls(1000),
-    grants.get("/page").allow_extra([], ["document", "number"]).max_calls(10_000),
+    grants.get("/page").allow_extra([], ["document", "number"]).max_calls(40_000),
   ].list()
   grants.FakeSite { replies, rules }
 }
