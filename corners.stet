@@ -54,6 +54,9 @@ fn with_corner_monuments(own: [CitedCall], monuments: ByCorner) -> List<CitedCal
 
   calls = own.filter(cited => not cited.call.marks_any(corners)) + placed
   prove are_weighed_with(calls, own, monuments)
+
+  // `weigh` keeps this order among equally senior monuments, so they're listed by corner, whichever
+  // way the line's course is run.
   calls.sorted_by(cited => cited.call.marked_corner() else "")
 }
 
@@ -61,16 +64,44 @@ fn with_corner_monuments(own: [CitedCall], monuments: ByCorner) -> List<CitedCal
 fn corners_of(calls: [CitedCall]) -> Set<Corner> {
   claim every corner: Corner { result.has(corner) == is_corner_of(corner, calls) }
 
-  if senior_call(calls, :course) is some(course) and course.call.names_a_corner() {
-    proof senior_course_fixes_the_corners(course, calls)
-    return Set.of(course.call.corners())
+  (first, second) =
+    senior_ends(calls) else return Set.of(calls.flat_map(cited => cited.call.corners()))
+  proof joined_corners_are_the_lines(first, second, calls)
+  Set.of([first, second])
+}
+
+// Returns the corners that a line's senior course joins, in the order of their names.
+fn senior_ends(calls: [CitedCall]) -> (Corner, Corner)? {
+  claim every one: Corner {
+    every other: Corner {
+      joins(calls, one, other) == (result == (one, other) or result == (other, one))
+    }
   }
 
-  prove every course in calls { not is_senior_course(course, calls) } by {
-    prove if is_senior_course(course, calls) { of_rank(calls, :course).has(course) }
+  claim if result is some((first, second)) { first < second }
+  claim (result is none) == every course in calls { not is_senior_course(course, calls) }
+
+  senior = senior_call(calls, :course)
+  prove every other in calls {
+    if is_senior_course(other, calls) {
+      senior is some(cited)
+        and is_senior_course(cited, calls)
+        and cited.call is :course(a)
+        and other.call is :course(b)
+        and ((a.start == b.start and a.end == b.end) or (a.start == b.end and a.end == b.start))
+    }
+  } by {
+    prove of_rank(calls, :course).has(other)
+    if senior is some(cited) { senior_courses_join_alike(cited, other, calls) }
   }
 
-  Set.of(calls.flat_map(cited => cited.call.corners()))
+  prove if senior is some(cited) and cited.call.names_a_corner() {
+    calls.has(cited) and is_senior_course(cited, calls)
+  }
+
+  :course(course) = (try senior).call else return none
+  (start, end) = (try course.start, try course.end)
+  if start < end { (start, end) } else { (end, start) }
 }
 
 fn parcel_corners(filed: Filed) -> Set<Corner> {
@@ -206,6 +237,17 @@ spec fn is_off_the_line(corner: Str, calls: [CitedCall]) -> Bool {
 spec fn is_senior_course(course: CitedCall, calls: [CitedCall]) -> Bool {
   opaque
   is_senior_among(course, of_rank(calls, :course)) and course.call.names_a_corner()
+}
+
+// The line's senior course runs between these corners, one way or the other.
+spec fn joins(calls: [CitedCall], one: Corner, other: Corner) -> Bool {
+  opaque
+  any cited in calls {
+    is_senior_course(cited, calls)
+      and cited.call is :course(course)
+      and ((course.start == one and course.end == other)
+        or (course.start == other and course.end == one))
+  }
 }
 
 spec fn is_by_corner(monuments: ByCorner) -> Bool {

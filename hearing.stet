@@ -60,7 +60,7 @@ fn stray_documents(dossier: Dossier) -> List<Gap> {
 fn lines_with_same_corners(boundaries: [Boundary]) -> List<Gap> {
   claim if result.is_empty() { are_all_distinct(boundaries) }
 
-  placed = boundaries.filter_map(boundary => (try boundary.ends(), boundary.line))
+  placed = boundaries.filter_map(boundary => (try senior_ends(boundary.calls), boundary.line))
   by_ends = placed.group_by(((ends, _)) => ends)
   prove every one in boundaries {
     every other in boundaries {
@@ -77,39 +77,6 @@ fn lines_with_same_corners(boundaries: [Boundary]) -> List<Gap> {
     if together.size < 2 { return none }
     Gap.same_corners(first, second, together.map(((_, line)) => line))
   })
-}
-
-// Returns the corners that the line's senior course joins, in the order of their names.
-fn Boundary.ends(self) -> (Corner, Corner)? {
-  claim every one: Corner {
-    every other: Corner {
-      joins(self, one, other) == (result == (one, other) or result == (other, one))
-    }
-  }
-
-  claim if result is some((first, second)) { first < second }
-
-  senior = senior_call(@calls, :course)
-  prove every other in @calls {
-    if is_senior_course(other, @calls) {
-      senior is some(cited)
-        and is_senior_course(cited, @calls)
-        and cited.call is :course(a)
-        and other.call is :course(b)
-        and ((a.start == b.start and a.end == b.end) or (a.start == b.end and a.end == b.start))
-    }
-  } by {
-    prove of_rank(@calls, :course).has(other)
-    if senior is some(cited) { senior_courses_join_alike(cited, other, @calls) }
-  }
-
-  prove if senior is some(cited) and cited.call.names_a_corner() {
-    @calls.has(cited) and is_senior_course(cited, @calls)
-  }
-
-  :course(course) = (try senior).call else return none
-  (start, end) = (try course.start, try course.end)
-  if start < end { (start, end) } else { (end, start) }
 }
 
 // Pairs each parcel that was searched with each document that its search listed.
@@ -181,18 +148,9 @@ spec fn are_all_distinct(boundaries: [Boundary]) -> Bool {
 
 spec fn join_the_same_corners(one: Boundary, other: Boundary) -> Bool {
   any start: Corner {
-    any end: Corner { joins(one, start, end) and joins(other, start, end) }
-  }
-}
-
-// The line's senior course runs between these corners, one way or the other.
-spec fn joins(boundary: Boundary, one: Corner, other: Corner) -> Bool {
-  opaque
-  any cited in boundary.calls {
-    is_senior_course(cited, boundary.calls)
-      and cited.call is :course(course)
-      and ((course.start == one and course.end == other)
-        or (course.start == other and course.end == one))
+    any end: Corner {
+      joins(one.calls, start, end) and joins(other.calls, start, end)
+    }
   }
 }
 

@@ -53,6 +53,23 @@ pub proof fn senior_course_fixes_the_corners(course: CitedCall, calls: [CitedCal
   }
 }
 
+proof fn joined_corners_are_the_lines(one: Corner, other: Corner, calls: [CitedCall]) {
+  require joins(calls, one, other)
+  claim every corner: Corner {
+    is_corner_of(corner, calls) == (corner == one or corner == other)
+  }
+
+  prove every course in calls {
+    if is_senior_course(course, calls) {
+      every corner: Corner {
+        is_corner_of(corner, calls) == names_corner(course.call, corner)
+      }
+    }
+  } by {
+    senior_course_fixes_the_corners(course, calls)
+  }
+}
+
 // Bringing in the monuments at a line's corners leaves those corners as they were.
 proof fn monuments_add_no_corner(calls: [CitedCall], own: [CitedCall]) {
   require every cited in own { calls.has(cited) }
