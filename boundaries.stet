@@ -37,10 +37,13 @@ pub fn Ruling.controlling(self) -> CitedCall? uses nothing {
 fn line_up(
   parcel: Str,
   filed: Filed,
+  monuments: ByCorner,
   pages: [FetchedPage],
   tolerance: Tolerance,
 ) -> List<Boundary> {
   proved require is_as_filed(filed, parcel, pages)
+  proved require is_by_corner(monuments) and are_the_monuments(monuments, filed, pages)
+  claim every boundary in result { has_its_monuments(boundary.calls, monuments) }
   claim every boundary in result { is_rightly_weighed(boundary, tolerance) }
   claim every boundary in result {
     filed.get(boundary.line) is some(own) and every cited in own { boundary.calls.has(cited) }
@@ -51,8 +54,6 @@ fn line_up(
   claim weighs_every_corner(result, parcel, pages)
   claim rules_every_corner(result, pages)
 
-  corners = parcel_corners(filed)
-  monuments = monuments_at(corners, pages)
   boundaries = filed.map((line, own) => weigh_line(line, own, monuments, tolerance))
 
   prove every boundary in boundaries {
@@ -61,11 +62,11 @@ fn line_up(
       and has_its_corners(boundary, own)
   } by {
     if filed.get(boundary.line) is some(own) {
-      line_has_its_calls(boundary, own, filed, corners, monuments, parcel, pages)
+      line_has_its_calls(boundary, own, filed, monuments, parcel, pages)
     }
   }
 
-  proof corners_are_ruled(boundaries, filed, corners, monuments, pages, tolerance)
+  proof corners_are_ruled(boundaries, filed, monuments, pages, tolerance)
   boundaries
 }
 
@@ -74,20 +75,19 @@ fn weigh_line(line: Line, own: [CitedCall], monuments: ByCorner, tolerance: Tole
   claim result.line == line
   claim is_rightly_weighed(result, tolerance)
   claim are_weighed_with(result.calls, own, monuments)
+  claim has_its_monuments(result.calls, monuments)
   claim are_ruled_by_corner(result.conflicts, monuments)
 
-  weigh(line, with_corner_monuments(own, monuments), tolerance, monuments)
+  found = with_corner_monuments(own, monuments)
+  proof line_has_its_monuments(found, own, monuments)
+  weigh(line, found, monuments, tolerance)
 }
 
 // Weighs all the calls that were found for a line. `at_corners` has the monuments at each of the
 // parcel's corners.
-fn weigh(
-  line: Line,
-  found: [CitedCall],
-  tolerance: Tolerance = Tolerance {},
-  at_corners: ByCorner = Map(),
-) -> Boundary {
-  proved require is_by_corner(at_corners)
+fn weigh(line: Line, found: [CitedCall], at_corners: ByCorner, tolerance: Tolerance) -> Boundary {
+  proved require has_its_monuments(found, at_corners)
+  claim has_its_monuments(result.calls, at_corners)
   claim result.line == line and is_permutation(result.calls, found)
   claim every conflict in result.conflicts { conflict.calls.all(cited => result.calls.has(cited)) }
   claim is_rightly_ruled(result)
@@ -103,9 +103,10 @@ fn weigh(
   claim result.controlling == controlling_call(result.calls)
 
   calls = strongest_first(found)
+  proof order_changes_no_monuments(calls, found, at_corners)
   controlling = controlling_call(calls)
-  conflicts =
-    conflicts_at_corners(calls, at_corners) + conflicts_by_rank(calls, controlling, tolerance)
+  conflicts = conflicts_at_corners(calls, at_corners)
+    + conflicts_by_rank(calls, controlling, at_corners, tolerance)
   prove every a in calls {
     every b in calls {
       if a.call.rank() == b.call.rank()
@@ -154,8 +155,10 @@ fn weigh(
 fn conflicts_by_rank(
   calls: [CitedCall],
   controlling: CitedCall?,
+  at_corners: ByCorner,
   tolerance: Tolerance,
 ) -> List<Conflict> {
+  proved require has_its_monuments(calls, at_corners)
   spec is_right_winner = if controlling is some(winner) { controls(winner, calls) }
 
   claim every conflict in result {
@@ -194,15 +197,17 @@ fn conflicts_by_rank(
     }
   }
 
-  Rank.all.filter_map(rank => conflict_of_rank(rank, calls, controlling, tolerance))
+  Rank.all.filter_map(rank => conflict_of_rank(rank, calls, controlling, at_corners, tolerance))
 }
 
 fn conflict_of_rank(
   rank: Rank,
   calls: [CitedCall],
   controlling: CitedCall?,
+  at_corners: ByCorner,
   tolerance: Tolerance,
 ) -> Conflict? {
+  proved require has_its_monuments(calls, at_corners)
   claim if result is some(conflict) {
     conflict.rank == rank
       and conflict.corner is none
@@ -251,7 +256,7 @@ fn conflict_of_rank(
     disagreement_is_mutual(a.call, b.call, controlling, calls, tolerance)
   }
 
-  unreached = unreached_by(rivals, controlling, calls, tolerance)
+  unreached = unreached_by(rivals, controlling, calls, at_corners, tolerance)
   if unreached.is_empty() and not is_in_doubt(rivals, controlling, calls, tolerance) { return none }
   Conflict { rank, calls: rivals, ruling: ruling_on(rank, controlling), unreached }
 }

@@ -2,14 +2,50 @@
 
 part of platdeed
 
-// The monuments that give a corner. No key is none.
-type ByCorner = Map<Corner?, List<CitedCall>>
+// The monuments that give each corner. A lookup has one of these for all of the parcel's corners,
+// which the rulings and the description share.
+type ByCorner = Map<Corner, List<CitedCall>>
 
-// Returns the monuments at some corners, even one that's filed under a line between two other
-// parcels.
-fn monuments_at(corners: Set<Corner>, pages: [FetchedPage]) -> ByCorner {
-  claim is_by_corner(result) and are_the_monuments(result, corners, pages)
+// A corner's controlling monument. It's `:tied` if the earliest there differ and neither is senior.
+pub type Marker = marked(CitedCall) | tied | unmarked
 
+fn by_corner(calls: [CitedCall]) -> ByCorner {
+  claim is_by_corner(result)
+  claim every corner, together in result { together == marking(corner, calls) }
+  claim every cited in calls {
+    if cited.call.marked_corner() is some(corner) { result.has(corner) }
+  }
+
+  var monuments = ByCorner()
+  for at, cited in calls {
+    invariant every corner: Corner {
+      (monuments.get(corner) else []) == marking(corner, calls[..at])
+    }
+
+    invariant every _, together in monuments { not together.is_empty() }
+
+    corner = cited.call.marked_corner() else continue
+    monuments.get_or_insert(corner, []).push(cited)
+  }
+
+  monuments
+}
+
+// Decides which monument holds a corner, for its conflicts, its lines and the description alike.
+fn marker_at(corner: Corner, monuments: ByCorner) -> Marker {
+  proved require is_by_corner(monuments)
+  claim is_marker_among(result, monuments.get(corner) else [])
+
+  together = monuments.get(corner) else return :unmarked
+  :marked(controlling_call(together) else return :tied)
+}
+
+// Returns the monuments at the parcel's corners, even one that's filed under a line between two
+// other parcels.
+fn parcel_monuments(filed: Filed, pages: [FetchedPage]) -> ByCorner {
+  claim is_by_corner(result) and are_the_monuments(result, filed, pages)
+
+  corners = parcel_corners(filed)
   marked = pages.flat_map(fetched => fetched.page.calls.filter_map(call => {
     if call.says.marks_any(corners) { citation(call, fetched) } else { none }
   }))
@@ -24,7 +60,7 @@ fn monuments_at(corners: Set<Corner>, pages: [FetchedPage]) -> ByCorner {
     }
   }
 
-  marked.group_by(cited => cited.call.marked_corner())
+  by_corner(marked)
 }
 
 fn Call.marks_any(self, corners: Set<Corner>) -> Bool {
@@ -47,7 +83,7 @@ fn with_corner_monuments(own: [CitedCall], monuments: ByCorner) -> List<CitedCal
   }
 
   prove every corner, together in monuments {
-    if corner is some(name) and corners.has(name) {
+    if corners.has(corner) {
       every cited in together { placed.has(cited) }
     }
   }
@@ -105,11 +141,40 @@ fn senior_ends(calls: [CitedCall]) -> (Corner, Corner)? {
 }
 
 fn parcel_corners(filed: Filed) -> Set<Corner> {
-  claim are_the_corners(result, filed)
+  claim every corner: Corner { result.has(corner) == is_parcel_corner(corner, filed) }
 
   var corners = Set<Corner>()
   for _, own in filed { corners.add_all(corners_of(own)) }
   corners
+}
+
+// Returns the senior monument at each of a line's corners, but none for a corner that's tied.
+fn senior_monuments(calls: [CitedCall], at_corners: ByCorner) -> List<CitedCall> {
+  proved require has_its_monuments(calls, at_corners)
+  claim every monument in result { calls.has(monument) and holds_a_corner(monument, calls) }
+  claim every monument in calls {
+    not holds_a_corner(monument, calls) or result.any(found => is_same_monument(found, monument))
+  }
+
+  if calls.all(cited => cited.call.marked_corner() is none) { return [] }
+  corners = corners_of(calls).keys()
+  seniors = corners.filter_map(corner => {
+    marker = marker_at(corner, at_corners)
+    proof corner_has_one_holder(marker, corner, calls, at_corners)
+    if marker is :marked(senior) { senior } else { none }
+  })
+
+  prove every corner in corners {
+    every monument in calls {
+      if holds_a_corner(monument, calls) and marks(monument.call, corner) {
+        any found in seniors { is_same_monument(found, monument) }
+      }
+    }
+  } by {
+    corner_has_one_holder(marker_at(corner, at_corners), corner, calls, at_corners)
+  }
+
+  seniors
 }
 
 // Returns a conflict for each corner whose monuments differ, in the order of their names.
@@ -122,17 +187,16 @@ fn conflicts_at_corners(calls: [CitedCall], at_corners: ByCorner) -> List<Confli
     every conflict in result { is_strongest_first(conflict.calls) }
   }
 
-  marked = calls.filter(cited => cited.call.marked_corner() is not none)
-  by_corner = marked.group_by(cited => cited.call.marked_corner())
-  prove every corner, monuments in by_corner { are_all_at(corner, monuments, calls) }
+  on_line = by_corner(calls)
+  prove every corner, monuments in on_line { are_all_at(corner, monuments, calls) }
   prove if is_strongest_first(calls) {
-    is_strongest_first(marked) and every _, monuments in by_corner { is_strongest_first(monuments) }
+    every _, monuments in on_line { is_strongest_first(monuments) }
   }
 
   conflicts =
-    by_corner.filter_map((corner, monuments) => conflict_at(corner, monuments, at_corners))
+    on_line.filter_map((corner, monuments) => conflict_at(corner, monuments, on_line, at_corners))
   prove every conflict in conflicts { is_right_at_corner(conflict, calls) }
-  prove every corner, monuments in by_corner {
+  prove every corner, monuments in on_line {
     if monuments.any(a => monuments.any(b => are_at_odds(a.call, b.call))) {
       any conflict in conflicts { conflict.corner == corner and conflict.calls == monuments }
     }
@@ -140,7 +204,7 @@ fn conflicts_at_corners(calls: [CitedCall], at_corners: ByCorner) -> List<Confli
 
   prove every a in calls {
     if a.call.marked_corner() is some(corner) {
-      by_corner.get(corner) is some(monuments) and monuments.has(a)
+      on_line.get(corner) is some(monuments) and monuments.has(a)
     }
   }
 
@@ -148,11 +212,17 @@ fn conflicts_at_corners(calls: [CitedCall], at_corners: ByCorner) -> List<Confli
   conflicts.sorted_by(conflict => conflict.corner else "")
 }
 
-// A line can have monuments of its own at another line's corner. It lists only those, but the
-// ruling is among all that are there, or a junior one could be said to control one of the parcel's
-// corners.
-fn conflict_at(corner: Corner?, monuments: [CitedCall], at_corners: ByCorner) -> Conflict? {
-  proved require is_by_corner(at_corners)
+// A line can have monuments of its own at a corner that isn't, and the conflict lists only those.
+// If it's another line's corner, the ruling is among all that are there, or a junior one could be
+// said to control one of the parcel's corners.
+fn conflict_at(
+  corner: Corner,
+  monuments: [CitedCall],
+  on_line: ByCorner,
+  at_corners: ByCorner,
+) -> Conflict? {
+  proved require is_by_corner(on_line) and is_by_corner(at_corners)
+  proved require on_line.get(corner) is some(together) and together == monuments
   claim (result is not none) == monuments.any(a => monuments.any(b => are_at_odds(a.call, b.call)))
   claim if result is some(conflict) {
     conflict.rank is :monument
@@ -161,36 +231,31 @@ fn conflict_at(corner: Corner?, monuments: [CitedCall], at_corners: ByCorner) ->
       and conflict.unreached.is_empty()
   }
 
-  claim if result is some(conflict)
-      and corner is not none
-      and monuments.all(cited => cited.call is :monument(_)) {
-    is_ruled_by_corner(conflict, at_corners)
-  }
+  claim if result is some(conflict) { is_ruled_by_corner(conflict, at_corners) }
 
   if not has_contradiction(monuments) { return none }
-  senior = match at_corners.get(corner) {
-    some(together) => controlling_call(together)
-    none => controlling_call(monuments)
+  marker = if at_corners.has(corner) {
+    marker_at(corner, at_corners)
+  } else {
+    marker_at(corner, on_line)
   }
 
-  Conflict { rank: :monument, corner, calls: monuments, ruling: ruling_on(:monument, senior) }
+  ruling: Ruling = if marker is :marked(senior) { :by_seniority(senior) } else { :tied }
+  Conflict { rank: :monument, corner, calls: monuments, ruling }
 }
 
-spec fn are_the_corners(corners: Set<Corner>, filed: Filed) -> Bool {
-  every corner: Corner {
-    corners.has(corner) == any _, own in filed { is_corner_of(corner, own) }
-  }
+spec fn is_parcel_corner(corner: Str, filed: Filed) -> Bool {
+  opaque
+  any _, own in filed { is_corner_of(corner, own) }
 }
 
-spec fn are_the_monuments(monuments: ByCorner, corners: Set<Corner>, pages: [FetchedPage]) -> Bool {
-  (every _, together in monuments {
-    every cited in together {
-      is_on_cited_page(cited, pages) and cited.call.marks_any(corners)
-    }
+spec fn are_the_monuments(monuments: ByCorner, filed: Filed, pages: [FetchedPage]) -> Bool {
+  (every corner, together in monuments {
+    is_parcel_corner(corner, filed) and every cited in together { is_on_cited_page(cited, pages) }
   })
     and every fetched in pages {
       every call in fetched.page.calls {
-        if call.says.marked_corner() is some(corner) and corners.has(corner) {
+        if call.says.marked_corner() is some(corner) and is_parcel_corner(corner, filed) {
           monuments.get(corner) is some(together)
             and any cited in together { is_citation(cited, call, fetched) }
         }
@@ -210,7 +275,7 @@ spec fn are_weighed_with(calls: [CitedCall], own: [CitedCall], monuments: ByCorn
       (cited.call.marked_corner() is some(corner) and is_corner_of(corner, own)) or calls.has(cited)
     })
     and every corner, together in monuments {
-      if corner is some(name) and is_corner_of(name, own) {
+      if is_corner_of(corner, own) {
         every cited in together { calls.has(cited) }
       }
     }
@@ -256,6 +321,45 @@ spec fn is_by_corner(monuments: ByCorner) -> Bool {
   }
 }
 
+// At each of the line's corners, it has just the monuments that the parcel has there.
+spec fn has_its_monuments(calls: [CitedCall], at_corners: ByCorner) -> Bool {
+  opaque
+  is_by_corner(at_corners) and every corner: Corner {
+    if is_corner_of(corner, calls) {
+      have_the_same_calls(at_corners.get(corner) else [], marking(corner, calls))
+    }
+  }
+}
+
+spec fn marking(corner: Str, calls: [CitedCall]) -> [CitedCall] {
+  calls.filter(cited => marks(cited.call, corner))
+}
+
+spec fn is_marker_at(marker: Marker, corner: Str, calls: [CitedCall]) -> Bool {
+  opaque
+  is_marker_among(marker, marking(corner, calls))
+}
+
+spec fn is_marker_among(marker: Marker, monuments: [CitedCall]) -> Bool {
+  match marker {
+    :marked(senior) => controls(senior, monuments)
+    :tied => is_dead_heat(monuments)
+    :unmarked => monuments.is_empty()
+  }
+}
+
+// It's the senior monument at one of the line's corners.
+spec fn holds_a_corner(monument: CitedCall, calls: [CitedCall]) -> Bool {
+  opaque
+  monument.call.marked_corner() is some(corner)
+    and is_corner_of(corner, calls)
+    and is_marker_at(:marked(monument), corner, calls)
+}
+
+spec fn is_same_monument(a: CitedCall, b: CitedCall) -> Bool {
+  says_the_same(a.call, b.call) and a.call.marked_corner() == b.call.marked_corner()
+}
+
 // It has all of the line's monuments at its corner, and some of them differ.
 spec fn is_right_at_corner(conflict: Conflict, calls: [CitedCall]) -> Bool {
   opaque
@@ -279,7 +383,8 @@ spec fn are_ruled_by_corner(conflicts: [Conflict], at_corners: ByCorner) -> Bool
 
 spec fn is_ruled_by_corner(conflict: Conflict, at_corners: ByCorner) -> Bool {
   opaque
-  match at_corners.get(conflict.corner) {
+  corner = conflict.corner else return false
+  match at_corners.get(corner) {
     some(together) => is_ruled_by_seniority(conflict.ruling, together)
     none => is_ruled_by_seniority(conflict.ruling, conflict.calls)
   }

@@ -80,7 +80,8 @@ pub fn look_up(parcel: ParcelId, options: Options = Options {}) -> Lookup fails 
 
   gathered = gather(parcel, options)
   filed = file_by_line(parcel, gathered.pages)
-  boundaries = line_up(parcel, filed, gathered.pages, options.tolerance)
+  monuments = parcel_monuments(filed, gathered.pages)
+  boundaries = line_up(parcel, filed, monuments, gathered.pages, options.tolerance)
   unheard = unheard_sides(parcel, filed, gathered)
   prove if gathered.gaps.is_empty() and unheard.is_empty() {
     hears_both_sides(boundaries, parcel, gathered)
@@ -97,8 +98,13 @@ pub fn look_up(parcel: ParcelId, options: Options = Options {}) -> Lookup fails 
 
   // The index may have matched another spelling of the parcel than the one that the calls use.
   if report.boundaries.is_empty() { report.gaps.push(:no_calls) }
-  report.walk =
-    walk(parcel, report.boundaries, gathered.pages, is_provisional: not report.gaps.is_empty())
+  report.walk = walk(
+    parcel,
+    report.boundaries,
+    monuments,
+    gathered.pages,
+    is_provisional: not report.gaps.is_empty(),
+  )
   proof corners_are_settled(report.boundaries, parcel, gathered.pages, options.tolerance)
   proof walk_cites_the_pages(report.walk, report.boundaries, parcel, gathered.pages)
   if report.gaps.is_empty() { :complete(report) } else { :provisional(report) }

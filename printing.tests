@@ -172,7 +172,7 @@ test "a document's parties are printed only if both are known" {
 }
 
 test "a line says that it has no conflicts only if it has none" {
-  boundary = weigh(Line { adjoiner: "B", leg: "creek" }, [cite(feet(1), deed(1950))])
+  boundary = weigh_alone([cite(feet(1), deed(1950))], line: Line { adjoiner: "B", leg: "creek" })
   expect boundary_lines(boundary, is_provisional: true, tolerance: Tolerance {})[3..]
     == ["  No conflicts among the calls that were compared."]
   expect boundary_lines(boundary, is_provisional: false, tolerance: Tolerance {}) == [
@@ -216,10 +216,11 @@ test "a provisional report begins with its gaps" {
 }
 
 test "a tie names no winner" {
-  boundary = weigh(Line { adjoiner: none, leg: "road" }, [
-    cite(feet(1), deed(1950)),
-    cite(feet(2), deed(1950)),
-  ])
+  boundary = weigh_alone([cite(feet(1), deed(1950)), cite(feet(2), deed(1950))], line: Line {
+    adjoiner: none,
+    leg: "road",
+  })
+
   lines = boundary_lines(boundary, is_provisional: false, tolerance: Tolerance {})
   expect lines[1] == "Unshared line (road)" and lines[2] == "  No call controls."
   expect boundary.conflicts[0].explanation().starts_with("No call controls")

@@ -2,20 +2,23 @@
 
 part of platdeed
 
-// Returns the senior monuments at the line's corners that no document gives with one of the rivals.
-// The controlling call is left out, since every weaker call is weighed against that anyway.
+// Returns the senior monuments at the line's corners that no document gives with one of the rivals,
+// in the line's order. The controlling call is left out, since every weaker call is weighed against
+// that anyway.
 fn unreached_by(
   rivals: [CitedCall],
   controlling: CitedCall?,
   calls: [CitedCall],
+  at_corners: ByCorner,
   tolerance: Tolerance,
 ) -> List<CitedCall> {
   proved require is_whole_rank(rivals, calls) and is_rank_in_order(rivals, calls)
+  proved require has_its_monuments(calls, at_corners)
   claim are_the_unreached(result, rivals, controlling, calls, tolerance)
 
   winner = controlling else return []
   if not rivals.any(rival => rival.call is :course(_) | :distance(_)) { return [] }
-  others = corner_monuments(calls).filter(monument => monument != winner)
+  others = senior_monuments(calls, at_corners).filter(monument => monument != winner)
   if others.is_empty() { return [] }
 
   // These keep a line with thousands of documents from having every pair of its calls tried.
@@ -70,46 +73,7 @@ fn unreached_by(
     }
   }
 
-  unreached
-}
-
-// Returns the senior monument at each of the line's corners, but none for a corner that's tied.
-fn corner_monuments(calls: [CitedCall]) -> List<CitedCall> {
-  claim every monument in result { calls.has(monument) and holds_a_corner(monument, calls) }
-  claim every monument in calls {
-    not holds_a_corner(monument, calls) or result.any(found => is_same_monument(found, monument))
-  }
-
-  if calls.all(cited => cited.call.marked_corner() is none) { return [] }
-  corners = corners_of(calls)
-  by_corner = calls
-    .filter(cited => cited.call.marks_any(corners))
-    .group_by(cited => cited.call.marked_corner())
-  prove every place, together in by_corner {
-    are_all_at(place, together, calls) and place is some(corner) and is_corner_of(corner, calls)
-  }
-
-  prove every monument in calls {
-    if holds_a_corner(monument, calls) { by_corner.has(monument.call.marked_corner()) }
-  }
-
-  seniors = by_corner.filter_map((place, together) => {
-    senior = controlling_call(together)
-    proof corner_has_one_holder(senior, place, together, calls)
-    senior
-  })
-
-  prove every place, together in by_corner {
-    every monument in calls {
-      if holds_a_corner(monument, calls) and monument.call.marked_corner() == place {
-        any found in seniors { is_same_monument(found, monument) }
-      }
-    }
-  } by {
-    corner_has_one_holder(controlling_call(together), place, together, calls)
-  }
-
-  seniors
+  unreached.sorted_by(monument => (monument.priority(), monument.call.marked_corner() else ""))
 }
 
 // The monuments on a line, by what each is and the corner that it gives.
@@ -208,16 +172,4 @@ spec fn is_unreached(
     rival.call is :course(_) | :distance(_)
       and not one_document_gives(rival.call, monument.call, calls, tolerance)
   }
-}
-
-// It's the senior monument at one of the line's corners.
-spec fn holds_a_corner(monument: CitedCall, calls: [CitedCall]) -> Bool {
-  opaque
-  monument.call.marked_corner() is some(corner)
-    and is_corner_of(corner, calls)
-    and is_marker_at(:marked(monument), corner, calls)
-}
-
-spec fn is_same_monument(a: CitedCall, b: CitedCall) -> Bool {
-  says_the_same(a.call, b.call) and a.call.marked_corner() == b.call.marked_corner()
 }

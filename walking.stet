@@ -2,9 +2,6 @@
 
 part of platdeed
 
-// A corner's controlling monument. It's `:tied` if the earliest there differ and neither is senior.
-pub type Marker = marked(CitedCall) | tied | unmarked
-
 // One line, as it's walked. `bearing` is in the direction of travel, so it may be the reverse of
 // the `course` that's cited. `length` is what `distance` says, and `marker` is what stands at
 // `end`.
@@ -42,7 +39,14 @@ pub data Obstacle { line: Line, flaw: Flaw }
 // three or more.
 pub type Walk = described(Description) | blocked(List<Obstacle>) | no_ring | no_corners
 
-fn walk(parcel: Str, boundaries: [Boundary], pages: [FetchedPage], is_provisional: Bool) -> Walk {
+fn walk(
+  parcel: Str,
+  boundaries: [Boundary],
+  at_corners: ByCorner,
+  pages: [FetchedPage],
+  is_provisional: Bool,
+) -> Walk {
+  proved require every boundary in boundaries { has_its_monuments(boundary.calls, at_corners) }
   claim is_rightly_walked(result, boundaries)
   claim if result is :described(description) { description.is_provisional == is_provisional }
 
@@ -52,7 +56,7 @@ fn walk(parcel: Str, boundaries: [Boundary], pages: [FetchedPage], is_provisiona
   obstacles = boundaries.flat_map(boundary => boundary.obstacles())
   prove are_the_obstacles(obstacles, boundaries)
   if not obstacles.is_empty() { return :blocked(obstacles) }
-  steps = clockwise_ring(boundaries) else return :no_ring
+  steps = clockwise_ring(boundaries, at_corners) else return :no_ring
   :described(Description {
     beginning: steps[0].start,
     steps,
@@ -92,7 +96,8 @@ fn Boundary.flaws(self) -> List<Flaw> {
 fn Boundary.has_rank(self, rank: Rank) -> Bool { @calls.any(cited => cited.call.rank() == rank) }
 
 // Returns the line as it's walked from each of its ends, or nothing if it has a flaw.
-fn Boundary.both_ways(self) -> List<Step> {
+fn Boundary.both_ways(self, at_corners: ByCorner) -> List<Step> {
+  proved require has_its_monuments(@calls, at_corners)
   claim every step in result { walks(step, self) }
 
   course = senior_call(@calls, :course) else return []
@@ -101,7 +106,10 @@ fn Boundary.both_ways(self) -> List<Step> {
   [written, written.reversed()].filter_map(run => {
     (start, end) = (try run.start, try run.end)
     bearing = Course { ..run, start: none, end: none }
-    Step { line: @line, start, end, bearing, length, course, distance, marker: @marker_at(end) }
+    marker = marker_at(end, at_corners)
+    proof senior_course_fixes_the_corners(course, @calls)
+    proof marker_is_the_lines(marker, end, @calls, at_corners)
+    Step { line: @line, start, end, bearing, length, course, distance, marker }
   })
 }
 
@@ -115,24 +123,17 @@ fn Course.reversed(self) -> Course {
   }
 }
 
-// A line has every monument that's at one of its corners.
-fn Boundary.marker_at(self, corner: Corner) -> Marker {
-  claim is_marker_at(result, corner, @calls)
-
-  monuments = @calls.filter(cited => cited.call.marked_corner() == corner)
-  if monuments.is_empty() { return :unmarked }
-  :marked(controlling_call(monuments) else return :tied)
-}
-
 // Returns none unless the lines form one ring of three or more corners.
-fn clockwise_ring(boundaries: [Boundary]) -> List<Step>? {
+fn clockwise_ring(boundaries: [Boundary], at_corners: ByCorner) -> List<Step>? {
+  proved require every boundary in boundaries { has_its_monuments(boundary.calls, at_corners) }
   claim if result is some(steps) { walks_each_line_once(steps, boundaries) and is_ring(steps) }
   claim if result is some(steps) {
     every step in steps { steps[0].start <= step.start }
   }
 
   lines = Set.of(boundaries.map(boundary => boundary.line))
-  exits = boundaries.flat_map(boundary => boundary.both_ways()).group_by(step => step.start)
+  exits =
+    boundaries.flat_map(boundary => boundary.both_ways(at_corners)).group_by(step => step.start)
   prove every _, ways in exits {
     every step in ways {
       any boundary in boundaries { walks(step, boundary) }
@@ -285,16 +286,6 @@ spec fn walks(step: Step, boundary: Boundary) -> Bool {
     and is_same_course(written, Course { ..step.bearing, start: step.start, end: step.end })
     and step.distance.call == :distance(step.length)
     and is_marker_at(step.marker, step.end, boundary.calls)
-}
-
-spec fn is_marker_at(marker: Marker, corner: Str, calls: [CitedCall]) -> Bool {
-  opaque
-  monuments = calls.filter(cited => marks(cited.call, corner))
-  match marker {
-    :marked(senior) => controls(senior, monuments)
-    :tied => is_dead_heat(monuments)
-    :unmarked => monuments.is_empty()
-  }
 }
 
 // Each call of a description is on the page that it cites, and no page has a senior one in its

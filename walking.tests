@@ -1,14 +1,12 @@
-import ./lookups { add_deed, along, complete_report, disputed }
-import ./samples { acres, cite, deed, feet, marker, meters, run }
+import ./lookups { add_deed, along, complete_report, disputed, line_with_b, look_up_a, shared }
+import ./samples { acres, feet, marker, meters, run }
 
 // Walks a parcel that has a line of one length for each course.
 fn walk_courses(courses: [Call], length: Call = feet(100)) -> Walk {
-  boundaries = List.filled_by(courses.size, at => {
-    calls = [courses[at], length].map(call => cite(call, deed(1950)))
-    weigh(Line { adjoiner: none, leg: "{at}" }, calls)
-  })
-
-  walk("A", boundaries, [], is_provisional: false)
+  var calls = List<LineCall>(), county = StandIn {}
+  for at, course in courses { calls += along("{at}", [course, length]) }
+  add_deed(edit county, "A-1", 1948, calls)
+  look_up_a(county).report().walk
 }
 
 fn Walk.route(self) -> List<Text> {
@@ -46,9 +44,10 @@ test "lines that aren't a single ring of three or more corners have no descripti
 }
 
 test "one monument's corner is enough to say why there's no description" {
-  boundary = weigh_deeds([[marker("oak", "1"), feet(100)]])
-  expect walk("A", [boundary], [], is_provisional: false)
-    == :blocked([Obstacle { line: boundary.line, flaw: :no_course }])
+  var county = StandIn {}
+  add_deed(edit county, "A-1", 1948, shared([marker("oak", "1"), feet(100)]))
+  expect look_up_a(county).report().walk
+    == :blocked([Obstacle { line: line_with_b, flaw: :no_course }])
 }
 
 fn Walk.figures(self) -> (F64, F64, F64)? {

@@ -33,20 +33,21 @@ proof fn line_has_its_calls(
   boundary: Boundary,
   own: [CitedCall],
   filed: Filed,
-  corners: Set<Corner>,
   monuments: ByCorner,
   parcel: Str,
   pages: [FetchedPage],
 ) {
   require is_as_filed(filed, parcel, pages),
     filed.get(boundary.line) is some(found) and found == own
-  require is_by_corner(monuments), are_the_monuments(monuments, corners, pages)
-  require are_the_corners(corners, filed)
+  require is_by_corner(monuments), are_the_monuments(monuments, filed, pages)
   require are_weighed_with(boundary.calls, own, monuments)
   claim has_its_calls(boundary, own, parcel, pages)
   claim has_its_corners(boundary, own)
 
-  prove every corner: Corner { not is_corner_of(corner, own) or corners.has(corner) }
+  prove every corner: Corner {
+    not is_corner_of(corner, own) or is_parcel_corner(corner, filed)
+  }
+
   prove every cited in own { is_filed_under(cited, boundary.line, parcel, pages) }
   prove every cited in own {
     if cited.call.marked_corner() is some(corner) and is_corner_of(corner, own) {
@@ -78,7 +79,7 @@ proof fn line_has_its_calls(
     }
   } by {
     if call.says.marked_corner() is some(corner) {
-      prove corners.has(corner)
+      prove is_parcel_corner(corner, filed)
       prove monuments.get(corner) is some(together) and together.has(citation(call, fetched))
     }
   }
@@ -87,13 +88,11 @@ proof fn line_has_its_calls(
 proof fn corners_are_ruled(
   boundaries: [Boundary],
   filed: Filed,
-  corners: Set<Corner>,
   monuments: ByCorner,
   pages: [FetchedPage],
   tolerance: Tolerance,
 ) {
-  require are_the_corners(corners, filed)
-  require is_by_corner(monuments), are_the_monuments(monuments, corners, pages)
+  require is_by_corner(monuments), are_the_monuments(monuments, filed, pages)
   require every line, _ in filed { boundaries.any(boundary => boundary.line == line) }
   require every boundary in boundaries {
     filed.get(boundary.line) is some(own) and has_its_corners(boundary, own)
@@ -110,7 +109,7 @@ proof fn corners_are_ruled(
   prove every boundary in boundaries {
     every conflict in boundary.conflicts {
       if conflict.corner is some(corner) {
-        if corners.has(corner) {
+        if is_parcel_corner(corner, filed) {
           is_ruled_by_seniority(conflict.ruling, fetched_at(corner, pages))
         } else {
           is_ruled_by_seniority(conflict.ruling, conflict.calls)
@@ -119,22 +118,22 @@ proof fn corners_are_ruled(
     }
   } by {
     prove is_right_at_corner(conflict, boundary.calls)
-    corner_is_ruled(conflict, corners, monuments, pages)
+    corner_is_ruled(conflict, filed, monuments, pages)
   }
 }
 
 proof fn corner_is_ruled(
   conflict: Conflict,
-  corners: Set<Corner>,
+  filed: Filed,
   monuments: ByCorner,
   pages: [FetchedPage],
 ) {
-  require is_by_corner(monuments), are_the_monuments(monuments, corners, pages)
+  require is_by_corner(monuments), are_the_monuments(monuments, filed, pages)
   require is_ruled_by_corner(conflict, monuments)
   require conflict.corner is some(corner)
     and any cited in conflict.calls { marks(cited.call, corner) and is_on_cited_page(cited, pages) }
   claim if conflict.corner is some(corner) {
-    if corners.has(corner) {
+    if is_parcel_corner(corner, filed) {
       is_ruled_by_seniority(conflict.ruling, fetched_at(corner, pages))
     } else {
       is_ruled_by_seniority(conflict.ruling, conflict.calls)
@@ -142,7 +141,7 @@ proof fn corner_is_ruled(
   }
 
   corner = conflict.corner else return
-  prove monuments.has(corner) == corners.has(corner)
+  prove monuments.has(corner) == is_parcel_corner(corner, filed)
   together = monuments.get(corner) else return
   prove every cited in together { marks(cited.call, corner) and is_on_cited_page(cited, pages) }
   order_changes_no_ruling(conflict.ruling, together, fetched_at(corner, pages))

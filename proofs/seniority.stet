@@ -90,38 +90,70 @@ proof fn monuments_add_no_corner(calls: [CitedCall], own: [CitedCall]) {
   }
 }
 
-// The calls are all of the line's monuments at one of its corners, and `senior` rules them.
-proof fn corner_has_one_holder(
-  senior: CitedCall?,
-  place: Corner?,
-  together: [CitedCall],
+// What holds a corner among the parcel's monuments holds it on each of its lines.
+proof fn marker_is_the_lines(
+  marker: Marker,
+  corner: Corner,
   calls: [CitedCall],
+  at_corners: ByCorner,
 ) {
-  require are_all_at(place, together, calls), place is some(corner) and is_corner_of(corner, calls)
-  require match senior {
-    some(winner) => controls(winner, together)
-    none => together.is_empty() or is_dead_heat(together)
-  }
+  require has_its_monuments(calls, at_corners), is_corner_of(corner, calls)
+  require is_marker_among(marker, at_corners.get(corner) else [])
+  claim is_marker_at(marker, corner, calls)
 
-  claim if senior is some(winner) { calls.has(winner) and holds_a_corner(winner, calls) }
+  prove have_the_same_calls(at_corners.get(corner) else [], marking(corner, calls))
+}
+
+proof fn corner_has_one_holder(
+  marker: Marker,
+  corner: Corner,
+  calls: [CitedCall],
+  at_corners: ByCorner,
+) {
+  require has_its_monuments(calls, at_corners), is_corner_of(corner, calls)
+  require is_marker_among(marker, at_corners.get(corner) else [])
+  claim if marker is :marked(senior) { calls.has(senior) and holds_a_corner(senior, calls) }
   claim every monument in calls {
-    if holds_a_corner(monument, calls) and monument.call.marked_corner() == place {
-      senior is some(winner) and is_same_monument(winner, monument)
+    if holds_a_corner(monument, calls) and marks(monument.call, corner) {
+      marker is :marked(senior) and is_same_monument(senior, monument)
     }
   }
 
-  corner = place else return
-  there = calls.filter(cited => marks(cited.call, corner))
-  prove have_the_same_calls(there, together)
-  prove every monument in calls { controls(monument, there) == controls(monument, together) }
-
+  marker_is_the_lines(marker, corner, calls, at_corners)
+  there = marking(corner, calls)
+  prove is_marker_among(marker, there)
   prove every monument in calls {
-    if controls(monument, together) {
-      senior is some(winner) and is_same_monument(winner, monument)
+    if controls(monument, there) {
+      marker is :marked(senior) and is_same_monument(senior, monument)
     }
   } by {
-    if senior is some(winner) { seniors_agree(winner, monument, together) }
+    if marker is :marked(senior) { seniors_agree(senior, monument, there) }
   }
+}
+
+proof fn line_has_its_monuments(calls: [CitedCall], own: [CitedCall], at_corners: ByCorner) {
+  require is_by_corner(at_corners), are_weighed_with(calls, own, at_corners)
+  claim has_its_monuments(calls, at_corners)
+
+  prove have_the_same_calls(of_rank(calls, :course), of_rank(own, :course))
+  prove every course in calls {
+    is_senior_course(course, calls) == is_senior_course(course, own)
+  } by {
+    order_changes_no_senior(course, of_rank(calls, :course), of_rank(own, :course))
+  }
+
+  prove every corner: Corner {
+    is_off_the_line(corner, calls) == is_off_the_line(corner, own)
+  }
+
+  prove every corner: Corner { not is_corner_of(corner, calls) or is_corner_of(corner, own) }
+}
+
+proof fn order_changes_no_monuments(calls: [CitedCall], found: [CitedCall], at_corners: ByCorner) {
+  require have_the_same_calls(calls, found), has_its_monuments(found, at_corners)
+  claim has_its_monuments(calls, at_corners)
+
+  monuments_add_no_corner(calls, found)
 }
 
 proof fn same_monument_has_same_witnesses(

@@ -15,8 +15,18 @@ pub proof fn tolerance_changes_no_control(
   one: Tolerance,
   other: Tolerance,
 ) {
-  claim weigh(line, found, one).calls == weigh(line, found, other).calls
-  claim weigh(line, found, one).controlling == weigh(line, found, other).controlling
+  claim every at_corners: ByCorner {
+    if has_its_monuments(found, at_corners) {
+      weigh(line, found, at_corners, one).calls == weigh(line, found, at_corners, other).calls
+    }
+  }
+
+  claim every at_corners: ByCorner {
+    if has_its_monuments(found, at_corners) {
+      weigh(line, found, at_corners, one).controlling
+        == weigh(line, found, at_corners, other).controlling
+    }
+  }
 }
 
 // Equally senior calls that aren't tied mean the same, so it doesn't matter which is measured from.
