@@ -7,7 +7,7 @@ part of platdeed
 pub type Ruling = by_rank(CitedCall) | by_seniority(CitedCall) | tied
 
 // The calls of one rank that are in doubt, senior first. They differ beyond tolerance, or no
-// document shows that they fit the line's controlling call or the monuments at its corners.
+// document gives one of them with the line's controlling call, or with a monument at its corners.
 // `unreached` has each such monument other than the controlling call. A conflict with a `corner`
 // has just the line's monuments at that corner, and is ruled among the corner's.
 pub data Conflict {
@@ -95,8 +95,8 @@ fn weigh(line: Line, found: [CitedCall], at_corners: ByCorner, tolerance: Tolera
   claim reports_every_disagreement(result, tolerance)
   claim reports_all_beyond_tolerance(result, tolerance)
   claim reports_every_corner(result.conflicts, result.calls)
-  claim reports_every_misfit(result, tolerance)
-  claim reaches_every_monument(result, tolerance)
+  claim reports_all_not_given_with_winner(result, tolerance)
+  claim reports_all_not_given_with_corners(result, tolerance)
   claim reports_only_real_conflicts(result, tolerance)
   claim is_in_order(result)
   claim result.calls == strongest_first(found)
@@ -126,13 +126,13 @@ fn weigh(line: Line, found: [CitedCall], at_corners: ByCorner, tolerance: Tolera
           and controlling is some(winner)
           and is_same_monument(winner, monument) {
         outranks(winner.call, cited.call)
-          and one_document_gives(cited.call, winner.call, calls, tolerance)
-            == one_document_gives(cited.call, monument.call, calls, tolerance)
+          and is_given_with(cited.call, winner.call, calls, tolerance)
+            == is_given_with(cited.call, monument.call, calls, tolerance)
       }
     }
   } by {
     if controlling is some(winner) {
-      same_monument_has_same_witnesses(cited.call, winner, monument, calls, tolerance)
+      same_monument_has_same_givers(cited.call, winner, monument, calls, tolerance)
     }
   }
 
@@ -186,13 +186,13 @@ fn conflicts_by_rank(
 
   claim every cited in calls {
     if controlling is some(winner) and outranks(winner.call, cited.call) {
-      one_document_gives(cited.call, winner.call, calls, tolerance)
+      is_given_with(cited.call, winner.call, calls, tolerance)
         or any conflict in result { conflict.calls.has(cited) }
     }
   }
 
   claim every cited in calls {
-    if misses_another_monument(cited, controlling, calls, tolerance) {
+    if is_not_given_with_a_corner(cited, controlling, calls, tolerance) {
       any conflict in result { conflict.calls.has(cited) }
     }
   }
@@ -235,13 +235,14 @@ fn conflict_of_rank(
     if cited.call.rank() == rank
         and controlling is some(winner)
         and outranks(winner.call, cited.call) {
-      one_document_gives(cited.call, winner.call, calls, tolerance)
+      is_given_with(cited.call, winner.call, calls, tolerance)
         or (result is some(conflict) and conflict.calls.has(cited))
     }
   }
 
   claim every cited in calls {
-    if cited.call.rank() == rank and misses_another_monument(cited, controlling, calls, tolerance) {
+    if cited.call.rank() == rank
+        and is_not_given_with_a_corner(cited, controlling, calls, tolerance) {
       result is some(conflict) and conflict.calls.has(cited)
     }
   }
@@ -256,21 +257,90 @@ fn conflict_of_rank(
     disagreement_is_mutual(a.call, b.call, controlling, calls, tolerance)
   }
 
-  unreached = unreached_by(rivals, controlling, calls, at_corners, tolerance)
-  if unreached.is_empty() and not is_in_doubt(rivals, controlling, calls, tolerance) { return none }
+  differ = rivals_differ(rivals, controlling, calls, tolerance)
+  unreached = unreached_by(rivals, differ, controlling, calls, at_corners, tolerance)
+  if unreached.is_empty() and not is_in_doubt(rivals, differ, controlling, calls, tolerance) {
+    return none
+  }
+
   Conflict { rank, calls: rivals, ruling: ruling_on(rank, controlling), unreached }
 }
 
-// Says whether two rivals on one subject differ beyond tolerance, or none of those on some subject
-// is confirmed. Monuments that all give corners are left to the conflicts at those corners.
+// Returns the senior monuments at the line's corners that some rival isn't given with, in the
+// line's order. The controlling call is left out, since `is_in_doubt` asks about that.
+fn unreached_by(
+  rivals: [CitedCall],
+  differ: Bool,
+  controlling: CitedCall?,
+  calls: [CitedCall],
+  at_corners: ByCorner,
+  tolerance: Tolerance,
+) -> List<CitedCall> {
+  proved require is_whole_rank(rivals, calls) and is_rank_in_order(rivals, calls)
+  proved require has_its_monuments(calls, at_corners)
+  proved require differ == some_differ(rivals, controlling, calls, tolerance)
+  claim are_the_unreached(result, rivals, controlling, calls, tolerance)
+
+  winner = controlling else return []
+  if not rivals.any(rival => rival.call is :course(_) | :distance(_)) { return [] }
+  others = senior_monuments(calls, at_corners).filter(monument => monument != winner)
+  if others.is_empty() { return [] }
+  proof rivals_agree_or_differ(rivals, controlling, calls, tolerance)
+  unreached = not_given_with(rivals, differ, others, controlling, calls, tolerance)
+  prove every monument in others {
+    unreached.has(monument) == is_unreached(monument, rivals, calls, tolerance)
+  }
+
+  prove every monument in calls {
+    every found in others {
+      if is_unreached(monument, rivals, calls, tolerance) and is_same_monument(found, monument) {
+        is_unreached(found, rivals, calls, tolerance)
+      }
+    }
+  } by {
+    prove every rival in rivals {
+      is_given_with(rival.call, found.call, calls, tolerance)
+        == is_given_with(rival.call, monument.call, calls, tolerance)
+    } by {
+      same_monument_has_same_givers(rival.call, found, monument, calls, tolerance)
+    }
+  }
+
+  prove are_the_unreached(unreached, rivals, controlling, calls, tolerance)
+  unreached.sorted_by(monument => (monument.priority(), monument.call.marked_corner() else ""))
+}
+
+// Says whether the rivals differ, or some rival isn't given with the controlling call.
 fn is_in_doubt(
+  rivals: [CitedCall],
+  differ: Bool,
+  controlling: CitedCall?,
+  calls: [CitedCall],
+  tolerance: Tolerance,
+) -> Bool {
+  proved require is_whole_rank(rivals, calls) and is_rank_in_order(rivals, calls)
+  proved require differ == some_differ(rivals, controlling, calls, tolerance)
+  claim result == has_doubtful_call(rivals, controlling, calls, tolerance)
+
+  if differ { return true }
+  winner = controlling else return false
+  if rivals.all(rival => rival.call is :monument(_)) { return false }
+  proof rivals_agree_or_differ(rivals, controlling, calls, tolerance)
+  missed = not_given_with(rivals, differ, [winner], controlling, calls, tolerance)
+  prove missed.is_empty() == not missed.has(winner)
+  not missed.is_empty()
+}
+
+// Says whether two rivals on one subject differ beyond tolerance. Monuments that all give corners
+// are left to the conflicts at those corners.
+fn rivals_differ(
   rivals: [CitedCall],
   controlling: CitedCall?,
   calls: [CitedCall],
   tolerance: Tolerance,
 ) -> Bool {
   proved require is_whole_rank(rivals, calls) and is_rank_in_order(rivals, calls)
-  claim result == has_doubtful_call(rivals, controlling, calls, tolerance)
+  claim result == some_differ(rivals, controlling, calls, tolerance)
 
   prove every a in rivals {
     every b in rivals {
@@ -282,34 +352,7 @@ fn is_in_doubt(
 
   if rivals.all(rival => rival.call is :monument(_)) { return has_unplaced_contradiction(rivals) }
   proof tolerance_excuses_just_these(rivals, controlling, calls, tolerance)
-  if has_disagreement(rivals, controlling) and not are_all_tolerated(rivals, tolerance) {
-    return true
-  }
-
-  confirmed = confirmed_among(rivals, controlling, calls, tolerance)
-  subjects = Set.of(confirmed.map(cited => subject_of(cited.call, controlling)))
-  prove every a in rivals {
-    every b in rivals {
-      subject_of(a.call, controlling) != subject_of(b.call, controlling)
-        or count_as_one(a.call, b.call, calls, tolerance)
-    }
-  }
-
-  prove every a in rivals {
-    subjects.has(subject_of(a.call, controlling)) == any b in confirmed {
-      subject_of(b.call, controlling) == subject_of(a.call, controlling)
-    }
-  }
-
-  // The rivals on a subject count as one, so a document that confirms any of them confirms them
-  // all.
-  prove every a in rivals {
-    subjects.has(subject_of(a.call, controlling))
-      == not (controlling is some(winner)
-        and not one_document_gives(a.call, winner.call, calls, tolerance))
-  }
-
-  rivals.any(rival => not subjects.has(subject_of(rival.call, controlling)))
+  has_disagreement(rivals, controlling) and not are_all_tolerated(rivals, tolerance)
 }
 
 // Says whether a monument with no corner differs from any other.
@@ -345,60 +388,6 @@ fn has_disagreement(rivals: [CitedCall], controlling: CitedCall?) -> Bool {
     .any((_, group) => has_contradiction(group))
 }
 
-// Returns the rivals whose documents give the controlling call too, or all of them in a tie. Calls
-// of different ranks can't be compared without a survey, so "200 feet to an iron pin" is the only
-// sign of a fit.
-fn confirmed_among(
-  rivals: [CitedCall],
-  controlling: CitedCall?,
-  calls: [CitedCall],
-  tolerance: Tolerance,
-) -> List<CitedCall> {
-  proved require is_whole_rank(rivals, calls)
-  claim every cited in result { rivals.has(cited) }
-  claim every a in rivals {
-    if controlling is some(winner)
-        and result.any(b => count_as_one(b.call, a.call, calls, tolerance)) {
-      one_document_gives(a.call, winner.call, calls, tolerance)
-    }
-  }
-
-  claim every a in rivals {
-    (any b in result {
-      subject_of(b.call, controlling) == subject_of(a.call, controlling)
-    })
-      or (controlling is some(winner)
-        and not one_document_gives(a.call, winner.call, calls, tolerance))
-  }
-
-  winner = controlling else return copy rivals
-  agreeing = calls.filter(cited => cited.call.is_within(tolerance, winner.call))
-  witnesses = Set.of(agreeing.map(cited => cited.document.id))
-  prove every b in agreeing { calls.has(b) and are_close(b.call, winner.call, tolerance) }
-  prove every a in calls {
-    witnesses.has(a.document.id) == any b in agreeing { a.document.id == b.document.id }
-  }
-
-  prove every a in calls {
-    every b in calls {
-      if count_as_one(b.call, a.call, calls, tolerance) {
-        b.call.rank() == a.call.rank()
-          and subject_of(b.call, controlling) == subject_of(a.call, controlling)
-      }
-    }
-  } by {
-    one_call_has_one_subject(b.call, a.call, controlling, calls, tolerance)
-  }
-
-  prove every a in calls {
-    witnesses.has(a.document.id) == any b in calls {
-      a.document.id == b.document.id and are_close(b.call, winner.call, tolerance)
-    }
-  }
-
-  rivals.filter(rival => witnesses.has(rival.document.id))
-}
-
 // Returns the parcel that a call is about, or none if it's about the line. An area is about the
 // line unless a stronger call controls that.
 fn subject_of(call: Call, controlling: CitedCall?) -> ParcelId? {
@@ -419,8 +408,8 @@ spec fn is_rightly_weighed(boundary: Boundary, tolerance: Tolerance) -> Bool {
     and reports_every_disagreement(boundary, tolerance)
     and reports_all_beyond_tolerance(boundary, tolerance)
     and reports_every_corner(boundary.conflicts, boundary.calls)
-    and reports_every_misfit(boundary, tolerance)
-    and reaches_every_monument(boundary, tolerance)
+    and reports_all_not_given_with_winner(boundary, tolerance)
+    and reports_all_not_given_with_corners(boundary, tolerance)
     and reports_only_real_conflicts(boundary, tolerance)
     and is_in_order(boundary)
 }
@@ -488,11 +477,6 @@ spec fn disagree_beyond(
   disagree(a, b, controlling) and not are_tolerated(a, b, calls, tolerance)
 }
 
-spec fn count_as_one(a: Call, b: Call, calls: [CitedCall], tolerance: Tolerance) -> Bool {
-  opaque
-  says_the_same(a, b) or are_tolerated(a, b, calls, tolerance)
-}
-
 // Two neighbors' own areas can both be right, once some stronger call has fixed their line.
 spec fn disagree(a: Call, b: Call, controlling: CitedCall?) -> Bool {
   are_of_two_parcels = a is :area(one) and b is :area(other) and one.parcel != other.parcel
@@ -500,41 +484,25 @@ spec fn disagree(a: Call, b: Call, controlling: CitedCall?) -> Bool {
   are_at_odds(a, b) and not (are_of_two_parcels and is_line_fixed)
 }
 
-// A call that's outranked is in a conflict, unless one document gives both it and the winner.
-spec fn reports_every_misfit(boundary: Boundary, tolerance: Tolerance) -> Bool {
+// A call that's outranked is in a conflict, unless it's given with the winner.
+spec fn reports_all_not_given_with_winner(boundary: Boundary, tolerance: Tolerance) -> Bool {
   every cited in boundary.calls {
     if boundary.controlling is some(winner) and outranks(winner.call, cited.call) {
-      one_document_gives(cited.call, winner.call, boundary.calls, tolerance)
+      is_given_with(cited.call, winner.call, boundary.calls, tolerance)
         or any conflict in boundary.conflicts { conflict.calls.has(cited) }
     }
   }
 }
 
-// On a line that isn't tied, a course or a distance is in a conflict unless, for each of the line's
-// corners, some document gives both it and the senior monument there.
-spec fn reaches_every_monument(boundary: Boundary, tolerance: Tolerance) -> Bool {
+// On a line that isn't tied, a course or a distance is in a conflict unless it's given with the
+// senior monument at each of the line's corners.
+spec fn reports_all_not_given_with_corners(boundary: Boundary, tolerance: Tolerance) -> Bool {
   boundary.controlling is none or every cited in boundary.calls {
     every monument in boundary.calls {
       if cited.call is :course(_) | :distance(_) and holds_a_corner(monument, boundary.calls) {
-        one_document_gives(cited.call, monument.call, boundary.calls, tolerance)
+        is_given_with(cited.call, monument.call, boundary.calls, tolerance)
           or any conflict in boundary.conflicts { conflict.calls.has(cited) }
       }
-    }
-  }
-}
-
-spec fn one_document_gives(
-  one: Call,
-  winner: Call,
-  calls: [CitedCall],
-  tolerance: Tolerance,
-) -> Bool {
-  opaque
-  any a in calls {
-    any b in calls {
-      a.document.id == b.document.id
-        and count_as_one(a.call, one, calls, tolerance)
-        and are_close(b.call, winner, tolerance)
     }
   }
 }
@@ -562,6 +530,69 @@ spec fn is_real(
       or has_doubtful_call(conflict.calls, controlling, calls, tolerance))
 }
 
+// They're the monuments that some rival isn't shown to reach, apart from the controlling one.
+spec fn are_the_unreached(
+  unreached: [CitedCall],
+  rivals: [CitedCall],
+  controlling: CitedCall?,
+  calls: [CitedCall],
+  tolerance: Tolerance,
+) -> Bool {
+  opaque
+  winner = controlling else return unreached.is_empty()
+  (every monument in unreached {
+    calls.has(monument) and monument != winner and is_unreached(monument, rivals, calls, tolerance)
+  })
+    and every monument in calls {
+      if is_unreached(monument, rivals, calls, tolerance) {
+        is_same_monument(winner, monument)
+          or any found in unreached { is_same_monument(found, monument) }
+      }
+    }
+}
+
+spec fn is_not_given_with_a_corner(
+  cited: CitedCall,
+  controlling: CitedCall?,
+  calls: [CitedCall],
+  tolerance: Tolerance,
+) -> Bool {
+  opaque
+  controlling is some(winner)
+    and cited.call is :course(_) | :distance(_)
+    and any monument in calls {
+      holds_a_corner(monument, calls)
+        and not is_same_monument(winner, monument)
+        and not is_given_with(cited.call, monument.call, calls, tolerance)
+    }
+}
+
+spec fn is_unreached(
+  monument: CitedCall,
+  rivals: [CitedCall],
+  calls: [CitedCall],
+  tolerance: Tolerance,
+) -> Bool {
+  holds_a_corner(monument, calls) and any rival in rivals {
+    rival.call is :course(_) | :distance(_)
+      and not is_given_with(rival.call, monument.call, calls, tolerance)
+  }
+}
+
+spec fn some_differ(
+  rivals: [CitedCall],
+  controlling: CitedCall?,
+  calls: [CitedCall],
+  tolerance: Tolerance,
+) -> Bool {
+  opaque
+  any cited in rivals {
+    cited.call.marked_corner() is none and any other in rivals {
+      disagree_beyond(other.call, cited.call, controlling, calls, tolerance)
+    }
+  }
+}
+
 spec fn has_doubtful_call(
   rivals: [CitedCall],
   controlling: CitedCall?,
@@ -575,7 +606,7 @@ spec fn has_doubtful_call(
     })
       or (controlling is some(winner)
         and cited.call is not :monument(_)
-        and not one_document_gives(cited.call, winner.call, calls, tolerance))
+        and not is_given_with(cited.call, winner.call, calls, tolerance))
   }
 }
 

@@ -10,7 +10,7 @@ part lines
 part ranking
 part boundaries
 part corners
-part reaching
+part giving
 part areas
 part walking
 part measuring
@@ -22,7 +22,7 @@ part printing
 part proofs/pages
 part proofs/seniority
 part proofs/tolerating
-part proofs/vouching
+part proofs/giving
 
 must only panic explicitly
 

@@ -156,7 +156,7 @@ proof fn order_changes_no_monuments(calls: [CitedCall], found: [CitedCall], at_c
   monuments_add_no_corner(calls, found)
 }
 
-proof fn same_monument_has_same_witnesses(
+proof fn same_monument_has_same_givers(
   call: Call,
   one: CitedCall,
   other: CitedCall,
@@ -164,6 +164,6 @@ proof fn same_monument_has_same_witnesses(
   tolerance: Tolerance,
 ) {
   require is_same_monument(one, other), other.call is :monument(_)
-  claim one_document_gives(call, one.call, calls, tolerance)
-    == one_document_gives(call, other.call, calls, tolerance)
+  claim is_given_with(call, one.call, calls, tolerance)
+    == is_given_with(call, other.call, calls, tolerance)
 }

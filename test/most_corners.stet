@@ -1,7 +1,7 @@
 // Weighs as many plats as a lookup allows against the monuments at their lines' corners. The road
 // has many distances and two corners, and the creek has many corners and one distance, so neither
-// should take time that grows with the square of the plats. A line with many of both still does,
-// and isn't tried here.
+// should take time that grows with the square of the plats. A line with many of both still can,
+// if its distances differ beyond tolerance, and isn't tried here.
 
 import platdeed {
   Amount, Call, Corner, Course, Distance, Document, LineCall, Monument, Page, PageNumber, Recorder,
