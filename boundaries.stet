@@ -197,7 +197,23 @@ fn conflicts_by_rank(
     }
   }
 
-  Rank.all.filter_map(rank => conflict_of_rank(rank, calls, controlling, at_corners, tolerance))
+  conflicts =
+    Rank.all.filter_map(rank => conflict_of_rank(rank, calls, controlling, at_corners, tolerance))
+  prove every conflict in conflicts {
+    if is_right_winner { follows_the_line(conflict, controlling) }
+  } by {
+    ruling_follows_the_line(conflict, controlling, calls)
+  }
+
+  prove every cited in calls { Rank.all.has(cited.call.rank()) }
+  prove every cited in calls {
+    if conflict_of_rank(cited.call.rank(), calls, controlling, at_corners, tolerance)
+        is some(conflict) {
+      conflicts.has(conflict)
+    }
+  }
+
+  conflicts
 }
 
 fn conflict_of_rank(

@@ -76,6 +76,8 @@ fn givers_of(
   if call is :monument(it) and it.corner is not none {
     key = it.key()
     agreeing = (mentions.get((key, it.corner)) else []) + (mentions.get((key, none)) else [])
+    prove every b in agreeing { calls.has(b) and are_close(b.call, call, tolerance) }
+    prove every b in calls { not are_close(b.call, call, tolerance) or agreeing.has(b) }
     return Set.of(agreeing.map(cited => cited.document.id))
   }
 

@@ -23,6 +23,18 @@ proof fn seniors_agree(one: CitedCall, other: CitedCall, rivals: [CitedCall]) {
   claim rivals.has(one) and rivals.has(other) and not are_at_odds(one.call, other.call)
 }
 
+proof fn ruling_follows_the_line(conflict: Conflict, controlling: CitedCall?, calls: [CitedCall]) {
+  require if controlling is some(winner) { controls(winner, calls) }
+  require conflict.ruling == ruling_on(conflict.rank, controlling)
+  require every cited in conflict.calls { calls.has(cited) and cited.call.rank() == conflict.rank }
+  claim follows_the_line(conflict, controlling)
+
+  winner = controlling else return
+  prove every other in conflict.calls {
+    not beats(other, winner) and (beats(winner, other) or not are_at_odds(other.call, winner.call))
+  }
+}
+
 proof fn senior_courses_join_alike(one: CitedCall, other: CitedCall, calls: [CitedCall]) {
   require is_senior_course(one, calls), is_senior_course(other, calls)
   claim calls.has(one)
