@@ -34,16 +34,17 @@ pub fn Ruling.controlling(self) -> CitedCall? uses nothing {
   }
 }
 
+// Weighs each of the parcel's lines.
 fn line_up(
   parcel: Str,
   filed: Filed,
-  monuments: ByCorner,
+  at_corners: ByCorner,
   pages: [FetchedPage],
   tolerance: Tolerance,
 ) -> List<Boundary> {
   proved require is_as_filed(filed, parcel, pages)
-  proved require is_by_corner(monuments) and are_the_monuments(monuments, filed, pages)
-  claim every boundary in result { has_its_monuments(boundary.calls, monuments) }
+  proved require is_by_corner(at_corners) and are_the_monuments(at_corners, filed, pages)
+  claim every boundary in result { has_its_monuments(boundary.calls, at_corners) }
   claim every boundary in result { is_rightly_weighed(boundary, tolerance) }
   claim every boundary in result {
     filed.get(boundary.line) is some(own) and every cited in own { boundary.calls.has(cited) }
@@ -54,7 +55,7 @@ fn line_up(
   claim weighs_every_corner(result, parcel, pages)
   claim rules_every_corner(result, pages)
 
-  boundaries = filed.map((line, own) => weigh_line(line, own, monuments, tolerance))
+  boundaries = filed.map((line, own) => weigh_line(line, own, at_corners, tolerance))
 
   prove every boundary in boundaries {
     filed.get(boundary.line) is some(own)
@@ -62,25 +63,31 @@ fn line_up(
       and has_its_corners(boundary, own)
   } by {
     if filed.get(boundary.line) is some(own) {
-      line_has_its_calls(boundary, own, filed, monuments, parcel, pages)
+      line_has_its_calls(boundary, own, filed, at_corners, parcel, pages)
     }
   }
 
-  proof corners_are_ruled(boundaries, filed, monuments, pages, tolerance)
+  proof corners_are_ruled(boundaries, filed, at_corners, pages, tolerance)
   boundaries
 }
 
-fn weigh_line(line: Line, own: [CitedCall], monuments: ByCorner, tolerance: Tolerance) -> Boundary {
-  proved require is_by_corner(monuments)
+// Weighs a line's own calls together with the monuments at its corners.
+fn weigh_line(
+  line: Line,
+  own: [CitedCall],
+  at_corners: ByCorner,
+  tolerance: Tolerance,
+) -> Boundary {
+  proved require is_by_corner(at_corners)
   claim result.line == line
   claim is_rightly_weighed(result, tolerance)
-  claim are_weighed_with(result.calls, own, monuments)
-  claim has_its_monuments(result.calls, monuments)
-  claim are_ruled_by_corner(result.conflicts, monuments)
+  claim are_weighed_with(result.calls, own, at_corners)
+  claim has_its_monuments(result.calls, at_corners)
+  claim are_ruled_by_corner(result.conflicts, at_corners)
 
-  found = with_corner_monuments(own, monuments)
-  proof line_has_its_monuments(found, own, monuments)
-  weigh(line, found, monuments, tolerance)
+  found = with_corner_monuments(own, at_corners)
+  proof line_has_its_monuments(found, own, at_corners)
+  weigh(line, found, at_corners, tolerance)
 }
 
 // Weighs all the calls that were found for a line. `at_corners` has the monuments at each of the
@@ -546,7 +553,7 @@ spec fn is_real(
       or has_doubtful_call(conflict.calls, controlling, calls, tolerance))
 }
 
-// They're the monuments that some rival isn't shown to reach, apart from the controlling one.
+// They're the monuments that some rival isn't given with, apart from the controlling one.
 spec fn are_the_unreached(
   unreached: [CitedCall],
   rivals: [CitedCall],

@@ -2,8 +2,8 @@
 
 part of platdeed
 
-// The monuments that give each corner. A lookup has one of these for all of the parcel's corners,
-// which the rulings and the description share.
+// The monuments that give each corner. A lookup makes one for all of the parcel's corners, which is
+// called `at_corners` wherever it's passed. The rulings and the description share it.
 type ByCorner = Map<Corner, List<CitedCall>>
 
 // A corner's controlling monument. It's `:tied` if the earliest there differ and neither is senior.
@@ -69,27 +69,27 @@ fn Call.marks_any(self, corners: Set<Corner>) -> Bool {
 
 // Returns a line's own calls, and the other monuments at its corners. A corner's monuments are in
 // the same order for each of its lines, so that all of them cite the same one.
-fn with_corner_monuments(own: [CitedCall], monuments: ByCorner) -> List<CitedCall> {
-  proved require is_by_corner(monuments)
-  claim are_weighed_with(result, own, monuments)
+fn with_corner_monuments(own: [CitedCall], at_corners: ByCorner) -> List<CitedCall> {
+  proved require is_by_corner(at_corners)
+  claim are_weighed_with(result, own, at_corners)
 
   corners = corners_of(own)
-  placed = corners.keys().flat_map(corner => monuments.get(corner) else [])
+  placed = corners.keys().flat_map(corner => at_corners.get(corner) else [])
   prove every cited in placed {
     cited.call.marked_corner() is some(corner)
       and corners.has(corner)
-      and monuments.get(corner) is some(together)
+      and at_corners.get(corner) is some(together)
       and together.has(cited)
   }
 
-  prove every corner, together in monuments {
+  prove every corner, together in at_corners {
     if corners.has(corner) {
       every cited in together { placed.has(cited) }
     }
   }
 
   calls = own.filter(cited => not cited.call.marks_any(corners)) + placed
-  prove are_weighed_with(calls, own, monuments)
+  prove are_weighed_with(calls, own, at_corners)
 
   // `weigh` keeps this order among equally senior monuments, so they're listed by corner, whichever
   // way the line's course is run.
@@ -212,9 +212,9 @@ fn conflicts_at_corners(calls: [CitedCall], at_corners: ByCorner) -> List<Confli
   conflicts.sorted_by(conflict => conflict.corner else "")
 }
 
-// A line can have monuments of its own at a corner that isn't, and the conflict lists only those.
-// If it's another line's corner, the ruling is among all that are there, or a junior one could be
-// said to control one of the parcel's corners.
+// A monument may be filed under a line and mark neither of its corners. The conflict lists only the
+// line's own monuments there. But if it's another line's corner, the ruling is among all that are
+// there, or a junior one could be said to control one of the parcel's corners.
 fn conflict_at(
   corner: Corner,
   monuments: [CitedCall],
@@ -249,24 +249,24 @@ spec fn is_parcel_corner(corner: Str, filed: Filed) -> Bool {
   any _, own in filed { is_corner_of(corner, own) }
 }
 
-spec fn are_the_monuments(monuments: ByCorner, filed: Filed, pages: [FetchedPage]) -> Bool {
-  (every corner, together in monuments {
+spec fn are_the_monuments(at_corners: ByCorner, filed: Filed, pages: [FetchedPage]) -> Bool {
+  (every corner, together in at_corners {
     is_parcel_corner(corner, filed) and every cited in together { is_on_cited_page(cited, pages) }
   })
     and every fetched in pages {
       every call in fetched.page.calls {
         if call.says.marked_corner() is some(corner) and is_parcel_corner(corner, filed) {
-          monuments.get(corner) is some(together)
+          at_corners.get(corner) is some(together)
             and any cited in together { is_citation(cited, call, fetched) }
         }
       }
     }
 }
 
-spec fn are_weighed_with(calls: [CitedCall], own: [CitedCall], monuments: ByCorner) -> Bool {
+spec fn are_weighed_with(calls: [CitedCall], own: [CitedCall], at_corners: ByCorner) -> Bool {
   (every cited in calls {
     if cited.call.marked_corner() is some(corner) and is_corner_of(corner, own) {
-      monuments.get(corner) is some(together) and together.has(cited)
+      at_corners.get(corner) is some(together) and together.has(cited)
     } else {
       own.has(cited)
     }
@@ -274,7 +274,7 @@ spec fn are_weighed_with(calls: [CitedCall], own: [CitedCall], monuments: ByCorn
     and (every cited in own {
       (cited.call.marked_corner() is some(corner) and is_corner_of(corner, own)) or calls.has(cited)
     })
-    and every corner, together in monuments {
+    and every corner, together in at_corners {
       if is_corner_of(corner, own) {
         every cited in together { calls.has(cited) }
       }

@@ -61,10 +61,10 @@ test "a call has to be given with only the senior monument of a corner" {
 }
 
 test "a far monument is cited only if some call isn't given with it" {
-  is_reached = each(true, false)
-  county = two_ends(if is_reached { [far_stone].list() } else { [] }, [the_course, feet(600)])
+  is_given = each(true, false)
+  county = two_ends(if is_given { [far_stone].list() } else { [] }, [the_course, feet(600)])
   expect disputed(only_line(county)) == [:distance]
-  expect only_line(county).conflicts[0].explanation().contains("stone") == not is_reached
+  expect only_line(county).conflicts[0].explanation().contains("stone") == not is_given
 }
 
 test "no call has to be given with a monument at a tied corner, or at one that isn't the line's" {

@@ -80,8 +80,8 @@ pub fn look_up(parcel: ParcelId, options: Options = Options {}) -> Lookup fails 
 
   gathered = gather(parcel, options)
   filed = file_by_line(parcel, gathered.pages)
-  monuments = parcel_monuments(filed, gathered.pages)
-  boundaries = line_up(parcel, filed, monuments, gathered.pages, options.tolerance)
+  at_corners = parcel_monuments(filed, gathered.pages)
+  boundaries = line_up(parcel, filed, at_corners, gathered.pages, options.tolerance)
   unheard = unheard_sides(parcel, filed, gathered)
   prove if gathered.gaps.is_empty() and unheard.is_empty() {
     hears_both_sides(boundaries, parcel, gathered)
@@ -101,7 +101,7 @@ pub fn look_up(parcel: ParcelId, options: Options = Options {}) -> Lookup fails 
   report.walk = walk(
     parcel,
     report.boundaries,
-    monuments,
+    at_corners,
     gathered.pages,
     is_provisional: not report.gaps.is_empty(),
   )

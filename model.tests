@@ -313,7 +313,7 @@ fn expect_right_rulings(
   }
 }
 
-// Besides the controlling call, it cites the senior monument of each corner that isn't reached.
+// Besides the controlling call, it cites the senior monument of each corner in `unreached`.
 fn expect_right_explanation(
   conflict: Conflict,
   winner: CitedCall,

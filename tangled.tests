@@ -180,7 +180,7 @@ test "tangled counties have unheard sides and stray documents" {
   expect gaps.any(gap => gap is :stray(_))
 }
 
-test "tangled counties have lines that join the same corners, and monuments that aren't reached" {
+test "tangled counties have lines that join the same corners, and `unreached` monuments" {
   lookups = List.filled_by(100, seed => {
     with Recorder = with_corners(tangled_county(u64(seed)), u64(seed)) { look_up("A") }
   })

@@ -33,14 +33,14 @@ proof fn line_has_its_calls(
   boundary: Boundary,
   own: [CitedCall],
   filed: Filed,
-  monuments: ByCorner,
+  at_corners: ByCorner,
   parcel: Str,
   pages: [FetchedPage],
 ) {
   require is_as_filed(filed, parcel, pages),
     filed.get(boundary.line) is some(found) and found == own
-  require is_by_corner(monuments), are_the_monuments(monuments, filed, pages)
-  require are_weighed_with(boundary.calls, own, monuments)
+  require is_by_corner(at_corners), are_the_monuments(at_corners, filed, pages)
+  require are_weighed_with(boundary.calls, own, at_corners)
   claim has_its_calls(boundary, own, parcel, pages)
   claim has_its_corners(boundary, own)
 
@@ -51,7 +51,7 @@ proof fn line_has_its_calls(
   prove every cited in own { is_filed_under(cited, boundary.line, parcel, pages) }
   prove every cited in own {
     if cited.call.marked_corner() is some(corner) and is_corner_of(corner, own) {
-      monuments.get(corner) is some(together) and together.has(cited)
+      at_corners.get(corner) is some(together) and together.has(cited)
     }
   }
 
@@ -80,7 +80,7 @@ proof fn line_has_its_calls(
   } by {
     if call.says.marked_corner() is some(corner) {
       prove is_parcel_corner(corner, filed)
-      prove monuments.get(corner) is some(together) and together.has(citation(call, fetched))
+      prove at_corners.get(corner) is some(together) and together.has(citation(call, fetched))
     }
   }
 }
@@ -88,17 +88,17 @@ proof fn line_has_its_calls(
 proof fn corners_are_ruled(
   boundaries: [Boundary],
   filed: Filed,
-  monuments: ByCorner,
+  at_corners: ByCorner,
   pages: [FetchedPage],
   tolerance: Tolerance,
 ) {
-  require is_by_corner(monuments), are_the_monuments(monuments, filed, pages)
+  require is_by_corner(at_corners), are_the_monuments(at_corners, filed, pages)
   require every line, _ in filed { boundaries.any(boundary => boundary.line == line) }
   require every boundary in boundaries {
     filed.get(boundary.line) is some(own) and has_its_corners(boundary, own)
   }
 
-  require every boundary in boundaries { are_ruled_by_corner(boundary.conflicts, monuments) }
+  require every boundary in boundaries { are_ruled_by_corner(boundary.conflicts, at_corners) }
   require every boundary in boundaries { is_rightly_weighed(boundary, tolerance) }
   require every boundary in boundaries {
     every cited in boundary.calls { is_on_cited_page(cited, pages) }
@@ -118,18 +118,18 @@ proof fn corners_are_ruled(
     }
   } by {
     prove is_right_at_corner(conflict, boundary.calls)
-    corner_is_ruled(conflict, filed, monuments, pages)
+    corner_is_ruled(conflict, filed, at_corners, pages)
   }
 }
 
 proof fn corner_is_ruled(
   conflict: Conflict,
   filed: Filed,
-  monuments: ByCorner,
+  at_corners: ByCorner,
   pages: [FetchedPage],
 ) {
-  require is_by_corner(monuments), are_the_monuments(monuments, filed, pages)
-  require is_ruled_by_corner(conflict, monuments)
+  require is_by_corner(at_corners), are_the_monuments(at_corners, filed, pages)
+  require is_ruled_by_corner(conflict, at_corners)
   require conflict.corner is some(corner)
     and any cited in conflict.calls { marks(cited.call, corner) and is_on_cited_page(cited, pages) }
   claim if conflict.corner is some(corner) {
@@ -141,8 +141,8 @@ proof fn corner_is_ruled(
   }
 
   corner = conflict.corner else return
-  prove monuments.has(corner) == is_parcel_corner(corner, filed)
-  together = monuments.get(corner) else return
+  prove at_corners.has(corner) == is_parcel_corner(corner, filed)
+  together = at_corners.get(corner) else return
   prove every cited in together { marks(cited.call, corner) and is_on_cited_page(cited, pages) }
   order_changes_no_ruling(conflict.ruling, together, fetched_at(corner, pages))
 }
