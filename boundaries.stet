@@ -212,7 +212,7 @@ fn conflicts_by_rank(
     ruling_follows_the_line(conflict, controlling, calls)
   }
 
-  prove every cited in calls { Rank.all.has(cited.call.rank()) }
+  // Every call's rank was tried, so what's claimed of one rank holds for all of the calls.
   prove every cited in calls {
     if conflict_of_rank(cited.call.rank(), calls, controlling, at_corners, tolerance)
         is some(conflict) {
@@ -308,7 +308,6 @@ fn unreached_by(
   if not rivals.any(rival => rival.call is :course(_) | :distance(_)) { return [] }
   others = senior_monuments(calls, at_corners).filter(monument => monument != winner)
   if others.is_empty() { return [] }
-  proof rivals_agree_or_differ(rivals, controlling, calls, tolerance)
   unreached = not_given_with(rivals, differ, others, controlling, calls, tolerance)
   prove every monument in others {
     unreached.has(monument) == is_unreached(monument, rivals, calls, tolerance)

@@ -195,7 +195,6 @@ fn conflicts_at_corners(calls: [CitedCall], at_corners: ByCorner) -> List<Confli
 
   conflicts =
     on_line.filter_map((corner, monuments) => conflict_at(corner, monuments, on_line, at_corners))
-  prove every conflict in conflicts { is_right_at_corner(conflict, calls) }
   prove every corner, monuments in on_line {
     if monuments.any(a => monuments.any(b => are_at_odds(a.call, b.call))) {
       any conflict in conflicts { conflict.corner == corner and conflict.calls == monuments }

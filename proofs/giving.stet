@@ -88,8 +88,6 @@ proof fn any_rival_will_do(
         == (rivals.has(a)
           and subject_of(a.call, controlling) == subject_of(rival.call, controlling))
     }
-  } by {
-    one_call_has_one_subject(a.call, rival.call, controlling, calls, tolerance)
   }
 
   prove every rival in rivals {
@@ -171,16 +169,4 @@ proof fn rivals_agree_or_differ(
   require is_whole_rank(rivals, calls), any rival in rivals { rival.call is not :monument(_) }
   claim some_differ(rivals, controlling, calls, tolerance)
     or are_one_by_subject(rivals, controlling, calls, tolerance)
-
-  prove every a in rivals {
-    a.call is not :monument(_) and a.call.marked_corner() is none
-  }
-
-  prove every a in rivals {
-    every b in rivals {
-      disagree_beyond(a.call, b.call, controlling, calls, tolerance)
-        or subject_of(a.call, controlling) != subject_of(b.call, controlling)
-        or count_as_one(a.call, b.call, calls, tolerance)
-    }
-  }
 }

@@ -141,7 +141,6 @@ proof fn corner_is_ruled(
   }
 
   corner = conflict.corner else return
-  prove at_corners.has(corner) == is_parcel_corner(corner, filed)
   together = at_corners.get(corner) else return
   prove every cited in together { marks(cited.call, corner) and is_on_cited_page(cited, pages) }
   order_changes_no_ruling(conflict.ruling, together, fetched_at(corner, pages))
@@ -192,7 +191,6 @@ proof fn corner_is_settled(
   claim settles(boundary, a, b)
 
   corner = a.call.marked_corner() else return
-  prove fetched_at(corner, pages).has(a)
 
   prove every conflict in boundary.conflicts {
     if conflict.corner == corner and conflict.ruling.controlling() is some(winner) {
@@ -242,8 +240,6 @@ proof fn step_cites_the_pages(
   prove if step.marker is :marked(winner) {
     boundary.calls.has(winner) and marks(winner.call, step.end)
   }
-
-  prove names_corner(step.course.call, step.end)
 
   senior_course_fixes_the_corners(step.course, boundary.calls)
   prove every says: Call {

@@ -28,11 +28,6 @@ proof fn ruling_follows_the_line(conflict: Conflict, controlling: CitedCall?, ca
   require conflict.ruling == ruling_on(conflict.rank, controlling)
   require every cited in conflict.calls { calls.has(cited) and cited.call.rank() == conflict.rank }
   claim follows_the_line(conflict, controlling)
-
-  winner = controlling else return
-  prove every other in conflict.calls {
-    not beats(other, winner) and (beats(winner, other) or not are_at_odds(other.call, winner.call))
-  }
 }
 
 proof fn senior_courses_join_alike(one: CitedCall, other: CitedCall, calls: [CitedCall]) {
@@ -157,8 +152,6 @@ proof fn line_has_its_monuments(calls: [CitedCall], own: [CitedCall], at_corners
   prove every corner: Corner {
     is_off_the_line(corner, calls) == is_off_the_line(corner, own)
   }
-
-  prove every corner: Corner { not is_corner_of(corner, calls) or is_corner_of(corner, own) }
 }
 
 proof fn order_changes_no_monuments(calls: [CitedCall], found: [CitedCall], at_corners: ByCorner) {

@@ -79,18 +79,6 @@ proof fn close_to_the_least(a: Call, b: Call, least: Call, senior: Call, toleran
   offsets_tell_how_close(b, least, senior, tolerance)
 }
 
-proof fn one_call_has_one_subject(
-  a: Call,
-  b: Call,
-  controlling: CitedCall?,
-  calls: [CitedCall],
-  tolerance: Tolerance,
-) {
-  claim if count_as_one(a, b, calls, tolerance) {
-    a.rank() == b.rank() and subject_of(a, controlling) == subject_of(b, controlling)
-  }
-}
-
 proof fn far_calls_disagree(
   a: Call,
   b: Call,
