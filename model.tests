@@ -268,6 +268,7 @@ fn is_given_with(
 }
 
 fn has_same_items<T: Equal>(a: [T], b: [T]) -> Bool {
+  if a == b { return true }
   a.size == b.size and a.all(item => a.count(x => x == item) == b.count(x => x == item))
 }
 
